@@ -1,4 +1,4 @@
-fn stamp(text: Str) -> Stamp { Stamp.parse(text) else panic("the test's date is valid") }
+import ./samples { stamp }
 
 test "a time is read however it's spelled" {
   text = each("2026-11-02 21:30", "2026-11-02T21:30:00", "2026-11-02_2130", "2026-11-02-21.30")

@@ -1,0 +1,121 @@
+// One saved listing of a router's devices. Routers lay these out in many ways, so the reader takes
+// any text with a device on each line, and finds its addresses among the line's words.
+import ./addresses { Hardware, Ip }
+import ./stamps { Stamp }
+
+pub data Device { ip: Ip, hardware: Hardware, name: Text? = none }
+
+pub data Listing {
+  stamp: Stamp,
+  devices: List<Device>,
+  skipped_lines: List<Int> = [],  // Each has only one of the two addresses.
+}
+
+// A line that's damaged may be the one that would have cast doubt, so it's never just skipped.
+pub type Problem = damaged(line_number: Int, word: Text) | crowded(line_number: Int) | no_devices
+
+pub Problem is Shown {
+  fn text(self) -> Text {
+    match self {
+      :damaged(line_number, word) => "line {line_number}: \"{word}\" isn't a valid address"
+      :crowded(line_number) => "line {line_number}: it has more than one address of a kind"
+      :no_devices => "no line has both an IPv4 address and a hardware address"
+    }
+  }
+}
+
+const cell_separators = ascii_set(",;|\t\r\"()")
+
+pub fn Listing.parse(stamp: Stamp, contents: [u8]) -> Listing {
+  // Text that's copied from a router's web page often has no-break spaces.
+  text = contents.utf8_lossy().trim_prefix("\u{feff}").replace("\u{a0}", " ")
+  var listing = Listing { stamp, devices: [] }
+  for index, line in text.lines() {
+    if line.trim_start().starts_with("#") { continue }
+    match parse_line(line, index + 1) {
+      :device(device) => listing.devices.push(device)
+      :incomplete => listing.skipped_lines.push(index + 1)
+      :other => {}
+    }
+  }
+
+  if listing.devices.is_empty() { fail Problem.no_devices }
+  listing
+}
+
+type Line = device(Device) | incomplete | other
+type Word = ip(Ip) | hardware(Hardware) | damaged_ip | damaged_hardware | plain
+
+fn parse_line(line: Str, line_number: Int) -> Line {
+  var ips = List<Ip>(), hardware = List<Hardware>(), damaged_hardware: Text? = none
+  for cell in line.split_in(cell_separators) {
+    for word in cell.words() {
+      match classify(word) {
+        :ip(ip) => if not ip.is_placeholder() { ips.push_unique(ip) }
+        :hardware(address) => if not address.is_placeholder() { hardware.push_unique(address) }
+        :damaged_ip => fail Problem.damaged(line_number, word)
+        :damaged_hardware => damaged_hardware = word
+        :plain => {}
+      }
+    }
+  }
+
+  // Beside a valid hardware address, a longer one is a DHCP client id.
+  if hardware.is_empty() and damaged_hardware is some(word) {
+    fail Problem.damaged(line_number, word)
+  }
+
+  if ips.is_empty() and hardware.is_empty() { return :other }
+  if ips.is_empty() or hardware.is_empty() { return :incomplete }
+  if ips.size > 1 or hardware.size > 1 { fail Problem.crowded(line_number) }
+  :device(Device { ip: ips[0], hardware: hardware[0], name: find_name(line) })
+}
+
+// Only a word that's shaped like an address is passed to glibc, which has the last word.
+fn classify(word: Str) -> Word {
+  if is_shaped_like_ip(word) {
+    return if Ip.parse(word) is some(ip) { :ip(ip) } else { :damaged_ip }
+  }
+
+  if not is_shaped_like_hardware(word) { return :plain }
+  if Hardware.parse(word) is some(address) { :hardware(address) } else { :damaged_hardware }
+}
+
+fn is_shaped_like_ip(word: Str) -> Bool {
+  word.cut('.').0.parse_digits(10) is not none and word.count(".") >= 3
+}
+
+// This leaves out IPv6 addresses, which have seven colons or a pair, and names with many dashes.
+fn is_shaped_like_hardware(word: Str) -> Bool {
+  separator = if word.has(':') { ":" } else { "-" }
+  5 <= word.count(separator) <= 6
+    and not word.contains("::")
+    and word.cut_text(separator).0.size <= 2
+}
+
+// The name is the first run of words that begins with a letter. It ends with its cell, at a wide
+// gap, or at an address or a time. It's only used to describe devices and to make suggestions.
+fn find_name(line: Str) -> Text? {
+  for cell in line.split_in(cell_separators) {
+    var words = List<Str>()
+    for word in cell.split(' ') {
+      if words.is_empty() and not starts_with_letter(word) { continue }
+      if can_be_in_name(word) { words.push(word) } else if not words.is_empty() { break }
+    }
+
+    if not words.is_empty() { return words.join(" ") }
+  }
+
+  none
+}
+
+fn starts_with_letter(word: Str) -> Bool {
+  word.get(0) is some(first) and (first.is_letter() or first >= 0x80)
+}
+
+fn can_be_in_name(word: Str) -> Bool {
+  word is not ("" | "*")
+    and not word.has(':')
+    and not is_shaped_like_ip(word)
+    and not is_shaped_like_hardware(word)
+}

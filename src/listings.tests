@@ -1,0 +1,58 @@
+import ./samples { bulb, ip, stamp }
+
+fn parse(text: [u8]) -> Listing { Listing.parse(stamp("2026-11-02"), text) }
+
+test "a device is found in any of the usual layouts" {
+  text = each(
+    "192.168.1.20 d0:73:d5:00:00:01 Bedside lamp 2",
+    "Name            Address       MAC\nBedside lamp 2  192.168.1.20  D0-73-D5-00-00-01  Wi-Fi\n",
+    "\u{feff}\"Bedside lamp 2\",\"d0:73:d5:00:00:01\",\"192.168.1.20\",\"23:59:01\"\r\n",
+    "| 1 | d0:73:d5:0:0:1 | 192.168.1.20\u{a0}| Bedside lamp 2 |",
+    "1793655000 d0:73:d5:00:00:01 192.168.1.20 Bedside lamp 2 01:d0:73:d5:00:00:01\n",
+    "# 192.168.1.9 d0:73:d5:00:00:09\nBedside lamp 2 (192.168.1.20) d0:73:d5:00:00:01 fe80::1:2:3:4",
+  )
+
+  expect parse(text).devices == [Device { ip: ip(20), hardware: bulb(1), name: "Bedside lamp 2" }]
+}
+
+test "a name may be missing, have many dashes, or not be UTF-8" {
+  expect parse("1793655000 d0:73:d5:00:00:01 192.168.1.20 * *").devices[0].name is none
+  expect parse("192.168.1.20 d0:73:d5:00:00:01 lamp-by-the-big-red-sofa").devices[0].name
+    == "lamp-by-the-big-red-sofa"
+  expect parse(concat(["192.168.1.20 d0:73:d5:00:00:01 K", [0xfc], "che"])).devices[0].name
+    == "K\u{fffd}che"
+}
+
+test "a line with only one of the addresses is skipped and noted" {
+  line = each(
+    "Gateway 192.168.1.1",
+    "d0:73:d5:00:00:02 offline",
+    "0.0.0.0 d0:73:d5:00:00:02",
+    "192.168.1.21 00:00:00:00:00:00",
+    "fd00::5 d0:73:d5:00:00:01",
+  )
+
+  listing = parse("192.168.1.20 d0:73:d5:00:00:01\n{line}")
+  expect listing.devices.size == 1 and listing.skipped_lines == [2]
+}
+
+test "an address with trailing junk stops the reading" {
+  junk = each("x", "00", ":00", "/24", ".5")
+  expect parse("\n192.168.1.20{junk} d0:73:d5:00:00:01") fails :damaged(2, _)
+  expect parse("\n192.168.1.20 d0:73:d5:00:00:01{junk}") fails :damaged(2, _)
+}
+
+test "a line that could mean two devices stops the reading" {
+  extra = each("192.168.1.21", "d0:73:d5:00:00:02")
+  expect parse("192.168.1.20 d0:73:d5:00:00:01 {extra}") fails :crowded(1)
+}
+
+// Otherwise a failed download would make every bulb seem to have vanished.
+expect parse("") fails :no_devices
+expect parse("Please log in") fails :no_devices
+
+test "a damaged listing is read or refused, and never panics" (position: u8, damage: List<u8>) {
+  text = "Lamp, 192.168.1.20, d0:73:d5:00:00:01\n192.168.1.21 d0-73-d5-00-00-02 Hall\n".bytes
+  at = Int(position) % text.size
+  _ = parse(concat([text[..at], damage, text[at + 1..]])) catch _ { return }
+}
