@@ -1,6 +1,8 @@
 // Short ways for tests to write addresses and dates.
 import ./addresses { Hardware, Ip }
+import ./listings { Device, Listing }
 import ./stamps { Stamp }
+import ./timeline { Timeline }
 
 // Returns 192.168.1.N.
 pub fn ip(last: u8) -> Ip { Ip { bits: 0xc0a8_0100 + u32(last) } }
@@ -9,3 +11,14 @@ pub fn ip(last: u8) -> Ip { Ip { bits: 0xc0a8_0100 + u32(last) } }
 pub fn bulb(last: u8) -> Hardware { Hardware { bits: 0xd073_d500_0000 + Int(last) } }
 
 pub fn stamp(text: Str) -> Stamp { Stamp.parse(text) else panic("the test's date is valid") }
+
+// Each pair is the number of a bulb and the number of its address.
+pub fn listing(date: Str, pairs: [(u8, u8)]) -> Listing {
+  devices = pairs.map(((number, address)) => Device { ip: ip(address), hardware: bulb(number) })
+  Listing { stamp: stamp(date), devices }
+}
+
+// Makes a listing for each day from 2026-11-01 on.
+pub fn daily(days: [List<(u8, u8)>]) -> Timeline {
+  Timeline(List.filled_by(days.size, at => listing("2026-11-{(at + 1).zero_pad(2)}", days[at])))
+}

@@ -1,0 +1,137 @@
+// The listings in order of time, and what they establish about who had which address.
+import ./addresses { Hardware, Ip }
+import ./listings { Listing }
+import ./stamps { Stamp }
+
+pub type Timeline { pub readonly listings: List<Listing> }
+  claim @listings.size > 0
+  claim every later in 0..@listings.size {
+    every earlier in 0..later {
+      @listings[earlier].stamp.latest() < @listings[later].stamp.earliest()
+    }
+  }
+
+pub type Problem = no_listings | unordered(Stamp, Stamp)
+
+pub Problem is Shown {
+  fn text(self) -> Text {
+    match self {
+      :no_listings => "there are no listings"
+      :unordered(first, second) => "can't tell whether the listing of {first} or of {second} came first; give each its own time"
+    }
+  }
+}
+
+pub fn Timeline.new(take listings: List<Listing>) -> Timeline {
+  if listings.is_empty() { fail Problem.no_listings }
+  listings.sort_by(listing => listing.stamp.earliest())
+  for at in 1..listings.size {
+    invariant every later in 0..at {
+      every earlier in 0..later {
+        listings[earlier].stamp.latest() < listings[later].stamp.earliest()
+      }
+    }
+
+    (previous, next) = (listings[at - 1].stamp, listings[at].stamp)
+    if previous.latest() >= next.earliest() { fail Problem.unordered(previous, next) }
+  }
+
+  Timeline { listings }
+}
+
+pub fn Timeline.newest(self) -> read Listing { @listings[@listings.size - 1] }
+
+// The listing has the bulb at this address.
+pub spec fn shows(listing: Listing, ip: Ip, bulb: Hardware) -> Bool {
+  any device in listing.devices { device.ip == ip and device.hardware == bulb }
+}
+
+// The listing has neither another device at this address, nor the bulb at another address.
+pub spec fn allows(listing: Listing, ip: Ip, bulb: Hardware) -> Bool {
+  every device in listing.devices { (device.ip == ip) == (device.hardware == bulb) }
+}
+
+// These two listings show the bulb at the address on both sides of the moment, and nothing from
+// the one to the other says otherwise.
+spec fn attest(
+  listings: [Listing],
+  first: Int,
+  last: Int,
+  ip: Ip,
+  when: Stamp,
+  bulb: Hardware,
+) -> Bool {
+  0 <= first <= last < listings.size
+    and listings[first].stamp.is_surely_by(when)
+    and shows(listings[first], ip, bulb)
+    and when.is_surely_by(listings[last].stamp)
+    and shows(listings[last], ip, bulb)
+    and every at in first..last + 1 { allows(listings[at], ip, bulb) }
+}
+
+// What "beyond doubt" means.
+pub spec fn surely_held(listings: [Listing], ip: Ip, when: Stamp, bulb: Hardware) -> Bool {
+  any first: Int {
+    any last: Int { attest(listings, first, last, ip, when, bulb) }
+  }
+}
+
+fn holder(listing: Listing, ip: Ip) -> Hardware? {
+  listing.devices.first_where(device => device.ip == ip)?.hardware
+}
+
+fn disputes(listing: Listing, ip: Ip, bulb: Hardware) -> Bool {
+  listing.devices.any(device => (device.ip == ip) != (device.hardware == bulb))
+}
+
+// Returns the positions of the nearest listings on each side of the moment that have the address.
+// A bulb that's switched off at the wall isn't listed, so these may not be the nearest of all.
+fn Timeline.witnesses(self, ip: Ip, when: Stamp) -> (Size?, Size?) {
+  (
+    @listings.find_last_where(
+      listing => listing.stamp.is_surely_by(when) and holder(listing, ip) is not none
+    ),
+    @listings.find_where(
+      listing => when.is_surely_by(listing.stamp) and holder(listing, ip) is not none
+    ),
+  )
+}
+
+// Returns the bulb that had the address at that moment, if that's beyond doubt.
+pub fn Timeline.identify(self, ip: Ip, when: Stamp) -> Hardware? {
+  claim if result is some(bulb) { surely_held(@listings, ip, when, bulb) }
+  claim every bulb: Hardware {
+    if surely_held(@listings, ip, when, bulb) { result == bulb }
+  }
+
+  // It never names a bulb against the word of a listing that could be from that very moment.
+  claim if result is some(bulb) {
+    every listing in @listings {
+      if listing.stamp.earliest() <= when.latest() and when.earliest() <= listing.stamp.latest() {
+        allows(listing, ip, bulb)
+      }
+    }
+  }
+
+  (some(first), some(last)) = @witnesses(ip, when) else return none
+  bulb = try holder(@listings[first], ip)
+  if @listings[first..last + 1].any(listing => disputes(listing, ip, bulb)) { return none }
+  prove attest(@listings, first, last, ip, when, bulb)
+  bulb
+}
+
+// A bulb's place is unclear if it's listed at two addresses, or shares one with another device.
+pub type Whereabouts = at(Ip) | vanished | unclear
+
+// Says where the newest listing has the bulb.
+pub fn Timeline.locate(self, bulb: Hardware) -> Whereabouts {
+  spec newest = @listings[@listings.size - 1]
+  claim every ip: Ip {
+    (result == :at(ip)) == (shows(newest, ip, bulb) and allows(newest, ip, bulb))
+  }
+
+  claim (result is :vanished) == every device in newest.devices { device.hardware != bulb }
+
+  found = @newest().devices.first_where(device => device.hardware == bulb) else return :vanished
+  if disputes(@newest(), found.ip, bulb) { :unclear } else { :at(found.ip) }
+}

@@ -1,0 +1,53 @@
+import ./samples { bulb, daily, ip, listing, stamp }
+
+test "listings are put in order" {
+  dates = ["2026-11-03", "2026-11-02 09:00", "2026-11-01", "2026-11-02 08:00"]
+  timeline = Timeline(dates.map(date => listing(date, [(1, 20)])))
+  expect timeline.listings.map(sorted => sorted.stamp) == dates.sorted().map(date => stamp(date))
+}
+
+test "listings whose order is unknown are refused" {
+  (first, second) = each(
+    ("2026-11-02", "2026-11-02"),
+    ("2026-11-02 23:59", "2026-11-02"),
+    ("2026-11-02 09:00", "2026-11-02 09:00"),
+  )
+
+  expect Timeline([listing(first, []), listing(second, [])]) fails :unordered(_, _)
+  expect Timeline([]) fails :no_listings
+}
+
+test "a bulb is identified only between listings that agree" {
+  timeline = daily([[(1, 20)], [(1, 20)], [(1, 20)], [(2, 20)], [(2, 20)], [(2, 20)]])
+  found = [1, 2, 3, 4, 5, 6, 7].map(day => timeline.identify(ip(20), stamp("2026-11-0{day}")))
+  expect found == [none, bulb(1), none, none, bulb(2), none, none]
+}
+
+test "a listing of the very same time is enough" {
+  timeline = Timeline([listing("2026-11-02 21:30", [(1, 20)]), listing("2026-11-03", [(2, 20)])])
+  expect timeline.identify(ip(20), stamp("2026-11-02 21:30")) == bulb(1)
+  expect timeline.identify(ip(20), stamp(each("2026-11-02 21:29", "2026-11-02 21:31"))) is none
+}
+
+test "a bulb that was switched off for a while is still identified" {
+  timeline = daily([[(1, 20)], [(2, 21)], [(2, 21)], [(2, 21)], [(1, 20)]])
+  expect timeline.identify(ip(20), stamp("2026-11-03")) == bulb(1)
+}
+
+test "a listing in between can cast doubt" {
+  between: List<(u8, u8)> = match each(0..4) {
+    0 => [(2, 20)]
+    1 => [(1, 21)]
+    2 => [(1, 20), (2, 20)]
+    else => [(1, 20), (1, 21)]
+  }
+
+  expect daily([[(1, 20)], between, [(1, 20)]]).identify(ip(20), stamp("2026-11-02")) is none
+}
+
+test "a bulb is located by the newest listing alone" {
+  timeline = daily([[(1, 20), (6, 26)], [(1, 21), (1, 21), (2, 22), (2, 23), (3, 24), (4, 24)]])
+  expect timeline.locate(bulb(1)) == :at(ip(21))
+  expect timeline.locate(bulb(each(2, 3, 4))) == :unclear
+  expect timeline.locate(bulb(6)) == :vanished
+}
