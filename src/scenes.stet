@@ -1,0 +1,133 @@
+// A scene file. It's kept as its own bytes and the places of its addresses, and is never printed
+// from a parsed form, so that whatever the reader doesn't understand comes through unchanged.
+import ./addresses { Ip }
+import ./stamps { Stamp }
+
+// `saved` is none unless the scene has exactly one `saved` line, with a valid date.
+pub data Scene { name: Text, saved: Stamp? = none }
+
+// A `bulb` line. Its address is the file's bytes from `start` to `end`.
+pub data Entry {
+  scene: Size,
+  line_number: Int,
+  start: Size,
+  end: Size,
+  ip: Ip?,             // This is none if those bytes aren't an IPv4 address.
+  settings: List<u8>,  // The rest of the line.
+} where start <= end
+
+pub type SceneFile {
+  pub readonly source: List<u8>,
+  pub readonly scenes: List<Scene>,
+  pub readonly entries: List<Entry>,
+}
+  claim are_in_order(@entries, @source.size)
+
+spec fn are_in_order(entries: [Entry], limit: Int) -> Bool {
+  (every entry in entries { entry.end <= limit })
+    and every at in 1..entries.size { entries[at - 1].end <= entries[at].start }
+}
+
+const byte_order_mark = "\u{feff}"
+const blanks = ascii_set(" \t")
+const line_ends = ascii_set("\r\n")
+const comment_starts = ascii_set("#;")
+const address_ends = ascii_set(" \t,#;")
+
+type Line = heading(Text) | saved(Stamp?) | bulb(start: Size, end: Size) | other
+
+fn parse_line(line: [u8]) -> Line {
+  claim if result is :bulb(start, end) { start <= end <= line.size }
+
+  if line.trim().strip_prefix("[") is some(heading) {
+    return :heading(heading.cut_last(']').0.trim().utf8_lossy())
+  }
+
+  equals = line.find('=') else return :other
+  (key, value) = (line[..equals].trim(), line[equals + 1..])
+  if key.equals_no_case_ascii("saved") {
+    return :saved(Stamp.parse(value[..value.find_in(comment_starts) else value.size].trim()))
+  }
+
+  if not key.equals_no_case_ascii("bulb") { return :other }
+  start = line.skip(equals + 1, blanks)
+  rest = line[start..]
+  :bulb(start, start + (rest.find_in(address_ends) else rest.size))
+}
+
+// Lines before the first heading make up a scene with no name.
+pub fn SceneFile.parse(source: [u8]) -> SceneFile {
+  claim result.source == source
+
+  var scenes: List<Scene> = [Scene { name: "" }], entries = List<Entry>()
+  var at = if source.starts_with(byte_order_mark) { byte_order_mark.size } else { 0 }
+  var line_number = 1, has_saved_line = false
+  while at < source.size {
+    invariant are_in_order(entries, min(at, source.size))
+
+    rest = source[at..]
+    line = rest[..rest.find_in(line_ends) else rest.size]
+    match parse_line(line) {
+      :heading(name) => {
+        scenes.push(Scene { name })
+        has_saved_line = false
+      }
+      :saved(stamp) => {
+        scenes[scenes.size - 1].saved = if has_saved_line { none } else { stamp }
+        has_saved_line = true
+      }
+      :bulb(start, end) => entries.push(Entry {
+        scene: scenes.size - 1,
+        line_number,
+        start: at + start,
+        end: at + end,
+        ip: Ip.parse(line[start..end]),
+        settings: line[end..].trim(),
+      })
+      :other => {}
+    }
+
+    at += line.size + if rest[line.size..].starts_with("\r\n") { 2 } else { 1 }
+    line_number += 1
+  }
+
+  SceneFile { source, scenes, entries }
+}
+
+// Returns what the file has where the entry's address should be.
+pub fn SceneFile.word(self, entry: Entry) -> [u8] { @source[entry.start..entry.end] }
+
+spec fn SceneFile.end_of_first(self, count: Int) -> Int {
+  if 0 < count <= @entries.size { @entries[count - 1].end } else { 0 }
+}
+
+// The file as far as the end of its first `count` addresses, with those replaced where there's a
+// new word. Every other byte comes from the source.
+spec fn SceneFile.spliced(self, words: [Text?], count: Int) -> [u8] {
+  if not (0 < count <= min(@entries.size, words.size)) { return [] }
+  entry = @entries[count - 1]
+  @spliced(words, count - 1)
+    + @source[@end_of_first(count - 1)..entry.start]
+    + if words[count - 1] is some(word) { word.bytes } else { @source[entry.start..entry.end] }
+}
+
+// Returns the file with each entry's address replaced by its word, if it has one. It reads only
+// the source, so one replacement can't be caught by another, as it would be in a swap.
+pub fn SceneFile.rewritten(self, words: [Text?]) -> List<u8> {
+  require words.size == @entries.size
+  claim result == @spliced(words, words.size) + @source[@end_of_first(words.size)..]
+  claim if words.all(word => word is none) { result == @source }
+
+  var output = List<u8>(), copied: Size = 0
+  for at, entry in @entries {
+    invariant copied == @end_of_first(at) and output == @spliced(words, at)
+    invariant if words.all(word => word is none) { output == @source[..copied] }
+
+    output.extend(@source[copied..entry.start])
+    if words[at] is some(word) { output.extend(word) } else { output.extend(@word(entry)) }
+    copied = entry.end
+  }
+
+  output.extend(@source[copied..])
+  output
+}

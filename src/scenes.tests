@@ -1,0 +1,55 @@
+import ./samples { ip, stamp }
+
+test "scenes and their bulbs are found" {
+  text = """
+    # bulb = 192.168.1.9
+    [Bedtime]  # the good one
+    saved = 2026-11-02 21:30  ; late
+    hub = 192.168.1.2
+      Bulb=192.168.1.20, warm 20%
+
+    [ Morning ]
+    bulb = 192.168.1.21# as 192.168.1.20 was
+    saved = 2026-11-03
+    """
+
+  file = SceneFile.parse(text.replace("\n", each("\n", "\r\n", "\r")))
+  expect file.scenes[1..] == [
+    Scene { name: "Bedtime", saved: stamp("2026-11-02 21:30") },
+    Scene { name: "Morning", saved: stamp("2026-11-03") },
+  ]
+
+  expect file.entries.map(entry => (entry.scene, entry.line_number)) == [(1, 5), (2, 8)]
+  expect file.entries.map(entry => entry.ip) == [ip(20), ip(21)]
+}
+
+test "a scene has no date if it's missing, invalid or given twice" {
+  lines = each("", "saved = Tuesday", "saved = 2026-11-02\nsaved = 2026-11-05")
+  expect SceneFile.parse("[A]\nsaved = 2026-11-01\n[B]\n{lines}").scenes[2].saved is none
+}
+
+test "an address with junk after it isn't one" {
+  word = each("192.168.1.20x", "192.168.1.20:80", "192.168.1.20\0", "lamp.local", "")
+  file = SceneFile.parse("bulb = {word}")
+  expect file.entries[0].ip is none and file.word(file.entries[0]) == word.bytes
+}
+
+test "only the addresses change" {
+  around = concat(["\u{feff}[K", [0xfc], "che]\r\n# 10.0.0.1\n\tbulb =  "])
+  file = SceneFile.parse(concat([around, "10.0.0.1 10.0.0.1 \r\nbulb=10.0.0.7\nbulb=10.0.0.100"]))
+  expect file.scenes[1].name == "K\u{fffd}che"
+  expect file.rewritten(["10.0.0.100", none, "10.0.0.1"])
+    == concat([around, "10.0.0.100 10.0.0.1 \r\nbulb=10.0.0.7\nbulb=10.0.0.1"])
+}
+
+test "any bytes around the entries come through" (fillers: List<List<u8>>) {
+  var before = List<u8>(), after = List<u8>()
+  for filler in fillers {
+    // These would begin a line of their own, which could be another entry.
+    rest = filler.filter(byte => byte is not ('\r' | '\n'))
+    before.extend(concat(["bulb = 10.0.0.1 ", rest, "\n#", rest, "\r\n"]))
+    after.extend(concat(["bulb = 10.0.0.22 ", rest, "\n#", rest, "\r\n"]))
+  }
+
+  expect SceneFile.parse(before).rewritten(List<Text?>.filled(fillers.size, "10.0.0.22")) == after
+}
