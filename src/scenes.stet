@@ -22,6 +22,7 @@ pub type SceneFile {
   pub readonly entries: List<Entry>,
 }
   claim are_in_order(@entries, @source.size)
+  claim every entry in @entries { entry.scene < @scenes.size }
 
 spec fn are_in_order(entries: [Entry], limit: Int) -> Bool {
   (every entry in entries { entry.end <= limit })
@@ -64,6 +65,7 @@ pub fn SceneFile.parse(source: [u8]) -> SceneFile {
   var line_number = 1, has_saved_line = false
   while at < source.size {
     invariant are_in_order(entries, min(at, source.size))
+    invariant every entry in entries { entry.scene < scenes.size }
 
     rest = source[at..]
     line = rest[..rest.find_in(line_ends) else rest.size]
