@@ -49,7 +49,7 @@ pub Track is Shown {
 }
 
 // Returns a heading, and then a line for each stay and each absence.
-pub fn Track.describe(self, timeline: Timeline) -> Text {
+fn Track.describe(self, timeline: Timeline) -> Text {
   var text = "{self}\n"
   for at, stay in @stays {
     text.add(
@@ -69,6 +69,15 @@ fn period(timeline: Timeline, first: Int, last: Int) -> Text {
   if first == last { start } else { "{start} to {timeline.listings[last].stamp}" }
 }
 
-pub fn History.describe(self, timeline: Timeline) -> Text {
-  @tracks.map((_, track) => track.describe(timeline)).join("\n")
+// A listing doesn't say which devices are bulbs, so the others follow those that scenes use.
+pub fn History.describe(self, timeline: Timeline, bulbs: Set<Hardware>) -> Text {
+  var used = List<Text>(), others = List<Text>()
+  for hardware, track in @tracks {
+    edit section = if bulbs.has(hardware) { used } else { others }
+    section.push(track.describe(timeline))
+  }
+
+  if not used.is_empty() { used.insert(0, "# Bulbs in your scenes\n") }
+  if not others.is_empty() { others.insert(0, "# Other devices\n") }
+  (used + others).join("\n")
 }

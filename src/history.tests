@@ -10,12 +10,16 @@ test "each move and each absence has a line" {
     [(1, 21), (1, 21)],
   ])
 
-  expect History(timeline).describe(timeline) == """
+  expect History(timeline).describe(timeline, Set.of([bulb(1)])) == """
+    # Bulbs in your scenes
+
     d0:73:d5:00:00:01
       2026-11-01 to 2026-11-02: 192.168.1.20
       2026-11-03: not listed
       2026-11-04: 192.168.1.20
       2026-11-05: 192.168.1.21
+
+    # Other devices
 
     d0:73:d5:00:00:02
       2026-11-02: 192.168.1.21

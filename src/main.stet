@@ -1,4 +1,4 @@
-// which-bulb LISTINGS --out FOLDER
+// which-bulb LISTINGS SCENES --out FOLDER
 //
 // This is the only module that uses files.
 import cli
@@ -6,16 +6,22 @@ import io
 import system
 import ./history { History }
 import ./listings { Listing }
+import ./repair
+import ./report { Report }
+import ./scenes { SceneFile }
 import ./stamps { Stamp }
 import ./timeline { Timeline }
 
-// Follows smart bulbs through a folder of dated router listings.
+// Follows smart bulbs through dated router listings, and corrects the addresses in a scene file.
 data Options {
   listings: cli.File,  // a folder of listings, with names such as router-2026-11-02_2130.txt
-  out: cli.File,       // where to write history.txt
+  scenes: cli.File,    // the scene file, which is left as it is
+  out: cli.File,       // where to write scenes.ini and history.txt
 }
 
-Options is cli.Cli { listings as "LISTINGS", out as "-o --out FOLDER" }
+Options is cli.Cli {
+  listings as "LISTINGS", scenes as "SCENES", out as "-o --out FOLDER"
+}
 
 // A run that's refused has written nothing.
 type Failure = refused(Text) | write_failed(Text)
@@ -32,7 +38,7 @@ fn read_listing(folder: Path, name: Str) -> Listing {
     fail Failure.refused("{name}: its date is in the future")
   }
 
-  contents = io.read("{folder}/{name}") catch e { fail Failure.refused(e.unquoted()) }
+  contents = io.read("{folder}/{name}")
   listing = Listing.parse(stamp, contents) catch e { fail Failure.refused("{name}: {e}") }
   for line_number in listing.skipped_lines {
     warn("{name}: line {line_number}: skipped, as it needs both an IPv4 and a hardware address")
@@ -42,39 +48,72 @@ fn read_listing(folder: Path, name: Str) -> Listing {
 }
 
 fn read_timeline(folder: Path) -> Timeline {
-  names = io.list_names(folder) catch e { fail Failure.refused(e.unquoted()) }
+  names = io.list_names(folder)
   listings = names.filter(name => not name.starts_with(".")).map(name => read_listing(folder, name))
   Timeline(listings) catch e { fail Failure.refused("{e}") }
 }
 
-fn run(options: Options) {
-  (folder, out) = (options.listings.path(), options.out.path())
-  is_among_listings = io.is_within(out, folder) catch e { fail Failure.refused(e.unquoted()) }
-  if is_among_listings {
+fn read_scenes(path: Path) -> SceneFile {
+  file = SceneFile.parse(io.read(path))
+  if file.entries.is_empty() {
+    fail Failure.refused("the scene file has no line such as \"bulb = 192.168.1.20\"")
+  }
+
+  file
+}
+
+// Each output is tested by its own path, since it may be a link to an input.
+fn refuse_to_overwrite_input(options: Options, output: Path) {
+  if io.is_within(output, options.listings.path()) {
     fail Failure.refused("--out must be outside the folder of listings")
   }
 
-  timeline = read_timeline(folder)
+  if io.is_same_file(output, options.scenes.path()) {
+    fail Failure.refused("that would write over the scene file, so choose another --out")
+  }
+}
+
+// Returns true if every entry now points at its bulb.
+fn run(options: Options) -> Bool {
+  out = options.out.path()
+  scenes_out: Path = "{out}/scenes.ini"
+  history_out: Path = "{out}/history.txt"
+  refuse_to_overwrite_input(options, scenes_out)
+  refuse_to_overwrite_input(options, history_out)
+
+  timeline = read_timeline(options.listings.path())
+  file = read_scenes(options.scenes.path())
+  history = History(timeline)
+  verdicts = repair.judge_all(timeline, file)
+  bulbs = Set.of(verdicts.filter_map(verdict => verdict.bulb()))
+
   {
     io.make_folders(out)
-    io.save("{out}/history.txt", History(timeline).describe(timeline))
+    io.save(history_out, history.describe(timeline, bulbs))
+    io.save(scenes_out, repair.corrected(file, verdicts))
+    io.write_stdout(Report { timeline, history, file }.describe(verdicts))
   } catch e {
     fail Failure.write_failed(e.unquoted())
   }
+
+  verdicts.all(verdict => verdict.is_settled())
 }
 
 fn warn(message: Str) { Log.line("which-bulb: {system.unquoted_line(message)}") }
 
+fn report_error(exit_code: u8, message: Str) -> u8 {
+  io.report(exit_code, "which-bulb: {system.unquoted_line(message)}")
+}
+
 fn main() -> u8 {
   options = cli.read<Options>("which-bulb") catch e { return cli.report(e) }
-  run(options) catch failure {
-    (exit_code, message) = match failure {
-      :refused(message) => (2, message)
-      :write_failed(message) => (3, message)
+  is_settled = run(options) catch e {
+    return match e {
+      io.Error(unreadable) => report_error(2, unreadable.unquoted())
+      Failure(:refused(message)) => report_error(2, message)
+      Failure(:write_failed(message)) => report_error(3, message)
     }
-
-    return io.report(u8(exit_code), "which-bulb: {system.unquoted_line(message)}")
   }
 
-  0
+  if is_settled { 0 } else { 1 }
 }

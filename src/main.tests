@@ -1,7 +1,7 @@
 // These tests run the real main on a simulated machine.
 import server/scenarios { CommandResult, read_file, run_command, write_file }
 
-const command = "listings --out fixed"
+const command = "listings scenes.ini --out fixed"
 
 const before_restart = """
   192.168.1.20  d0:73:d5:00:00:01  Bedside
@@ -13,12 +13,24 @@ const after_restart = """
   192.168.1.20  d0:73:d5:00:00:02  Kitchen
   """
 
+fn bedtime(bedside: Int, kitchen: Int) -> Text {
+  """
+    [Bedtime]
+    saved = 2020-11-02
+    bulb = 192.168.1.{bedside} warm 20%
+    bulb = 192.168.1.{kitchen} off
+
+    """
+}
+
 fn in_flat(scene: fn()) {
+  scenes = bedtime(20, 21)
   files: List<(Str, [u8])> = [
     ("listings/2020-11-01.txt", before_restart),
     ("listings/2020-11-03.txt", before_restart),
     ("listings/2020-11-09.txt", after_restart),
     ("listings/.DS_Store", "\0"),
+    ("scenes.ini", scenes),
   ]
 
   scenarios.run(main, autostart: false, files: files, scene)
@@ -29,10 +41,22 @@ fn expect_refusal(arguments: Str, message: Str) {
   expect read_file("fixed/history.txt") is none
 }
 
-test "it writes a history" with scenarios {
+test "a swap is corrected, and each bulb gets a history" with scenarios {
   in_flat(() => {
-    expect run_command(command) == CommandResult {}
+    expect run_command(command) == CommandResult {
+      stdout: """
+        Bedtime, line 3: 192.168.1.20 is now 192.168.1.21, for Bedside (d0:73:d5:00:00:01)
+        Bedtime, line 4: 192.168.1.21 is now 192.168.1.20, for Kitchen (d0:73:d5:00:00:02)
+        2 corrected, 0 already right, 0 left alone
+
+        """,
+    }
+
+    expect read_file("fixed/scenes.ini") == bedtime(21, 20)
+    expect read_file("scenes.ini") == bedtime(20, 21)
     expect read_file("fixed/history.txt") == """
+      # Bulbs in your scenes
+
       Bedside (d0:73:d5:00:00:01)
         2020-11-01 to 2020-11-03: 192.168.1.20
         2020-11-09: 192.168.1.21
@@ -78,6 +102,43 @@ test "a skipped line gets a warning" with scenarios {
 
 test "nothing is written among the listings" with scenarios {
   in_flat(() => {
-    expect_refusal("listings --out listings", "--out must be outside the folder of listings")
+    expect_refusal(
+      "listings scenes.ini --out listings",
+      "--out must be outside the folder of listings",
+    )
+  })
+}
+
+test "the scene file isn't written over" with scenarios {
+  in_flat(() => {
+    expect_refusal(
+      "listings scenes.ini --out .",
+      "that would write over the scene file, so choose another --out",
+    )
+
+    expect read_file("scenes.ini") == bedtime(20, 21)
+  })
+}
+
+test "a scene file that's missing or in another format is refused" with scenarios {
+  in_flat(() => {
+    expect_refusal("listings other --out fixed", "other: no such file or folder")
+    write_file("scenes.ini", `{"ip": "192.168.1.20"}`)
+    expect_refusal(command, `the scene file has no line such as "bulb = 192.168.1.20"`)
+  })
+}
+
+test "an entry that's left alone gives exit code 1" with scenarios {
+  in_flat(() => {
+    write_file("scenes.ini", bedtime(20, 99))
+    expect run_command(command).exit_code == 1
+    expect read_file("fixed/scenes.ini") == bedtime(21, 99)
+  })
+}
+
+test "a failure to write gives exit code 3" with scenarios {
+  in_flat(() => {
+    write_file("fixed/scenes.ini/in the way", "")
+    expect run_command(command).exit_code == 3
   })
 }

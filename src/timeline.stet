@@ -86,7 +86,7 @@ fn disputes(listing: Listing, ip: Ip, bulb: Hardware) -> Bool {
 
 // Returns the positions of the nearest listings on each side of the moment that have the address.
 // A bulb that's switched off at the wall isn't listed, so these may not be the nearest of all.
-fn Timeline.witnesses(self, ip: Ip, when: Stamp) -> (Size?, Size?) {
+pub fn Timeline.witnesses(self, ip: Ip, when: Stamp) -> (Size?, Size?) {
   (
     @listings.find_last_where(
       listing => listing.stamp.is_surely_by(when) and holder(listing, ip) is not none
@@ -118,6 +118,20 @@ pub fn Timeline.identify(self, ip: Ip, when: Stamp) -> Hardware? {
   if @listings[first..last + 1].any(listing => disputes(listing, ip, bulb)) { return none }
   prove attest(@listings, first, last, ip, when, bulb)
   bulb
+}
+
+// For when `identify` has no answer. Returns each device that the listings around that moment have
+// at the address, with the date of the first such listing.
+pub fn Timeline.suspects(self, ip: Ip, when: Stamp) -> Map<Hardware, Stamp> {
+  (first, last) = @witnesses(ip, when)
+  var suspects = Map<Hardware, Stamp>()
+  for listing in @listings[(first else 0)..(last else @listings.size - 1) + 1] {
+    for device in listing.devices {
+      if device.ip == ip { _ = suspects.get_or_insert(device.hardware, listing.stamp) }
+    }
+  }
+
+  suspects
 }
 
 // A bulb's place is unclear if it's listed at two addresses, or shares one with another device.

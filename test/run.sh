@@ -19,11 +19,27 @@ expect_text() {
 }
 
 mkdir listings
-echo '192.168.1.20 d0:73:d5:00:00:01 Bedside' > listings/2026-11-01.txt
-expect_exit 0 "$PROGRAM" listings --out fixed
-expect_text fixed/history.txt '2026-11-01: 192.168.1.20'
+printf '192.168.1.9 d0:73:d5:00:00:01\n192.168.1.10 d0:73:d5:00:00:02\n' > listings/2026-11-01.txt
+cp listings/2026-11-01.txt listings/2026-11-03.txt
+printf '192.168.1.10 d0:73:d5:00:00:01\n192.168.1.9 d0:73:d5:00:00:02\n' > listings/2026-11-09.txt
+scene='[K\374che]\r\nsaved=2026-11-02\r\nbulb=%s on # was 192.168.1.9\r\nbulb=%s off'
+printf "$scene" 192.168.1.9 192.168.1.10 > scenes.ini
+printf "$scene" 192.168.1.10 192.168.1.9 > expected
 
-expect_exit 2 "$PROGRAM" missing --out fixed
+expect_exit 0 "$PROGRAM" listings scenes.ini --out fixed
+cmp expected fixed/scenes.ini
+expect_text fixed/history.txt '2026-11-09: 192.168.1.10'
+
+# An output that's a link to an input isn't written through.
+mkdir linked
+for input in scenes.ini listings/2026-11-01.txt; do
+  cp "$input" kept
+  ln -sf "../$input" linked/history.txt
+  expect_exit 2 "$PROGRAM" listings scenes.ini --out linked
+  cmp kept "$input"
+done
+
+expect_exit 2 "$PROGRAM" missing scenes.ini --out fixed
 expect_text err 'no such file or folder'
 
 expect_exit 0 "$PROGRAM" --help

@@ -1,0 +1,68 @@
+// Tells the user what was corrected, and why the rest was left alone.
+import printf
+import ./addresses { Hardware, Ip }
+import ./history { History }
+import ./repair { Verdict }
+import ./scenes { Entry, SceneFile }
+import ./stamps { Stamp }
+import ./timeline { Timeline }
+
+pub data Report { timeline: read Timeline, history: read History, file: read SceneFile }
+
+pub fn Report.describe(self, verdicts: [Verdict]) -> Text {
+  var text = ""
+  for at, entry in @file.entries {
+    outcome = @outcome(verdicts[at]) else continue
+    text.add("{@label(entry)} {outcome}\n")
+    for hint in @hints(verdicts[at]) { text.add("  {hint}\n") }
+  }
+
+  moved = verdicts.count(verdict => verdict is :moved(_, _))
+  right = verdicts.count(verdict => verdict is :right(_))
+  text + "{moved} corrected, {right} already right, {verdicts.size - moved - right} left alone\n"
+}
+
+fn Report.label(self, entry: Entry) -> Text {
+  name = @file.scenes[entry.scene].name
+  scene = if name.is_empty() { "" } else { "{name}, " }
+  word = if entry.ip is some(ip) { "{ip}" } else { "\"{@file.word(entry).utf8_lossy()}\"" }
+  printf.replace_control_chars("{scene}line {entry.line_number}: {word}")
+}
+
+// Returns none if there's nothing to tell.
+fn Report.outcome(self, verdict: Verdict) -> Text? {
+  reason: Text = match verdict {
+    :right(_) => return none
+    :moved(bulb, to) => return "is now {to}, for {@history.tracks[bulb]}"
+    :vanished(bulb) | :unclear(bulb) => "{@history.tracks[bulb]} {@whereabouts(bulb)}"
+    :unidentified(ip, saved) => @doubt(ip, saved)
+    :undated => "its scene needs one line such as \"saved = 2026-11-02 21:30\""
+    :not_an_address => "it isn't an IPv4 address"
+  }
+
+  "is left alone: {reason}"
+}
+
+fn Report.whereabouts(self, bulb: Hardware) -> Text {
+  match @timeline.locate(bulb) {
+    :at(ip) => "is now at {ip}"
+    :vanished => "isn't in the newest listing"
+    :unclear => "has two addresses in the newest listing, or shares one"
+  }
+}
+
+fn Report.doubt(self, ip: Ip, saved: Stamp) -> Text {
+  match @timeline.witnesses(ip, saved) {
+    (some(_), some(_)) => "the listings around {saved} disagree"
+    (none, some(_)) => "no listing from before {saved} has it"
+    (some(_), none) => "no listing from after {saved} has it"
+    (none, none) => "no listing from before or after {saved} has it"
+  }
+}
+
+fn Report.hints(self, verdict: Verdict) -> List<Text> {
+  :unidentified(ip, saved) = verdict else return []
+  @timeline.suspects(ip, saved).map((bulb, stamp) => {
+    "on {stamp} it was {@history.tracks[bulb]}, which {@whereabouts(bulb)}"
+  })
+}
