@@ -28,3 +28,6 @@ pub Hardware is Shown {
 // Routers list these in place of an address that they don't know.
 pub fn Ip.is_placeholder(self) -> Bool { @bits == 0 or @bits == 0xffff_ffff }
 pub fn Hardware.is_placeholder(self) -> Bool { @bits == 0 or @bits == 0xffff_ffff_ffff }
+
+// The first three bytes are assigned to the device's maker.
+pub fn Hardware.maker(self) -> Int { @bits >> 24 }

@@ -142,3 +142,24 @@ test "a failure to write gives exit code 3" with scenarios {
     expect run_command(command).exit_code == 3
   })
 }
+
+test "a replacement is suggested, and not applied" with scenarios {
+  in_flat(() => {
+    write_file(
+      "listings/2020-11-09.txt",
+      "192.168.1.30 d0:73:d5:00:00:03 Bedside\n192.168.1.21 d0:73:d5:00:00:02 Kitchen",
+    )
+
+    expect run_command(command) == CommandResult {
+      exit_code: 1,
+      stdout: """
+        Bedtime, line 3: 192.168.1.20 is left alone: Bedside (d0:73:d5:00:00:01) isn't in the newest listing
+          perhaps replaced by Bedside (d0:73:d5:00:00:03) at 192.168.1.30: the same name, the same maker
+        0 corrected, 1 already right, 1 left alone
+
+        """,
+    }
+
+    expect read_file("fixed/scenes.ini") == bedtime(20, 21)
+  })
+}

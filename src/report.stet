@@ -3,6 +3,7 @@ import printf
 import ./addresses { Hardware, Ip }
 import ./history { History }
 import ./repair { Verdict }
+import ./replacements
 import ./scenes { Entry, SceneFile }
 import ./stamps { Stamp }
 import ./timeline { Timeline }
@@ -61,8 +62,14 @@ fn Report.doubt(self, ip: Ip, saved: Stamp) -> Text {
 }
 
 fn Report.hints(self, verdict: Verdict) -> List<Text> {
-  :unidentified(ip, saved) = verdict else return []
-  @timeline.suspects(ip, saved).map((bulb, stamp) => {
-    "on {stamp} it was {@history.tracks[bulb]}, which {@whereabouts(bulb)}"
-  })
+  match verdict {
+    :vanished(bulb) => replacements.suggest(@timeline, @history, bulb).map(found => {
+      clues = found.clues.map(clue => clue.description).join(", ")
+      "perhaps replaced by {@history.tracks[found.hardware]} at {found.ip}: {clues}"
+    })
+    :unidentified(ip, saved) => @timeline.suspects(ip, saved).map((bulb, stamp) => {
+      "on {stamp} it was {@history.tracks[bulb]}, which {@whereabouts(bulb)}"
+    })
+    else => []
+  }
 }

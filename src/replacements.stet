@@ -1,0 +1,47 @@
+// Guesses which new device took the place of a bulb that has vanished. A guess is only ever shown.
+import ./addresses { Hardware, Ip }
+import ./history { History, Track }
+import ./timeline { Timeline }
+
+// A clue outweighs all of those below it together.
+pub table Clue | weight: Int | description: Str {
+  name         | 4           | "the same name"
+  maker        | 2           | "the same maker"
+  address      | 1           | "its old address"
+}
+
+pub data Suggestion { hardware: Hardware, ip: Ip, clues: List<Clue> }
+
+// Returns the likeliest first.
+pub fn suggest(timeline: Timeline, history: History, vanished: Hardware) -> List<Suggestion> {
+  gone = history.tracks[vanished]
+  last_stay = gone.stays[gone.stays.size - 1]
+
+  // A name that other devices had too, such as "unknown", says nothing about this one.
+  has_own_name = gone.name is not none and timeline.listings[last_stay.last].devices.all(device => {
+    device.hardware == vanished or device.name != gone.name
+  })
+
+  var suggestions = List<Suggestion>()
+  for hardware, track in history.tracks {
+    if not arrived_in_place_of(track, gone) { continue }
+    :at(ip) = timeline.locate(hardware) else continue
+
+    var clues = List<Clue>()
+    if has_own_name and track.name == gone.name { clues.push(:name) }
+    if hardware.maker() == vanished.maker() { clues.push(:maker) }
+
+    // The router may give a free address to any phone, so that can only add to another clue.
+    if clues.is_empty() { continue }
+    if last_stay.ips.has(ip) { clues.push(:address) }
+    suggestions.push(Suggestion { hardware, ip, clues })
+  }
+
+  suggestions.sorted_by(suggestion => -suggestion.clues.sum(clue => clue.weight))
+}
+
+// The two may share one listing, since a router goes on listing a device until its lease ends.
+fn arrived_in_place_of(newcomer: Track, gone: Track) -> Bool {
+  arrival = newcomer.stays[0].first
+  arrival > gone.stays[0].first and arrival >= gone.stays[gone.stays.size - 1].last
+}
