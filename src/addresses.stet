@@ -1,8 +1,11 @@
 // A device's two addresses: the one that the router lends it, and the one that it's made with.
+import json { Json }
 import ./glibc { Bits48, Glibc }
 
 // An IPv4 address, which may pass from one device to another.
 pub data Ip { bits: u32 }
+
+pub Ip is Json
 
 // A hardware (MAC) address, which stays with its device.
 pub data Hardware { bits: Bits48 }

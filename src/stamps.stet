@@ -65,6 +65,10 @@ pub fn Stamp.latest(self) -> Int {
   @date.day_number() * ms_per_day + (@time?.ms_since_midnight() else ms_per_day - 1)
 }
 
+pub Stamp is FromText {
+  fn read(text: Str) -> Stamp? { Stamp.parse(text) }
+}
+
 pub Stamp is Shown {
   fn text(self) -> Text {
     clock = @time else return "{@date}"

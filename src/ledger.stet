@@ -1,0 +1,113 @@
+// Remembers each version of a scene that a run has read or written.
+//
+// A corrected scene keeps its saved date, but has addresses from later. Looking those up at that
+// date would name the wrong bulbs, and undo a swap. So the ledger keeps the addresses that the
+// scene had at first, and every run identifies bulbs from those.
+import codec
+import json { Json }
+import sha256
+import ./addresses { Ip }
+import ./scenes { Entry, SceneFile }
+import ./stamps { Stamp }
+
+// `original` is the address that the entry had when its scene was saved, or none if that's unknown.
+pub data Slot { address: Ip?, original: Ip? }
+
+pub data Version {
+  name: Text,
+  saved: Stamp,
+  settings: Text,  // A hash, which tells a swap of addresses from a swap of whole lines.
+  slots: List<Slot>,
+  as_of: Stamp,  // The newest listing when this version was first met.
+}
+
+pub data Ledger { versions: List<Version> = [] }
+
+pub Ledger is Json { is_saved = true }
+
+fn hash_settings(entries: [Entry]) -> Text {
+  codec.hex(sha256.sha256(entries.flat_map(entry => concat([entry.settings, "\n"]))))
+}
+
+fn Version.reads_as(self, name: Str, settings: Str, addresses: [Ip?]) -> Bool {
+  @name == name and @settings == settings and @slots.map(slot => slot.address) == addresses
+}
+
+// Whether a scene with this name and date could have been made by editing this version. A scene
+// that's been saved again since the version was written makes a fresh start.
+fn Version.may_precede(self, name: Str, saved: Stamp) -> Bool {
+  @saved == saved or (@name == name and saved.latest() < @as_of.earliest())
+}
+
+// Returns the address that each entry had when its scene was saved, if that's known.
+pub fn Ledger.originals(self, file: SceneFile) -> List<Ip?> {
+  var originals = List<Ip?>()
+  for entries in file.entries.chunks_by(entry => entry.scene) {
+    scene = file.scenes[entries[0].scene]
+    if scene.saved is some(saved) {
+      originals.append(@scene_originals(scene.name, saved, entries))
+    } else {
+      originals.grow_by(entries.size, none)
+    }
+  }
+
+  originals
+}
+
+fn Ledger.scene_originals(self, name: Str, saved: Stamp, entries: [Entry]) -> List<Ip?> {
+  (settings, addresses) = (hash_settings(entries), entries.map(entry => entry.ip))
+  relatives = @versions.filter(version => version.may_precede(name, saved))
+  twins = relatives.filter(version => version.reads_as(name, settings, addresses))
+  if twins.first_where(twin => twin.saved == saved) is some(known) {
+    return known.slots.map(slot => slot.original)
+  }
+
+  // The scene is new, or has been edited. If only its date was, it's clear what it was made from.
+  sources = if twins.is_empty() { relatives } else { twins }
+  addresses.map(address => if is_original(address, name, saved, sources) { address } else { none })
+}
+
+// An address isn't from the saved date if a repair may have put it there, or if it has been added
+// to the scene by hand.
+fn is_original(address: Ip?, name: Str, saved: Stamp, sources: [Version]) -> Bool {
+  may_be_repaired = sources.any(version => {
+    version.slots.any(slot => slot.address == address and slot.original != address)
+  })
+
+  earlier = sources.filter(version => version.name == name and version.saved == saved)
+  was_added = not earlier.is_empty()
+    and earlier.all(version => version.slots.all(slot => slot.address != address))
+
+  not may_be_repaired and not was_added
+}
+
+// Records the file's scenes as they are with these slots, one for each entry.
+pub fn Ledger.remember(edit self, file: SceneFile, slots: [Slot], as_of: Stamp) {
+  require slots.size == file.entries.size
+
+  var done = 0
+  for entries in file.entries.chunks_by(entry => entry.scene) {
+    scene = file.scenes[entries[0].scene]
+    if scene.saved is some(saved) {
+      settings = hash_settings(entries)
+      @add(Version {
+        name: scene.name,
+        saved,
+        settings,
+        slots: slots[done..done + entries.size],
+        as_of,
+      })
+    }
+
+    done += entries.size
+  }
+}
+
+fn Ledger.add(edit self, take new: Version) {
+  addresses = new.slots.map(slot => slot.address)
+  found = @versions.find_where(version => {
+    version.saved == new.saved and version.reads_as(new.name, new.settings, addresses)
+  })
+
+  if found is some(at) { @versions[at].slots = new.slots } else { @versions.push(new) }
+}

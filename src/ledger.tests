@@ -1,0 +1,64 @@
+import ./samples { ip, stamp }
+
+const original =
+  "[Bed]\nsaved=2026-11-02\nbulb=192.168.1.20 on\nbulb=192.168.1.21 off\nbulb=192.168.1.22 dim"
+
+const repaired =
+  "[Bed]\nsaved=2026-11-02\nbulb=192.168.1.21 on\nbulb=192.168.1.20 off\nbulb=192.168.1.22 dim"
+
+fn slots(addresses: [u8]) -> List<Slot> {
+  List.filled_by(3, at => Slot { address: ip(addresses[at]), original: ip(u8(20 + at)) })
+}
+
+fn after_swap() -> Ledger {
+  var ledger = Ledger {}
+  ledger.remember(SceneFile.parse(original), slots([20, 21, 22]), stamp("2026-11-09 08:00"))
+  ledger.remember(SceneFile.parse(original), slots([21, 20, 22]), stamp("2026-11-09 08:00"))
+  ledger
+}
+
+fn originals(text: Str) -> List<Ip?> { after_swap().originals(SceneFile.parse(text)) }
+
+test "a scene that's never been met is taken as it's written" {
+  expect Ledger {}.originals(SceneFile.parse(repaired)) == [ip(21), ip(20), ip(22)]
+  expect originals("[Wake]\nsaved=2026-11-03\nbulb=192.168.1.21") == [ip(21)]
+}
+
+test "both versions lead back to the original, whatever else is in the file" {
+  text = each(original, repaired, "# note\r\n" + repaired.replace("\n", " \r\n"))
+  expect originals(text) == [ip(20), ip(21), ip(22)]
+}
+
+test "after an edit, an address that a repair may have written is unknown" {
+  text = each(
+    repaired.replace("off", "warm"),
+    repaired.replace("Bed", "Night"),
+    repaired.replace("2026-11-02", "2026-11-01"),
+    "[Bed]\nsaved=2026-11-02\nbulb=192.168.1.20 off\nbulb=192.168.1.21 on\nbulb=192.168.1.22 dim",
+  )
+
+  expect originals(text) == [none, none, ip(22)]
+}
+
+test "so is one that was put in by hand" {
+  expect originals(repaired.replace("1.22", "1.30")) == [none, none, none]
+}
+
+test "the date of the original can be corrected" {
+  expect originals(original.replace("2026-11-02", "2026-11-01")) == [ip(20), ip(21), ip(22)]
+}
+
+test "a scene that's saved again makes a fresh start" {
+  date = each("2026-11-09 08:00", "2026-11-09", "2026-11-10")
+  expect originals(repaired.replace("2026-11-02", date)) == [ip(21), ip(20), ip(22)]
+}
+
+test "a version is kept once" {
+  var ledger = after_swap()
+  ledger.remember(SceneFile.parse(repaired), slots([21, 20, 22]), stamp("2026-12-01"))
+  expect ledger == after_swap()
+}
+
+test "it reads back from JSON" {
+  expect json.decode_saved<Ledger>(json.encode(after_swap())) == after_swap()
+}
