@@ -3,10 +3,12 @@
 // This is the only module that uses files.
 import cli
 import io
+import json
 import system
 import ./history { History }
+import ./ledger { Ledger }
 import ./listings { Listing }
-import ./repair
+import ./repair { Verdict }
 import ./report { Report }
 import ./scenes { SceneFile }
 import ./stamps { Stamp }
@@ -25,6 +27,9 @@ Options is cli.Cli {
 
 // A run that's refused has written nothing.
 type Failure = refused(Text) | write_failed(Text)
+
+// The ledger is kept among the listings, so that it's found wherever the scene file is copied to.
+const ledger_name = "repairs.json"
 
 // No time zone is further ahead of UTC than this.
 const max_zone_offset = 14h
@@ -48,8 +53,8 @@ fn read_listing(folder: Path, name: Str) -> Listing {
 }
 
 fn read_timeline(folder: Path) -> Timeline {
-  names = io.list_names(folder)
-  listings = names.filter(name => not name.starts_with(".")).map(name => read_listing(folder, name))
+  names = io.list_names(folder).filter(name => not name.starts_with(".") and name != ledger_name)
+  listings = names.map(name => read_listing(folder, name))
   Timeline(listings) catch e { fail Failure.refused("{e}") }
 }
 
@@ -60,6 +65,23 @@ fn read_scenes(path: Path) -> SceneFile {
   }
 
   file
+}
+
+fn read_ledger(path: Path) -> Ledger {
+  contents = io.read(path) catch io.Error { reason: :missing, .. } { return Ledger {} }
+  json.decode_saved<Ledger>(contents) catch e {
+    fail Failure.refused("{ledger_name} is damaged: {e}")
+  }
+}
+
+fn save_ledger(path: Path, ledger: Ledger) {
+  claim if succeeds { io.save returned _ }
+
+  io.save(path, json.encode(ledger))
+}
+
+fn save_scenes(path: Path, file: SceneFile, verdicts: [Verdict]) {
+  io.save(path, repair.corrected(file, verdicts))
 }
 
 // Each output is tested by its own path, since it may be a link to an input.
@@ -75,22 +97,29 @@ fn refuse_to_overwrite_input(options: Options, output: Path) {
 
 // Returns true if every entry now points at its bulb.
 fn run(options: Options) -> Bool {
-  out = options.out.path()
+  // However a run ends, there are no corrected scenes that the ledger doesn't know of.
+  claim before save_scenes(_, _, _) { save_ledger returned _ }
+
+  (folder, out) = (options.listings.path(), options.out.path())
+  ledger_path: Path = "{folder}/{ledger_name}"
   scenes_out: Path = "{out}/scenes.ini"
   history_out: Path = "{out}/history.txt"
   refuse_to_overwrite_input(options, scenes_out)
   refuse_to_overwrite_input(options, history_out)
 
-  timeline = read_timeline(options.listings.path())
+  _lock = io.lock("{folder}/")  // Runs take turns, so that neither loses the other's record.
+  timeline = read_timeline(folder)
   file = read_scenes(options.scenes.path())
   history = History(timeline)
-  verdicts = repair.judge_all(timeline, file)
+  var ledger = read_ledger(ledger_path)
+  verdicts = repair.plan(timeline, file, edit ledger)
   bulbs = Set.of(verdicts.filter_map(verdict => verdict.bulb()))
 
   {
+    save_ledger(ledger_path, ledger)
     io.make_folders(out)
     io.save(history_out, history.describe(timeline, bulbs))
-    io.save(scenes_out, repair.corrected(file, verdicts))
+    save_scenes(scenes_out, file, verdicts)
     io.write_stdout(Report { timeline, history, file }.describe(verdicts))
   } catch e {
     fail Failure.write_failed(e.unquoted())

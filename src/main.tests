@@ -1,5 +1,7 @@
 // These tests run the real main on a simulated machine.
-import server/scenarios { CommandResult, read_file, run_command, write_file }
+import server/scenarios {
+  CommandResult, check_all_or_nothing, check_concurrent, read_file, run_command, write_file,
+}
 
 const command = "listings scenes.ini --out fixed"
 
@@ -162,4 +164,51 @@ test "a replacement is suggested, and not applied" with scenarios {
 
     expect read_file("fixed/scenes.ini") == bedtime(20, 21)
   })
+}
+
+test "a corrected file stays correct, and follows the next restart" with scenarios {
+  in_flat(() => {
+    _ = run_command(command)
+    expect run_command("listings fixed/scenes.ini --out again")
+      == CommandResult { stdout: "0 corrected, 2 already right, 0 left alone\n" }
+    expect read_file("again/scenes.ini") == bedtime(21, 20)
+
+    write_file("listings/2020-11-20.txt", after_restart.replace("1.21", "1.40"))
+    expect run_command("listings {each("scenes.ini", "again/scenes.ini")} --out fixed").exit_code
+      == 0
+    expect read_file("fixed/scenes.ini") == bedtime(40, 20)
+  })
+}
+
+test "a corrected scene that's edited isn't swapped back" with scenarios {
+  in_flat(() => {
+    _ = run_command(command)
+    edited = bedtime(21, 20).replace("20%", "30%")
+    write_file("scenes.ini", edited)
+    for _ in 0..2 {
+      expect run_command(command).stdout.contains("has been edited since an earlier run")
+      expect read_file("fixed/scenes.ini") == edited
+    }
+  })
+}
+
+test "a damaged ledger stops the run, and is kept" with scenarios {
+  in_flat(() => {
+    write_file("listings/repairs.json", "[")
+    result = run_command(command)
+    expect result.exit_code == 2 and result.stderr.contains("repairs.json is damaged")
+    expect read_file("listings/repairs.json") == "[" and read_file("fixed/scenes.ini") is none
+  })
+}
+
+test "two runs at once act as if one ran after the other" with scenarios {
+  in_flat(() => {
+    write_file("other.ini", bedtime(21, 20).replace("Bedtime", "Cooking"))
+    check_concurrent(command, "listings other.ini --out {each("fixed", "elsewhere")}")
+  })
+}
+
+// The second command would swap the bulbs back if the scenes were saved and the ledger wasn't.
+test "whatever fails, the scenes are either missing or corrected for good" with scenarios {
+  in_flat(() => check_all_or_nothing(command, reads: ["listings fixed/scenes.ini --out again"]))
 }

@@ -1,7 +1,8 @@
 // Decides what becomes of each entry in a scene file.
 import ./addresses { Hardware, Ip }
+import ./ledger { Ledger, Slot }
 import ./listings { Listing }
-import ./scenes { Entry, SceneFile }
+import ./scenes { SceneFile }
 import ./stamps { Stamp }
 import ./timeline { Timeline, allows, shows, surely_held }
 
@@ -12,6 +13,7 @@ pub type Verdict =
   | vanished(Hardware)
   | unclear(Hardware)  // The newest listing doesn't give it one address of its own.
   | unidentified(Ip, Stamp)
+  | edited  // The ledger can't say what its address was when its scene was saved.
   | undated
   | not_an_address
 
@@ -20,32 +22,35 @@ spec fn is_now_at(listings: [Listing], bulb: Hardware, ip: Ip) -> Bool {
   listings.last() is some(newest) and shows(newest, ip, bulb) and allows(newest, ip, bulb)
 }
 
-// `written` is the entry's address, and `saved` is its scene's date.
-fn judge(timeline: Timeline, written: Ip?, saved: Stamp?) -> Verdict {
+// `saved` is the date of the entry's scene.
+fn judge(timeline: Timeline, slot: Slot, saved: Stamp?) -> Verdict {
   // An entry moves exactly when its bulb is beyond doubt, and is now somewhere else.
   claim every bulb: Hardware {
     every to: Ip {
       (result == :moved(bulb, to))
-        == (written is some(ip)
+        == (slot.address is some(written)
+          and to != written
+          and slot.original is some(original)
           and saved is some(when)
-          and to != ip
-          and surely_held(timeline.listings, ip, when, bulb)
+          and surely_held(timeline.listings, original, when, bulb)
           and is_now_at(timeline.listings, bulb, to))
     }
   }
 
   claim if result is :right(bulb) {
-    written is some(ip)
+    slot.address is some(written)
+      and slot.original is some(original)
       and saved is some(when)
-      and surely_held(timeline.listings, ip, when, bulb)
-      and is_now_at(timeline.listings, bulb, ip)
+      and surely_held(timeline.listings, original, when, bulb)
+      and is_now_at(timeline.listings, bulb, written)
   }
 
-  ip = written else return :not_an_address
+  written = slot.address else return :not_an_address
   when = saved else return :undated
-  bulb = timeline.identify(ip, when) else return :unidentified(ip, when)
+  original = slot.original else return :edited
+  bulb = timeline.identify(original, when) else return :unidentified(original, when)
   match timeline.locate(bulb) {
-    :at(now) => if now == ip { :right(bulb) } else { :moved(bulb, now) }
+    :at(now) => if now == written { :right(bulb) } else { :moved(bulb, now) }
     :vanished => :vanished(bulb)
     :unclear => :unclear(bulb)
   }
@@ -63,14 +68,14 @@ pub proof fn a_swap_is_corrected(
   require surely_held(timeline.listings, here, when, one), is_now_at(timeline.listings, one, there)
   require surely_held(timeline.listings, there, when, other),
     is_now_at(timeline.listings, other, here)
-  claim judge(timeline, here, when) == :moved(one, there)
-  claim judge(timeline, there, when) == :moved(other, here)
+  claim judge(timeline, Slot { address: here, original: here }, when) == :moved(one, there)
+  claim judge(timeline, Slot { address: there, original: there }, when) == :moved(other, here)
 }
 
 pub proof fn two_bulbs_never_get_one_address(
   timeline: Timeline,
-  one: (Ip, Stamp),
-  other: (Ip, Stamp),
+  one: (Slot, Stamp),
+  other: (Slot, Stamp),
 ) {
   claim if judge(timeline, one.0, one.1) is :moved(bulb, to)
       and judge(timeline, other.0, other.1) is :moved(other_bulb, other_to) {
@@ -87,18 +92,40 @@ pub fn Verdict.is_settled(self) -> Bool { self is :right(_) | :moved(_, _) }
 pub fn Verdict.bulb(self) -> Hardware? {
   match self {
     :right(bulb) | :moved(bulb, _) | :vanished(bulb) | :unclear(bulb) => bulb
-    :unidentified(_, _) | :undated | :not_an_address => none
+    :unidentified(_, _) | :edited | :undated | :not_an_address => none
   }
 }
 
-// Returns a verdict for each entry. Each is judged by itself, from the file as it was read.
-pub fn judge_all(timeline: Timeline, file: SceneFile) -> List<Verdict> {
+// Each entry is judged by itself, from the file as it was read.
+fn judge_all(timeline: Timeline, file: SceneFile, slots: [Slot]) -> List<Verdict> {
+  require slots.size == file.entries.size
   claim result.size == file.entries.size
   claim every at, entry in file.entries {
-    result[at] == judge(timeline, entry.ip, file.scenes[entry.scene].saved)
+    result[at] == judge(timeline, slots[at], file.scenes[entry.scene].saved)
   }
 
-  file.entries.map(entry => judge(timeline, entry.ip, file.scenes[entry.scene].saved))
+  List.filled_by(
+    slots.size,
+    at => judge(timeline, slots[at], file.scenes[file.entries[at].scene].saved),
+  )
+}
+
+// Returns a verdict for each entry, and adds the scenes to the ledger as they are and as they'll
+// be.
+pub fn plan(timeline: Timeline, file: SceneFile, edit ledger: Ledger) -> List<Verdict> {
+  originals = ledger.originals(file)
+  var slots = List.filled_by(originals.size, at => {
+    Slot { address: file.entries[at].ip, original: originals[at] }
+  })
+
+  verdicts = judge_all(timeline, file, slots)
+  ledger.remember(file, slots, timeline.newest().stamp)
+  for at, verdict in verdicts {
+    if verdict is :moved(_, to) { slots[at].address = to }
+  }
+
+  ledger.remember(file, slots, timeline.newest().stamp)
+  verdicts
 }
 
 pub fn corrected(file: SceneFile, verdicts: [Verdict]) -> List<u8> {

@@ -1,10 +1,15 @@
 import ./samples { bulb, daily, ip, stamp }
 
+fn first_plan(timeline: Timeline, file: SceneFile) -> List<Verdict> {
+  var ledger = Ledger {}
+  plan(timeline, file, edit ledger)
+}
+
 // The scene is saved on the second day, between two listings that are the same.
 fn repair(then: List<(u8, u8)>, now: List<(u8, u8)>, lines: Str) -> (List<Verdict>, Text) {
   heading = "saved = 2026-11-02\n"
   file = SceneFile.parse(heading + lines)
-  verdicts = judge_all(daily([then, then, then, now]), file)
+  verdicts = first_plan(daily([then, then, then, now]), file)
   (verdicts, corrected(file, verdicts).utf8_lossy().trim_prefix(heading))
 }
 
@@ -53,5 +58,5 @@ test "one address means different bulbs in scenes from different days" {
     "[A]\nsaved=2026-11-02\nbulb=192.168.1.20\n[B]\nsaved=2026-11-05\nbulb=192.168.1.20"
   )
 
-  expect judge_all(timeline, file) == [:moved(bulb(1), ip(31)), :moved(bulb(2), ip(32))]
+  expect first_plan(timeline, file) == [:moved(bulb(1), ip(31)), :moved(bulb(2), ip(32))]
 }

@@ -1,10 +1,12 @@
+import ./ledger { Ledger }
 import ./repair
 import ./samples { daily }
 
 fn report(timeline: Timeline, scenes: Str) -> Text {
   file = SceneFile.parse(scenes)
   history = History(timeline)
-  Report { timeline, history, file }.describe(repair.judge_all(timeline, file))
+  var ledger = Ledger {}
+  Report { timeline, history, file }.describe(repair.plan(timeline, file, edit ledger))
 }
 
 test "each entry that's left alone has a reason" {
