@@ -1,0 +1,37 @@
+#!/bin/sh
+# Repairs 1,000 scenes from ten years of daily listings of 250 devices, whose addresses all move
+# along by one every 30 days. It runs in an empty folder.
+set -eu
+
+mkdir listings
+seq 0 3649 | sed 's/.*/2015-01-01 + & days/' | date -u -f - +%F > dates
+awk '
+  function address(device, day) { return "192.168.1." (2 + (device + int(day / 30)) % 250) }
+  {
+    date[NR - 1] = $0
+    file = "listings/" $0 ".txt"
+    for (device = 0; device < 250; device++)
+      printf "%s d0:73:d5:00:00:%02x lamp-%d\n", address(device, NR - 1), device, device > file
+    close(file)
+  }
+  END {
+    for (scene = 0; scene < 1000; scene++) {
+      day = (scene % 120) * 30 + 1 + scene % 28
+      heading = "[Scene " scene "]\nsaved = " date[day]
+      print heading > "scenes.ini"
+      print heading > "expected"
+      for (device = scene % 240; device < scene % 240 + 10; device++) {
+        print "bulb = " address(device, day) " on" > "scenes.ini"
+        print "bulb = " address(device, NR - 1) " on" > "expected"
+      }
+    }
+  }
+' dates
+
+"$PROGRAM" listings scenes.ini --out fixed > report
+cmp expected fixed/scenes.ini
+test "$(tail -n 1 report)" = '10000 corrected, 0 already right, 0 left alone'
+
+"$PROGRAM" listings fixed/scenes.ini --out again > report
+cmp expected again/scenes.ini
+test "$(cat report)" = '0 corrected, 10000 already right, 0 left alone'
