@@ -64,21 +64,23 @@ fn Ledger.scene_originals(self, name: Str, saved: Stamp, entries: [Entry]) -> Li
 
   // The scene is new, or has been edited. If only its date was, it's clear what it was made from.
   sources = if twins.is_empty() { relatives } else { twins }
-  addresses.map(address => if is_original(address, name, saved, sources) { address } else { none })
+  earlier = sources.filter(version => version.name == name and version.saved == saved)
+  List.filled_by(addresses.size, at => {
+    is_original = earlier.all(version => version.has_at(at, addresses[at]))
+      and not sources.any(version => version.may_have_written(addresses[at]))
+
+    if is_original { addresses[at] } else { none }
+  })
 }
 
-// An address isn't from the saved date if a repair may have put it there, or if it has been added
-// to the scene by hand.
-fn is_original(address: Ip?, name: Str, saved: Stamp, sources: [Version]) -> Bool {
-  may_be_repaired = sources.any(version => {
-    version.slots.any(slot => slot.address == address and slot.original != address)
-  })
+// If an earlier version had another address in this position, someone may have changed it by hand.
+fn Version.has_at(self, at: Int, address: Ip?) -> Bool {
+  @slots.get(at) is some(slot) and slot.address == address
+}
 
-  earlier = sources.filter(version => version.name == name and version.saved == saved)
-  was_added = not earlier.is_empty()
-    and earlier.all(version => version.slots.all(slot => slot.address != address))
-
-  not may_be_repaired and not was_added
+// Whether this version has the address anywhere that it's not known to have been from the start.
+fn Version.may_have_written(self, address: Ip?) -> Bool {
+  @slots.any(slot => slot.address == address and slot.original != address)
 }
 
 // Records the file's scenes as they are with these slots, one for each entry.

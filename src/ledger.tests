@@ -44,6 +44,22 @@ test "so is one that was put in by hand" {
   expect originals(repaired.replace("1.22", "1.30")) == [none, none, none]
 }
 
+test "so are two that were swapped by hand" {
+  var ledger = Ledger {}
+  ledger.remember(SceneFile.parse(original), slots([20, 21, 22]), stamp("2026-11-03"))
+  expect ledger.originals(SceneFile.parse(repaired)) == [none, none, ip(22)]
+}
+
+test "and one that a repair freed, and that was then used for another bulb" {
+  var ledger = Ledger {}
+  for first in [u8(20), 25] {
+    ledger.remember(SceneFile.parse(original), slots([first, 21, 22]), stamp("2026-11-09"))
+  }
+
+  reused = original.replace("1.20", "1.25").replace("1.22", "1.20")
+  expect ledger.originals(SceneFile.parse(reused)) == [none, ip(21), none]
+}
+
 test "the date of the original can be corrected" {
   expect originals(original.replace("2026-11-02", "2026-11-01")) == [ip(20), ip(21), ip(22)]
 }
