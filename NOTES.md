@@ -1,9 +1,9 @@
 # Notes
 
 ## Open questions about the spec
-- **How sure is "beyond doubt"?** A listing from before the scene was saved and one from after it must both show the same bulb at the address. One listing from the same day isn't enough, since the router may have restarted in between. One with the very same time of day counts as both. No listing can show an address that went to another bulb and came back between two listings, so that's assumed not to happen.
+- **How sure is "beyond doubt"?** A listing from before the scene was saved and one from after it must both show the same bulb at the address. One listing from the same day isn't enough, since the router may have restarted in between. One with the very same time of day counts as both. An address that went to another bulb and came back, with no listing to show it, can't be noticed, so that's assumed not to happen.
 - **Which formats?** The spec names no router or lighting app, so README.md defines the files. Addresses are IPv4.
-- **What does a corrected scene mean the next time?** Its saved date can't change, so by the listings alone a second run would swap two bulbs back. So the program keeps a record of its repairs beside the listings.
+- **What does a corrected scene mean the next time?** Its saved date can't change, so by the listings alone a second run would swap two bulbs back. So the program keeps a record of its repairs, repairs.json, in the folder of listings, which therefore has to be writable.
 
 ## Rules that must always hold
 1. An address in my scenes changes only when its bulb is identified beyond doubt, and only to where that bulb is now. A suggested replacement is never applied.
@@ -12,3 +12,16 @@
 4. Running it again on a corrected file never undoes the repair.
 5. A word with junk after an address is never taken for that address.
 6. My scene file and my listings are never written over.
+
+## Other rules
+- Dates have no time zone. A date with no time stands for an unknown moment in that day.
+- A listing that has neither the address nor the bulb, as when a lamp is off at the wall, casts no doubt.
+- The run is refused if a listing has no date, no devices, or a date more than 14 hours ahead of UTC, or if the order of two listings is unknown. Hidden files in the folder are ignored.
+- A listing's line with only one kind of address is skipped with a warning. One with both kinds, and two of either, stops the run. All zeros, all ones and IPv6 count as no address.
+- A hardware address may have dashes for colons, either case, and groups of one digit.
+- In a scene file, keys may be in any case, `#` and `;` begin a comment, and lines before the first heading are a scene with no name. A file with no `bulb` line is refused.
+- An entry is left alone if its address isn't plain IPv4 (a port counts as junk), or if its scene doesn't have exactly one valid `saved` line.
+- If a scene's name or bulb lines are edited after a run, or its date is moved to before a repair, any entry whose address may have been written by that repair or moved by hand is left alone until the scene has a new saved date.
+- A suggested replacement first appeared no earlier than the vanished bulb's last listing, is in the newest one, and has the bulb's name or maker. A name ranks above a maker, and the old address breaks ties. A name that other devices also had doesn't count.
+- The history covers every device, since listings don't say which are bulbs. Those that an entry is known to mean come first.
+- `--out` can't be in the folder of listings, or be where it would replace the scene file. Files of the same names there are replaced.
