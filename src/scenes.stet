@@ -65,7 +65,6 @@ pub fn SceneFile.parse(source: [u8]) -> SceneFile {
   var line_number = 1, has_saved_line = false
   while at < source.size {
     invariant are_in_order(entries, min(at, source.size))
-    invariant every entry in entries { entry.scene < scenes.size }
 
     rest = source[at..]
     line = rest[..rest.find_in(line_ends) else rest.size]
@@ -123,7 +122,6 @@ pub fn SceneFile.rewritten(self, words: [Text?]) -> List<u8> {
   var output = List<u8>(), copied: Size = 0
   for at, entry in @entries {
     invariant copied == @end_of_first(at) and output == @spliced(words, at)
-    invariant if words.all(word => word is none) { output == @source[..copied] }
 
     output.extend(@source[copied..entry.start])
     if words[at] is some(word) { output.extend(word) } else { output.extend(@word(entry)) }

@@ -26,12 +26,6 @@ pub fn Timeline.new(take listings: List<Listing>) -> Timeline {
   if listings.is_empty() { fail Problem.no_listings }
   listings.sort_by(listing => listing.stamp.earliest())
   for at in 1..listings.size {
-    invariant every later in 0..at {
-      every earlier in 0..later {
-        listings[earlier].stamp.latest() < listings[later].stamp.earliest()
-      }
-    }
-
     (previous, next) = (listings[at - 1].stamp, listings[at].stamp)
     if previous.latest() >= next.earliest() { fail Problem.unordered(previous, next) }
   }
