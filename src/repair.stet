@@ -84,6 +84,8 @@ pub proof fn two_bulbs_never_get_one_address(
 }
 
 fn Verdict.new_word(self) -> Text? {
+  claim if self is :moved(_, to) { result is some(word) and word == "{to}" } else { result is none }
+
   if self is :moved(_, to) { "{to}" } else { none }
 }
 
@@ -113,6 +115,12 @@ fn judge_all(timeline: Timeline, file: SceneFile, slots: [Slot]) -> List<Verdict
 // Returns a verdict for each entry, and adds the scenes to the ledger as they are and as they'll
 // be.
 pub fn plan(timeline: Timeline, file: SceneFile, edit ledger: Ledger) -> List<Verdict> {
+  claim result.size == file.entries.size
+  claim every at, entry in file.entries {
+    spec slot = Slot { address: entry.ip, original: (old ledger).originals(file)[at] }
+    result[at] == judge(timeline, slot, file.scenes[entry.scene].saved)
+  }
+
   originals = ledger.originals(file)
   var slots = List.filled_by(originals.size, at => {
     Slot { address: file.entries[at].ip, original: originals[at] }
@@ -130,6 +138,7 @@ pub fn plan(timeline: Timeline, file: SceneFile, edit ledger: Ledger) -> List<Ve
 
 pub fn corrected(file: SceneFile, verdicts: [Verdict]) -> List<u8> {
   require verdicts.size == file.entries.size
+  claim result == file.rewritten(verdicts.map(verdict => verdict.new_word()))
   claim if verdicts.all(verdict => verdict is not :moved(_, _)) { result == file.source }
 
   file.rewritten(verdicts.map(verdict => verdict.new_word()))
