@@ -29,10 +29,10 @@ const cell_separators = ascii_set(",;|\t\r\"()")
 pub fn Listing.parse(stamp: Stamp, contents: [u8]) -> Listing {
   // Text that's copied from a router's web page often has no-break spaces.
   text = contents.utf8_lossy().trim_prefix("\u{feff}").replace("\u{a0}", " ")
-  var listing = Listing { stamp, devices: [] }
+  var listing = Listing { stamp, devices: [] }, fragments = List<Fragment>()
   for index, line in text.lines() {
     if line.trim_start().starts_with("#") { continue }
-    match parse_line(line, index + 1) {
+    match parse_line(line, index + 1, edit fragments) {
       :device(device) => listing.devices.push(device)
       :incomplete => listing.skipped_lines.push(index + 1)
       :other => {}
@@ -40,14 +40,30 @@ pub fn Listing.parse(stamp: Stamp, contents: [u8]) -> Listing {
   }
 
   if listing.devices.is_empty() { fail Problem.no_devices }
+  refuse_cut_addresses(fragments, listing.devices)
   listing
 }
 
-type Line = device(Device) | incomplete | other
-type Word = ip(Ip) | hardware(Hardware) | damaged_ip | damaged_hardware | plain
+// A word such as 10.0.1, which may be a version number or an IPv4 address that's cut short.
+data Fragment { word: Text, line_number: Int }
 
-fn parse_line(line: Str, line_number: Int) -> Line {
+// A fragment is taken for an address if it begins as some device's address does.
+fn refuse_cut_addresses(fragments: [Fragment], devices: [Device]) {
+  if fragments.is_empty() { return }
+  networks = Set.of(devices.map(device => "{device.ip.bits >> 24}.{(device.ip.bits >> 16) & 255}."))
+  for Fragment { word, line_number } in fragments {
+    if networks.any(network => word.starts_with(network) or network.starts_with(word)) {
+      fail Problem.damaged(line_number, word)
+    }
+  }
+}
+
+type Line = device(Device) | incomplete | other
+type Word = ip(Ip) | hardware(Hardware) | damaged_ip | damaged_hardware | dotted | plain
+
+fn parse_line(line: Str, line_number: Int, edit fragments: List<Fragment>) -> Line {
   var ips = List<Ip>(), hardware = List<Hardware>(), damaged_hardware: Text? = none
+  var dotted = List<Str>()
   for cell in line.split_in(cell_separators) {
     for word in cell.words() {
       match classify(word) {
@@ -55,8 +71,16 @@ fn parse_line(line: Str, line_number: Int) -> Line {
         :hardware(address) => if not address.is_placeholder() { hardware.push_unique(address) }
         :damaged_ip => fail Problem.damaged(line_number, word)
         :damaged_hardware => damaged_hardware = word
+        :dotted => dotted.push(word)
         :plain => {}
       }
+    }
+  }
+
+  // Beside a valid address, a word such as 10.0 or 10.0.19045 is far likelier to be a version.
+  for word in dotted {
+    if ips.is_empty() or Ip.parse("{word}.0") is not none {
+      fragments.push(Fragment { word, line_number })
     }
   }
 
@@ -77,8 +101,15 @@ fn classify(word: Str) -> Word {
     return if Ip.parse(word) is some(ip) { :ip(ip) } else { :damaged_ip }
   }
 
-  if not is_shaped_like_hardware(word) { return :plain }
-  if Hardware.parse(word) is some(address) { :hardware(address) } else { :damaged_hardware }
+  if is_shaped_like_hardware(word) {
+    return if Hardware.parse(word) is some(address) {
+      :hardware(address)
+    } else {
+      :damaged_hardware
+    }
+  }
+
+  if word.has('.') and word[0].is_digit() { :dotted } else { :plain }
 }
 
 fn is_shaped_like_ip(word: Str) -> Bool {

@@ -42,6 +42,27 @@ test "an address with trailing junk stops the reading" {
   expect parse("\n192.168.1.20 d0:73:d5:00:00:01{junk}") fails :damaged(2, _)
 }
 
+test "an IPv4 address that's cut short stops the reading" {
+  network = each("192.168.1", "10.0.0", "172.16.30")
+  word = network.first_bytes(each(network.cut('.').0.size + 1..network.size + 1))
+  line = each("{word} d0:73:d5:00:00:02", "Lamp,d0:73:d5:00:00:02,{word}", "Lamp {word}")
+  whole = "{network}.20 d0:73:d5:00:00:01"
+  expect parse("{whole}\n{line}") fails :damaged(2, word)
+  expect parse("{line}\n{whole}") fails :damaged(1, word)
+}
+
+test "so does one that has lost its last number, beside a whole one" {
+  word = each("192.168.1", "192.168.1.")
+  expect parse("192.168.1.20 d0:73:d5:00:00:01 {word}") fails :damaged(1, word)
+}
+
+test "a version, a band or a date isn't an address that's cut short" {
+  word = each("2.4", "1.10.2", "10.11.2026", "10.01.26", "100.0")
+  listing = parse("Router {word}\n10.0.0.2 d0:73:d5:00:00:01 {word}\nd0:73:d5:00:00:02 {word}")
+  expect listing.devices.size == 1 and listing.skipped_lines == [3]
+  expect parse("10.0.0.2 d0:73:d5:00:00:01 Windows {each("10.0", "10.0.19045")}") succeeds
+}
+
 test "a line that could mean two devices stops the reading" {
   extra = each("192.168.1.21", "d0:73:d5:00:00:02")
   expect parse("192.168.1.20 d0:73:d5:00:00:01 {extra}") fails :crowded(1)
