@@ -59,18 +59,20 @@ fn refuse_cut_addresses(fragments: [Fragment], devices: [Device]) {
 }
 
 type Line = device(Device) | incomplete | other
-type Word = ip(Ip) | hardware(Hardware) | damaged_ip | damaged_hardware | dotted | plain
+
+// Whether a dotted or a grouped word is a damaged address depends on what else is listed.
+type Word = ip(Ip) | hardware(Hardware) | damaged_ip | dotted | grouped | plain
 
 fn parse_line(line: Str, line_number: Int, edit fragments: List<Fragment>) -> Line {
-  var ips = List<Ip>(), hardware = List<Hardware>(), damaged_hardware: Text? = none
-  var dotted = List<Str>()
+  var ips = List<Ip>(), hardware = List<Hardware>()
+  var dotted = List<Str>(), grouped = List<Str>()
   for cell in line.split_in(cell_separators) {
     for word in cell.words() {
       match classify(word) {
         :ip(ip) => if not ip.is_placeholder() { ips.push_unique(ip) }
         :hardware(address) => if not address.is_placeholder() { hardware.push_unique(address) }
         :damaged_ip => fail Problem.damaged(line_number, word)
-        :damaged_hardware => damaged_hardware = word
+        :grouped => grouped.push(word)
         :dotted => dotted.push(word)
         :plain => {}
       }
@@ -84,9 +86,8 @@ fn parse_line(line: Str, line_number: Int, edit fragments: List<Fragment>) -> Li
     }
   }
 
-  // Beside a valid hardware address, a longer one is a DHCP client id.
-  if hardware.is_empty() and damaged_hardware is some(word) {
-    fail Problem.damaged(line_number, word)
+  for word in grouped {
+    if is_damaged_hardware(word, ips, hardware) { fail Problem.damaged(line_number, word) }
   }
 
   if ips.is_empty() and hardware.is_empty() { return :other }
@@ -102,13 +103,10 @@ fn classify(word: Str) -> Word {
   }
 
   if is_shaped_like_hardware(word) {
-    return if Hardware.parse(word) is some(address) {
-      :hardware(address)
-    } else {
-      :damaged_hardware
-    }
+    return if Hardware.parse(word) is some(address) { :hardware(address) } else { :grouped }
   }
 
+  if has_hex_groups(word) { return :grouped }
   if word.has('.') and word[0].is_digit() { :dotted } else { :plain }
 }
 
@@ -122,6 +120,32 @@ fn is_shaped_like_hardware(word: Str) -> Bool {
   5 <= word.count(separator) <= 6
     and not word.contains("::")
     and word.cut_text(separator).0.size <= 2
+}
+
+const group_separators = ascii_set(":-")
+
+fn is_hex_group(group: Str) -> Bool { group.size <= 2 and group.parse_digits(16) is not none }
+
+// Whether the word has too many short groups of hex digits to be a name, a time or a date. An IPv6
+// address begins with a longer group, or with a pair of colons.
+fn has_hex_groups(word: Str) -> Bool {
+  if (word.find_in(group_separators) else word.size) > 2 or word.starts_with("::") { return false }
+  groups = word.split_in(group_separators).filter(group => is_hex_group(group))
+  pairs = groups.filter(group => group.size == 2)
+  groups.size >= 5 or (pairs.size >= 3 and pairs.any(pair => pair.parse_digits(10) is none))
+}
+
+// Judges a grouped word by the valid addresses on its line. A lease file has DHCP client ids, which
+// are written as hardware addresses are, but have a type in front of one, or are much longer.
+fn is_damaged_hardware(word: Str, ips: [Ip], hardware: [Hardware]) -> Bool {
+  groups = word.split_in(group_separators)
+  is_well_formed = groups.all(group => is_hex_group(group))
+  if is_well_formed and groups.size > 8 { return hardware.is_empty() and not ips.is_empty() }
+  if hardware.is_empty() { return true }
+  if not is_well_formed { return has_hex_groups(word) }
+
+  address = Hardware.parse(groups[1..].join(":")) else return true
+  groups[0] is not ("01" | "1") and not hardware.has(address)
 }
 
 // The name is the first run of words that begins with a letter. It ends with its cell, at a wide

@@ -63,6 +63,72 @@ test "a version, a band or a date isn't an address that's cut short" {
   expect parse("10.0.0.2 d0:73:d5:00:00:01 Windows {each("10.0", "10.0.19045")}") succeeds
 }
 
+test "a damaged hardware address stops the reading, even beside a valid one" {
+  word = each(
+    "d0:73:d5:00:00:02:03",
+    "d0:73:d5:00:00:02:03:04",
+    "00:17:88:00:00:02:03:04",
+    "d0:73:d5:00:00:01x",
+    "d0:73:d5:00:00:002",
+    "d0:73:d5:00:0g:02",
+    "d0:73:d5::00:02",
+    "d0:73:d500:00:02",
+    "d0:73:d5:00.00:02",
+    "d0:73:d5:00:00:",
+    "00:17:88:00:00",
+    "d0:73:d5:00",
+    "d0:73:d5",
+  ).replace(":", each(":", "-"))
+
+  valid = "d0:73:d5:00:00:01"
+  line = each("192.168.1.20 {word}", "192.168.1.20 {valid} {word}", "{word},{valid}", "{word}")
+  expect parse("192.168.1.9 d0:73:d5:00:00:09\n{line}") fails :damaged(2, word)
+}
+
+expect parse("192.168.1.20 d0:73:d5-00-00-02") fails :damaged(1, _)
+expect parse("192.168.1.20 d0:73:d5:00:00:01:d0:73:d5:00:00:02") fails :damaged(1, _)
+
+test "a client id, an IPv6 address, a time or a name isn't a damaged hardware address" {
+  word = each(
+    "01:d0:73:d5:00:00:02",
+    "1:d0:73:d5:0:0:1",
+    "00:d0:73:d5:00:00:01",
+    "ff:d5:00:00:01:00:01:00:01:2c:5f:1a:9b:d0:73:d5:00:00:01",
+    "2001:db8:1:2:3:4:5:6",
+    "::1:2:3:4:5",
+    "01:23:59:01",
+    "2026-11-02T21:30:05-08:00",
+    "tv-in-the-big-living-room",
+    "LIFX-D5-00-01",
+  )
+
+  expect parse("192.168.1.20 d0:73:d5:00:00:01 {word}").devices.map(device => device.hardware)
+    == [bulb(1)]
+}
+
+test "the IPv6 lines of a lease file are passed over" {
+  id = "00:01:00:01:2c:5f:1a:9b:d0:73:d5:00:00:01"
+  listing = parse("1793655000 d0:73:d5:00:00:01 192.168.1.20 * *\nduid {id}\n1 77 fd00::5 * {id}")
+  expect listing.devices.size == 1 and listing.skipped_lines.is_empty()
+}
+
+// Damage can also leave a valid address, such as 192.168.1.2, which no reader could tell.
+test "no slip of one byte, and no cut, loses a line in silence" {
+  line = "192.168.1.20 d0:73:d5:00:00:01"
+  for at in 0..line.size {
+    var damaged: List<Text> = [line[..max(at, "192.".size)], line[..at] + line[at + 1..]]
+    for slip in ["0", "f", "x", ".", ":", "-", ",", "\0"] {
+      damaged.push(line[..at] + slip + line[at..])
+      damaged.push(line[..at] + slip + line[at + 1..])
+    }
+
+    for text in damaged {
+      listing = parse("192.168.1.9 d0:73:d5:00:00:09\n{text}") catch :damaged(2, _) { continue }
+      expect listing.devices.size == 2 or listing.skipped_lines == [2]
+    }
+  }
+}
+
 test "a line that could mean two devices stops the reading" {
   extra = each("192.168.1.21", "d0:73:d5:00:00:02")
   expect parse("192.168.1.20 d0:73:d5:00:00:01 {extra}") fails :crowded(1)
