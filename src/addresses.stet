@@ -10,7 +10,12 @@ pub Ip is Json
 // A hardware (MAC) address, which stays with its device.
 pub data Hardware { bits: Bits48 }
 
-pub fn Ip.parse(word: [u8]) -> Ip? { Ip { bits: try Glibc.parse_ipv4(word) } }
+pub fn Ip.parse(word: [u8]) -> Ip? {
+  // The word is the address and nothing more. The port checks that of each answer from C.
+  claim if result is some(ip) { word == "{ip}".bytes }
+
+  Ip { bits: try Glibc.parse_ipv4(word) }
+}
 
 // Some routers write dashes between the groups, and glibc only reads colons.
 pub fn Hardware.parse(word: [u8]) -> Hardware? {

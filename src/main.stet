@@ -81,6 +81,8 @@ fn save_ledger(path: Path, ledger: Ledger) {
 }
 
 fn save_scenes(path: Path, file: SceneFile, verdicts: [Verdict]) {
+  proved require repair.moves_only_addresses(file, verdicts)
+
   io.save(path, repair.corrected(file, verdicts))
 }
 

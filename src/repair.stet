@@ -136,8 +136,15 @@ pub fn plan(timeline: Timeline, file: SceneFile, edit ledger: Ledger) -> List<Ve
   verdicts
 }
 
+// The verdicts would replace nothing but IPv4 addresses.
+pub spec fn moves_only_addresses(file: SceneFile, verdicts: [Verdict]) -> Bool {
+  verdicts.size == file.entries.size
+    and every at, entry in file.entries { entry.ip is not none or verdicts[at] is not :moved(_, _) }
+}
+
 pub fn corrected(file: SceneFile, verdicts: [Verdict]) -> List<u8> {
   require verdicts.size == file.entries.size
+  proved require moves_only_addresses(file, verdicts)
   claim result == file.rewritten(verdicts.map(verdict => verdict.new_word()))
   claim if verdicts.all(verdict => verdict is not :moved(_, _)) { result == file.source }
 

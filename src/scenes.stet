@@ -23,10 +23,48 @@ pub type SceneFile {
 }
   claim are_in_order(@entries, @source.size)
   claim every entry in @entries { entry.scene < @scenes.size }
+  claim every entry in @entries { is_bulb_word(@source, entry.start, entry.end) }
+  claim every entry in @entries { spells_address(@source, entry) }
 
 spec fn are_in_order(entries: [Entry], limit: Int) -> Bool {
   (every entry in entries { entry.end <= limit })
     and every at in 1..entries.size { entries[at - 1].end <= entries[at].start }
+}
+
+// If the entry has an address, its bytes are that address and nothing more.
+spec fn spells_address(source: [u8], entry: Entry) -> Bool {
+  entry.end <= source.size
+    and if entry.ip is some(ip) { source[entry.start..entry.end] == "{ip}".bytes }
+}
+
+// These bytes are the whole of the first word after "bulb =", on a line that begins with that.
+spec fn is_bulb_word(source: [u8], start: Int, end: Int) -> Bool {
+  is_whole_word(source, start, end) and any line_start in 0..start {
+    begins_line(source, line_start) and is_bulb_key(source[line_start..start])
+  }
+}
+
+spec fn ends_word(byte: u8) -> Bool { byte is ' ' | '\t' | ',' | '#' | ';' | '\r' | '\n' }
+
+spec fn is_whole_word(source: [u8], start: Int, end: Int) -> Bool {
+  0 <= start <= end <= source.size
+    and (every at in start..end { not ends_word(source[at]) })
+    and (end == source.size or ends_word(source[end]))
+    and (start == source.size or source[start] is not (' ' | '\t'))
+}
+
+spec fn begins_line(source: [u8], at: Int) -> Bool {
+  at == 0
+    or (0 < at <= source.size and source[at - 1] is '\r' | '\n')
+    or (at == 3 and source.starts_with("\u{feff}"))
+}
+
+spec fn is_bulb_key(text: [u8]) -> Bool {
+  (every byte in text { byte is not ('\r' | '\n') }) and any equals in 0..text.size {
+    text[..equals].trim().equals_no_case_ascii("bulb")
+      and text[equals] == '='
+      and every at in equals + 1..text.size { text[at] is ' ' | '\t' }
+  }
 }
 
 const byte_order_mark = "\u{feff}"
@@ -38,7 +76,11 @@ const address_ends = ascii_set(" \t,#;")
 type Line = heading(Text) | saved(Stamp?) | bulb(start: Size, end: Size) | other
 
 fn parse_line(line: [u8]) -> Line {
+  proved require every byte in line { byte is not ('\r' | '\n') }
   claim if result is :bulb(start, end) { start <= end <= line.size }
+  claim if result is :bulb(start, end) {
+    is_bulb_key(line[..start]) and is_whole_word(line, start, end)
+  }
 
   if line.trim().strip_prefix("[") is some(heading) {
     return :heading(heading.cut_last(']').0.trim().utf8_lossy())
@@ -65,6 +107,9 @@ pub fn SceneFile.parse(source: [u8]) -> SceneFile {
   var line_number = 1, has_saved_line = false
   while at < source.size {
     invariant are_in_order(entries, min(at, source.size))
+    invariant at >= source.size or begins_line(source, at)
+    invariant every entry in entries { is_bulb_word(source, entry.start, entry.end) }
+    invariant every entry in entries { spells_address(source, entry) }
 
     rest = source[at..]
     line = rest[..rest.find_in(line_ends) else rest.size]
@@ -116,6 +161,7 @@ spec fn SceneFile.spliced(self, words: [Text?], count: Int) -> [u8] {
 // the source, so one replacement can't be caught by another, as it would be in a swap.
 pub fn SceneFile.rewritten(self, words: [Text?]) -> List<u8> {
   require words.size == @entries.size
+  proved require every at, entry in @entries { entry.ip is not none or words[at] is none }
   claim result == @spliced(words, words.size) + @source[@end_of_first(words.size)..]
   claim if words.all(word => word is none) { result == @source }
 

@@ -53,3 +53,13 @@ test "any bytes around the entries come through" (fillers: List<List<u8>>) {
 
   expect SceneFile.parse(before).rewritten(List<Text?>.filled(fillers.size, "10.0.0.22")) == after
 }
+
+// The claims say that each entry is a bulb line's address. This also finds a line that's missed.
+test "each bulb line gives one entry, with just its address, however it's laid out" {
+  before = each("", "\u{feff}", "[bulb = 10.0.0.1]\r", "# bulb = 10.0.0.1\r\n", "bulbs=10.0.0.1\n")
+    + each("bulb=", " \tBULB\t= \t")
+  after = each("", " on", "\t", ",10.0.0.1", "#", ";=", "\r", "\n\n", " bulb = 10.0.0.1")
+  file = SceneFile.parse(before + "10.0.0.1" + after)
+  expect file.entries.map(entry => (entry.start, entry.end)) == [(before.size, before.size + 8)]
+  expect file.rewritten(["10.0.0.200"]) == concat([before, "10.0.0.200", after])
+}
