@@ -4,6 +4,7 @@
 - **How sure is "beyond doubt"?** A listing from before the scene was saved and one from after it must both show the same bulb at the address. One listing from the same day isn't enough, since the router may have restarted in between. One with the very same time of day counts as both. An address that went to another bulb and came back, with no listing to show it, can't be noticed, so that's assumed not to happen.
 - **Which formats?** The spec names no router or lighting app, so README.md defines the files. Addresses are IPv4.
 - **What does a corrected scene mean the next time?** Its saved date can't change, so by the listings alone a second run would swap two bulbs back. So the program keeps a record of its repairs, repairs.json, in the folder of listings, which therefore has to be writable.
+- **What if two scenes read alike?** The record knows a scene by its name, date and bulb lines. If two scenes have come to read the same and mean different bulbs, both are left alone until they get names or dates of their own. A scene that no run has met, and that has the name and bulb lines of one on record, is taken to be that one, since nothing tells it from a copy.
 
 ## Rules that must always hold
 1. An address in my scenes changes only when its bulb is identified beyond doubt, and only to where that bulb is now. A suggested replacement is never applied.

@@ -9,15 +9,20 @@ import ./timeline { Timeline }
 
 type Bulb = Int where 0 <= it < 4
 
+// Two scene files share the listings, and so the ledger.
+type File = phone | tablet
+
 type Step =
   | restart(swap_one: Bulb, with_other: Bulb)
   | restart_and_rotate
   | save_listing(switched_off: Bulb?)
-  | save_scene(Bulb, Bulb)
-  | reorder_newest_scene
-  | repair(installs: Bool)
+  | save_scene(File, Bulb, Bulb)
+  | save_lookalikes(File, Bulb, File, Bulb)  // Two scenes that differ only in their addresses.
+  | reorder_newest_scene(File)
+  | repair(File, installs: Bool)
 
 data Lamp {
+  id: Int,
   bulb: Bulb,
   address: Int,
   setting: Text,
@@ -26,7 +31,13 @@ data Lamp {
   was_listed_after: Bool = false,
 }
 
-data Scene { saved: Text, restarts: Int, lamps: List<Lamp> }
+data Scene {
+  name: Text,
+  saved: Int,
+  restarts: Int,
+  lamps: List<Lamp>,
+  is_plain: Bool = true,  // It's unedited and unlike any other, so it has to be corrected.
+}
 
 data Flat {
   addresses: List<Int> = [2, 20, 200, 21],
@@ -35,14 +46,19 @@ data Flat {
   listed_since_restart: Set<Int> = Set(),
   newest_listing: Map<Int, Int> = Map(),
   listings: List<Listing> = [],
-  scenes: List<Scene> = [],
-  has_been_edited: Bool = false,
+  files: List<List<Scene>> = [[], []],
+  lamp_count: Int = 0,
+  met: List<Scene> = [],  // Each scene that a run has read or written.
   ledger: Ledger = Ledger {},
 }
 
-fn Flat.tick(edit self) -> Text {
+fn Flat.tick(edit self) -> Int {
   @seconds += 1
-  "2026-11-02 10:{(@seconds / 60).zero_pad(2)}:{(@seconds % 60).zero_pad(2)}"
+  @seconds
+}
+
+fn date(seconds: Int) -> Text {
+  "2026-11-02 10:{(seconds / 60).zero_pad(2)}:{(seconds % 60).zero_pad(2)}"
 }
 
 fn Flat.save_listing(edit self, switched_off: Bulb?) {
@@ -53,15 +69,17 @@ fn Flat.save_listing(edit self, switched_off: Bulb?) {
     text.add("192.168.1.{@addresses[bulb]} d0:73:d5:00:00:0{bulb}\n")
     @newest_listing[bulb] = @addresses[bulb]
     @listed_since_restart.add(bulb)
-    for edit scene in @scenes {
-      for edit lamp in scene.lamps {
-        if lamp.bulb == bulb and scene.restarts == @restarts { lamp.was_listed_after = true }
+    for edit scenes in @files {
+      for edit scene in scenes {
+        for edit lamp in scene.lamps {
+          if lamp.bulb == bulb and scene.restarts == @restarts { lamp.was_listed_after = true }
+        }
       }
     }
   }
 
   now = @tick()
-  @listings.push(Listing.parse(stamp(now), text))
+  @listings.push(Listing.parse(stamp(date(now)), text))
 }
 
 // No program could see an address go to another bulb and back with no listing to show it, so each
@@ -72,40 +90,63 @@ fn Flat.begin_restart(edit self) {
   @restarts += 1
 }
 
-fn Flat.save_scene(edit self, bulbs: [Bulb]) {
+fn Flat.new_scene(edit self, saved: Int, bulbs: [Bulb], setting: Str) -> Scene {
   lamps = List.filled_by(bulbs.size, at => Lamp {
+    id: @lamp_count + at,
     bulb: bulbs[at],
     address: @addresses[bulbs[at]],
-    setting: "{at}0%",
+    setting: "{setting} {at}0%",
     was_listed_before: @listed_since_restart.has(bulbs[at]),
   })
 
+  @lamp_count += bulbs.size
+  Scene { name: "Scene {saved}", saved, restarts: @restarts, lamps }
+}
+
+fn Flat.save_scene(edit self, file: File, bulbs: [Bulb]) {
   saved = @tick()
-  @scenes.push(Scene { saved, restarts: @restarts, lamps })
+  scene = @new_scene(saved, bulbs, file.name)
+  @files[Int(file)].push(scene)
+}
+
+fn Flat.save_lookalikes(edit self, places: [(File, Bulb)]) {
+  saved = @tick()
+  for (file, bulb) in places {
+    scene = @new_scene(saved, [bulb], "alike")
+    @files[Int(file)].push(Scene { ..scene, is_plain: false })
+  }
+}
+
+fn Scene.bulb_lines(self) -> Text {
+  @lamps.map(lamp => "bulb = 192.168.1.{lamp.address} {lamp.setting}\n").join("")
 }
 
 fn scene_file(scenes: [Scene]) -> Text {
-  var text = ""
-  for at, scene in scenes {
-    text.add("[Scene {at}]\nsaved = {scene.saved}\n")
-    for lamp in scene.lamps { text.add("bulb = 192.168.1.{lamp.address} {lamp.setting}\n") }
-  }
-
-  text
+  scenes.map(scene => "[{scene.name}]\nsaved = {date(scene.saved)}\n{scene.bulb_lines()}").join("")
 }
 
-fn Flat.repair(edit self, installs: Bool) {
+// No program could tell a scene that it has never met from one that it has, if the two have the
+// same name and bulb lines. NOTES.md lists this among the open questions.
+fn Scene.passes_for_another(self, met: [Scene]) -> Bool {
+  twins = met.filter(other => other.name == @name and other.bulb_lines() == @bulb_lines())
+  ids = @lamps.map(lamp => lamp.id)
+  not twins.is_empty() and twins.all(twin => twin.lamps.map(lamp => lamp.id) != ids)
+}
+
+fn Flat.repair(edit self, file: File, installs: Bool) {
   if @listings.is_empty() { return }
-  file = SceneFile.parse(scene_file(@scenes))
-  output = repair.corrected(file, repair.plan(Timeline(@listings), file, edit @ledger)).utf8_lossy()
+  scenes = @files[Int(file)].filter(scene => not scene.passes_for_another(@met))
+  parsed = SceneFile.parse(scene_file(scenes))
+  verdicts = repair.plan(Timeline(@listings), parsed, edit @ledger)
+  output = repair.corrected(parsed, verdicts).utf8_lossy()
   var written = output.lines().filter_map(line => line.strip_prefix("bulb = 192.168.1.")).reversed()
-  var repaired = @scenes
+  var repaired = scenes
   for edit scene in repaired {
     for edit lamp in scene.lamps {
       address = written.pop()?.cut(' ').0.to_int() else panic("each lamp still has an address")
       truth = @newest_listing.get(lamp.bulb)
       expect address == lamp.address or truth == address
-      if lamp.was_listed_before and lamp.was_listed_after and not @has_been_edited {
+      if lamp.was_listed_before and lamp.was_listed_after and scene.is_plain {
         expect truth is none or truth == address
       }
 
@@ -113,8 +154,14 @@ fn Flat.repair(edit self, installs: Bool) {
     }
   }
 
+  // An entry that's reported to be right must be so too.
+  for at, lamp in repaired.flat_map(scene => copy scene.lamps) {
+    if verdicts[at].is_settled() { expect @newest_listing.get(lamp.bulb) == lamp.address }
+  }
+
   expect output == scene_file(repaired)
-  if installs { @scenes = repaired }
+  @met.extend(scenes + repaired)
+  @files[Int(file)] = if installs { repaired } else { scenes }
 }
 
 fn Flat.take_step(edit self, step: Step) {
@@ -128,13 +175,25 @@ fn Flat.take_step(edit self, step: Step) {
       @addresses = @addresses[1..] + @addresses[..1]
     }
     :save_listing(switched_off) => @save_listing(switched_off)
-    :save_scene(one, other) => @save_scene([one, other])
-    :reorder_newest_scene => if edit @scenes.last() is some(scene) {
+    :save_scene(file, one, other) => @save_scene(file, [one, other])
+    :save_lookalikes(file, bulb, other_file, other_bulb) =>
+      @save_lookalikes([(file, bulb), (other_file, other_bulb)])
+    :reorder_newest_scene(file) => if edit @files[Int(file)].last() is some(scene) {
       scene.lamps.reverse()
-      @has_been_edited = true
+      scene.is_plain = false
     }
-    :repair(installs) => @repair(installs)
+    :repair(file, installs) => @repair(file, installs)
   }
+}
+
+fn Flat.take_steps(edit self, steps: [Step]) {
+  for step in steps { @take_step(step) }
+}
+
+// Repairs both files twice.
+fn Flat.finish(edit self) {
+  @save_listing(none)
+  for file in [File.phone, :tablet, :phone, :tablet] { @repair(file, true) }
 }
 
 test "an entry only ever changes to its own bulb's address, and does when that's sure" (
@@ -142,8 +201,9 @@ test "an entry only ever changes to its own bulb's address, and does when that's
 ) {
   var flat = Flat {}
   flat.save_listing(none)
-  flat.save_scene([0, 1, 2])
-  for step in steps + [:save_listing(none), :repair(true), :repair(true)] { flat.take_step(step) }
+  flat.save_scene(:phone, [0, 1, 2])
+  flat.take_steps(steps)
+  flat.finish()
 }
 
 test "the same holds for every short run of steps after a repaired swap" {
@@ -151,22 +211,34 @@ test "the same holds for every short run of steps after a repaired swap" {
     :restart(0, 1),
     :restart_and_rotate,
     :save_listing(0),
-    :save_scene(1, 0),
-    :reorder_newest_scene,
-    :repair(true),
+    :save_scene(:phone, 1, 0),
+    :reorder_newest_scene(:phone),
+    :repair(:phone, true),
+    :repair(:tablet, true),
   ]
 
   var flat = Flat {}
-  opening: List<Step> = [
-    :save_listing(none),
-    :save_scene(0, 1),
-    :save_listing(none),
-    :restart(0, 1),
-  ]
-  for step in opening + [:save_listing(none), :repair(true)] { flat.take_step(step) }
-  expect flat.scenes[0].lamps.map(lamp => lamp.address) == [20, 2]
+  flat.take_steps([:save_listing(none), :save_scene(:phone, 0, 1), :save_scene(:tablet, 1, 0)])
+  flat.take_steps([:save_listing(none), :restart(0, 1), :save_listing(none), :repair(:phone, true)])
+  expect flat.files[0][0].lamps.map(lamp => lamp.address) == [20, 2]
 
-  for _ in 0..3 { flat.take_step(choices[each(0..6)]) }
-  flat.save_listing(none)
-  flat.repair(true)
+  for _ in 0..3 { flat.take_step(choices[each(0..7)]) }
+  flat.finish()
+}
+
+test "and for two scenes that are alike but for their addresses, in one file or in two" {
+  choices: List<Step> = [
+    :restart(0, 1),
+    :restart_and_rotate,
+    :repair(:phone, true),
+    :repair(:phone, false),
+    :repair(:tablet, true),
+  ]
+
+  var flat = Flat {}
+  flat.take_steps([:save_listing(none), :save_lookalikes(:phone, 0, each(File.all), 1)])
+  flat.take_steps([:save_listing(none), :repair(:phone, true), :repair(:tablet, true)])
+  flat.take_steps([:restart(0, 1), :save_listing(none)])
+  for _ in 0..3 { flat.take_steps([choices[each(0..5)], :save_listing(none)]) }
+  flat.finish()
 }

@@ -58,8 +58,9 @@ fn Ledger.scene_originals(self, name: Str, saved: Stamp, entries: [Entry]) -> Li
   (settings, addresses) = (hash_settings(entries), entries.map(entry => entry.ip))
   relatives = @versions.filter(version => version.may_precede(name, saved))
   twins = relatives.filter(version => version.reads_as(name, settings, addresses))
-  if twins.first_where(twin => twin.saved == saved) is some(known) {
-    return known.slots.map(slot => slot.original)
+  matches = twins.filter(twin => twin.saved == saved)
+  if not matches.is_empty() {
+    return List.filled_by(addresses.size, at => agreed_original(matches, at))
   }
 
   // The scene is new, or has been edited. If only its date was, it's clear what it was made from.
@@ -71,6 +72,12 @@ fn Ledger.scene_originals(self, name: Str, saved: Stamp, entries: [Entry]) -> Li
 
     if is_original { addresses[at] } else { none }
   })
+}
+
+// Two scenes can come to read alike and mean different bulbs, and then neither's are known.
+fn agreed_original(matches: [Version], at: Int) -> Ip? {
+  original = matches[0].slots[at].original
+  if matches.all(version => version.slots[at].original == original) { original } else { none }
 }
 
 // If an earlier version had another address in this position, someone may have changed it by hand.
@@ -105,11 +112,14 @@ pub fn Ledger.remember(edit self, file: SceneFile, slots: [Slot], as_of: Stamp) 
   }
 }
 
+// A version is never replaced, since some file may still hold it.
 fn Ledger.add(edit self, take new: Version) {
-  addresses = new.slots.map(slot => slot.address)
-  found = @versions.find_where(version => {
-    version.saved == new.saved and version.reads_as(new.name, new.settings, addresses)
+  is_known = @versions.any(version => {
+    version.saved == new.saved
+      and version.name == new.name
+      and version.settings == new.settings
+      and version.slots == new.slots
   })
 
-  if found is some(at) { @versions[at].slots = new.slots } else { @versions.push(new) }
+  if not is_known { @versions.push(new) }
 }

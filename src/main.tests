@@ -192,6 +192,24 @@ test "a corrected scene that's edited isn't swapped back" with scenarios {
   })
 }
 
+test "scenes that differ only in their addresses are corrected, and then not mixed up"
+    with scenarios {
+  in_flat(() => {
+    scene = "[Lamp]\nsaved = 2020-11-02\nbulb = 192.168.1."
+    (original, repaired) = ("{scene}20\n{scene}21\n", "{scene}21\n{scene}20\n")
+    write_file("scenes.ini", original)
+    expect run_command(command).exit_code == 0
+    expect read_file("fixed/scenes.ini") == repaired
+
+    // Each scene now reads as the other did, so neither is moved or called right.
+    text = each(original, repaired)
+    write_file("scenes.ini", text)
+    write_file("listings/2020-11-20.txt", after_restart.replace("1.21", each("1.21", "1.40")))
+    expect run_command(command).stdout.ends_with("0 corrected, 0 already right, 2 left alone\n")
+    expect read_file("fixed/scenes.ini") == text
+  })
+}
+
 test "a damaged ledger stops the run, and is kept" with scenarios {
   in_flat(() => {
     write_file("listings/repairs.json", "[")
