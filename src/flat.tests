@@ -12,13 +12,22 @@ type Bulb = Int where 0 <= it < 4
 // Two scene files share the listings, and so the ledger.
 type File = phone | tablet
 
+type Edit =
+  | reorder
+  | rename
+  | dim
+  | drop_first_lamp
+  | duplicate  // The edits after this one are made to the copy.
+  | put_right_by_hand
+  | move_date(u8)
+
 type Step =
   | restart(swap_one: Bulb, with_other: Bulb)
   | restart_and_rotate
   | save_listing(switched_off: Bulb?)
   | save_scene(File, Bulb, Bulb)
   | save_lookalikes(File, Bulb, File, Bulb)  // Two scenes that differ only in their addresses.
-  | reorder_newest_scene(File)
+  | edit_newest_scene(File, List<Edit>)
   | repair(File, installs: Bool)
 
 data Lamp {
@@ -29,12 +38,16 @@ data Lamp {
   // These two only count listings with no restart between them and the save.
   was_listed_before: Bool,
   was_listed_after: Bool = false,
+  // The newest listing that the program had seen when the address was changed in each way.
+  repaired_as_of: Int = 0,
+  moved_by_hand_as_of: Int = 0,
 }
 
 data Scene {
   name: Text,
   saved: Int,
   restarts: Int,
+  last_run: Int = 0,  // The newest listing when a run last read it.
   lamps: List<Lamp>,
   is_plain: Bool = true,  // It's unedited and unlike any other, so it has to be corrected.
 }
@@ -42,23 +55,32 @@ data Scene {
 data Flat {
   addresses: List<Int> = [2, 20, 200, 21],
   seconds: Int = 0,
+  past_addresses: List<List<Int>> = [],  // These are by the tick.
+  moved_dates: Set<Int> = Set(),
   restarts: Int = 0,
   listed_since_restart: Set<Int> = Set(),
   newest_listing: Map<Int, Int> = Map(),
+  newest_date: Int = 0,
   listings: List<Listing> = [],
   files: List<List<Scene>> = [[], []],
   lamp_count: Int = 0,
+  edit_count: Int = 0,
   met: List<Scene> = [],  // Each scene that a run has read or written.
   ledger: Ledger = Ledger {},
 }
 
+// The seconds between two ticks are kept for the dates that scenes are moved to.
+const seconds_per_tick = 4
+
 fn Flat.tick(edit self) -> Int {
-  @seconds += 1
+  @past_addresses.push(@addresses)
+  @seconds += seconds_per_tick
   @seconds
 }
 
 fn date(seconds: Int) -> Text {
-  "2026-11-02 10:{(seconds / 60).zero_pad(2)}:{(seconds % 60).zero_pad(2)}"
+  clock = [seconds / 3600, seconds / 60 % 60, seconds % 60].map(part => part.zero_pad(2))
+  "2026-11-02 {clock.join(":")}"
 }
 
 fn Flat.save_listing(edit self, switched_off: Bulb?) {
@@ -78,8 +100,8 @@ fn Flat.save_listing(edit self, switched_off: Bulb?) {
     }
   }
 
-  now = @tick()
-  @listings.push(Listing.parse(stamp(date(now)), text))
+  @newest_date = @tick()
+  @listings.push(Listing.parse(stamp(date(@newest_date)), text))
 }
 
 // No program could see an address go to another bulb and back with no listing to show it, so each
@@ -117,6 +139,46 @@ fn Flat.save_lookalikes(edit self, places: [(File, Bulb)]) {
   }
 }
 
+fn Flat.edit_newest_scene(edit self, file: File, change: Edit) {
+  var scene = @files[Int(file)].pop() else return
+  @edit_count += 1
+  match change {
+    :reorder => scene.lamps.reverse()
+    :rename => scene.name = "Renamed {@edit_count}"
+    :dim => scene.lamps[0].setting = "dim {@edit_count}"
+    :drop_first_lamp => if scene.lamps.size > 1 { scene.lamps.remove(0) }
+    :duplicate => @files[Int(file)].push(Scene { ..scene, is_plain: false })
+    :put_right_by_hand => @put_right_by_hand(edit scene)
+    :move_date(choice) => @move_date(edit scene, choice)
+  }
+
+  @files[Int(file)].push(Scene { ..scene, is_plain: false })
+}
+
+// Until a run has read the scene beside a later listing, the edit would pass for a new scene.
+fn Flat.put_right_by_hand(self, edit scene: Scene) {
+  if scene.last_run <= scene.saved { return }
+  for edit lamp in scene.lamps {
+    if lamp.address == @addresses[lamp.bulb] { continue }
+    lamp.address = @addresses[lamp.bulb]
+    lamp.moved_by_hand_as_of = scene.last_run
+  }
+}
+
+// A new date is the user's word that the scene's addresses were right then. That can't go for an
+// address that was only put there later, which still means the same bulb.
+fn Flat.move_date(edit self, edit scene: Scene, choice: u8) {
+  tick = Int(choice) % @past_addresses.size
+  moments = [1, 2, 3].map(early => (tick + 1) * seconds_per_tick - early)
+  scene.saved = moments.first_where(moment => not @moved_dates.has(moment)) else return
+  @moved_dates.add(scene.saved)
+  for edit lamp in scene.lamps {
+    if scene.saved < max(lamp.repaired_as_of, lamp.moved_by_hand_as_of) { continue }
+    lamp.bulb = @past_addresses[tick].find(lamp.address) else panic("each address has a bulb")
+    lamp.moved_by_hand_as_of = 0
+  }
+}
+
 fn Scene.bulb_lines(self) -> Text {
   @lamps.map(lamp => "bulb = 192.168.1.{lamp.address} {lamp.setting}\n").join("")
 }
@@ -133,11 +195,27 @@ fn Scene.passes_for_another(self, met: [Scene]) -> Bool {
   not twins.is_empty() and twins.all(twin => twin.lamps.map(lamp => lamp.id) != ids)
 }
 
+// Nor could it see that an address was moved by hand, if the lines were also moved so that it's
+// back in its old place. That reads as a change of settings.
+fn Scene.hides_a_move(self, met: [Scene]) -> Bool {
+  met.any(earlier => {
+    earlier.name == @name and any at, lamp in @lamps {
+      lamp.moved_by_hand_as_of > 0
+        and earlier.lamps.get(at) is some(other)
+        and other.address == lamp.address
+        and other.bulb != lamp.bulb
+    }
+  })
+}
+
 fn Flat.repair(edit self, file: File, installs: Bool) {
   if @listings.is_empty() { return }
-  scenes = @files[Int(file)].filter(scene => not scene.passes_for_another(@met))
+  scenes = @files[Int(file)].filter(scene => {
+    not scene.passes_for_another(@met) and not scene.hides_a_move(@met)
+  })
+
   parsed = SceneFile.parse(scene_file(scenes))
-  verdicts = repair.plan(Timeline(@listings), parsed, edit @ledger)
+  verdicts = repair.plan(Timeline(@listings), parsed, file.name, edit @ledger)
   output = repair.corrected(parsed, verdicts).utf8_lossy()
   var written = output.lines().filter_map(line => line.strip_prefix("bulb = 192.168.1.")).reversed()
   var repaired = scenes
@@ -150,6 +228,7 @@ fn Flat.repair(edit self, file: File, installs: Bool) {
         expect truth is none or truth == address
       }
 
+      if address != lamp.address { lamp.repaired_as_of = @newest_date }
       lamp.address = address
     }
   }
@@ -162,6 +241,7 @@ fn Flat.repair(edit self, file: File, installs: Bool) {
   expect output == scene_file(repaired)
   @met.extend(scenes + repaired)
   @files[Int(file)] = if installs { repaired } else { scenes }
+  for edit scene in @files[Int(file)] { scene.last_run = @newest_date }
 }
 
 fn Flat.take_step(edit self, step: Step) {
@@ -178,10 +258,7 @@ fn Flat.take_step(edit self, step: Step) {
     :save_scene(file, one, other) => @save_scene(file, [one, other])
     :save_lookalikes(file, bulb, other_file, other_bulb) =>
       @save_lookalikes([(file, bulb), (other_file, other_bulb)])
-    :reorder_newest_scene(file) => if edit @files[Int(file)].last() is some(scene) {
-      scene.lamps.reverse()
-      scene.is_plain = false
-    }
+    :edit_newest_scene(file, edits) => for change in edits { @edit_newest_scene(file, change) }
     :repair(file, installs) => @repair(file, installs)
   }
 }
@@ -212,7 +289,7 @@ test "the same holds for every short run of steps after a repaired swap" {
     :restart_and_rotate,
     :save_listing(0),
     :save_scene(:phone, 1, 0),
-    :reorder_newest_scene(:phone),
+    :edit_newest_scene(:phone, [:reorder]),
     :repair(:phone, true),
     :repair(:tablet, true),
   ]
@@ -240,5 +317,27 @@ test "and for two scenes that are alike but for their addresses, in one file or 
   flat.take_steps([:save_listing(none), :repair(:phone, true), :repair(:tablet, true)])
   flat.take_steps([:restart(0, 1), :save_listing(none)])
   for _ in 0..3 { flat.take_steps([choices[each(0..5)], :save_listing(none)]) }
+  flat.finish()
+}
+
+test "and for any three edits at once to a scene, whether or not it was repaired" {
+  edits: List<Edit> = [
+    :reorder,
+    :rename,
+    :dim,
+    :drop_first_lamp,
+    :duplicate,
+    :put_right_by_hand,
+    :move_date(1),
+  ]
+
+  var flat = Flat {}
+  flat.save_listing(none)
+  flat.save_scene(:phone, [0, 1, 2])
+  flat.take_steps([:save_listing(none), :repair(:phone, true), :restart(0, 1), :save_listing(none)])
+  if each(true, false) { flat.repair(:phone, true) }
+  for _ in 0..3 { flat.edit_newest_scene(:phone, edits[each(0..7)]) }
+  flat.repair(:phone, true)
+  flat.take_step(:restart_and_rotate)
   flat.finish()
 }

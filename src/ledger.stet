@@ -15,13 +15,17 @@ pub data Slot { address: Ip?, original: Ip? }
 
 pub data Version {
   name: Text,
-  saved: Stamp,
+  saved: Stamp?,
   settings: Text,  // A hash, which tells a swap of addresses from a swap of whole lines.
   slots: List<Slot>,
   as_of: Stamp,  // The newest listing when this version was first met.
 }
 
-pub data Ledger { versions: List<Version> = [] }
+pub data Ledger {
+  versions: List<Version> = [],
+  // The newest listing when each scene file was last read or written, by the file's full path.
+  last_runs: Map<Text, Stamp> = Map(),
+}
 
 pub Ledger is Json { is_saved = true }
 
@@ -29,48 +33,81 @@ fn hash_settings(entries: [Entry]) -> Text {
   codec.hex(sha256.sha256(entries.flat_map(entry => concat([entry.settings, "\n"]))))
 }
 
-fn Version.reads_as(self, name: Str, settings: Str, addresses: [Ip?]) -> Bool {
-  @name == name and @settings == settings and @slots.map(slot => slot.address) == addresses
+// A scene as a file has it now.
+data Reading { name: Text, saved: Stamp?, settings: Text, addresses: List<Ip?> }
+
+fn Reading.new(file: SceneFile, entries: [Entry]) -> Reading {
+  scene = file.scenes[entries[0].scene]
+  Reading {
+    name: scene.name,
+    saved: scene.saved,
+    settings: hash_settings(entries),
+    addresses: entries.map(entry => entry.ip),
+  }
 }
 
-// Whether a scene with this name and date could have been made by editing this version. A scene
-// that's been saved again since the version was written makes a fresh start.
-fn Version.may_precede(self, name: Str, saved: Stamp) -> Bool {
-  @saved == saved or (@name == name and saved.latest() < @as_of.earliest())
+// A scene with no date may be from any time.
+fn Reading.predates(self, stamp: Stamp) -> Bool {
+  saved = @saved else return true
+  saved.latest() < stamp.earliest()
+}
+
+fn Version.has_lines_of(self, scene: Reading) -> Bool {
+  @settings == scene.settings and @slots.map(slot => slot.address) == scene.addresses
+}
+
+// Whether the scene is this version, but perhaps for its date.
+fn Version.is_twin_of(self, scene: Reading) -> Bool { @name == scene.name and @has_lines_of(scene) }
+
+// Whether the scene could have been made by editing this version. A scene that's been saved again
+// since the version was written makes a fresh start.
+fn Version.may_precede(self, scene: Reading, is_edited: Bool) -> Bool {
+  @saved == scene.saved
+    or (scene.predates(@as_of) and (is_edited or @name == scene.name or @has_lines_of(scene)))
 }
 
 // Returns the address that each entry had when its scene was saved, if that's known.
-pub fn Ledger.originals(self, file: SceneFile) -> List<Ip?> {
-  var originals = List<Ip?>()
-  for entries in file.entries.chunks_by(entry => entry.scene) {
-    scene = file.scenes[entries[0].scene]
-    if scene.saved is some(saved) {
-      originals.append(@scene_originals(scene.name, saved, entries))
-    } else {
-      originals.grow_by(entries.size, none)
-    }
-  }
-
-  originals
+pub fn Ledger.originals(self, file: SceneFile, path: Str) -> List<Ip?> {
+  file.entries
+    .chunks_by(entry => entry.scene)
+    .flat_map(entries => { @scene_originals(Reading(file, entries), path) })
 }
 
-fn Ledger.scene_originals(self, name: Str, saved: Stamp, entries: [Entry]) -> List<Ip?> {
-  (settings, addresses) = (hash_settings(entries), entries.map(entry => entry.ip))
-  relatives = @versions.filter(version => version.may_precede(name, saved))
-  twins = relatives.filter(version => version.reads_as(name, settings, addresses))
-  matches = twins.filter(twin => twin.saved == saved)
-  if not matches.is_empty() {
-    return List.filled_by(addresses.size, at => agreed_original(matches, at))
+fn Ledger.scene_originals(self, scene: Reading, path: Str) -> List<Ip?> {
+  matches = @versions.filter(version => version.is_twin_of(scene) and version.saved == scene.saved)
+  if matches.is_empty() { return @unmatched_originals(scene, path) }
+  List.filled_by(scene.addresses.size, at => agreed_original(matches, at))
+}
+
+// For a scene that's new, or has been edited.
+fn Ledger.unmatched_originals(self, scene: Reading, path: Str) -> List<Ip?> {
+  // If a run has read this file since the scene's date, it would have met the scene as it was then.
+  is_edited = @last_runs.get(path) is some(last_run) and scene.predates(last_run)
+  if is_edited and scene.saved is not none and not @can_trace(scene) {
+    return List.filled(scene.addresses.size, none)
   }
 
-  // The scene is new, or has been edited. If only its date was, it's clear what it was made from.
-  sources = if twins.is_empty() { relatives } else { twins }
-  earlier = sources.filter(version => version.name == name and version.saved == saved)
-  List.filled_by(addresses.size, at => {
-    is_original = earlier.all(version => version.has_at(at, addresses[at]))
-      and not sources.any(version => version.may_have_written(addresses[at]))
+  // If only its date was edited, nothing that came after its twin went into it.
+  twin = @versions.find_last_where(version => version.is_twin_of(scene))
+  candidates = if twin is some(at) { @versions[..at + 1] } else { @versions[..] }
+  sources = candidates.filter(version => version.may_precede(scene, is_edited))
+  earlier = @versions.filter(version => version.name == scene.name and version.saved == scene.saved)
+  List.filled_by(scene.addresses.size, at => {
+    address = scene.addresses[at]
+    is_original = earlier.all(version => version.has_at(at, address))
+      and not sources.any(version => version.may_have_written(address))
 
-    if is_original { addresses[at] } else { none }
+    if is_original { address } else { none }
+  })
+}
+
+// Whether some version differs from the scene in just one of its name, its date and its lines. If
+// not, there's nothing to compare it with, to find an address that was moved by hand.
+fn Ledger.can_trace(self, scene: Reading) -> Bool {
+  @versions.any(version => {
+    version.is_twin_of(scene)
+      or (version.saved == scene.saved
+        and (version.name == scene.name or version.has_lines_of(scene)))
   })
 }
 
@@ -96,20 +133,16 @@ pub fn Ledger.remember(edit self, file: SceneFile, slots: [Slot], as_of: Stamp) 
 
   var done = 0
   for entries in file.entries.chunks_by(entry => entry.scene) {
-    scene = file.scenes[entries[0].scene]
-    if scene.saved is some(saved) {
-      settings = hash_settings(entries)
-      @add(Version {
-        name: scene.name,
-        saved,
-        settings,
-        slots: slots[done..done + entries.size],
-        as_of,
-      })
-    }
-
+    Reading { name, saved, settings, .. } = Reading(file, entries)
+    @add(Version { name, saved, settings, slots: slots[done..done + entries.size], as_of })
     done += entries.size
   }
+}
+
+// The date never goes back, though the newest listing may have been deleted.
+pub fn Ledger.note_run(edit self, path: Str, as_of: Stamp) {
+  if @last_runs.get(path) is some(last_run) and last_run.earliest() >= as_of.earliest() { return }
+  @last_runs[path] = as_of
 }
 
 // A version is never replaced, since some file may still hold it.

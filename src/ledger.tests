@@ -14,13 +14,19 @@ fn after_swap() -> Ledger {
   var ledger = Ledger {}
   ledger.remember(SceneFile.parse(original), slots([20, 21, 22]), stamp("2026-11-09 08:00"))
   ledger.remember(SceneFile.parse(original), slots([21, 20, 22]), stamp("2026-11-09 08:00"))
+  ledger.note_run("scenes.ini", stamp("2026-11-09 08:00"))
   ledger
 }
 
-fn originals(text: Str) -> List<Ip?> { after_swap().originals(SceneFile.parse(text)) }
+// Reads the text from a file that no run has met.
+fn originals(text: Str) -> List<Ip?> { after_swap().originals(SceneFile.parse(text), "new.ini") }
+
+fn originals_in_place(text: Str) -> List<Ip?> {
+  after_swap().originals(SceneFile.parse(text), "scenes.ini")
+}
 
 test "a scene that's never been met is taken as it's written" {
-  expect Ledger {}.originals(SceneFile.parse(repaired)) == [ip(21), ip(20), ip(22)]
+  expect Ledger {}.originals(SceneFile.parse(repaired), "new.ini") == [ip(21), ip(20), ip(22)]
   expect originals("[Wake]\nsaved=2026-11-03\nbulb=192.168.1.21") == [ip(21)]
 }
 
@@ -38,6 +44,34 @@ test "after an edit, an address that a repair may have written is unknown" {
   )
 
   expect originals(text) == [none, none, ip(22)]
+  expect originals_in_place(text) == [none, none, ip(22)]
+}
+
+test "in another file, that holds as long as its name, its date or its lines are left" {
+  (renamed, redated) = (repaired.replace("Bed", "Night"), repaired.replace("11-02", "11-01"))
+  text = each(
+    renamed.replace("11-02", "11-01"),
+    renamed.replace("off", "warm"),
+    redated.replace("off", "warm"),
+  )
+
+  expect originals(text) == [none, none, ip(22)]
+  expect originals_in_place(text) == [none, none, none]
+}
+
+test "in its own file, it holds if none of them is" {
+  text = repaired.replace("Bed", "Night").replace("off", "warm").replace("11-02", "11-01")
+  expect originals_in_place(text) == [none, none, none]
+  expect originals_in_place(text.replace("saved", "#")) == [none, none, ip(22)]
+}
+
+test "a scene that had no date can be given one from before a repair" {
+  undated = "[Wake]\nbulb=192.168.1.21"
+  var ledger = Ledger {}
+  ledger.remember(SceneFile.parse(undated), slots([21, 21, 22])[1..2], stamp("2026-11-09 08:00"))
+  ledger = Ledger { ..after_swap(), versions: ledger.versions + after_swap().versions }
+  dated = SceneFile.parse(undated + "\nsaved=2026-11-03")
+  expect ledger.originals(dated, "scenes.ini") == [ip(21)]
 }
 
 test "so is one that was put in by hand" {
@@ -47,7 +81,7 @@ test "so is one that was put in by hand" {
 test "so are two that were swapped by hand" {
   var ledger = Ledger {}
   ledger.remember(SceneFile.parse(original), slots([20, 21, 22]), stamp("2026-11-03"))
-  expect ledger.originals(SceneFile.parse(repaired)) == [none, none, ip(22)]
+  expect ledger.originals(SceneFile.parse(repaired), "new.ini") == [none, none, ip(22)]
 }
 
 test "and one that a repair freed, and that was then used for another bulb" {
@@ -57,21 +91,31 @@ test "and one that a repair freed, and that was then used for another bulb" {
   }
 
   reused = original.replace("1.20", "1.25").replace("1.22", "1.20")
-  expect ledger.originals(SceneFile.parse(reused)) == [none, ip(21), none]
+  expect ledger.originals(SceneFile.parse(reused), "new.ini") == [none, ip(21), none]
 }
 
 test "the date of the original can be corrected" {
-  expect originals(original.replace("2026-11-02", "2026-11-01")) == [ip(20), ip(21), ip(22)]
+  text = original.replace("2026-11-02", "2026-11-01")
+  expect originals(text) == [ip(20), ip(21), ip(22)]
+  expect originals_in_place(text) == [ip(20), ip(21), ip(22)]
 }
 
 test "a scene that's saved again makes a fresh start" {
   date = each("2026-11-09 08:00", "2026-11-09", "2026-11-10")
-  expect originals(repaired.replace("2026-11-02", date)) == [ip(21), ip(20), ip(22)]
+  text = repaired.replace("2026-11-02", date).replace("Bed", each("Bed", "Night"))
+  expect originals(text) == [ip(21), ip(20), ip(22)]
+  expect originals_in_place(text) == [ip(21), ip(20), ip(22)]
 }
 
 test "a version is kept once" {
   var ledger = after_swap()
   ledger.remember(SceneFile.parse(repaired), slots([21, 20, 22]), stamp("2026-12-01"))
+  expect ledger == after_swap()
+}
+
+test "a file's last run never goes back" {
+  var ledger = after_swap()
+  ledger.note_run("scenes.ini", stamp("2026-11-03"))
   expect ledger == after_swap()
 }
 

@@ -74,6 +74,11 @@ fn read_ledger(path: Path) -> Ledger {
   }
 }
 
+// A name for the file that's the same from any working folder. A pipe has none but the one given.
+fn full_name(path: Path) -> Text {
+  io.real_path(path) catch io.Error { reason: :missing, .. } { path.display() }
+}
+
 fn save_ledger(path: Path, ledger: Ledger) {
   claim if succeeds { io.save returned _ }
 
@@ -114,12 +119,13 @@ fn run(options: Options) -> Bool {
   file = read_scenes(options.scenes.path())
   history = History(timeline)
   var ledger = read_ledger(ledger_path)
-  verdicts = repair.plan(timeline, file, edit ledger)
+  verdicts = repair.plan(timeline, file, full_name(options.scenes.path()), edit ledger)
   bulbs = Set.of(verdicts.filter_map(verdict => verdict.bulb()))
 
   {
-    save_ledger(ledger_path, ledger)
     io.make_folders(out)
+    ledger.note_run("{full_name(out)}/scenes.ini", timeline.newest().stamp)
+    save_ledger(ledger_path, ledger)
     io.save(history_out, history.describe(timeline, bulbs))
     save_scenes(scenes_out, file, verdicts)
     io.write_stdout(Report { timeline, history, file }.describe(verdicts))

@@ -192,6 +192,35 @@ test "a corrected scene that's edited isn't swapped back" with scenarios {
   })
 }
 
+test "nor is one whose name, date and settings are all edited" with scenarios {
+  in_flat(() => {
+    _ = run_command(command)
+    path = each("scenes.ini", "fixed/scenes.ini")
+    edited = bedtime(21, 20)
+      .replace("Bedtime", "Night")
+      .replace("11-02", "11-01 23:00")
+      .replace("off", "on")
+    write_file("listings/2020-10-30.txt", before_restart)
+    write_file(path, edited)
+    for _ in 0..2 {
+      expect run_command("listings ./{path} --out again").stdout.contains("has been edited since")
+      expect read_file("again/scenes.ini") == edited
+    }
+  })
+}
+
+test "a second scene file with the same bulbs is corrected too" with scenarios {
+  in_flat(() => {
+    cooking = "[Cooking]\nsaved = 2020-11-02 18:00\nbulb = 192.168.1."
+    write_file("tablet/scenes.ini", "{cooking}20 off\nbulb = 192.168.1.21 bright")
+    for _ in 0..2 {
+      expect run_command(command).exit_code == 0
+      expect run_command("listings tablet/scenes.ini --out fixed").exit_code == 0
+      expect read_file("fixed/scenes.ini") == "{cooking}21 off\nbulb = 192.168.1.20 bright"
+    }
+  })
+}
+
 test "scenes that differ only in their addresses are corrected, and then not mixed up"
     with scenarios {
   in_flat(() => {

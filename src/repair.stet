@@ -113,15 +113,15 @@ fn judge_all(timeline: Timeline, file: SceneFile, slots: [Slot]) -> List<Verdict
 }
 
 // Returns a verdict for each entry, and adds the scenes to the ledger as they are and as they'll
-// be.
-pub fn plan(timeline: Timeline, file: SceneFile, edit ledger: Ledger) -> List<Verdict> {
+// be. `path` is where the file was read from.
+pub fn plan(timeline: Timeline, file: SceneFile, path: Str, edit ledger: Ledger) -> List<Verdict> {
   claim result.size == file.entries.size
   claim every at, entry in file.entries {
-    spec slot = Slot { address: entry.ip, original: (old ledger).originals(file)[at] }
+    spec slot = Slot { address: entry.ip, original: (old ledger).originals(file, path)[at] }
     result[at] == judge(timeline, slot, file.scenes[entry.scene].saved)
   }
 
-  originals = ledger.originals(file)
+  originals = ledger.originals(file, path)
   var slots = List.filled_by(originals.size, at => {
     Slot { address: file.entries[at].ip, original: originals[at] }
   })
@@ -133,6 +133,7 @@ pub fn plan(timeline: Timeline, file: SceneFile, edit ledger: Ledger) -> List<Ve
   }
 
   ledger.remember(file, slots, timeline.newest().stamp)
+  ledger.note_run(path, timeline.newest().stamp)
   verdicts
 }
 

@@ -2,7 +2,7 @@ import ./samples { bulb, daily, ip, stamp }
 
 fn first_plan(timeline: Timeline, file: SceneFile) -> List<Verdict> {
   var ledger = Ledger {}
-  plan(timeline, file, edit ledger)
+  plan(timeline, file, "scenes.ini", edit ledger)
 }
 
 // The scene is saved on the second day, between two listings that are the same.

@@ -6,7 +6,9 @@ fn report(timeline: Timeline, scenes: Str) -> Text {
   file = SceneFile.parse(scenes)
   history = History(timeline)
   var ledger = Ledger {}
-  Report { timeline, history, file }.describe(repair.plan(timeline, file, edit ledger))
+  Report { timeline, history, file }.describe(
+    repair.plan(timeline, file, "scenes.ini", edit ledger)
+  )
 }
 
 test "each entry that's left alone has a reason" {
