@@ -1,5 +1,7 @@
 // Plays out life in a flat, where the test knows which bulb each entry really means, and checks
 // every repair against that.
+import random
+import ./glibc { Bits48, Glibc }
 import ./ledger { Ledger }
 import ./listings { Listing }
 import ./repair
@@ -31,7 +33,7 @@ type Step =
   | repair(File, installs: Bool)
 
 data Lamp {
-  id: Int,
+  id: Int,  // A line that's given another address counts as a new one.
   bulb: Bulb,
   address: Int,
   setting: Text,
@@ -112,6 +114,11 @@ fn Flat.begin_restart(edit self) {
   @restarts += 1
 }
 
+fn Flat.new_id(edit self) -> Int {
+  @lamp_count += 1
+  @lamp_count - 1
+}
+
 fn Flat.new_scene(edit self, saved: Int, bulbs: [Bulb], setting: Str) -> Scene {
   lamps = List.filled_by(bulbs.size, at => Lamp {
     id: @lamp_count + at,
@@ -156,12 +163,12 @@ fn Flat.edit_newest_scene(edit self, file: File, change: Edit) {
 }
 
 // Until a run has read the scene beside a later listing, the edit would pass for a new scene.
-fn Flat.put_right_by_hand(self, edit scene: Scene) {
+fn Flat.put_right_by_hand(edit self, edit scene: Scene) {
   if scene.last_run <= scene.saved { return }
   for edit lamp in scene.lamps {
     if lamp.address == @addresses[lamp.bulb] { continue }
-    lamp.address = @addresses[lamp.bulb]
-    lamp.moved_by_hand_as_of = scene.last_run
+    (lamp.id, lamp.address) = (@new_id(), @addresses[lamp.bulb])
+    (lamp.repaired_as_of, lamp.moved_by_hand_as_of) = (0, scene.last_run)
   }
 }
 
@@ -228,7 +235,7 @@ fn Flat.repair(edit self, file: File, installs: Bool) {
         expect truth is none or truth == address
       }
 
-      if address != lamp.address { lamp.repaired_as_of = @newest_date }
+      if address != lamp.address { (lamp.id, lamp.repaired_as_of) = (@new_id(), @newest_date) }
       lamp.address = address
     }
   }
@@ -340,4 +347,63 @@ test "and for any three edits at once to a scene, whether or not it was repaired
   flat.repair(:phone, true)
   flat.take_step(:restart_and_rotate)
   flat.finish()
+}
+
+test "and for a date that's moved, after repairs that may have come full circle" {
+  restarts: List<Step> = [:restart(0, 1), :restart(1, 2), :restart(0, 3)]
+  var flat = Flat {}
+  flat.take_steps([:save_listing(none), :save_scene(:phone, 0, 1), :save_listing(none)])
+  for _ in 0..each(2, 3) {
+    flat.take_step(restarts[each(0..3)])
+    flat.take_steps([:save_listing(none), :save_listing(none), :repair(:phone, true)])
+  }
+
+  if each(true, false) {
+    flat.take_steps([:edit_newest_scene(:phone, [:dim]), :repair(:phone, true)])
+  }
+
+  flat.edit_newest_scene(:phone, :move_date(each(1, 4, 6)))
+  flat.finish()
+}
+
+// This reads only the flat's own addresses, and is far quicker than a call to the sandbox.
+type FakeGlibc {}
+
+FakeGlibc is Glibc {
+  fn parse_ipv4(self, word: [u8]) -> u32? { u32(0xc0a8_0100 + try word.cut_last('.').1?.to_int()) }
+  fn parse_ether(self, word: [u8]) -> Bits48? {
+    0xd073_d500_0000 + try word.cut_last(':').1?.to_int()
+  }
+}
+
+fn random_edit(edit rng: random.Rng) -> Edit {
+  edits: List<Edit> = [:reorder, :rename, :dim, :drop_first_lamp, :duplicate, :put_right_by_hand]
+  edits.get(rng.below(9)) else :move_date(u8(rng.below(256)))
+}
+
+// Mostly restarts, listings and repairs, so that the edits are made to scenes with a history.
+fn random_step(edit rng: random.Rng) -> Step {
+  file: File = if rng.below(4) == 0 { :tablet } else { :phone }
+  (one, other) = (rng.below(4), rng.below(4))
+  match rng.below(26) {
+    0..=3 => :restart(one, other)
+    4 => :restart_and_rotate
+    5..=9 => :save_listing(none)
+    10 => :save_listing(one)
+    11 => :save_scene(file, one, other)
+    12 => :save_lookalikes(file, one, :phone, other)
+    13..=19 => :repair(file, rng.below(7) > 0)
+    else => :edit_newest_scene(file, [random_edit(edit rng)])
+  }
+}
+
+test "and over long lives" (seed: u64) with Glibc = FakeGlibc {} {
+  var rng = random.new(seed)
+  for _ in 0..20 {
+    var flat = Flat {}
+    flat.save_listing(none)
+    flat.save_scene(:phone, [0, 1, 2])
+    for _ in 0..40 { flat.take_step(random_step(edit rng)) }
+    flat.finish()
+  }
 }

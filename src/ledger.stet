@@ -10,15 +10,18 @@ import ./addresses { Ip }
 import ./scenes { Entry, SceneFile }
 import ./stamps { Stamp }
 
-// `original` is the address that the entry had when its scene was saved, or none if that's unknown.
-pub data Slot { address: Ip?, original: Ip? }
+pub data Slot {
+  address: Ip?,
+  original: Ip?,  // The entry's address when its scene was saved, or none if that's unknown.
+  is_written: Bool = false,  // The repair that made this version put the address there.
+}
 
 pub data Version {
   name: Text,
   saved: Stamp?,
   settings: Text,  // A hash, which tells a swap of addresses from a swap of whole lines.
   slots: List<Slot>,
-  as_of: Stamp,  // The newest listing when this version was first met.
+  as_of: Stamp,  // The newest listing when this version was first met, or was written.
 }
 
 pub data Ledger {
@@ -87,11 +90,21 @@ fn Ledger.unmatched_originals(self, scene: Reading, path: Str) -> List<Ip?> {
     return List.filled(scene.addresses.size, none)
   }
 
-  // If only its date was edited, nothing that came after its twin went into it.
+  // If it was renamed, it may have been any scene of its date that has its settings.
+  earlier = @versions.filter(version => {
+    version.saved == scene.saved
+      and (version.name == scene.name or (is_edited and version.settings == scene.settings))
+  })
+
+  // If only its date can have been edited, nothing that came after its twin went into it.
   twin = @versions.find_last_where(version => version.is_twin_of(scene))
-  candidates = if twin is some(at) { @versions[..at + 1] } else { @versions[..] }
+  candidates = if earlier.is_empty() and twin is some(at) {
+    @versions[..at + 1]
+  } else {
+    @versions[..]
+  }
+
   sources = candidates.filter(version => version.may_precede(scene, is_edited))
-  earlier = @versions.filter(version => version.name == scene.name and version.saved == scene.saved)
   List.filled_by(scene.addresses.size, at => {
     address = scene.addresses[at]
     is_original = earlier.all(version => version.has_at(at, address))
@@ -124,7 +137,7 @@ fn Version.has_at(self, at: Int, address: Ip?) -> Bool {
 
 // Whether this version has the address anywhere that it's not known to have been from the start.
 fn Version.may_have_written(self, address: Ip?) -> Bool {
-  @slots.any(slot => slot.address == address and slot.original != address)
+  @slots.any(slot => slot.address == address and (slot.is_written or slot.original != address))
 }
 
 // Records the file's scenes as they are with these slots, one for each entry.
@@ -147,12 +160,20 @@ pub fn Ledger.note_run(edit self, path: Str, as_of: Stamp) {
 
 // A version is never replaced, since some file may still hold it.
 fn Ledger.add(edit self, take new: Version) {
-  is_known = @versions.any(version => {
-    version.saved == new.saved
-      and version.name == new.name
-      and version.settings == new.settings
-      and version.slots == new.slots
-  })
+  if not @versions.any(version => version.covers(new)) { @versions.push(new) }
+}
 
-  if not is_known { @versions.push(new) }
+// Whether this version says all that the new one does. A repair that writes an old version again is
+// news, since the scene may later be given a date from between the two.
+fn Version.covers(self, new: Version) -> Bool {
+  @saved == new.saved
+    and @name == new.name
+    and @settings == new.settings
+    and @slots.size == new.slots.size
+    and every at, slot in new.slots {
+      @slots[at].address == slot.address
+        and @slots[at].original == slot.original
+        and (not slot.is_written
+          or (@slots[at].is_written and @as_of.earliest() >= new.as_of.earliest()))
+    }
 }

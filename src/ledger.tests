@@ -84,6 +84,15 @@ test "so are two that were swapped by hand" {
   expect ledger.originals(SceneFile.parse(repaired), "new.ini") == [none, none, ip(22)]
 }
 
+test "and one that was changed by hand to read as another scene, and renamed" {
+  (one, other) =
+    ("[A]\nsaved=2026-11-02\nbulb=192.168.1.20", "[B]\nsaved=2026-11-02\nbulb=192.168.1.21")
+  var ledger = Ledger {}
+  ledger.remember(SceneFile.parse("{one}\n{other}"), slots([20, 21, 22])[..2], stamp("2026-11-03"))
+  ledger.note_run("scenes.ini", stamp("2026-11-03"))
+  expect ledger.originals(SceneFile.parse(one.replace("A", "C")), "scenes.ini") == [none]
+}
+
 test "and one that a repair freed, and that was then used for another bulb" {
   var ledger = Ledger {}
   for first in [u8(20), 25] {
@@ -100,6 +109,15 @@ test "the date of the original can be corrected" {
   expect originals_in_place(text) == [ip(20), ip(21), ip(22)]
 }
 
+test "but not by an edit that makes a later version read as the original did" {
+  later = original.replace("11-02", "11-05").replace("on", "warm")
+  var ledger = after_swap()
+  unknown = slots([20, 21, 22]).map(slot => Slot { ..slot, original: none })
+  ledger.remember(SceneFile.parse(later), unknown, stamp("2026-11-10"))
+  expect ledger.originals(SceneFile.parse(later.replace("warm", "on")), "scenes.ini")
+    == [none, none, none]
+}
+
 test "a scene that's saved again makes a fresh start" {
   date = each("2026-11-09 08:00", "2026-11-09", "2026-11-10")
   text = repaired.replace("2026-11-02", date).replace("Bed", each("Bed", "Night"))
@@ -111,6 +129,18 @@ test "a version is kept once" {
   var ledger = after_swap()
   ledger.remember(SceneFile.parse(repaired), slots([21, 20, 22]), stamp("2026-12-01"))
   expect ledger == after_swap()
+}
+
+test "a repair that writes a version again is kept, but only once for each listing" {
+  var ledger = after_swap()
+  written = slots([21, 20, 22]).map(slot => Slot { ..slot, is_written: slot.address != ip(22) })
+  for _ in 0..2 {
+    ledger.remember(SceneFile.parse(repaired), written, stamp("2026-12-01"))
+  }
+
+  expect ledger.versions.size == 3
+  redated = SceneFile.parse(repaired.replace("11-02", "11-20"))
+  expect ledger.originals(redated, "scenes.ini") == [none, none, ip(22)]
 }
 
 test "a file's last run never goes back" {

@@ -129,7 +129,9 @@ pub fn plan(timeline: Timeline, file: SceneFile, path: Str, edit ledger: Ledger)
   verdicts = judge_all(timeline, file, slots)
   ledger.remember(file, slots, timeline.newest().stamp)
   for at, verdict in verdicts {
-    if verdict is :moved(_, to) { slots[at].address = to }
+    if verdict is :moved(_, to) {
+      slots[at] = Slot { ..slots[at], address: to, is_written: true }
+    }
   }
 
   ledger.remember(file, slots, timeline.newest().stamp)
