@@ -32,19 +32,30 @@ pub data Ledger {
 
 pub Ledger is Json { is_saved = true }
 
-fn hash_settings(entries: [Entry]) -> Text {
-  codec.hex(sha256.sha256(entries.flat_map(entry => concat([entry.settings, "\n"]))))
+fn hash_settings(settings: [List<u8>]) -> Text {
+  claim never panics
+  claim terminates
+
+  var hash = sha256.Sha256.new()
+  for line in settings {
+    hash.add(line)
+    hash.add("\n")
+  }
+
+  codec.hex(hash.digest())
 }
 
 // A scene as a file has it now.
 data Reading { name: Text, saved: Stamp?, settings: Text, addresses: List<Ip?> }
 
-fn Reading.new(file: SceneFile, entries: [Entry]) -> Reading {
+// Reads the scene whose first entry is in this position.
+fn Reading.new(file: SceneFile, start: Int) -> Reading {
+  entries = file.entries[start..file.scene_end(start)]
   scene = file.scenes[entries[0].scene]
   Reading {
     name: scene.name,
     saved: scene.saved,
-    settings: hash_settings(entries),
+    settings: hash_settings(entries.map(entry => copy entry.settings)),
     addresses: entries.map(entry => entry.ip),
   }
 }
@@ -69,14 +80,177 @@ fn Version.may_precede(self, scene: Reading, is_edited: Bool) -> Bool {
     or (scene.predates(@as_of) and (is_edited or @name == scene.name or @has_lines_of(scene)))
 }
 
+spec fn settings_of(file: SceneFile, start: Int) -> [List<u8>] {
+  if not (0 <= start < file.entries.size) { return [] }
+  file.entries[start..file.scene_end(start)].map(entry => entry.settings)
+}
+
+// The version has the name, the date and the settings of the scene that begins at `start`.
+spec fn Version.is_of(self, file: SceneFile, start: Int) -> Bool {
+  if not (0 <= start < file.entries.size) { return false }
+  scene = file.scenes[file.entries[start].scene]
+  @name == scene.name
+    and @saved == scene.saved
+    and @settings == hash_settings(settings_of(file, start))
+    and @slots.size == file.scene_end(start) - start
+}
+
+// It also has that scene's part of the file's slots. If one of them was written, the version is
+// from no earlier than `as_of`.
+spec fn Version.records(self, file: SceneFile, start: Int, slots: [Slot], as_of: Stamp) -> Bool {
+  @is_of(file, start) and slots.size == file.entries.size and every at, kept in @slots {
+    kept.address == slots[start + at].address
+      and kept.original == slots[start + at].original
+      and if slots[start + at].is_written {
+        kept.is_written and @as_of.earliest() >= as_of.earliest()
+      }
+  }
+}
+
+// If the version reads just as the scene that begins at `start` does, it disputes none of these.
+spec fn Version.allows(self, file: SceneFile, start: Int, originals: [Ip?]) -> Bool {
+  if @is_of(file, start)
+      and every at, slot in @slots { slot.address == file.entries[start + at].ip } {
+    originals.size == @slots.size
+      and every at, original in originals { original is none or original == @slots[at].original }
+  }
+}
+
+// Each of the file's scenes is on record, with these slots in place of its addresses.
+pub spec fn Ledger.knows(self, file: SceneFile, slots: [Slot], as_of: Stamp) -> Bool {
+  slots.size == file.entries.size and every start in 0..file.entries.size {
+    if file.begins_scene(start) {
+      any version in @versions { version.records(file, start, slots, as_of) }
+    }
+  }
+}
+
+pub spec fn has_addresses(file: SceneFile, slots: [Slot]) -> Bool {
+  slots.size == file.entries.size
+    and every at, slot in slots { slot.address == file.entries[at].ip }
+}
+
 // Returns the address that each entry had when its scene was saved, if that's known.
 pub fn Ledger.originals(self, file: SceneFile, path: Str) -> List<Ip?> {
-  file.entries
-    .chunks_by(entry => entry.scene)
-    .flat_map(entries => { @scene_originals(Reading(file, entries), path) })
+  claim result.size == file.entries.size
+  claim every start in 0..file.entries.size {
+    if file.begins_scene(start) {
+      result[start..file.scene_end(start)] == @scene_originals(Reading(file, start), path)
+    }
+  }
+
+  claim every start in 0..file.entries.size {
+    if file.begins_scene(start) {
+      every version in @versions {
+        version.allows(file, start, result[start..file.scene_end(start)])
+      }
+    }
+  }
+
+  var originals = List<Ip?>()
+  while originals.size < file.entries.size {
+    invariant originals.size == file.entries.size or file.begins_scene(originals.size)
+    invariant every start in 0..originals.size {
+      if file.begins_scene(start) {
+        file.scene_end(start) <= originals.size
+          and originals[start..file.scene_end(start)]
+            == @scene_originals(Reading(file, start), path)
+      }
+    }
+
+    invariant every start in 0..originals.size {
+      if file.begins_scene(start) {
+        every version in @versions {
+          version.allows(file, start, originals[start..file.scene_end(start)])
+        }
+      }
+    }
+
+    next = originals.size
+    scene = Reading(file, next)
+    found = @scene_originals(scene, path)
+    prove scene.settings == hash_settings(settings_of(file, next))
+    prove every version in @versions { version.allows(file, next, found) }
+    originals.append(found)
+  }
+
+  originals
+}
+
+// The two files have the same scenes and settings, whatever their addresses.
+pub spec fn differ_only_in_addresses(file: SceneFile, other: SceneFile) -> Bool {
+  file.scenes == other.scenes
+    and file.entries.size == other.entries.size
+    and every at, entry in file.entries {
+      entry.scene == other.entries[at].scene and entry.settings == other.entries[at].settings
+    }
+}
+
+// However much has been added to the ledger since, and wherever the file now is, an entry leads
+// back to the original that was recorded for it, or to none.
+pub proof fn a_record_is_never_contradicted(
+  ledger: Ledger,
+  file: SceneFile,
+  slots: [Slot],
+  as_of: Stamp,
+  later: Ledger,
+  again: SceneFile,
+  path: Str,
+  at: Size,
+) {
+  require ledger.knows(file, slots, as_of), ledger.versions.is_prefix_of(later.versions)
+  require differ_only_in_addresses(file, again), has_addresses(again, slots), at < slots.size
+  claim later.originals(again, path)[at] is none
+    or later.originals(again, path)[at] == slots[at].original
+
+  start = scene_start(file, at)
+  end = file.scene_end(start)
+  prove again.begins_scene(start) and again.scene_end(start) == end
+  prove settings_of(file, start) == settings_of(again, start)
+  prove any version in ledger.versions { version.records(file, start, slots, as_of) }
+  prove any version in later.versions { version.records(file, start, slots, as_of) }
+  prove every version in later.versions {
+    if version.records(file, start, slots, as_of) { version.is_of(again, start) }
+  }
+}
+
+// The position of the first entry in this entry's scene.
+spec fn scene_start(file: SceneFile, at: Size) -> Size {
+  require at < file.entries.size
+  claim result <= at and file.begins_scene(result)
+  claim every between in result..at + 1 { file.entries[between].scene == file.entries[at].scene }
+
+  if file.begins_scene(at) { at } else { scene_start(file, at - 1) }
 }
 
 fn Ledger.scene_originals(self, scene: Reading, path: Str) -> List<Ip?> {
+  claim result.size == scene.addresses.size
+
+  // A scene that's on record never gets an original that any of its records would dispute.
+  claim every version in @versions {
+    if version.is_twin_of(scene) and version.saved == scene.saved {
+      every at, original in result { original is none or original == version.slots[at].original }
+    }
+  }
+
+  // An edited scene, which has no twin, is never trusted for an address that a repair wrote after
+  // its date, once a run on this file has seen that repair's listing.
+  claim if @last_runs.get(path) is some(last_run)
+      and @versions.all(version => not version.is_twin_of(scene)) {
+    every version in @versions {
+      if scene.predates(version.as_of) and version.as_of.earliest() <= last_run.earliest() {
+        every slot in version.slots {
+          if slot.is_written {
+            every original in result { original is none or original != slot.address }
+          }
+        }
+      }
+    }
+  }
+
+  // With an empty ledger, it's taken as it's written.
+  claim if @versions.is_empty() and @last_runs.is_empty() { result == scene.addresses }
+
   matches = @versions.filter(version => version.is_twin_of(scene) and version.saved == scene.saved)
   if matches.is_empty() { return @unmatched_originals(scene, path) }
   List.filled_by(scene.addresses.size, at => agreed_original(matches, at))
@@ -143,23 +317,46 @@ fn Version.may_have_written(self, address: Ip?) -> Bool {
 // Records the file's scenes as they are with these slots, one for each entry.
 pub fn Ledger.remember(edit self, file: SceneFile, slots: [Slot], as_of: Stamp) {
   require slots.size == file.entries.size
+  claim @knows(file, slots, as_of)
+  claim (old @versions).is_prefix_of(@versions) and identical(@last_runs, old @last_runs)
 
-  var done = 0
-  for entries in file.entries.chunks_by(entry => entry.scene) {
-    Reading { name, saved, settings, .. } = Reading(file, entries)
-    @add(Version { name, saved, settings, slots: slots[done..done + entries.size], as_of })
-    done += entries.size
+  var start: Size = 0
+  while start < file.entries.size {
+    invariant start == file.entries.size or file.begins_scene(start)
+    invariant (old @versions).is_prefix_of(@versions)
+    invariant every done in 0..start {
+      if file.begins_scene(done) {
+        any version in @versions { version.records(file, done, slots, as_of) }
+      }
+    }
+
+    end = file.scene_end(start)
+    Reading { name, saved, settings, .. } = Reading(file, start)
+    @add(Version { name, saved, settings, slots: slots[start..end], as_of })
+    start = end
   }
+}
+
+pub spec fn Ledger.has_run(self, path: Str, as_of: Stamp) -> Bool {
+  @last_runs.get(path) is some(last_run) and last_run.earliest() >= as_of.earliest()
 }
 
 // The date never goes back, though the newest listing may have been deleted.
 pub fn Ledger.note_run(edit self, path: Str, as_of: Stamp) {
+  claim @versions == old @versions and @has_run(path, as_of)
+  claim every other: Text {
+    if (old self).has_run(other, as_of) { @has_run(other, as_of) }
+  }
+
   if @last_runs.get(path) is some(last_run) and last_run.earliest() >= as_of.earliest() { return }
   @last_runs[path] = as_of
 }
 
 // A version is never replaced, since some file may still hold it.
 fn Ledger.add(edit self, take new: Version) {
+  claim (old @versions).is_prefix_of(@versions) and identical(@last_runs, old @last_runs)
+  claim any version in @versions { version.covers(new) }
+
   if not @versions.any(version => version.covers(new)) { @versions.push(new) }
 }
 

@@ -152,3 +152,11 @@ test "a file's last run never goes back" {
 test "it reads back from JSON" {
   expect json.decode_saved<Ledger>(json.encode(after_swap())) == after_swap()
 }
+
+// The first version of the program wrote this. If the hash changed, no scene would be recognized.
+const first_ledger: [u8] = embed "golden/first-repairs.json"
+
+test "an old ledger still leads a corrected scene back" {
+  file = SceneFile.parse(repaired.cut_last('\n').0)
+  expect json.decode_saved<Ledger>(first_ledger).originals(file, "scenes.ini") == [ip(20), ip(21)]
+}

@@ -1,6 +1,8 @@
 // Decides what becomes of each entry in a scene file.
 import ./addresses { Hardware, Ip }
-import ./ledger { Ledger, Slot }
+import ./ledger {
+  Ledger, Slot, a_record_is_never_contradicted, differ_only_in_addresses, has_addresses,
+}
 import ./listings { Listing }
 import ./scenes { SceneFile }
 import ./stamps { Stamp }
@@ -112,6 +114,86 @@ fn judge_all(timeline: Timeline, file: SceneFile, slots: [Slot]) -> List<Verdict
   )
 }
 
+fn Verdict.applied_to(self, slot: Slot) -> Slot {
+  if self is :moved(_, to) { Slot { ..slot, address: to, is_written: true } } else { slot }
+}
+
+// The verdicts come from the slots `before`, and `after` is what they make of those. The ledger has
+// the file's scenes in both forms.
+spec fn is_recorded_as(
+  ledger: Ledger,
+  timeline: Timeline,
+  file: SceneFile,
+  verdicts: [Verdict],
+  before: [Slot],
+  after: [Slot],
+) -> Bool {
+  ledger.knows(file, before, timeline.newest().stamp)
+    and ledger.knows(file, after, timeline.newest().stamp)
+    and has_addresses(file, before)
+    and verdicts.size == file.entries.size
+    and every at, verdict in verdicts {
+      verdict == judge(timeline, before[at], file.scenes[file.entries[at].scene].saved)
+        and after[at].original == before[at].original
+        and if verdict is :moved(_, to) {
+          after[at].address == to and after[at].is_written
+        } else {
+          after[at].address == before[at].address
+        }
+    }
+}
+
+// The ledger has the scenes as they were read and as the verdicts correct them, along with the
+// originals that the verdicts rest on.
+pub spec fn is_recorded(
+  ledger: Ledger,
+  timeline: Timeline,
+  file: SceneFile,
+  verdicts: [Verdict],
+) -> Bool {
+  any before: List<Slot> {
+    any after: List<Slot> {
+      is_recorded_as(ledger, timeline, file, verdicts, before, after)
+    }
+  }
+}
+
+// The second file reads as the first does once it's corrected.
+spec fn is_correction_of(again: SceneFile, file: SceneFile, verdicts: [Verdict]) -> Bool {
+  differ_only_in_addresses(file, again)
+    and verdicts.size == file.entries.size
+    and every at, entry in again.entries {
+      if verdicts[at] is :moved(_, to) { entry.ip == to } else { entry.ip == file.entries[at].ip }
+    }
+}
+
+// A later run on the corrected file moves nothing, while the listings are the same. Other runs may
+// have added to the ledger, and the file may be anywhere.
+pub proof fn a_repair_is_never_undone(
+  timeline: Timeline,
+  file: SceneFile,
+  verdicts: [Verdict],
+  ledger: Ledger,
+  before: [Slot],
+  after: [Slot],
+  later: Ledger,
+  again: SceneFile,
+  path: Str,
+  at: Size,
+) {
+  require is_recorded_as(ledger, timeline, file, verdicts, before, after)
+  require ledger.versions.is_prefix_of(later.versions)
+  require is_correction_of(again, file, verdicts), at < again.entries.size
+
+  spec entry = again.entries[at]
+  spec slot = Slot { address: entry.ip, original: later.originals(again, path)[at] }
+  claim slot.original is none or slot.original == before[at].original
+  claim judge(timeline, slot, again.scenes[entry.scene].saved) is not :moved(_, _)
+
+  as_of = timeline.newest().stamp
+  a_record_is_never_contradicted(ledger, file, after, as_of, later, again, path, at)
+}
+
 // Returns a verdict for each entry, and adds the scenes to the ledger as they are and as they'll
 // be. `path` is where the file was read from.
 pub fn plan(timeline: Timeline, file: SceneFile, path: Str, edit ledger: Ledger) -> List<Verdict> {
@@ -121,21 +203,22 @@ pub fn plan(timeline: Timeline, file: SceneFile, path: Str, edit ledger: Ledger)
     result[at] == judge(timeline, slot, file.scenes[entry.scene].saved)
   }
 
+  claim is_recorded(ledger, timeline, file, result)
+    and ledger.has_run(path, timeline.newest().stamp)
+  claim (old ledger).versions.is_prefix_of(ledger.versions)
+
   originals = ledger.originals(file, path)
-  var slots = List.filled_by(originals.size, at => {
+  before = List.filled_by(originals.size, at => {
     Slot { address: file.entries[at].ip, original: originals[at] }
   })
 
-  verdicts = judge_all(timeline, file, slots)
-  ledger.remember(file, slots, timeline.newest().stamp)
-  for at, verdict in verdicts {
-    if verdict is :moved(_, to) {
-      slots[at] = Slot { ..slots[at], address: to, is_written: true }
-    }
-  }
-
-  ledger.remember(file, slots, timeline.newest().stamp)
-  ledger.note_run(path, timeline.newest().stamp)
+  verdicts = judge_all(timeline, file, before)
+  after = List.filled_by(before.size, at => verdicts[at].applied_to(before[at]))
+  as_of = timeline.newest().stamp
+  ledger.remember(file, before, as_of)
+  ledger.remember(file, after, as_of)
+  ledger.note_run(path, as_of)
+  prove is_recorded_as(ledger, timeline, file, verdicts, before, after)
   verdicts
 }
 

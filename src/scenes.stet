@@ -140,6 +140,22 @@ pub fn SceneFile.parse(source: [u8]) -> SceneFile {
   SceneFile { source, scenes, entries }
 }
 
+// Whether the entry in this position is the first of its scene.
+pub spec fn SceneFile.begins_scene(self, at: Int) -> Bool {
+  0 <= at < @entries.size and (at == 0 or @entries[at - 1].scene != @entries[at].scene)
+}
+
+// Returns the position after the last entry of this entry's scene.
+pub fn SceneFile.scene_end(self, start: Int) -> Size {
+  require 0 <= start < @entries.size
+  claim start < result <= @entries.size
+  claim every at in start..result { @entries[at].scene == @entries[start].scene }
+  claim result == @entries.size or @begins_scene(result)
+
+  rest = @entries[start..]
+  start + (rest.find_where(entry => entry.scene != rest[0].scene) else rest.size)
+}
+
 // Returns what the file has where the entry's address should be.
 pub fn SceneFile.word(self, entry: Entry) -> [u8] { @source[entry.start..entry.end] }
 
