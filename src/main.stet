@@ -80,13 +80,20 @@ fn full_name(path: Path) -> Text {
 }
 
 fn save_ledger(path: Path, ledger: Ledger) {
-  claim if succeeds { io.save returned _ }
+  claim if succeeds {
+    any io.save(to, contents, durable) returned _ {
+      to.display() == path.display() and json.spells(contents, ledger) and durable
+    }
+  }
 
   io.save(path, json.encode(ledger))
 }
 
 fn save_scenes(path: Path, file: SceneFile, verdicts: [Verdict]) {
   proved require repair.moves_only_addresses(file, verdicts)
+  claim before io.save(to, contents, _) {
+    to.display() == path.display() and contents == repair.corrected(file, verdicts)
+  }
 
   io.save(path, repair.corrected(file, verdicts))
 }
@@ -105,7 +112,17 @@ fn refuse_to_overwrite_input(options: Options, output: Path) {
 // Returns true if every entry now points at its bulb.
 fn run(options: Options) -> Bool {
   // However a run ends, there are no corrected scenes that the ledger doesn't know of.
-  claim before save_scenes(_, _, _) { save_ledger returned _ }
+  claim before save_scenes(_, file, verdicts) {
+    last save_ledger(_, kept) returned _
+      and any read_timeline returned timeline { repair.is_recorded(kept, timeline, file, verdicts) }
+  }
+
+  // The ledger is saved where it was read, and keeps all the versions that it had.
+  claim before save_ledger(to, kept) {
+    last read_ledger(from) returned was
+      and from.display() == to.display()
+      and was.versions.is_prefix_of(kept.versions)
+  }
 
   (folder, out) = (options.listings.path(), options.out.path())
   ledger_path: Path = "{folder}/{ledger_name}"
