@@ -343,7 +343,7 @@ pub spec fn Ledger.has_run(self, path: Str, as_of: Stamp) -> Bool {
 
 // The date never goes back, though the newest listing may have been deleted.
 pub fn Ledger.note_run(edit self, path: Str, as_of: Stamp) {
-  claim @versions == old @versions and @has_run(path, as_of)
+  claim identical(@versions, old @versions) and @has_run(path, as_of)
   claim every other: Text {
     if (old self).has_run(other, as_of) { @has_run(other, as_of) }
   }

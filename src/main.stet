@@ -100,6 +100,18 @@ fn save_scenes(path: Path, file: SceneFile, verdicts: [Verdict]) {
 
 // Each output is tested by its own path, since it may be a link to an input.
 fn refuse_to_overwrite_input(options: Options, output: Path) {
+  claim if succeeds {
+    any io.is_within(path, folder) returned false {
+      path.display() == output.display() and folder.display() == options.listings.path().display()
+    }
+  }
+
+  claim if succeeds {
+    any io.is_same_file(path, scenes) returned false {
+      path.display() == output.display() and scenes.display() == options.scenes.path().display()
+    }
+  }
+
   if io.is_within(output, options.listings.path()) {
     fail Failure.refused("--out must be outside the folder of listings")
   }
@@ -124,6 +136,13 @@ fn run(options: Options) -> Bool {
       and was.versions.is_prefix_of(kept.versions)
   }
 
+  // Nothing but the ledger is saved without being checked against the inputs.
+  claim never uses files except [files.read, io.lock, io.make_folders, io.save]
+  claim before io.save(to, _, _) {
+    (any read_ledger(from) returned _ { from.display() == to.display() })
+      or any refuse_to_overwrite_input(_, output) returned _ { output.display() == to.display() }
+  }
+
   (folder, out) = (options.listings.path(), options.out.path())
   ledger_path: Path = "{folder}/{ledger_name}"
   scenes_out: Path = "{out}/scenes.ini"
@@ -141,7 +160,9 @@ fn run(options: Options) -> Bool {
 
   {
     io.make_folders(out)
+    spec planned = ledger
     ledger.note_run("{full_name(out)}/scenes.ini", timeline.newest().stamp)
+    proof repair.is_recorded_by_versions(planned, ledger, timeline, file, verdicts)
     save_ledger(ledger_path, ledger)
     io.save(history_out, history.describe(timeline, bulbs))
     save_scenes(scenes_out, file, verdicts)

@@ -151,11 +151,23 @@ pub spec fn is_recorded(
   file: SceneFile,
   verdicts: [Verdict],
 ) -> Bool {
+  opaque
   any before: List<Slot> {
     any after: List<Slot> {
       is_recorded_as(ledger, timeline, file, verdicts, before, after)
     }
   }
+}
+
+pub proof fn is_recorded_by_versions(
+  ledger: Ledger,
+  other: Ledger,
+  timeline: Timeline,
+  file: SceneFile,
+  verdicts: [Verdict],
+) {
+  require is_recorded(ledger, timeline, file, verdicts), identical(ledger.versions, other.versions)
+  claim is_recorded(other, timeline, file, verdicts)
 }
 
 // The second file reads as the first does once it's corrected.

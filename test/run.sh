@@ -39,6 +39,24 @@ for input in scenes.ini listings/2026-11-01.txt; do
   cmp kept "$input"
 done
 
+# Nor is one that reaches an input through a folder that the run would make.
+cp scenes.ini kept
+for out in new/.. new/../listings; do
+  expect_exit 2 "$PROGRAM" listings scenes.ini --out "$out"
+  cmp kept scenes.ini
+  test ! -e listings/scenes.ini
+done
+
+# A scene file is known by its real path, however it's named, so no mix of edits swaps it back.
+LC_ALL=C sed 's/\[.*\]/[Night]/; s/11-02/11-02 12:00/; s/ off/ dim/' expected > scenes.ini
+ln -s scenes.ini link.ini
+expect_exit 1 "$PROGRAM" listings link.ini --out fixed
+cmp scenes.ini fixed/scenes.ini
+
+# A pipe has no such path.
+cat expected | expect_exit 0 "$PROGRAM" listings /dev/stdin --out fixed
+cmp expected fixed/scenes.ini
+
 expect_exit 2 "$PROGRAM" missing scenes.ini --out fixed
 expect_text err 'no such file or folder'
 
