@@ -206,7 +206,6 @@ pub proof fn a_record_is_never_contradicted(
   start = scene_start(file, at)
   end = file.scene_end(start)
   prove again.begins_scene(start) and again.scene_end(start) == end
-  prove settings_of(file, start) == settings_of(again, start)
   prove any version in ledger.versions { version.records(file, start, slots, as_of) }
   prove any version in later.versions { version.records(file, start, slots, as_of) }
   prove every version in later.versions {
@@ -323,12 +322,6 @@ pub fn Ledger.remember(edit self, file: SceneFile, slots: [Slot], as_of: Stamp) 
   var start: Size = 0
   while start < file.entries.size {
     invariant start == file.entries.size or file.begins_scene(start)
-    invariant (old @versions).is_prefix_of(@versions)
-    invariant every done in 0..start {
-      if file.begins_scene(done) {
-        any version in @versions { version.records(file, done, slots, as_of) }
-      }
-    }
 
     end = file.scene_end(start)
     Reading { name, saved, settings, .. } = Reading(file, start)

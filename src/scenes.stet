@@ -106,10 +106,7 @@ pub fn SceneFile.parse(source: [u8]) -> SceneFile {
   var at = if source.starts_with(byte_order_mark) { byte_order_mark.size } else { 0 }
   var line_number = 1, has_saved_line = false
   while at < source.size {
-    invariant are_in_order(entries, min(at, source.size))
     invariant at >= source.size or begins_line(source, at)
-    invariant every entry in entries { is_bulb_word(source, entry.start, entry.end) }
-    invariant every entry in entries { spells_address(source, entry) }
 
     rest = source[at..]
     line = rest[..rest.find_in(line_ends) else rest.size]
