@@ -235,9 +235,14 @@ fn Ledger.scene_originals(self, scene: Reading, path: Str) -> List<Ip?> {
   // An edited scene, which has no twin, is never trusted for an address that a repair wrote after
   // its date, once a run on this file has seen that repair's listing.
   claim if @last_runs.get(path) is some(last_run)
-      and @versions.all(version => not version.is_twin_of(scene)) {
+      and @versions.all(
+        version => version.name != scene.name
+          or version.settings != scene.settings
+          or version.slots.map(slot => slot.address) != scene.addresses
+      ) {
     every version in @versions {
-      if scene.predates(version.as_of) and version.as_of.earliest() <= last_run.earliest() {
+      if (if scene.saved is some(saved) { saved.latest() < version.as_of.earliest() })
+          and version.as_of.earliest() <= last_run.earliest() {
         every slot in version.slots {
           if slot.is_written {
             every original in result { original is none or original != slot.address }

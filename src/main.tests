@@ -80,6 +80,16 @@ test "a listing that can't be trusted stops the run" with scenarios {
     ),
     ("2920-11-05.txt", after_restart, "2920-11-05.txt: its date is in the future"),
     ("2020-11-05", "10.0.0.1x", `2020-11-05: line 1: "10.0.0.1x" isn't a valid address`),
+    (
+      "2020-11-05",
+      "{after_restart}\n192.168.1 d0:73:d5:00:00:03",
+      `2020-11-05: line 3: "192.168.1" isn't a valid address`,
+    ),
+    (
+      "2020-11-05",
+      "{after_restart} 192.168.1.22",
+      "2020-11-05: line 2: it has more than one address of a kind",
+    ),
     ("2020-11-05", "", "2020-11-05: no line has both an IPv4 address and a hardware address"),
     (
       "2020-11-09_0800.txt",
