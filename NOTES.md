@@ -4,7 +4,7 @@
 - **How sure is "beyond doubt"?** A listing from before the scene was saved and one from after it must both show the same bulb at the address. One listing from the same day isn't enough, since the router may have restarted in between. One with the very same time of day counts as both. An address that went to another bulb and came back, with no listing to show it, can't be noticed, so that's assumed not to happen.
 - **Which formats?** The spec names no router or lighting app, so README.md defines the files. Addresses are IPv4.
 - **What does a corrected scene mean the next time?** Its saved date can't change, so by the listings alone a second run would swap two bulbs back. So the program keeps a record of its repairs, repairs.json, in the folder of listings, which therefore has to be writable.
-- **What if two scenes read alike?** The record knows a scene by its name, date and bulb lines. If two scenes have come to read the same and mean different bulbs, both are left alone until they get names or dates of their own. A scene that no run has met, and that has the name and bulb lines of one on record, is taken to be that one, since nothing tells it from a copy.
+- **What if two scenes read alike?** The record knows a scene by its name, date and bulb lines. If two scenes have come to read the same and mean different bulbs, both are left alone until they have new saved dates, and it takes different names to keep that from recurring. A scene that no run has met, and that has the name and bulb lines of one on record, is taken to be that one, since nothing tells it from a copy.
 - **Is an unknown scene an edited one, or a new one?** In a file that a run has read or written since the scene's date, it's taken to be edited, whatever was changed. In a file at another path, it's only suspected if it keeps the name, the date or the bulb lines of one on record, since otherwise a second scene file could never be repaired. So a corrected scene that's moved to a new path, and has all three changed with a date from before the repair, can be swapped back.
 - **Can every change by hand be noticed?** No. An address that's changed without a new date is missed if no run had met the scene, or if each position among its lines keeps its address. If the scene is also renamed, a run must have read that file beside a listing from after the scene's date.
 
@@ -27,7 +27,7 @@
 - In a scene file, keys may be in any case, `#` and `;` begin a comment, and lines before the first heading are a scene with no name. A file with no `bulb` line is refused.
 - An entry is left alone if its address isn't plain IPv4 (a port counts as junk), or if its scene doesn't have exactly one valid `saved` line.
 - If a scene's name or bulb lines are edited after a run, or its date is moved to before a repair, any entry whose address may have been written by that repair or moved by hand is left alone until the scene has a new saved date.
-- In a file that a run has read or written since a scene's date, a scene that differs from all those on record in two of its name, its date and its bulb lines is left alone entirely, until it has a new saved date. repairs.json holds the files' full paths for this.
+- In a file that a run has read or written since a scene's date, a scene that differs from all those on record in two of its name, its date and its bulb lines is left alone entirely, until it has a new saved date. repairs.json holds the files' full paths for this. A renamed scene is also compared with the others of its date and settings, and its entries are left alone where those differ.
 - A suggested replacement first appeared no earlier than the vanished bulb's last listing, is in the newest one, and has the bulb's name or maker. A name ranks above a maker, and the old address breaks ties. A name that other devices also had doesn't count.
 - The history covers every device, since listings don't say which are bulbs. Those that an entry is known to mean come first.
 - `--out` can't be in the folder of listings, or be where it would replace the scene file. Files of the same names there are replaced.

@@ -17,7 +17,7 @@ Build it with `stet release -o out/which-bulb`, on Linux with glibc and a C comp
 It writes the corrected scenes to fixed/scenes.ini, for you to copy over your own, and each bulb's addresses over time to fixed/history.txt. It exits with 0 if every entry now points at its bulb, 1 if some were left alone, 2 if it refused its input and wrote nothing, and 3 if it couldn't write.
 
 ## The files
-**Listings** go in one folder. Each name ends in its date, and preferably its time, as in `router-2026-11-09_0800.txt`. Each line has a device's IPv4 address and hardware address, in any order, and perhaps its name. A table copied from the router's page, a CSV export and a dnsmasq lease file all work. A damaged address stops the run, and says which line to mend or to comment out with `#`.
+**Listings** go in one folder. Each name ends in its date, and preferably its time, as in `router-2026-11-09_0800.txt`. Each line has a device's IPv4 address and hardware address, in any order, and perhaps its name. A table copied from the router's page, a CSV export and a dnsmasq lease file all work. A damaged address stops the run, and says which line to mend or to comment out with `#`. If it's too damaged to be recognized, as with junk in front of it, a line that's left with only one kind of address is skipped with a warning. Damage that leaves another valid address, such as 192.168.1.2 for 192.168.1.20, can't be noticed.
 
 **The scene file** has a heading and a saved date for each scene, and a line for each bulb. Only the address after `bulb =` ever changes. Any other line or setting is yours.
 
@@ -25,7 +25,7 @@ It writes the corrected scenes to fixed/scenes.ini, for you to copy over your ow
     saved = 2026-11-02 21:30
     bulb = 192.168.1.20  warm 20%
 
-**repairs.json** is the program's own record, in the folder of listings. Keep it there. A corrected scene still has its old saved date, and without the record a second run could swap its bulbs back.
+**repairs.json** is the program's own record, in the folder of listings. Keep it there. A corrected scene still has its old saved date, and without the record a second run could swap its bulbs back. It knows a scene by its name, date and bulb lines, so give each scene a name of its own, across all the scene files that share these listings. The open questions in NOTES.md say which edits it can't see.
 
 ## When an entry changes
 Its bulb has to be beyond doubt: a listing from before the scene was saved and one from after both show that bulb at the address, and none from the one to the other disagrees. A listing with the very same date and time counts as both. The newest listing must then have the bulb at one address, which no other device has.
@@ -33,15 +33,23 @@ Its bulb has to be beyond doubt: a listing from before the scene was saved and o
 To settle an entry that was left alone, or to accept a replacement, save a new listing with a time in its name. Put all of that scene's addresses right by hand, and set its `saved` to that listing's date and time. Do the same whenever you edit a scene's bulbs.
 
 ## What's proved, and what's tested
-Proved, given the listings and the entries as they were read:
-- An entry is chosen for correction exactly when the rule above identifies its bulb and puts it at another address, and it's given that address. So both halves of a swap are corrected, and two bulbs are never sent to one address.
+Proved, given the listings as they were read, and each scene's name and date:
+- An entry is chosen for correction exactly when the rule above identifies its bulb and puts it at another address, and it's given that address. So both halves of a swap are corrected, and two bulbs are never sent to one address. The bulb is identified from the entry's first address, which repairs.json supplies.
 - A bulb is never identified against a listing that could be from the moment its scene was saved.
-- Replacing addresses keeps every other byte of the scene file, in order. If no entry is corrected, the result is the same as the input.
-- The corrected scenes are saved only after repairs.json has been.
+- What's replaced is the whole first word after `bulb =`, and only if that word is an IPv4 address and nothing more. Every other byte of the scene file is kept, in order. If no entry is corrected, the result is the same as the input.
+- The corrected scenes are saved only after repairs.json has been, with each scene as it was read and as it's corrected, and with every version that it had before.
+- With that record, a later run on the corrected scenes leads each entry back to the same first address, or leaves it alone. So it moves nothing while the listings are the same. That holds wherever the file is copied, and whatever other runs have recorded since.
+- If a file's last run is on record, a scene in it whose name or bulb lines are new is never trusted for an address that a repair wrote between the scene's date and that run.
+- The corrected scenes and the history are saved only to paths that were found not to be the scene file, or among the listings. The only other file that's saved is repairs.json.
+
+Checked on every call:
+- A word that glibc accepts as an IPv4 address prints back as exactly that word. The proof of what's replaced rests on this.
 
 Only tested:
-- Reading addresses (by glibc's `inet_pton` and `ether_aton_r`, in C), refusing trailing junk, printing addresses, reading dates and listings, and finding the addresses in a scene file.
-- Leading a corrected or edited scene back to its first addresses, which the proofs above take as given. Tests play out restarts and repeated repairs in a flat whose true bulbs are known.
+- Reading addresses (by glibc's `inet_pton` and `ether_aton_r`, in C), refusing junk after a hardware address, printing addresses, and reading dates and listings, damaged ones included.
+- That no `bulb` line is missed, which scene each is in, and that a corrected file reads back as the same scenes with their new addresses.
+- That a scene which is new, or corrected and not edited, is trusted. The proofs would allow it to be left alone.
+- The other edits: a moved date, an address that's changed by hand, and knowing a file by its path and a scene's settings by their hash. Tests play out restarts and repairs in a flat whose true bulbs are known, with two scene files, scenes that look alike, and seven kinds of edit in any mix.
 - The history, the suggestions and the report.
-- That inputs aren't written over, and that a crash or two runs at once can't undo a repair.
+- That the checks on paths see through links, and that a crash or two runs at once can't undo a repair.
 - Ten years of daily listings of 250 devices, with 10,000 entries, which takes about five seconds.
