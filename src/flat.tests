@@ -54,6 +54,13 @@ data Scene {
   is_plain: Bool = true,  // It's unedited and unlike any other, so it has to be corrected.
 }
 
+// What the flat keeps of each scene that a run has read or written. It's keyed, since a long life
+// can meet hundreds of copies of a scene in each of dozens of runs.
+data Met {
+  lamp_ids: Map<(Text, Text), Set<List<Int>>> = Map(),  // By a scene's name and bulb lines.
+  bulbs: Map<(Text, Int, Int), Set<Bulb>> = Map(),      // By its name, a position and an address.
+}
+
 data Flat {
   addresses: List<Int> = [2, 20, 200, 21],
   seconds: Int = 0,
@@ -67,7 +74,7 @@ data Flat {
   files: List<List<Scene>> = [[], []],
   lamp_count: Int = 0,
   edit_count: Int = 0,
-  met: List<Scene> = [],  // Each scene that a run has read or written.
+  met: Met = Met {},
   ledger: Ledger = Ledger {},
 }
 
@@ -194,25 +201,29 @@ fn scene_file(scenes: [Scene]) -> Text {
   scenes.map(scene => "[{scene.name}]\nsaved = {date(scene.saved)}\n{scene.bulb_lines()}").join("")
 }
 
+fn Met.add(edit self, scene: Scene) {
+  ids = scene.lamps.map(lamp => lamp.id)
+  @lamp_ids.get_or_insert((scene.name, scene.bulb_lines()), Set()).add(ids)
+  for at, lamp in scene.lamps {
+    @bulbs.get_or_insert((scene.name, at, lamp.address), Set()).add(lamp.bulb)
+  }
+}
+
 // No program could tell a scene that it has never met from one that it has, if the two have the
 // same name and bulb lines. NOTES.md lists this among the open questions.
-fn Scene.passes_for_another(self, met: [Scene]) -> Bool {
-  twins = met.filter(other => other.name == @name and other.bulb_lines() == @bulb_lines())
-  ids = @lamps.map(lamp => lamp.id)
-  not twins.is_empty() and twins.all(twin => twin.lamps.map(lamp => lamp.id) != ids)
+fn Scene.passes_for_another(self, met: Met) -> Bool {
+  twins = met.lamp_ids.get((@name, @bulb_lines())) else return false
+  not twins.has(@lamps.map(lamp => lamp.id))
 }
 
 // Nor could it see that an address was moved by hand, if the lines were also moved so that it's
 // back in its old place. That reads as a change of settings.
-fn Scene.hides_a_move(self, met: [Scene]) -> Bool {
-  met.any(earlier => {
-    earlier.name == @name and any at, lamp in @lamps {
-      lamp.moved_by_hand_as_of > 0
-        and earlier.lamps.get(at) is some(other)
-        and other.address == lamp.address
-        and other.bulb != lamp.bulb
-    }
-  })
+fn Scene.hides_a_move(self, met: Met) -> Bool {
+  any at, lamp in @lamps {
+    lamp.moved_by_hand_as_of > 0
+      and met.bulbs.get((@name, at, lamp.address)) is some(earlier)
+      and earlier.any(bulb => bulb != lamp.bulb)
+  }
 }
 
 fn Flat.repair(edit self, file: File, installs: Bool) {
@@ -246,7 +257,7 @@ fn Flat.repair(edit self, file: File, installs: Bool) {
   }
 
   expect output == scene_file(repaired)
-  @met.extend(scenes + repaired)
+  for scene in scenes + repaired { @met.add(scene) }
   @files[Int(file)] = if installs { repaired } else { scenes }
   for edit scene in @files[Int(file)] { scene.last_run = @newest_date }
 }
@@ -364,6 +375,18 @@ test "and for a date that's moved, after repairs that may have come full circle"
 
   flat.edit_newest_scene(:phone, :move_date(each(1, 4, 6)))
   flat.finish()
+}
+
+test "and for hundreds of copies of a scene, over dozens of swaps" {
+  var flat = Flat {}
+  flat.take_steps([:save_listing(none), :save_scene(:phone, 0, 1), :save_listing(none)])
+  flat.take_step(:edit_newest_scene(:phone, List.filled(300, :duplicate)))
+  for _ in 0..25 {
+    flat.take_steps([:restart(0, 1), :save_listing(none), :repair(:phone, true)])
+  }
+
+  expect flat.files[0].size == 301
+  expect flat.files[0].all(scene => scene.lamps.map(lamp => lamp.address) == [20, 2])
 }
 
 // This reads only the flat's own addresses, and is far quicker than a call to the sandbox.
