@@ -377,6 +377,20 @@ test "and for a date that's moved, after repairs that may have come full circle"
   flat.finish()
 }
 
+test "and for a date that's moved to before a run met the scene put right by hand" {
+  var flat = Flat {}
+  flat.save_listing(none)
+  flat.save_scene(:phone, [0, 1, 2])
+  flat.take_steps([:restart(1, 2), :save_listing(none), :save_listing(none), :repair(:phone, true)])
+  flat.edit_newest_scene(:phone, :put_right_by_hand)
+  flat.take_step(:restart_and_rotate)
+  flat.edit_newest_scene(:phone, :put_right_by_hand)  // The second lamp is back at 20.
+  flat.repair(:phone, true)
+  flat.edit_newest_scene(:phone, :move_date(3))  // At that date, 20 was the third lamp's.
+  flat.finish()
+  expect flat.files[0][0].lamps.map(lamp => lamp.address) == [200, 20, 21]
+}
+
 test "and for hundreds of copies of a scene, over dozens of swaps" {
   var flat = Flat {}
   flat.take_steps([:save_listing(none), :save_scene(:phone, 0, 1), :save_listing(none)])

@@ -274,6 +274,12 @@ fn Ledger.unmatched_originals(self, scene: Reading, path: Str) -> List<Ip?> {
       and (version.name == scene.name or (is_edited and version.settings == scene.settings))
   })
 
+  // A scene that was put right by hand may have kept some addresses by chance. So if its date is
+  // moved to before that edit, none of them is known to be from then.
+  if earlier.is_empty() and @versions.any(version => version.is_later_edit_of(scene)) {
+    return List.filled(scene.addresses.size, none)
+  }
+
   // If only its date can have been edited, nothing that came after its twin went into it.
   twin = @versions.find_last_where(version => version.is_twin_of(scene))
   candidates = if earlier.is_empty() and twin is some(at) {
@@ -300,6 +306,14 @@ fn Ledger.can_trace(self, scene: Reading) -> Bool {
       or (version.saved == scene.saved
         and (version.name == scene.name or version.has_lines_of(scene)))
   })
+}
+
+// Whether this version is from after the scene's date, and has an address of unknown origin.
+fn Version.is_later_edit_of(self, scene: Reading) -> Bool {
+  @name == scene.name
+    and scene.saved is not none
+    and scene.predates(@as_of)
+    and @slots.any(slot => slot.address is not none and slot.original is none)
 }
 
 // Two scenes can come to read alike and mean different bulbs, and then neither's are known.

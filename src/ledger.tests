@@ -118,6 +118,21 @@ test "but not by an edit that makes a later version read as the original did" {
     == [none, none, none]
 }
 
+test "nor to before a run met it with any address changed by hand" {
+  by_hand = original.replace("1.22", "1.30")
+  var ledger = Ledger {}
+  ledger.remember(SceneFile.parse(original), slots([20, 21, 22]), stamp("2026-11-03"))
+  changed = slots([20, 21, 22])[..2] + [Slot { address: ip(30), original: none }]
+  ledger.remember(SceneFile.parse(by_hand), changed, stamp("2026-11-09 08:00"))
+  ledger.note_run("scenes.ini", stamp("2026-11-09 08:00"))
+
+  (text, path) = (each(by_hand, original), each("scenes.ini", "new.ini"))
+  expect ledger.originals(SceneFile.parse(text.replace("11-02", "11-05")), path)
+    == [none, none, none]
+  saved_again = SceneFile.parse(text.replace("11-02", "11-09 08:00"))
+  expect ledger.originals(saved_again, path) == saved_again.entries.map(entry => entry.ip)
+}
+
 test "a scene that's saved again makes a fresh start" {
   date = each("2026-11-09 08:00", "2026-11-09", "2026-11-10")
   text = repaired.replace("2026-11-02", date).replace("Bed", each("Bed", "Night"))
