@@ -6,7 +6,7 @@
 - **What does a corrected scene mean the next time?** Its saved date can't change, so by the listings alone a second run would swap two bulbs back. So the program keeps a record of its repairs, repairs.json, in the folder of listings, which therefore has to be writable.
 - **What if two scenes read alike?** The record knows a scene by its name, date and bulb lines. If two scenes have come to read the same and mean different bulbs, both are left alone until they have new saved dates, and it takes different names to keep that from recurring. A scene that no run has met, and that has the name and bulb lines of one on record, is taken to be that one, since nothing tells it from a copy.
 - **Is an unknown scene an edited one, or a new one?** In a file that a run has read or written since the scene's date, it's taken to be edited, whatever was changed. In a file at another path, it's only suspected if it keeps the name, the date or the bulb lines of one on record, since otherwise a second scene file could never be repaired. So a corrected scene that's moved to a new path, and has all three changed with a date from before the repair, can be swapped back.
-- **Can every change by hand be noticed?** No. An address that's changed without a new date is missed if no run had met the scene, or if each position among its lines keeps its address. If the scene is also renamed, a run must have read that file beside a listing from after the scene's date.
+- **Can every change by hand be noticed?** No. An address that's changed without a new date is missed if no run had met the scene, or if each position among its lines keeps its address, as when it's changed back before the next run. If the scene is also renamed, a run must have read that file beside a listing from after the scene's date.
 
 ## Rules that must always hold
 1. An address in my scenes changes only when its bulb is identified beyond doubt, and only to where that bulb is now. A suggested replacement is never applied.

@@ -43,6 +43,7 @@ data Lamp {
   // The newest listing that the program had seen when the address was changed in each way.
   repaired_as_of: Int = 0,
   moved_by_hand_as_of: Int = 0,
+  moved_from: Int? = none,  // Its address at the last run, if it's been moved by hand since.
 }
 
 data Scene {
@@ -174,6 +175,7 @@ fn Flat.put_right_by_hand(edit self, edit scene: Scene) {
   if scene.last_run <= scene.saved { return }
   for edit lamp in scene.lamps {
     if lamp.address == @addresses[lamp.bulb] { continue }
+    if lamp.moved_from is none { lamp.moved_from = lamp.address }
     (lamp.id, lamp.address) = (@new_id(), @addresses[lamp.bulb])
     (lamp.repaired_as_of, lamp.moved_by_hand_as_of) = (0, scene.last_run)
   }
@@ -226,10 +228,18 @@ fn Scene.hides_a_move(self, met: Met) -> Bool {
   }
 }
 
+// Nor if every address that was moved by hand was moved back before the next run.
+fn Scene.was_moved_back(self) -> Bool {
+  moved = @lamps.filter(lamp => lamp.moved_from is not none)
+  not moved.is_empty() and moved.all(lamp => lamp.moved_from == lamp.address)
+}
+
 fn Flat.repair(edit self, file: File, installs: Bool) {
   if @listings.is_empty() { return }
   scenes = @files[Int(file)].filter(scene => {
-    not scene.passes_for_another(@met) and not scene.hides_a_move(@met)
+    not scene.passes_for_another(@met)
+      and not scene.hides_a_move(@met)
+      and not scene.was_moved_back()
   })
 
   parsed = SceneFile.parse(scene_file(scenes))
@@ -259,7 +269,10 @@ fn Flat.repair(edit self, file: File, installs: Bool) {
   expect output == scene_file(repaired)
   for scene in scenes + repaired { @met.add(scene) }
   @files[Int(file)] = if installs { repaired } else { scenes }
-  for edit scene in @files[Int(file)] { scene.last_run = @newest_date }
+  for edit scene in @files[Int(file)] {
+    scene.last_run = @newest_date
+    for edit lamp in scene.lamps { lamp.moved_from = none }
+  }
 }
 
 fn Flat.take_step(edit self, step: Step) {
