@@ -112,6 +112,20 @@ test "a skipped line gets a warning" with scenarios {
   })
 }
 
+test "a line with junk in front of an address isn't overlooked" with scenarios {
+  // On the day of the scene, the kitchen had the address that it uses first.
+  (line, word) = each(
+    ("192.168.1.20 MAC:d0:73:d5:00:00:02", "MAC:d0:73:d5:00:00:02"),
+    ("*192.168.1.20 d0:73:d5:00:00:02", "*192.168.1.20"),
+    ("ip=192.168.1.20 mac=d0:73:d5:00:00:02", "ip=192.168.1.20"),
+  )
+
+  in_flat(() => {
+    write_file("listings/2020-11-02.txt", "192.168.1.9 d0:73:d5:00:00:09\n{line}")
+    expect_refusal(command, "2020-11-02.txt: line 2: \"{word}\" isn't a valid address")
+  })
+}
+
 test "nothing is written among the listings" with scenarios {
   in_flat(() => {
     expect_refusal(
