@@ -129,6 +129,19 @@ test "no slip of one byte, and no cut, loses a line in silence" {
   }
 }
 
+test "whatever is in front of its addresses, a device's line is read or refused" (
+  junk: Text,
+  ip: Ip,
+  hardware: Hardware,
+) {
+  if ip.is_placeholder() or hardware.is_placeholder() { return }
+  front = junk.replace("\n", "").replace("\r", "") + each("", "=", ":", "a", "1", "\u{200b}")
+  address = "{hardware}".replace(":", each(":", "-")).replace(each(":0", "::"), ":")
+  line = each("{front}{ip} {address}", "{ip} {front}{address}", "{front}{address},{front}{ip}")
+  listing = parse("192.168.1.9 d0:73:d5:00:00:09\nLamp {line}") catch _ { return }
+  expect listing.devices.size == 2
+}
+
 test "a line that could mean two devices stops the reading" {
   extra = each("192.168.1.21", "d0:73:d5:00:00:02")
   expect parse("192.168.1.20 d0:73:d5:00:00:01 {extra}") fails :crowded(1)
