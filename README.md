@@ -17,7 +17,7 @@ Build it with `stet release -o out/which-bulb`, on Linux with glibc and a C comp
 It writes the corrected scenes to fixed/scenes.ini, for you to copy over your own, and each bulb's addresses over time to fixed/history.txt. It exits with 0 if every entry now points at its bulb, 1 if some were left alone, 2 if it refused its input and wrote nothing, and 3 if it couldn't write.
 
 ## The files
-**Listings** go in one folder. Each name ends in its date, and preferably its time, as in `router-2026-11-09_0800.txt`. Each line has a device's IPv4 address and hardware address, in any order, and perhaps its name. A table copied from the router's page, a CSV export and a dnsmasq lease file all work. A damaged address stops the run, and says which line to mend or to comment out with `#`. If it's too damaged to be recognized, as with junk in front of it, a line that's left with only one kind of address is skipped with a warning. Damage that leaves another valid address, such as 192.168.1.2 for 192.168.1.20, can't be noticed.
+**Listings** go in one folder. Each name ends in its date, and preferably its time, as in `router-2026-11-09_0800.txt`. Each line has a device's IPv4 address and hardware address, in any order, and perhaps its name. A table copied from the router's page, a CSV export and a dnsmasq lease file all work. A damaged address stops the run, and says which line to mend or to comment out with `#` in front. If it's too damaged to be recognized, a line that's left with only one kind of address is skipped with a warning. Damage that leaves another valid address, such as 192.168.1.2 for 192.168.1.20, can't be noticed.
 
 **The scene file** has a heading and a saved date for each scene, and a line for each bulb. Only the address after `bulb =` ever changes. Any other line or setting is yours.
 

@@ -28,9 +28,11 @@ const cell_separators = ascii_set(",;|\t\r\"()")
 
 pub fn Listing.parse(stamp: Stamp, contents: [u8]) -> Listing {
   // Text that's copied from a router's web page often has no-break spaces.
-  text = contents.utf8_lossy().trim_prefix("\u{feff}").replace("\u{a0}", " ")
+  text = contents.utf8_lossy().replace("\u{a0}", " ")
   var listing = Listing { stamp, devices: [] }, fragments = List<Fragment>()
-  for index, line in text.lines() {
+  for index, marked_line in text.lines() {
+    // Exports that were joined into one file each begin with a byte order mark.
+    line = marked_line.trim_prefix("\u{feff}")
     if line.trim_start().starts_with("#") { continue }
     match parse_line(line, index + 1, edit fragments) {
       :device(device) => listing.devices.push(device)
@@ -65,7 +67,7 @@ type Word = ip(Ip) | hardware(Hardware) | damaged_ip | dotted | grouped | plain
 
 fn parse_line(line: Str, line_number: Int, edit fragments: List<Fragment>) -> Line {
   var ips = List<Ip>(), hardware = List<Hardware>()
-  var dotted = List<Str>(), grouped = List<Str>()
+  var dotted = List<Str>(), grouped = List<Str>(), plain = List<Str>()
   for cell in line.split_in(cell_separators) {
     for word in cell.words() {
       match classify(word) {
@@ -74,7 +76,7 @@ fn parse_line(line: Str, line_number: Int, edit fragments: List<Fragment>) -> Li
         :damaged_ip => fail Problem.damaged(line_number, word)
         :grouped => grouped.push(word)
         :dotted => dotted.push(word)
-        :plain => {}
+        :plain => plain.push(word)
       }
     }
   }
@@ -90,8 +92,14 @@ fn parse_line(line: Str, line_number: Int, edit fragments: List<Fragment>) -> Li
     if is_damaged_hardware(word, ips, hardware) { fail Problem.damaged(line_number, word) }
   }
 
-  if ips.is_empty() and hardware.is_empty() { return :other }
-  if ips.is_empty() or hardware.is_empty() { return :incomplete }
+  if ips.is_empty() or hardware.is_empty() {
+    if find_hidden_address(plain + dotted + grouped, ips, hardware) is some(word) {
+      fail Problem.damaged(line_number, word)
+    }
+
+    return if ips.is_empty() and hardware.is_empty() { :other } else { :incomplete }
+  }
+
   if ips.size > 1 or hardware.size > 1 { fail Problem.crowded(line_number) }
   :device(Device { ip: ips[0], hardware: hardware[0], name: find_name(line) })
 }
@@ -146,6 +154,28 @@ fn is_damaged_hardware(word: Str, ips: [Ip], hardware: [Hardware]) -> Bool {
 
   address = Hardware.parse(groups[1..].join(":")) else return true
   groups[0] is not ("01" | "1") and not hardware.has(address)
+}
+
+// Returns a word such as MAC:d0:73:d5:00:00:01, if the line would have both kinds of address
+// without the junk in such words. A heading such as http://192.168.1.1/devices has only one.
+fn find_hidden_address(words: [Str], ips: [Ip], hardware: [Hardware]) -> Str? {
+  hidden_ip = words.first_where(word => hides_ip(word))
+  hidden_hardware = words.first_where(word => hides_hardware(word))
+  if not ips.is_empty() { return hidden_hardware }
+  if not hardware.is_empty() or hidden_hardware is not none { hidden_ip } else { none }
+}
+
+// Junk runs into an address's first and last groups, so these two look for the ones between.
+fn hides_ip(word: Str) -> Bool {
+  groups = word.split('.').list()
+  any at in 1..groups.size - 2 {
+    groups[at..at + 2].all(group => group.parse_digits(10) is not none)
+  }
+}
+
+fn hides_hardware(word: Str) -> Bool {
+  groups = word.split_in(group_separators)
+  any at in 1..groups.size - 4 { groups[at..at + 4].all(group => is_hex_group(group)) }
 }
 
 // The name is the first run of words that begins with a letter. It ends with its cell, at a wide

@@ -142,6 +142,22 @@ test "whatever is in front of its addresses, a device's line is read or refused"
   expect listing.devices.size == 2
 }
 
+test "a heading, a version or an IPv6 address isn't a device with junk in front" {
+  line = each(
+    "http://192.168.1.1/devices",
+    "Firmware v1.2.3.4",
+    "MAC:d0:73:d5:00:00:09",
+    "WAN 192.168.0.2 2001:db8:85a3:1:211:22ff:fe33:4455 2026-11-02T21:30:05-08:00",
+  )
+
+  expect parse("{line}\n192.168.1.20 d0:73:d5:00:00:01 http://192.168.1.20").devices.size == 1
+}
+
+test "two exports can be joined, each with its byte order mark" {
+  text = "\u{feff}192.168.1.20 d0:73:d5:00:00:01\n\u{feff}192.168.1.21 d0:73:d5:00:00:02"
+  expect parse(text).devices.map(device => device.ip) == [ip(20), ip(21)]
+}
+
 test "a line that could mean two devices stops the reading" {
   extra = each("192.168.1.21", "d0:73:d5:00:00:02")
   expect parse("192.168.1.20 d0:73:d5:00:00:01 {extra}") fails :crowded(1)
