@@ -158,6 +158,12 @@ test "two exports can be joined, each with its byte order mark" {
   expect parse(text).devices.map(device => device.ip) == [ip(20), ip(21)]
 }
 
+test "a carriage return ends a line" {
+  listing = parse("192.168.1.9 d0:73:d5:00:00:09\n192.168.1.30 pending\rd0:73:d5:00:00:01 offline")
+  expect listing.devices.map(device => device.ip) == [ip(9)]
+  expect parse("# Wi-Fi\r192.168.1.20 d0:73:d5:00:00:01").devices.size == 1
+}
+
 test "a line that could mean two devices stops the reading" {
   extra = each("192.168.1.21", "d0:73:d5:00:00:02")
   expect parse("192.168.1.20 d0:73:d5:00:00:01 {extra}") fails :crowded(1)
