@@ -164,6 +164,35 @@ test "a carriage return ends a line" {
   expect parse("# Wi-Fi\r192.168.1.20 d0:73:d5:00:00:01").devices.size == 1
 }
 
+type LineKind = device | only_ip | only_hardware | comment | heading
+
+table LineEnd | text: Str {
+  lf          | "\n"
+  cr_lf       | "\r\n"
+  cr          | "\r"
+}
+
+test "each line is read by itself, however it ends" (lines: List<(LineKind, u8, LineEnd)>) {
+  var text = "192.168.1.9 d0:73:d5:00:00:09\n"
+  var expected = parse(text)
+  for at, (kind, number, end) in lines {
+    device = Device { ip: ip(number), hardware: bulb(number) }
+    line: Text = match kind {
+      :device => "{device.ip} {device.hardware}"
+      :only_ip => "{device.ip}"
+      :only_hardware => "{device.hardware}"
+      :comment => "# {device.ip} {device.hardware}"
+      :heading => "Devices"
+    }
+
+    text.add(line + end.text)
+    if kind is :device { expected.devices.push(device) }
+    if kind is :only_ip | :only_hardware { expected.skipped_lines.push(at + 2) }
+  }
+
+  expect parse(text) == expected
+}
+
 test "a line that could mean two devices stops the reading" {
   extra = each("192.168.1.21", "d0:73:d5:00:00:02")
   expect parse("192.168.1.20 d0:73:d5:00:00:01 {extra}") fails :crowded(1)
