@@ -18,6 +18,7 @@
 
 ## Other rules
 - Dates have no time zone. A date with no time stands for an unknown moment in that day.
+- In both kinds of file, a line ends with LF, CR LF or CR.
 - A listing that has neither the address nor the bulb, as when a lamp is off at the wall, casts no doubt.
 - The run is refused if a listing has no date, no devices, or a date more than 14 hours ahead of UTC, or if the order of two listings is unknown. Hidden files in the folder are ignored.
 - A listing's line with only one kind of address is skipped with a warning. One with both kinds, and two of either, stops the run. All zeros, all ones and IPv6 count as no address.

@@ -24,13 +24,14 @@ pub Problem is Shown {
   }
 }
 
-const cell_separators = ascii_set(",;|\t\r\"()")
+const line_ends = ascii_set("\r\n")
+const cell_separators = ascii_set(",;|\t\"()")
 
 pub fn Listing.parse(stamp: Stamp, contents: [u8]) -> Listing {
   // Text that's copied from a router's web page often has no-break spaces.
   text = contents.utf8_lossy().replace("\u{a0}", " ")
   var listing = Listing { stamp, devices: [] }, fragments = List<Fragment>()
-  for index, marked_line in text.lines() {
+  for index, marked_line in text.replace("\r\n", "\n").split_in(line_ends) {
     // Exports that were joined into one file each begin with a byte order mark.
     line = marked_line.trim_prefix("\u{feff}")
     if line.trim_start().starts_with("#") { continue }
