@@ -154,6 +154,23 @@ test "a scene file that's missing or in another format is refused" with scenario
   })
 }
 
+test "a heading behind a byte order mark doesn't lend its scene another's date" with scenarios {
+  in_flat(() => {
+    joined = "\u{feff}[Cooking]\nbulb = 192.168.1.20 bright\n"
+    write_file("scenes.ini", bedtime(20, 21) + joined)
+    expect run_command(command).exit_code == 1
+    expect read_file("fixed/scenes.ini") == bedtime(21, 20) + joined
+  })
+}
+
+test "a bulb's line is corrected though it's indented with no-break spaces" with scenarios {
+  in_flat(() => {
+    write_file("scenes.ini", bedtime(20, 21).replace("%\n", "%\n\u{a0}"))
+    expect run_command(command).exit_code == 0
+    expect read_file("fixed/scenes.ini") == bedtime(21, 20).replace("%\n", "%\n\u{a0}")
+  })
+}
+
 test "an entry that's left alone gives exit code 1" with scenarios {
   in_flat(() => {
     write_file("scenes.ini", bedtime(20, 99))
