@@ -63,3 +63,31 @@ test "each bulb line gives one entry, with just its address, however it's laid o
   expect file.entries.map(entry => (entry.start, entry.end)) == [(before.size, before.size + 8)]
   expect file.rewritten(["10.0.0.200"]) == concat([before, "10.0.0.200", after])
 }
+
+table Unseen       | text: Str {
+  space            | " "
+  tab              | "\t"
+  no_break_space   | "\u{a0}"
+  narrow_space     | "\u{202f}"
+  wide_space       | "\u{3000}"
+  zero_width_space | "\u{200b}"
+  direction_mark   | "\u{200e}"
+  byte_order_mark  | "\u{feff}"
+}
+
+// Each ~ in the text is a place for padding.
+test "what can't be seen around a heading, a key or a date changes nothing" (
+  paddings: List<List<Unseen>>,
+) {
+  text = "~[Bed]~\n~saved~=~2026-11-02~\n~bulb~= 10.0.0.1 on\n~[Wake]~\n~bulb~=10.0.0.2"
+  var padded = ""
+  for at, part in text.split('~').list()[1..] {
+    if paddings.get(at) is some(padding) { padded.add(padding.map(unseen => unseen.text).join("")) }
+    padded.add(part)
+  }
+
+  (file, plain) = (SceneFile.parse(padded), SceneFile.parse(text.replace("~", "")))
+  expect file.scenes == plain.scenes
+  expect file.entries.map(entry => (entry.scene, entry.ip))
+    == plain.entries.map(entry => (entry.scene, entry.ip))
+}
