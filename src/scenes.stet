@@ -1,5 +1,6 @@
 // A scene file. It's kept as its own bytes and the places of its addresses, and is never printed
 // from a parsed form, so that whatever the reader doesn't understand comes through unchanged.
+import unicode
 import ./addresses { Ip }
 import ./stamps { Stamp }
 
@@ -54,24 +55,45 @@ spec fn is_whole_word(source: [u8], start: Int, end: Int) -> Bool {
 }
 
 spec fn begins_line(source: [u8], at: Int) -> Bool {
-  at == 0
-    or (0 < at <= source.size and source[at - 1] is '\r' | '\n')
-    or (at == 3 and source.starts_with("\u{feff}"))
+  at == 0 or (0 < at <= source.size and source[at - 1] is '\r' | '\n')
+}
+
+// The key is "bulb", with no other ASCII around it but blanks.
+spec fn spells_bulb(key: [u8]) -> Bool {
+  any start in 0..key.size - 3 {
+    key[start..start + 4].equals_no_case_ascii("bulb")
+      and every at, byte in key { start <= at < start + 4 or byte.is_space() or byte >= 0x80 }
+  }
 }
 
 spec fn is_bulb_key(text: [u8]) -> Bool {
   (every byte in text { byte is not ('\r' | '\n') }) and any equals in 0..text.size {
-    text[..equals].trim().equals_no_case_ascii("bulb")
+    spells_bulb(text[..equals])
       and text[equals] == '='
       and every at in equals + 1..text.size { text[at] is ' ' | '\t' }
   }
 }
 
-const byte_order_mark = "\u{feff}"
 const blanks = ascii_set(" \t")
 const line_ends = ascii_set("\r\n")
 const comment_starts = ascii_set("#;")
 const address_ends = ascii_set(" \t,#;")
+
+// Copied text has no-break spaces, and files that were joined have byte order marks inside.
+fn is_unseen(bytes: [u8]) -> Bool {
+  bytes.utf8_lossy().chars.all(c => c.is_space() or unicode.is_default_ignorable(c))
+}
+
+fn is_ascii_mark(byte: u8) -> Bool { byte < 0x80 and not byte.is_space() }
+
+// Drops what can't be seen from around something that begins and ends in ASCII.
+fn trim_unseen(bytes: [u8]) -> [u8] {
+  first = bytes.find_where(is_ascii_mark) else return bytes
+  last = bytes.find_last_where(is_ascii_mark) else first
+  start = if is_unseen(bytes[..first]) { first } else { 0 }
+  end = if is_unseen(bytes[last + 1..]) { last + 1 } else { bytes.size }
+  bytes[start..end]
+}
 
 type Line = heading(Text) | saved(Stamp?) | bulb(start: Size, end: Size) | other
 
@@ -82,14 +104,14 @@ fn parse_line(line: [u8]) -> Line {
     is_bulb_key(line[..start]) and is_whole_word(line, start, end)
   }
 
-  if line.trim().strip_prefix("[") is some(heading) {
+  if trim_unseen(line).strip_prefix("[") is some(heading) {
     return :heading(heading.cut_last(']').0.trim().utf8_lossy())
   }
 
   equals = line.find('=') else return :other
-  (key, value) = (line[..equals].trim(), line[equals + 1..])
+  (key, value) = (trim_unseen(line[..equals]), line[equals + 1..])
   if key.equals_no_case_ascii("saved") {
-    return :saved(Stamp.parse(value[..value.find_in(comment_starts) else value.size].trim()))
+    return :saved(Stamp.parse(trim_unseen(value[..value.find_in(comment_starts) else value.size])))
   }
 
   if not key.equals_no_case_ascii("bulb") { return :other }
@@ -103,8 +125,7 @@ pub fn SceneFile.parse(source: [u8]) -> SceneFile {
   claim result.source == source
 
   var scenes: List<Scene> = [Scene { name: "" }], entries = List<Entry>()
-  var at = if source.starts_with(byte_order_mark) { byte_order_mark.size } else { 0 }
-  var line_number = 1, has_saved_line = false
+  var at = 0, line_number = 1, has_saved_line = false
   while at < source.size {
     invariant at >= source.size or begins_line(source, at)
 

@@ -23,6 +23,10 @@ test "scenes and their bulbs are found" {
   expect file.entries.map(entry => entry.ip) == [ip(20), ip(21)]
 }
 
+test "a key with something that can be seen beside it isn't a bulb's" {
+  expect SceneFile.parse("{each("ébulb", "bulb²", "\u{a0}#bulb")} = 10.0.0.1").entries.is_empty()
+}
+
 test "a scene has no date if it's missing, invalid or given twice" {
   lines = each("", "saved = Tuesday", "saved = 2026-11-02\nsaved = 2026-11-05")
   expect SceneFile.parse("[A]\nsaved = 2026-11-01\n[B]\n{lines}").scenes[2].saved is none
