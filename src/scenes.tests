@@ -23,6 +23,10 @@ test "scenes and their bulbs are found" {
   expect file.entries.map(entry => entry.ip) == [ip(20), ip(21)]
 }
 
+test "a comment with brackets isn't part of a scene's name" {
+  expect SceneFile.parse("[Bedtime]  # as [Evening], but dimmer").scenes[1].name == "Bedtime"
+}
+
 test "a key with something that can be seen beside it isn't a bulb's" {
   expect SceneFile.parse("{each("ébulb", "bulb²", "\u{a0}#bulb")} = 10.0.0.1").entries.is_empty()
 }
