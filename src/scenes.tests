@@ -27,6 +27,14 @@ test "a comment with brackets isn't part of a scene's name" {
   expect SceneFile.parse("[Bedtime]  # as [Evening], but dimmer").scenes[1].name == "Bedtime"
 }
 
+test "no comment changes a scene's name or its date" (comment: List<u8>) {
+  name = each("Bedtime", "Lamp #2", "Hall [dim]", "[1] Hall; #2", "")
+  rest = comment.filter(byte => byte is not ('\r' | '\n'))
+  end = concat([each("#", " ;", "\t# [", "#]"), rest, "\n"])
+  expect SceneFile.parse(concat(["[{name}]", end, "saved = 2026-11-02", end])).scenes[1]
+    == Scene { name, saved: stamp("2026-11-02") }
+}
+
 test "a key with something that can be seen beside it isn't a bulb's" {
   expect SceneFile.parse("{each("ébulb", "bulb²", "\u{a0}#bulb")} = 10.0.0.1").entries.is_empty()
 }
