@@ -95,6 +95,17 @@ fn trim_unseen(bytes: [u8]) -> [u8] {
   bytes[start..end]
 }
 
+// Takes what follows a heading's "[". Both the name and a comment after it may have brackets.
+fn scene_name(heading: [u8]) -> Text {
+  for at, byte in heading {
+    if byte == ']' and trim_unseen(heading[at + 1..]) is ['#' | ';', ..] {
+      return heading[..at].trim().utf8_lossy()
+    }
+  }
+
+  heading.cut_last(']').0.trim().utf8_lossy()
+}
+
 type Line = heading(Text) | saved(Stamp?) | bulb(start: Size, end: Size) | other
 
 fn parse_line(line: [u8]) -> Line {
@@ -104,9 +115,7 @@ fn parse_line(line: [u8]) -> Line {
     is_bulb_key(line[..start]) and is_whole_word(line, start, end)
   }
 
-  if trim_unseen(line).strip_prefix("[") is some(heading) {
-    return :heading(heading.cut_last(']').0.trim().utf8_lossy())
-  }
+  if trim_unseen(line).strip_prefix("[") is some(heading) { return :heading(scene_name(heading)) }
 
   equals = line.find('=') else return :other
   (key, value) = (trim_unseen(line[..equals]), line[equals + 1..])
