@@ -6,8 +6,8 @@ fn suggested(timeline: Timeline) -> List<(Ip, List<Clue>)> {
   suggest(timeline, History(timeline), bulb(1)).map(found => (found.ip, found.clues))
 }
 
-fn two_listings(before: Str, after: Str) -> Timeline {
-  Timeline([Listing.parse(stamp("2026-11-01"), before), Listing.parse(stamp("2026-11-02"), after)])
+fn daily_texts(texts: [Str]) -> Timeline {
+  Timeline(List.filled_by(texts.size, at => Listing.parse(stamp("2026-11-0{at + 1}"), texts[at])))
 }
 
 test "newcomers are ranked by their clues" {
@@ -18,13 +18,20 @@ test "newcomers are ranked by their clues" {
     192.168.1.33 3c:22:fb:00:00:05 Phone
     """
 
-  expect suggested(two_listings("192.168.1.20 d0:73:d5:00:00:01 Hall", after))
+  expect suggested(daily_texts(["192.168.1.20 d0:73:d5:00:00:01 Hall", after]))
     == [(ip(32), [:name]), (ip(20), [:maker, :address]), (ip(31), [:maker])]
 }
 
 test "neither the old address nor a common name is enough" {
   before = "192.168.1.20 d0:73:d5:00:00:01 unknown\n192.168.1.21 00:11:22:00:00:02 unknown"
-  expect suggested(two_listings(before, "192.168.1.20 3c:22:fb:00:00:05 unknown")).is_empty()
+  expect suggested(daily_texts([before, "192.168.1.20 3c:22:fb:00:00:05 unknown"])).is_empty()
+}
+
+test "a new bulb with the old one's name is suggested, though one listing had both" {
+  (old_bulb, new_bulb) =
+    ("192.168.1.20 d0:73:d5:00:00:01 Hall", "192.168.1.30 a8:bb:50:00:00:04 Hall")
+  expect suggested(daily_texts([old_bulb, "{old_bulb}\n{new_bulb}", new_bulb]))
+    == [(ip(30), [:name])]
 }
 
 test "a bulb that was in use beside it, or has gone too, isn't suggested" {
