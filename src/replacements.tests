@@ -34,6 +34,23 @@ test "a new bulb with the old one's name is suggested, though one listing had bo
     == [(ip(30), [:name])]
 }
 
+test "a newcomer gets just the clues that it has, whether or not the old bulb lingers" {
+  (same_name, same_maker, is_common_name) =
+    (each(true, false), each(true, false), each(true, false))
+  name = if same_name { "Hall" } else { "Bulb" }
+  maker = if same_maker { "d0:73:d5" } else { "a8:bb:50" }
+  old_bulb = "192.168.1.20 d0:73:d5:00:00:01 Hall\n"
+  new_bulb = "192.168.1.30 {maker}:00:00:04 {name}\n"
+  other = "192.168.1.21 d0:73:d5:00:00:02 {if is_common_name { "Hall" } else { "Desk" }}\n"
+  between = each(old_bulb, old_bulb + new_bulb, new_bulb, "")
+
+  var clues = List<Clue>()
+  if same_name and not is_common_name { clues.push(:name) }
+  if same_maker { clues.push(:maker) }
+  found = suggested(daily_texts([other + old_bulb, other + between, other + new_bulb]))
+  if clues.is_empty() { expect found.is_empty() } else { expect found == [(ip(30), clues)] }
+}
+
 test "a bulb that was in use beside it, or has gone too, isn't suggested" {
   timeline = daily([
     [(1, 20), (2, 21)],
