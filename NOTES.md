@@ -31,6 +31,6 @@
 - If a scene's name or bulb lines are edited after a run, or its date is moved to before a repair, any entry whose address may have been written by that repair or moved by hand is left alone until the scene has a new saved date.
 - If a scene is given a date from before a run met it with an address changed by hand, or with any other entry that needed a new saved date, all of its entries are left alone until it has a later one.
 - In a file that a run has read or written since a scene's date, a scene that differs from all those on record in two of its name, its date and its bulb lines is left alone entirely, until it has a new saved date. repairs.json holds the files' full paths for this. A renamed scene is also compared with the others of its date and settings, and its entries are left alone where those differ.
-- A suggested replacement first appeared no earlier than the vanished bulb's last listing, is in the newest one, and has the bulb's name or maker. A name ranks above a maker, and the old address breaks ties. A name that other devices also had doesn't count.
+- A suggested replacement first appeared no earlier than the vanished bulb's last listing, is in the newest one, and has the bulb's name or maker. A name ranks above a maker, and the old address breaks ties. A name doesn't count if a third device had it in the vanished bulb's last listing.
 - The history covers every device, since listings don't say which are bulbs. Those that an entry is known to mean come first.
 - `--out` can't be in the folder of listings, or be where it would replace the scene file. Files of the same names there are replaced.

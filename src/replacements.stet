@@ -17,9 +17,9 @@ pub fn suggest(timeline: Timeline, history: History, vanished: Hardware) -> List
   gone = history.tracks[vanished]
   last_stay = gone.stays[gone.stays.size - 1]
 
-  // A name that other devices had too, such as "unknown", says nothing about this one.
-  has_own_name = gone.name is not none and timeline.listings[last_stay.last].devices.all(device => {
-    device.hardware == vanished or device.name != gone.name
+  // A name that a third device had too, such as "unknown", says nothing about these two.
+  namesakes = timeline.listings[last_stay.last].devices.filter(device => {
+    device.hardware != vanished and device.name == gone.name
   })
 
   var suggestions = List<Suggestion>()
@@ -28,6 +28,7 @@ pub fn suggest(timeline: Timeline, history: History, vanished: Hardware) -> List
     :at(ip) = timeline.locate(hardware) else continue
 
     var clues = List<Clue>()
+    has_own_name = gone.name is not none and namesakes.all(device => device.hardware == hardware)
     if has_own_name and track.name == gone.name { clues.push(:name) }
     if hardware.maker() == vanished.maker() { clues.push(:maker) }
 
