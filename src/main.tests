@@ -221,6 +221,24 @@ test "a corrected file stays correct, and follows the next restart" with scenari
   })
 }
 
+test "a repair isn't undone when the listing that it came from is missing" with scenarios {
+  in_flat(() => {
+    _ = run_command(command)
+    write_file("older/2020-11-01.txt", before_restart)
+    write_file("older/2020-11-03.txt", before_restart)
+    write_file("older/repairs.json", read_file("listings/repairs.json") else "")
+    expect run_command("older fixed/scenes.ini --out again") == CommandResult {
+      exit_code: 2,
+      stderr: "which-bulb: an earlier run had a listing of 2020-11-09, and all of these are older; put it back, or save a new one\n",
+    }
+
+    expect read_file("again/scenes.ini") is none
+    write_file("older/2020-11-10.txt", after_restart)
+    expect run_command("older fixed/scenes.ini --out again")
+      == CommandResult { stdout: "0 corrected, 2 already right, 0 left alone\n" }
+  })
+}
+
 test "a corrected scene that's edited isn't swapped back" with scenarios {
   in_flat(() => {
     _ = run_command(command)
