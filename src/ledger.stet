@@ -353,6 +353,12 @@ pub spec fn Ledger.has_run(self, path: Str, as_of: Stamp) -> Bool {
   @last_runs.get(path) is some(last_run) and last_run.earliest() >= as_of.earliest()
 }
 
+// No listing that the ledger knows of is surely from after this date.
+pub spec fn Ledger.has_nothing_after(self, stamp: Stamp) -> Bool {
+  (every version in @versions { version.as_of.earliest() <= stamp.latest() })
+    and every _, last_run in @last_runs { last_run.earliest() <= stamp.latest() }
+}
+
 // The date never goes back, though the newest listing may have been deleted.
 pub fn Ledger.note_run(edit self, path: Str, as_of: Stamp) {
   claim identical(@versions, old @versions) and @has_run(path, as_of)

@@ -136,6 +136,13 @@ fn run(options: Options) -> Bool {
       and was.versions.is_prefix_of(kept.versions)
   }
 
+  // Nothing is saved from listings that are all older than one that an earlier run had.
+  claim before io.save(_, _, _) {
+    last read_ledger returned was
+      and last read_timeline returned timeline
+      and was.has_nothing_after(timeline.newest().stamp)
+  }
+
   // Nothing but the ledger is saved without being checked against the inputs.
   claim never uses files except [files.read, io.lock, io.make_folders, io.save]
   claim before io.save(to, _, _) {
