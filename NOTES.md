@@ -21,6 +21,7 @@
 - In both kinds of file, a line ends with LF, CR LF or CR.
 - A listing that has neither the address nor the bulb, as when a lamp is off at the wall, casts no doubt.
 - The run is refused if a listing has no date, no devices, or a date more than 14 hours ahead of UTC, or if the order of two listings is unknown. Hidden files in the folder are ignored.
+- The run is also refused if an earlier run had a newer listing than any that's there now, until that's put back or a new one is saved.
 - A listing's line with only one kind of address is skipped with a warning. One with both kinds, and two of either, stops the run. All zeros, all ones and IPv6 count as no address.
 - Junk in front of an address, as in `MAC:d0:73:d5:00:00:01`, stops the run if the line would be a device without it, and isn't one with it.
 - A word is an IPv4 address that's cut short if it has a dot and begins as the first two numbers of a device in that listing do. Beside a valid address it needs three numbers, so that a version such as 10.0 passes.

@@ -39,6 +39,7 @@ Proved, given the listings as they were read, and each scene's name and date:
 - What's replaced is the whole first word after `bulb =`, and only if that word is an IPv4 address and nothing more. Every other byte of the scene file is kept, in order. If no entry is corrected, the result is the same as the input.
 - The corrected scenes are saved only after repairs.json has been, with each scene as it was read and as it's corrected, and with every version that it had before.
 - With that record, a later run on the corrected scenes leads each entry back to the same first address, or leaves it alone. So it moves nothing while the listings are the same. That holds wherever the file is copied, and whatever other runs have recorded since.
+- Nothing is saved if repairs.json knows of a listing that's surely newer than all those in the folder.
 - If a file's last run is on record, a scene in it whose name or bulb lines are new is never trusted for an address that a repair wrote between the scene's date and that run.
 - The corrected scenes and the history are saved only to paths that were found not to be the scene file, or among the listings. The only other file that's saved is repairs.json.
 

@@ -359,7 +359,16 @@ pub spec fn Ledger.has_nothing_after(self, stamp: Stamp) -> Bool {
     and every _, last_run in @last_runs { last_run.earliest() <= stamp.latest() }
 }
 
-// The date never goes back, though the newest listing may have been deleted.
+// Returns the date of the newest listing that any run had, if that's surely after this one.
+pub fn Ledger.listing_after(self, stamp: Stamp) -> Stamp? {
+  claim (result is none) == @has_nothing_after(stamp)
+
+  dates = @versions.map(version => version.as_of) + @last_runs.values()
+  newest = try dates.max_by(date => date.earliest())
+  if newest.earliest() > stamp.latest() { newest } else { none }
+}
+
+// The date never goes back, though a listing's name may have lost its time of day.
 pub fn Ledger.note_run(edit self, path: Str, as_of: Stamp) {
   claim identical(@versions, old @versions) and @has_run(path, as_of)
   claim every other: Text {

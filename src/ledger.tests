@@ -164,6 +164,15 @@ test "a file's last run never goes back" {
   expect ledger == after_swap()
 }
 
+test "a listing isn't missing when its name gains or loses its time of day" {
+  expect after_swap().listing_after(stamp(each("2026-11-09", "2026-11-09 08:00"))) is none
+  expect after_swap().listing_after(stamp("2026-11-09 07:59")) == stamp("2026-11-09 08:00")
+
+  var ledger = Ledger {}
+  ledger.note_run("scenes.ini", stamp("2026-11-09"))
+  expect ledger.listing_after(stamp("2026-11-09 00:00")) is none
+}
+
 test "it reads back from JSON" {
   expect json.decode_saved<Ledger>(json.encode(after_swap())) == after_swap()
 }

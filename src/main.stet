@@ -74,6 +74,17 @@ fn read_ledger(path: Path) -> Ledger {
   }
 }
 
+// Without the newest listing, scenes would be sent back to addresses that their bulbs have left.
+fn refuse_stale_listings(timeline: Timeline, ledger: Ledger) {
+  claim succeeds == ledger.has_nothing_after(timeline.newest().stamp)
+
+  if ledger.listing_after(timeline.newest().stamp) is some(missing) {
+    fail Failure.refused(
+      "an earlier run had a listing of {missing}, and all of these are older; put it back, or save a new one"
+    )
+  }
+}
+
 // A name for the file that's the same from any working folder. A pipe has none but the one given.
 fn full_name(path: Path) -> Text {
   io.real_path(path) catch io.Error { reason: :missing, .. } { path.display() }
@@ -162,6 +173,7 @@ fn run(options: Options) -> Bool {
   file = read_scenes(options.scenes.path())
   history = History(timeline)
   var ledger = read_ledger(ledger_path)
+  refuse_stale_listings(timeline, ledger)
   verdicts = repair.plan(timeline, file, full_name(options.scenes.path()), edit ledger)
   bulbs = Set.of(verdicts.filter_map(verdict => verdict.bulb()))
 
