@@ -39,6 +39,14 @@ for input in scenes.ini listings/2026-11-01.txt; do
   cmp kept "$input"
 done
 
+# Nor is a link to another file there, which repairs.json wouldn't know to have been written.
+for output in scenes.ini history.txt; do
+  rm -f linked/*
+  ln -s other "linked/$output"
+  expect_exit 3 "$PROGRAM" listings scenes.ini --out linked
+  test ! -e linked/other
+done
+
 # Nor is one that reaches an input through a folder that the run would make.
 cp scenes.ini kept
 for out in new/.. new/../listings; do
