@@ -34,4 +34,4 @@
 - In a file that a run has read or written since a scene's date, a scene that differs from all those on record in two of its name, its date and its bulb lines is left alone entirely, until it has a new saved date. repairs.json holds the files' full paths for this. A renamed scene is also compared with the others of its date and settings, and its entries are left alone where those differ.
 - A suggested replacement first appeared no earlier than the vanished bulb's last listing, is in the newest one, and has the bulb's name or maker. A name ranks above a maker, and the old address breaks ties. A name doesn't count if a third device had it in the vanished bulb's last listing.
 - The history covers every device, since listings don't say which are bulbs. Those that an entry is known to mean come first.
-- `--out` can't be in the folder of listings, or be where it would replace the scene file. Files of the same names there are replaced.
+- `--out` can't be in the folder of listings, or be where it would replace the scene file. Files of the same names there are replaced, but a link of such a name stops the run.

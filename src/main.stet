@@ -163,8 +163,10 @@ fn run(options: Options) -> Bool {
 
   (folder, out) = (options.listings.path(), options.out.path())
   ledger_path: Path = "{folder}/{ledger_name}"
-  scenes_out: Path = "{out}/scenes.ini"
-  history_out: Path = "{out}/history.txt"
+
+  // A save to one of these refuses a link, so the file that's written is the one on record.
+  scenes_out = out.inside("scenes.ini") else panic("--out isn't empty")
+  history_out = out.inside("history.txt") else panic("--out isn't empty")
   refuse_to_overwrite_input(options, scenes_out)
   refuse_to_overwrite_input(options, history_out)
 
