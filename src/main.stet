@@ -59,6 +59,12 @@ fn read_timeline(folder: Path) -> Timeline {
 }
 
 fn read_scenes(path: Path) -> SceneFile {
+  claim if succeeds {
+    any io.read(from, _) returned contents {
+      from.display() == path.display() and result.source == contents
+    }
+  }
+
   file = SceneFile.parse(io.read(path))
   if file.entries.is_empty() {
     fail Failure.refused("the scene file has no line such as \"bulb = 192.168.1.20\"")
@@ -68,6 +74,13 @@ fn read_scenes(path: Path) -> SceneFile {
 }
 
 fn read_ledger(path: Path) -> Ledger {
+  // Only a file that's missing passes for an empty ledger.
+  claim before io.read(from, _) { from.display() == path.display() }
+  claim if succeeds {
+    (any io.read failed error { error.reason is :missing })
+      or any io.read returned contents { identical(result, json.decode_saved<Ledger>(contents)) }
+  }
+
   contents = io.read(path) catch io.Error { reason: :missing, .. } { return Ledger {} }
   json.decode_saved<Ledger>(contents) catch e {
     fail Failure.refused("{ledger_name} is damaged: {e}")
@@ -102,6 +115,7 @@ fn save_ledger(path: Path, ledger: Ledger) {
 
 fn save_scenes(path: Path, file: SceneFile, verdicts: [Verdict]) {
   proved require repair.moves_only_addresses(file, verdicts)
+  claim if succeeds { io.save returned _ }
   claim before io.save(to, contents, _) {
     to.display() == path.display() and contents == repair.corrected(file, verdicts)
   }
@@ -134,6 +148,27 @@ fn refuse_to_overwrite_input(options: Options, output: Path) {
 
 // Returns true if every entry now points at its bulb.
 fn run(options: Options) -> Bool {
+  // The verdicts that are saved are for the user's own file, and rest on the ledger that was read.
+  claim before repair.plan(_, _, _, ledger) {
+    last read_ledger returned was and identical(ledger, was)
+  }
+
+  claim before save_scenes(_, file, verdicts) {
+    last read_scenes(from) returned as_read
+      and from.display() == options.scenes.path().display()
+      and identical(file, as_read)
+      and last repair.plan returned planned
+      and verdicts == planned
+  }
+
+  // The ledger is saved first, and the corrected scenes last.
+  claim if succeeds { save_scenes returned _ }
+  claim before io.save(to, _, _) {
+    save_scenes never returned _
+      and (save_ledger returned _
+        or any read_ledger(from) returned _ { from.display() == to.display() })
+  }
+
   // However a run ends, there are no corrected scenes that the ledger doesn't know of.
   claim before save_scenes(_, file, verdicts) {
     last save_ledger(_, kept) returned _

@@ -23,6 +23,9 @@ pub Problem is Shown {
 }
 
 pub fn Timeline.new(take listings: List<Listing>) -> Timeline {
+  // Any one of them may be the one that casts doubt.
+  claim if succeeds { is_permutation(result.listings, old listings) }
+
   if listings.is_empty() { fail Problem.no_listings }
   listings.sort_by(listing => listing.stamp.earliest())
   for at in 1..listings.size {
