@@ -86,8 +86,6 @@ pub proof fn two_bulbs_never_get_one_address(
 }
 
 fn Verdict.new_word(self) -> Text? {
-  claim if self is :moved(_, to) { result is some(word) and word == "{to}" } else { result is none }
-
   if self is :moved(_, to) { "{to}" } else { none }
 }
 
@@ -243,7 +241,20 @@ pub spec fn moves_only_addresses(file: SceneFile, verdicts: [Verdict]) -> Bool {
 pub fn corrected(file: SceneFile, verdicts: [Verdict]) -> List<u8> {
   require verdicts.size == file.entries.size
   proved require moves_only_addresses(file, verdicts)
-  claim result == file.rewritten(verdicts.map(verdict => verdict.new_word()))
+
+  // Each entry that has moved gets its new address, and every other byte is kept.
+  claim any words: List<Text?> {
+    file.is_spliced(words, result)
+      and words.size == verdicts.size
+      and every at, verdict in verdicts {
+        if verdict is :moved(_, to) {
+          words[at] is some(word) and word == "{to}"
+        } else {
+          words[at] is none
+        }
+      }
+  }
+
   claim if verdicts.all(verdict => verdict is not :moved(_, _)) { result == file.source }
 
   file.rewritten(verdicts.map(verdict => verdict.new_word()))

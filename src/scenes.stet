@@ -200,12 +200,17 @@ spec fn SceneFile.spliced(self, words: [Text?], count: Int) -> [u8] {
     + if words[count - 1] is some(word) { word.bytes } else { @source[entry.start..entry.end] }
 }
 
+// The output is the whole file, with its addresses replaced where there's a new word.
+pub spec fn SceneFile.is_spliced(self, words: [Text?], output: [u8]) -> Bool {
+  output == @spliced(words, words.size) + @source[@end_of_first(words.size)..]
+}
+
 // Returns the file with each entry's address replaced by its word, if it has one. It reads only
 // the source, so one replacement can't be caught by another, as it would be in a swap.
 pub fn SceneFile.rewritten(self, words: [Text?]) -> List<u8> {
   require words.size == @entries.size
   proved require every at, entry in @entries { entry.ip is not none or words[at] is none }
-  claim result == @spliced(words, words.size) + @source[@end_of_first(words.size)..]
+  claim @is_spliced(words, result)
   claim if words.all(word => word is none) { result == @source }
 
   var output = List<u8>(), copied: Size = 0
