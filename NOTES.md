@@ -1,9 +1,14 @@
 # Notes
 
 ## Open questions about the spec
-- **How sure is "beyond doubt"?** A listing from before the scene was saved and one from after it must both show the same bulb at the address. One listing from the same day isn't enough, since the router may have restarted in between. One with the very same time of day counts as both. An address that went to another bulb and came back, with no listing to show it, can't be noticed, so that's assumed not to happen.
+- **How sure is "beyond doubt"?** A listing from before the scene was saved and one from after it must both show the same bulb at the address. One listing from the same day isn't enough, since the router may have restarted in between. One with the very same time of day counts as both. An address that went to another bulb and came back, with no listing to show it, can't be noticed, so that's assumed not to happen. Thinning out old listings makes it likelier.
 - **Which formats?** The spec names no router or lighting app, so README.md defines the files. Addresses are IPv4.
-- **What does a corrected scene mean the next time?** Its saved date can't change, so by the listings alone a second run would swap two bulbs back. So the program keeps a record of its repairs, repairs.json, in the folder of listings, which therefore has to be writable.
+- **What does a corrected scene mean the next time?** Its saved date can't change, so by the listings alone a second run would swap two bulbs back. So the program keeps a record of its repairs, repairs.json, in the folder of listings, which therefore has to be writable. If that file is lost, the next run swaps the bulbs back and exits with 0, since it looks like a first run. The alternative is to ask for an option on a first run, and refuse any other that has no record.
+- **What if the newest listing is deleted after a run?** The next run is refused until it's put back or a new one is saved, since it would undo the repair. The alternative is to take the deletion as a wish to go back.
+- **Is every `#` in a listing a comment?** Only one that begins its line. So a line that begins with a name such as `#2 lamp` is passed over with no warning, and an address in a note such as `# was 192.168.1.30` is read as its line's. Ending every line at `#` would lose names such as `Lamp #2` instead.
+- **Can a listing be cut short?** One that's cut inside its last address, leaving 192.168.1.2 for 192.168.1.20, is believed. Refusing a listing with no final line end would catch that, but also most that are pasted.
+- **Can a `bulb` line have two addresses?** Only the first is an entry. So after a swap, `bulb = 192.168.1.20, 192.168.1.21` has the same address twice, and the exit code is 0. The alternative is to leave such a line alone, or to read it as a list.
+- **How long may a replacement overlap the old bulb?** For one listing. A router that keeps the old bulb's lease for a week, with daily listings, gets no suggestion. Allowing more would also suggest bulbs that were in use beside it.
 - **What if two scenes read alike?** The record knows a scene by its name, date and bulb lines. If two scenes have come to read the same and mean different bulbs, both are left alone until they have new saved dates, and it takes different names to keep that from recurring. A scene that no run has met, and that has the name and bulb lines of one on record, is taken to be that one, since nothing tells it from a copy.
 - **Is an unknown scene an edited one, or a new one?** In a file that a run has read or written since the scene's date, it's taken to be edited, whatever was changed. In a file at another path, it's only suspected if it keeps the name, the date or the bulb lines of one on record, since otherwise a second scene file could never be repaired. So a corrected scene that's moved to a new path, and has all three changed with a date from before the repair, can be swapped back.
 - **Can every change by hand be noticed?** No. An address that's changed without a new date is missed if no run had met the scene, or if each position among its lines keeps its address, as when it's changed back before the next run. If the scene is also renamed, a run must have read that file beside a listing from after the scene's date.
@@ -21,7 +26,6 @@
 - In both kinds of file, a line ends with LF, CR LF or CR.
 - A listing that has neither the address nor the bulb, as when a lamp is off at the wall, casts no doubt.
 - The run is refused if a listing has no date, no devices, or a date more than 14 hours ahead of UTC, or if the order of two listings is unknown. Hidden files in the folder are ignored.
-- The run is also refused if an earlier run had a newer listing than any that's there now, until that's put back or a new one is saved.
 - A listing's line with only one kind of address is skipped with a warning. One with both kinds, and two of either, stops the run. All zeros, all ones and IPv6 count as no address.
 - Junk in front of an address, as in `MAC:d0:73:d5:00:00:01`, stops the run if the line would be a device without it, and isn't one with it.
 - A word is an IPv4 address that's cut short if it has a dot and begins as the first two numbers of a device in that listing do. Beside a valid address it needs three numbers, so that a version such as 10.0 passes.

@@ -36,7 +36,8 @@ To settle an entry that was left alone, or to accept a replacement, save a new l
 Proved, given the listings as they were read, and each scene's name and date:
 - An entry is chosen for correction exactly when the rule above identifies its bulb and puts it at another address, and it's given that address. So both halves of a swap are corrected, and two bulbs are never sent to one address. The bulb is identified from the entry's first address, which repairs.json supplies.
 - A bulb is never identified against a listing that could be from the moment its scene was saved.
-- What's replaced is the whole first word after `bulb =`, and only if that word is an IPv4 address and nothing more. Every other byte of the scene file is kept, in order. If no entry is corrected, the result is the same as the input.
+- No listing is lost in putting them in order, and repairs.json is taken to be empty only if it's missing or reads as empty.
+- What's replaced is the whole first word after `bulb =`, and only if that word is an IPv4 address and nothing more. Every other byte of the scene file is kept, in order. If no entry is corrected, the result is the same as the input. A run that finishes has saved that result, and nothing after it.
 - The corrected scenes are saved only after repairs.json has been, with each scene as it was read and as it's corrected, and with every version that it had before.
 - With that record, a later run on the corrected scenes leads each entry back to the same first address, or leaves it alone. So it moves nothing while the listings are the same. That holds wherever the file is copied, and whatever other runs have recorded since.
 - Nothing is saved if repairs.json knows of a listing that's surely newer than all those in the folder.
@@ -48,9 +49,9 @@ Checked on every call:
 
 Only tested:
 - Reading addresses (by glibc's `inet_pton` and `ether_aton_r`, in C), refusing junk after a hardware address, printing addresses, and reading dates and listings, damaged ones included.
-- That no `bulb` line is missed, which scene each is in, and that a corrected file reads back as the same scenes with their new addresses.
+- That no `bulb` line is missed, that any characters outside ASCII around its key are invisible ones, which scene each is in, and that a corrected file reads back as the same scenes with their new addresses.
 - That a scene which is new, or corrected and not edited, is trusted. The proofs would allow it to be left alone.
 - The other edits: a moved date, an address that's changed by hand, and knowing a file by its path and a scene's settings by their hash. Tests play out restarts and repairs in a flat whose true bulbs are known, with two scene files, scenes that look alike, and seven kinds of edit in any mix.
 - The history, the suggestions and the report.
-- That the checks on paths see through links, and that a crash or two runs at once can't undo a repair.
-- Ten years of daily listings of 250 devices, with 10,000 entries, which takes about five seconds.
+- That the checks on paths see through links, that no output is saved through one, and that a crash or two runs at once can't undo a repair.
+- Ten years of daily listings of 250 devices, with 10,000 entries, which takes about five seconds. It took about a minute, timed by hand, when no listing had any of their addresses.
