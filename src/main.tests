@@ -1,6 +1,7 @@
 // These tests run the real main on a simulated machine.
 import server/scenarios {
-  CommandResult, check_all_or_nothing, check_concurrent, read_file, run_command, write_file,
+  CommandResult, check_all_or_nothing, check_concurrent, main_host, read_file, remove_file,
+  run_command, write_file,
 }
 
 const command = "listings scenes.ini --out fixed"
@@ -38,9 +39,17 @@ fn in_flat(scene: fn()) {
   scenarios.run(main, autostart: false, files: files, scene)
 }
 
+// The fake disk only lists a file's folder once a program has run, so those are left out.
+fn files_and_empty_folders() -> (Map<Text, List<u8>>, Set<Text>) {
+  (files, folders) = main_host().edit_disk(disk => (copy disk.files, disk.folders.keys()))
+  empty = folders.filter(folder => not files.any((path, _) => path.starts_with("{folder}/")))
+  (files, Set.of(empty))
+}
+
 fn expect_refusal(arguments: Str, message: Str) {
+  before = files_and_empty_folders()
   expect run_command(arguments) == CommandResult { exit_code: 2, stderr: "which-bulb: {message}\n" }
-  expect read_file("fixed/history.txt") is none
+  expect files_and_empty_folders() == before
 }
 
 test "a swap is corrected, and each bulb gets a history" with scenarios {
@@ -235,6 +244,21 @@ test "a repair isn't undone when the listing that it came from is missing" with 
     expect read_file("again/scenes.ini") is none
     write_file("older/2020-11-10.txt", after_restart)
     expect run_command("older fixed/scenes.ini --out again")
+      == CommandResult { stdout: "0 corrected, 2 already right, 0 left alone\n" }
+  })
+}
+
+const no_record = "repairs.json isn't among the listings; put it back if there was one, and otherwise give --first-run"
+
+test "a repair isn't undone when its record is missing" with scenarios {
+  in_flat(() => {
+    _ = run_command(command)
+    record = read_file("listings/repairs.json") else panic("the run saved it")
+    remove_file("listings/repairs.json")
+    expect_refusal("listings fixed/scenes.ini --out again", no_record)
+
+    write_file("listings/repairs.json", record)
+    expect run_command("listings fixed/scenes.ini --out again")
       == CommandResult { stdout: "0 corrected, 2 already right, 0 left alone\n" }
   })
 }
