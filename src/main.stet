@@ -1,4 +1,4 @@
-// which-bulb LISTINGS SCENES --out FOLDER
+// which-bulb LISTINGS SCENES --out FOLDER [--first-run]
 //
 // This is the only module that uses files.
 import cli
@@ -19,10 +19,14 @@ data Options {
   listings: cli.File,  // a folder of listings, with names such as router-2026-11-02_2130.txt
   scenes: cli.File,    // the scene file, which is left as it is
   out: cli.File,       // where to write scenes.ini and history.txt
+  is_first_run: Bool,  // start repairs.json, since no scene has ever been corrected
 }
 
 Options is cli.Cli {
-  listings as "LISTINGS", scenes as "SCENES", out as "-o --out FOLDER"
+  listings as "LISTINGS",
+  scenes as "SCENES",
+  out as "-o --out FOLDER",
+  is_first_run as "--first-run"
 }
 
 // A run that's refused has written nothing.
@@ -146,6 +150,16 @@ fn refuse_to_overwrite_input(options: Options, output: Path) {
   }
 }
 
+spec fn was_found(path: Path) -> Bool {
+  any io.read(from, _) returned _ { from.display() == path.display() }
+}
+
+spec fn was_missing(path: Path) -> Bool {
+  any io.read(from, _) failed error {
+    from.display() == path.display() and error.reason is :missing
+  }
+}
+
 // Returns true if every entry now points at its bulb.
 fn run(options: Options) -> Bool {
   // The verdicts that are saved are for the user's own file, and rest on the ledger that was read.
@@ -159,6 +173,18 @@ fn run(options: Options) -> Bool {
       and identical(file, as_read)
       and last repair.plan returned planned
       and verdicts == planned
+  }
+
+  // A run saves without having found the ledger exactly when the user calls it the first.
+  claim before io.save(_, _, _) {
+    any read_ledger(path) returned _ {
+      if options.is_first_run { was_missing(path) } else { was_found(path) }
+    }
+  }
+
+  // A run that fails has written nothing, unless it's the writing that failed.
+  claim if fails and not (fails Failure.write_failed(_)) {
+    io.save never called and io.make_folders never called
   }
 
   // The ledger is saved first, and the corrected scenes last.
