@@ -3,7 +3,6 @@
 ## Open questions about the spec
 - **How sure is "beyond doubt"?** A listing from before the scene was saved and one from after it must both show the same bulb at the address. One listing from the same day isn't enough, since the router may have restarted in between. One with the very same time of day counts as both. An address that went to another bulb and came back, with no listing to show it, can't be noticed, so that's assumed not to happen. Thinning out old listings makes it likelier.
 - **Which formats?** The spec names no router or lighting app, so README.md defines the files. Addresses are IPv4.
-- **What does a corrected scene mean the next time?** Its saved date can't change, so by the listings alone a second run would swap two bulbs back. So the program keeps a record of its repairs, repairs.json, in the folder of listings, which therefore has to be writable. If that file is lost, the next run swaps the bulbs back and exits with 0, since it looks like a first run. The alternative is to ask for an option on a first run, and refuse any other that has no record.
 - **What if the newest listing is deleted after a run?** The next run is refused until it's put back or a new one is saved, since it would undo the repair. The alternative is to take the deletion as a wish to go back.
 - **Is every `#` in a listing a comment?** Only one that begins its line. So a line that begins with a name such as `#2 lamp` is passed over with no warning, and an address in a note such as `# was 192.168.1.30` is read as its line's. Ending every line at `#` would lose names such as `Lamp #2` instead.
 - **Can a listing be cut short?** One that's cut inside its last address, leaving 192.168.1.2 for 192.168.1.20, is believed. Refusing a listing with no final line end would catch that, but also most that are pasted.
@@ -17,12 +16,14 @@
 1. An address in my scenes changes only when its bulb is identified beyond doubt, and only to where that bulb is now. A suggested replacement is never applied.
 2. Everything else in my scene file stays the same, byte for byte.
 3. Two bulbs that swapped addresses are both corrected in one run.
-4. Running it again on a corrected file never undoes the repair.
+4. Running it again on a corrected file never undoes the repair. No repair is undone because its record is missing, unless I said that this is a first run.
 5. A word with junk after an address is never taken for that address.
 6. My scene file and my listings are never written over.
+7. A run that's refused changes no file and creates none.
 
 ## Other rules
 - Dates have no time zone. A date with no time stands for an unknown moment in that day.
+- The folder of listings has to be writable, since repairs.json is kept there. `--first-run` is refused even if that file is empty or damaged.
 - In both kinds of file, a line ends with LF, CR LF or CR.
 - A listing that has neither the address nor the bulb, as when a lamp is off at the wall, casts no doubt.
 - The run is refused if a listing has no date, no devices, or a date more than 14 hours ahead of UTC, or if the order of two listings is unknown. Hidden files in the folder are ignored.

@@ -4,7 +4,7 @@ Follows smart bulbs through saved router listings as their addresses change, and
 
 Build it with `stet release -o out/which-bulb`, on Linux with glibc and a C compiler. Keep the folder out/which-bulb.foreign beside the program.
 
-    $ out/which-bulb example/listings example/scenes.ini --out fixed
+    $ out/which-bulb example/listings example/scenes.ini --out fixed --first-run
     Bedtime, line 3: 192.168.1.20 is now 192.168.1.21, for Bedside lamp (d0:73:d5:1a:00:01)
     Bedtime, line 4: 192.168.1.21 is now 192.168.1.20, for Kitchen (d0:73:d5:1a:00:02)
     Bedtime, line 5: 192.168.1.22 is left alone: Hall (d0:73:d5:1a:00:03) isn't in the newest listing
@@ -15,6 +15,8 @@ Build it with `stet release -o out/which-bulb`, on Linux with glibc and a C comp
     2 corrected, 0 already right, 2 left alone
 
 It writes the corrected scenes to fixed/scenes.ini, for you to copy over your own, and each bulb's addresses over time to fixed/history.txt. It exits with 0 if every entry now points at its bulb, 1 if some were left alone, 2 if it refused its input and wrote nothing, and 3 if it couldn't write.
+
+Give `--first-run` only once, to start the record of repairs, repairs.json. A run is refused if it has neither the record nor the option, or has both. A first run that couldn't finish may have started the record, and then you run it again without the option.
 
 ## The files
 **Listings** go in one folder. Each name ends in its date, and preferably its time, as in `router-2026-11-09_0800.txt`. Each line has a device's IPv4 address and hardware address, in any order, and perhaps its name. A table copied from the router's page, a CSV export and a dnsmasq lease file all work. A damaged address stops the run, and says which line to mend or to comment out with `#` in front. If it's too damaged to be recognized, a line that's left with only one kind of address is skipped with a warning. Damage that leaves another valid address, such as 192.168.1.2 for 192.168.1.20, can't be noticed.
@@ -27,6 +29,8 @@ It writes the corrected scenes to fixed/scenes.ini, for you to copy over your ow
 
 **repairs.json** is the program's own record, in the folder of listings. Keep it there. A corrected scene still has its old saved date, and without the record a second run could swap its bulbs back. It knows a scene by its name, date and bulb lines, so give each scene a name of its own, across all the scene files that share these listings. The open questions in NOTES.md say which edits it can't see.
 
+**If repairs.json is gone for good,** don't just give `--first-run`, which would swap corrected bulbs back. First save a new listing with a time in its name. In every scene file that has been corrected, check each address against that listing, put it right by hand, and set each scene's `saved` to that listing's date and time. Then run once with `--first-run`.
+
 ## When an entry changes
 Its bulb has to be beyond doubt: a listing from before the scene was saved and one from after both show that bulb at the address, and none from the one to the other disagrees. A listing with the very same date and time counts as both. The newest listing must then have the bulb at one address, which no other device has.
 
@@ -38,6 +42,8 @@ Proved, given the listings as they were read, and each scene's name and date:
 - A bulb is never identified against a listing that could be from the moment its scene was saved.
 - No listing is lost in putting them in order, and repairs.json is taken to be empty only if it's missing or reads as empty.
 - What's replaced is the whole first word after `bulb =`, and only if that word is an IPv4 address and nothing more. Every other byte of the scene file is kept, in order. If no entry is corrected, the result is the same as the input. A run that finishes has saved that result, and nothing after it.
+- Nothing is saved without `--first-run` unless repairs.json was read, or with it unless repairs.json was missing.
+- A run that's refused has saved no file and made no folder.
 - The corrected scenes are saved only after repairs.json has been, with each scene as it was read and as it's corrected, and with every version that it had before.
 - With that record, a later run on the corrected scenes leads each entry back to the same first address, or leaves it alone. So it moves nothing while the listings are the same. That holds wherever the file is copied, and whatever other runs have recorded since.
 - Nothing is saved if repairs.json knows of a listing that's surely newer than all those in the folder.

@@ -77,7 +77,8 @@ fn read_scenes(path: Path) -> SceneFile {
   file
 }
 
-fn read_ledger(path: Path) -> Ledger {
+// Nothing on disk tells a lost ledger from a first run, so the user has to say which it is.
+fn read_ledger(path: Path, is_first_run: Bool) -> Ledger {
   // Only a file that's missing passes for an empty ledger.
   claim before io.read(from, _) { from.display() == path.display() }
   claim if succeeds {
@@ -85,7 +86,17 @@ fn read_ledger(path: Path) -> Ledger {
       or any io.read returned contents { identical(result, json.decode_saved<Ledger>(contents)) }
   }
 
-  contents = io.read(path) catch io.Error { reason: :missing, .. } { return Ledger {} }
+  contents = io.read(path) catch io.Error { reason: :missing, .. } {
+    if is_first_run { return Ledger {} }
+    fail Failure.refused(
+      "{ledger_name} isn't among the listings; put it back if there was one, and otherwise give --first-run"
+    )
+  }
+
+  if is_first_run {
+    fail Failure.refused("{ledger_name} is already among the listings, so leave out --first-run")
+  }
+
   json.decode_saved<Ledger>(contents) catch e {
     fail Failure.refused("{ledger_name} is damaged: {e}")
   }
@@ -235,7 +246,7 @@ fn run(options: Options) -> Bool {
   timeline = read_timeline(folder)
   file = read_scenes(options.scenes.path())
   history = History(timeline)
-  var ledger = read_ledger(ledger_path)
+  var ledger = read_ledger(ledger_path, options.is_first_run)
   refuse_stale_listings(timeline, ledger)
   verdicts = repair.plan(timeline, file, full_name(options.scenes.path()), edit ledger)
   bulbs = Set.of(verdicts.filter_map(verdict => verdict.bulb()))

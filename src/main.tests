@@ -5,6 +5,7 @@ import server/scenarios {
 }
 
 const command = "listings scenes.ini --out fixed"
+const first_run = "{command} --first-run"
 
 const before_restart = """
   192.168.1.20  d0:73:d5:00:00:01  Bedside
@@ -54,7 +55,7 @@ fn expect_refusal(arguments: Str, message: Str) {
 
 test "a swap is corrected, and each bulb gets a history" with scenarios {
   in_flat(() => {
-    expect run_command(command) == CommandResult {
+    expect run_command(first_run) == CommandResult {
       stdout: """
         Bedtime, line 3: 192.168.1.20 is now 192.168.1.21, for Bedside (d0:73:d5:00:00:01)
         Bedtime, line 4: 192.168.1.21 is now 192.168.1.20, for Kitchen (d0:73:d5:00:00:02)
@@ -109,14 +110,14 @@ test "a listing that can't be trusted stops the run" with scenarios {
 
   in_flat(() => {
     write_file("listings/{name}", contents)
-    expect_refusal(command, message)
+    expect_refusal(first_run, message)
   })
 }
 
 test "a skipped line gets a warning" with scenarios {
   in_flat(() => {
     write_file("listings/2020-11-09.txt", "Gateway 192.168.1.1\n{after_restart}")
-    expect run_command(command).stderr
+    expect run_command(first_run).stderr
       == "which-bulb: 2020-11-09.txt: line 1: skipped, as it needs both an IPv4 and a hardware address\n"
   })
 }
@@ -131,14 +132,14 @@ test "a line with junk in front of an address isn't overlooked" with scenarios {
 
   in_flat(() => {
     write_file("listings/2020-11-02.txt", "192.168.1.9 d0:73:d5:00:00:09\n{line}")
-    expect_refusal(command, "2020-11-02.txt: line 2: \"{word}\" isn't a valid address")
+    expect_refusal(first_run, "2020-11-02.txt: line 2: \"{word}\" isn't a valid address")
   })
 }
 
 test "nothing is written among the listings" with scenarios {
   in_flat(() => {
     expect_refusal(
-      "listings scenes.ini --out listings",
+      "listings scenes.ini --out listings --first-run",
       "--out must be outside the folder of listings",
     )
   })
@@ -147,7 +148,7 @@ test "nothing is written among the listings" with scenarios {
 test "the scene file isn't written over" with scenarios {
   in_flat(() => {
     expect_refusal(
-      "listings scenes.ini --out .",
+      "listings scenes.ini --out . --first-run",
       "that would write over the scene file, so choose another --out",
     )
 
@@ -157,9 +158,9 @@ test "the scene file isn't written over" with scenarios {
 
 test "a scene file that's missing or in another format is refused" with scenarios {
   in_flat(() => {
-    expect_refusal("listings other --out fixed", "other: no such file or folder")
+    expect_refusal("listings other --out fixed --first-run", "other: no such file or folder")
     write_file("scenes.ini", `{"ip": "192.168.1.20"}`)
-    expect_refusal(command, `the scene file has no line such as "bulb = 192.168.1.20"`)
+    expect_refusal(first_run, `the scene file has no line such as "bulb = 192.168.1.20"`)
   })
 }
 
@@ -167,7 +168,7 @@ test "a heading behind a byte order mark doesn't lend its scene another's date" 
   in_flat(() => {
     joined = "\u{feff}[Cooking]\nbulb = 192.168.1.20 bright\n"
     write_file("scenes.ini", bedtime(20, 21) + joined)
-    expect run_command(command).exit_code == 1
+    expect run_command(first_run).exit_code == 1
     expect read_file("fixed/scenes.ini") == bedtime(21, 20) + joined
   })
 }
@@ -175,7 +176,7 @@ test "a heading behind a byte order mark doesn't lend its scene another's date" 
 test "a bulb's line is corrected though it's indented with no-break spaces" with scenarios {
   in_flat(() => {
     write_file("scenes.ini", bedtime(20, 21).replace("%\n", "%\n\u{a0}"))
-    expect run_command(command).exit_code == 0
+    expect run_command(first_run).exit_code == 0
     expect read_file("fixed/scenes.ini") == bedtime(21, 20).replace("%\n", "%\n\u{a0}")
   })
 }
@@ -183,7 +184,7 @@ test "a bulb's line is corrected though it's indented with no-break spaces" with
 test "an entry that's left alone gives exit code 1" with scenarios {
   in_flat(() => {
     write_file("scenes.ini", bedtime(20, 99))
-    expect run_command(command).exit_code == 1
+    expect run_command(first_run).exit_code == 1
     expect read_file("fixed/scenes.ini") == bedtime(21, 99)
   })
 }
@@ -191,7 +192,7 @@ test "an entry that's left alone gives exit code 1" with scenarios {
 test "a failure to write gives exit code 3" with scenarios {
   in_flat(() => {
     write_file("fixed/scenes.ini/in the way", "")
-    expect run_command(command).exit_code == 3
+    expect run_command(first_run).exit_code == 3
   })
 }
 
@@ -202,7 +203,7 @@ test "a replacement is suggested, and not applied" with scenarios {
       "192.168.1.30 d0:73:d5:00:00:03 Bedside\n192.168.1.21 d0:73:d5:00:00:02 Kitchen",
     )
 
-    expect run_command(command) == CommandResult {
+    expect run_command(first_run) == CommandResult {
       exit_code: 1,
       stdout: """
         Bedtime, line 3: 192.168.1.20 is left alone: Bedside (d0:73:d5:00:00:01) isn't in the newest listing
@@ -218,7 +219,7 @@ test "a replacement is suggested, and not applied" with scenarios {
 
 test "a corrected file stays correct, and follows the next restart" with scenarios {
   in_flat(() => {
-    _ = run_command(command)
+    _ = run_command(first_run)
     expect run_command("listings fixed/scenes.ini --out again")
       == CommandResult { stdout: "0 corrected, 2 already right, 0 left alone\n" }
     expect read_file("again/scenes.ini") == bedtime(21, 20)
@@ -232,7 +233,7 @@ test "a corrected file stays correct, and follows the next restart" with scenari
 
 test "a repair isn't undone when the listing that it came from is missing" with scenarios {
   in_flat(() => {
-    _ = run_command(command)
+    _ = run_command(first_run)
     write_file("older/2020-11-01.txt", before_restart)
     write_file("older/2020-11-03.txt", before_restart)
     write_file("older/repairs.json", read_file("listings/repairs.json") else "")
@@ -252,7 +253,7 @@ const no_record = "repairs.json isn't among the listings; put it back if there w
 
 test "a repair isn't undone when its record is missing" with scenarios {
   in_flat(() => {
-    _ = run_command(command)
+    _ = run_command(first_run)
     record = read_file("listings/repairs.json") else panic("the run saved it")
     remove_file("listings/repairs.json")
     expect_refusal("listings fixed/scenes.ini --out again", no_record)
@@ -263,9 +264,49 @@ test "a repair isn't undone when its record is missing" with scenarios {
   })
 }
 
+const has_record = "repairs.json is already among the listings, so leave out --first-run"
+
+test "a run with no record is refused, even if it would change nothing" with scenarios {
+  in_flat(() => {
+    write_file("listings/2020-11-09.txt", each(after_restart, before_restart))
+    expect_refusal(command, no_record)
+  })
+}
+
+test "--first-run is refused once there's a record, whatever that holds" with scenarios {
+  in_flat(() => {
+    _ = run_command(first_run)
+    expect_refusal("listings fixed/scenes.ini --out again --first-run", has_record)
+    write_file("listings/repairs.json", each("\{}", "[", ""))
+    expect_refusal(first_run, has_record)
+  })
+}
+
+const older_record: [u8] = embed "golden/first-repairs.json"
+
+test "a record from before there was --first-run needs no option" with scenarios {
+  in_flat(() => {
+    write_file("listings/repairs.json", older_record.replace("2026", "2020"))
+    write_file("scenes.ini", "[Bed]\nsaved=2020-11-02\nbulb=192.168.1.21 on\nbulb=192.168.1.20 off")
+    expect run_command(command)
+      == CommandResult { stdout: "0 corrected, 2 already right, 0 left alone\n" }
+  })
+}
+
+test "if the record is gone for good, a scene that's saved again starts a new one" with scenarios {
+  in_flat(() => {
+    _ = run_command(first_run)
+    remove_file("listings/repairs.json")
+    write_file("listings/2020-11-10_0800.txt", after_restart)
+    write_file("scenes.ini", bedtime(21, 20).replace("11-02", "11-10 08:00"))
+    expect run_command(first_run)
+      == CommandResult { stdout: "0 corrected, 2 already right, 0 left alone\n" }
+  })
+}
+
 test "a corrected scene that's edited isn't swapped back" with scenarios {
   in_flat(() => {
-    _ = run_command(command)
+    _ = run_command(first_run)
     edited = bedtime(21, 20).replace("20%", "30%")
     write_file("scenes.ini", edited)
     for _ in 0..2 {
@@ -277,7 +318,7 @@ test "a corrected scene that's edited isn't swapped back" with scenarios {
 
 test "nor is one whose name, date and settings are all edited" with scenarios {
   in_flat(() => {
-    _ = run_command(command)
+    _ = run_command(first_run)
     path = each("scenes.ini", "fixed/scenes.ini")
     edited = bedtime(21, 20)
       .replace("Bedtime", "Night")
@@ -296,8 +337,8 @@ test "a second scene file with the same bulbs is corrected too" with scenarios {
   in_flat(() => {
     cooking = "[Cooking]\nsaved = 2020-11-02 18:00\nbulb = 192.168.1."
     write_file("tablet/scenes.ini", "{cooking}20 off\nbulb = 192.168.1.21 bright")
-    for _ in 0..2 {
-      expect run_command(command).exit_code == 0
+    for arguments in [first_run, command] {
+      expect run_command(arguments).exit_code == 0
       expect run_command("listings tablet/scenes.ini --out fixed").exit_code == 0
       expect read_file("fixed/scenes.ini") == "{cooking}21 off\nbulb = 192.168.1.20 bright"
     }
@@ -310,7 +351,7 @@ test "scenes that differ only in their addresses are corrected, and then not mix
     scene = "[Lamp]\nsaved = 2020-11-02\nbulb = 192.168.1."
     (original, repaired) = ("{scene}20\n{scene}21\n", "{scene}21\n{scene}20\n")
     write_file("scenes.ini", original)
-    expect run_command(command).exit_code == 0
+    expect run_command(first_run).exit_code == 0
     expect read_file("fixed/scenes.ini") == repaired
 
     // Each scene now reads as the other did, so neither is moved or called right.
@@ -331,14 +372,49 @@ test "a damaged ledger stops the run, and is kept" with scenarios {
   })
 }
 
+// Starts a record that knows nothing of scenes.ini.
+fn start_record() {
+  write_file("hall.ini", "[Hall]\nsaved = 2020-11-01 12:00\nbulb = 192.168.1.99")
+  expect run_command("listings hall.ini --out hall --first-run").exit_code == 1
+}
+
 test "two runs at once act as if one ran after the other" with scenarios {
   in_flat(() => {
+    start_record()
     write_file("other.ini", bedtime(21, 20).replace("Bedtime", "Cooking"))
     check_concurrent(command, "listings other.ini --out {each("fixed", "elsewhere")}")
   })
 }
 
+test "so do two that find no record, and only one of them can be the first" with scenarios {
+  in_flat(() => {
+    write_file("other.ini", bedtime(21, 20).replace("Bedtime", "Cooking"))
+    check_concurrent(first_run, "listings other.ini --out fixed{each("", " --first-run")}")
+  })
+}
+
 // The second command would swap the bulbs back if the scenes were saved and the ledger wasn't.
 test "whatever fails, the scenes are either missing or corrected for good" with scenarios {
-  in_flat(() => check_all_or_nothing(command, reads: ["listings fixed/scenes.ini --out again"]))
+  in_flat(() => {
+    start_record()
+    check_all_or_nothing(command, reads: ["listings fixed/scenes.ini --out again"])
+  })
+}
+
+// This can't just run the same command again, which is refused once the record has been saved.
+test "whatever fails in a first run, the next one finishes the work" with scenarios {
+  in_flat(() => {
+    var exit_code = 0
+    simulate(() => { exit_code = run_command(first_run).exit_code })
+    is_recorded = read_file("listings/repairs.json") is not none
+    if exit_code == 0 or read_file("fixed/scenes.ini") is not none {
+      expect is_recorded and read_file("fixed/scenes.ini") == bedtime(21, 20)
+    } else {
+      expect run_command(if is_recorded { command } else { first_run }).exit_code == 0
+    }
+
+    expect run_command("listings fixed/scenes.ini --out again")
+      == CommandResult { stdout: "0 corrected, 2 already right, 0 left alone\n" }
+    expect read_file("again/scenes.ini") == bedtime(21, 20)
+  })
 }

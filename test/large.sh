@@ -28,7 +28,7 @@ awk '
   }
 ' dates
 
-"$PROGRAM" listings scenes.ini --out fixed > report
+"$PROGRAM" listings scenes.ini --out fixed --first-run > report
 cmp expected fixed/scenes.ini
 test "$(tail -n 1 report)" = '10000 corrected, 0 already right, 0 left alone'
 

@@ -26,7 +26,12 @@ scene='[K\374che]\r\nsaved=2026-11-02\r\nbulb=%s on # was 192.168.1.9\r\nbulb=%s
 printf "$scene" 192.168.1.9 192.168.1.10 > scenes.ini
 printf "$scene" 192.168.1.10 192.168.1.9 > expected
 
-expect_exit 0 "$PROGRAM" listings scenes.ini --out fixed
+expect_exit 2 "$PROGRAM" listings scenes.ini --out fixed
+expect_text err --first-run
+test ! -e fixed
+test ! -e listings/repairs.json
+
+expect_exit 0 "$PROGRAM" --first-run listings scenes.ini --out fixed
 cmp expected fixed/scenes.ini
 expect_text fixed/history.txt '2026-11-09: 192.168.1.10'
 
