@@ -164,6 +164,24 @@ test "a scene file that's missing or in another format is refused" with scenario
   })
 }
 
+fn crowded(line_number: Int) -> Text {
+  "the scene file's line {line_number} has more than one address; give each bulb a line of its own"
+}
+
+test "two bulbs on one line are refused, and are corrected once each has its own" with scenarios {
+  in_flat(() => {
+    heading = "[Night]\nsaved = 2020-11-02\n"
+    write_file("scenes.ini", "{heading}bulb = 192.168.1.20, 192.168.1.21 off\n")
+    expect_refusal(first_run, crowded(3))
+
+    (gateway, comment) = ("off gateway=192.168.1.1\n", "off # was 192.168.1.30\n")
+    write_file("scenes.ini", "{heading}bulb = 192.168.1.20 {gateway}bulb = 192.168.1.21 {comment}")
+    expect run_command(first_run).exit_code == 0
+    expect read_file("fixed/scenes.ini")
+      == "{heading}bulb = 192.168.1.21 {gateway}bulb = 192.168.1.20 {comment}"
+  })
+}
+
 test "a heading behind a byte order mark doesn't lend its scene another's date" with scenarios {
   in_flat(() => {
     joined = "\u{feff}[Cooking]\nbulb = 192.168.1.20 bright\n"
