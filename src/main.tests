@@ -182,6 +182,68 @@ test "two bulbs on one line are refused, and are corrected once each has its own
   })
 }
 
+// A word on a line, and what it has to become if the run goes ahead.
+table Word | text: Str              | corrected: Str         | is_address: Bool {
+  bedside  | "192.168.1.20"         | "192.168.1.21"         | true
+  kitchen  | "192.168.1.21"         | "192.168.1.20"         | true
+  unlisted | "10.0.0.1"             | "10.0.0.1"             | true
+  setting  | "off"                  | "off"                  | false
+  gateway  | "gateway=192.168.1.20" | "gateway=192.168.1.20" | false
+  port     | "192.168.1.20:80"      | "192.168.1.20:80"      | false
+  version  | "1.2.3"                | "1.2.3"                | false
+}
+
+table Gap | text: Str {
+  space   | " "
+  tab     | "\t"
+  comma   | ","
+  several | " ,\t, "
+}
+
+table Key | text: Str   | is_bulb: Bool {
+  spaced  | "bulb = "   | true
+  tight   | "\tBULB="   | true
+  hub     | "hub = "    | false
+  hidden  | "# bulb = " | false
+}
+
+table Ending | text: Str {
+  lf         | "\n"
+  cr_lf      | "\r\n"
+  cr         | "\r"
+  hash       | "#192.168.1.20 192.168.1.21\n"
+  semicolon  | " ; 192.168.1.20, 192.168.1.21\n"
+}
+
+type Words = List<(Gap, Word)> where it.size <= 4
+data Line { key: Key, first: Word, others: Words, ending: Ending }
+type Lines = List<Line> where it.size <= 4
+
+fn Line.is_crowded(self) -> Bool {
+  @key.is_bulb and ([@first] + @others.map(other => other.1)).count(word => word.is_address) > 1
+}
+
+fn Line.spelled(self, is_corrected: Bool) -> Text {
+  first = if is_corrected and @key.is_bulb { @first.corrected } else { @first.text }
+  others = @others.map(((gap, word)) => gap.text + word.text).join("")
+  "{@key.text}{first}{others}{@ending.text}"
+}
+
+test "a run is refused just when a bulb's line has two addresses, wherever they stand" (
+  lines: Lines,
+) with scenarios {
+  in_flat(() => {
+    write_file("scenes.ini", bedtime(20, 21) + lines.map(line => line.spelled(false)).join(""))
+    if lines.find_where(line => line.is_crowded()) is some(at) {
+      expect_refusal(first_run, crowded(5 + at))
+    } else {
+      _ = run_command(first_run)
+      expect read_file("fixed/scenes.ini")
+        == bedtime(21, 20) + lines.map(line => line.spelled(true)).join("")
+    }
+  })
+}
+
 test "a heading behind a byte order mark doesn't lend its scene another's date" with scenarios {
   in_flat(() => {
     joined = "\u{feff}[Cooking]\nbulb = 192.168.1.20 bright\n"
