@@ -6,7 +6,6 @@
 - **What if the newest listing is deleted after a run?** The next run is refused until it's put back or a new one is saved, since it would undo the repair. The alternative is to take the deletion as a wish to go back.
 - **Is every `#` in a listing a comment?** Only one that begins its line. So a line that begins with a name such as `#2 lamp` is passed over with no warning, and an address in a note such as `# was 192.168.1.30` is read as its line's. Ending every line at `#` would lose names such as `Lamp #2` instead.
 - **Can a listing be cut short?** One that's cut inside its last address, leaving 192.168.1.2 for 192.168.1.20, is believed. Refusing a listing with no final line end would catch that, but also most that are pasted.
-- **Can a `bulb` line have two addresses?** Only the first is an entry. So after a swap, `bulb = 192.168.1.20, 192.168.1.21` has the same address twice, and the exit code is 0. The alternative is to leave such a line alone, or to read it as a list.
 - **How long may a replacement overlap the old bulb?** For one listing. A router that keeps the old bulb's lease for a week, with daily listings, gets no suggestion. Allowing more would also suggest bulbs that were in use beside it.
 - **What if two scenes read alike?** The record knows a scene by its name, date and bulb lines. If two scenes have come to read the same and mean different bulbs, both are left alone until they have new saved dates, and it takes different names to keep that from recurring. A scene that no run has met, and that has the name and bulb lines of one on record, is taken to be that one, since nothing tells it from a copy.
 - **Is an unknown scene an edited one, or a new one?** In a file that a run has read or written since the scene's date, it's taken to be edited, whatever was changed. In a file at another path, it's only suspected if it keeps the name, the date or the bulb lines of one on record, since otherwise a second scene file could never be repaired. So a corrected scene that's moved to a new path, and has all three changed with a date from before the repair, can be swapped back.
@@ -33,6 +32,7 @@
 - A hardware address may have dashes for colons, either case, and groups of one digit.
 - A word is a damaged hardware address, even beside a valid one, if it begins with a short group and has five groups of hex digits, or three pairs with a letter among them. DHCP client ids pass: `01` and any address, any type and the line's own address, or nine groups or more.
 - In a scene file, keys may be in any case, `#` and `;` begin a comment, and lines before the first heading are a scene with no name. Spaces and invisible marks of any kind are ignored around a heading, a key or a date. A file with no `bulb` line is refused.
+- A `bulb` line with two addresses is refused even if they're the same, or neither is its first word. The message gives the first such line.
 - An entry is left alone if its address isn't plain IPv4 (a port counts as junk), or if its scene doesn't have exactly one valid `saved` line.
 - If a scene's name or bulb lines are edited after a run, or its date is moved to before a repair, any entry whose address may have been written by that repair or moved by hand is left alone until the scene has a new saved date.
 - If a scene is given a date from before a run met it with an address changed by hand, or with any other entry that needed a new saved date, all of its entries are left alone until it has a later one.

@@ -21,7 +21,7 @@ Give `--first-run` only once, to start the record of repairs, repairs.json. A ru
 ## The files
 **Listings** go in one folder. Each name ends in its date, and preferably its time, as in `router-2026-11-09_0800.txt`. Each line has a device's IPv4 address and hardware address, in any order, and perhaps its name. A table copied from the router's page, a CSV export and a dnsmasq lease file all work. A damaged address stops the run, and says which line to mend or to comment out with `#` in front. If it's too damaged to be recognized, a line that's left with only one kind of address is skipped with a warning. Damage that leaves another valid address, such as 192.168.1.2 for 192.168.1.20, can't be noticed.
 
-**The scene file** has a heading and a saved date for each scene, and a line for each bulb. Only the address after `bulb =` ever changes. Any other line or setting is yours.
+**The scene file** has a heading and a saved date for each scene, and a line for each bulb. Only the address after `bulb =` ever changes. Any other line or setting is yours. A `bulb` line with two IPv4 addresses before any comment stops the run. Its words are parted by spaces, tabs and commas, so `gateway=192.168.1.1` is just a setting.
 
     [Bedtime]
     saved = 2026-11-02 21:30
@@ -56,6 +56,7 @@ Checked on every call:
 Only tested:
 - Reading addresses (by glibc's `inet_pton` and `ether_aton_r`, in C), refusing junk after a hardware address, printing addresses, and reading dates and listings, damaged ones included.
 - That no `bulb` line is missed, that any characters outside ASCII around its key are invisible ones, which scene each is in, and that a corrected file reads back as the same scenes with their new addresses.
+- That a line with two addresses is refused.
 - That a scene which is new, or corrected and not edited, is trusted. The proofs would allow it to be left alone.
 - The other edits: a moved date, an address that's changed by hand, and knowing a file by its path and a scene's settings by their hash. Tests play out restarts and repairs in a flat whose true bulbs are known, with two scene files, scenes that look alike, and seven kinds of edit in any mix.
 - The history, the suggestions and the report.

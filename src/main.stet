@@ -74,6 +74,12 @@ fn read_scenes(path: Path) -> SceneFile {
     fail Failure.refused("the scene file has no line such as \"bulb = 192.168.1.20\"")
   }
 
+  if file.entries.first_where(entry => file.is_crowded(entry)) is some(entry) {
+    fail Failure.refused(
+      "the scene file's line {entry.line_number} has more than one address; give each bulb a line of its own"
+    )
+  }
+
   file
 }
 

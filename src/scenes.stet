@@ -78,6 +78,8 @@ const blanks = ascii_set(" \t")
 const line_ends = ascii_set("\r\n")
 const comment_starts = ascii_set("#;")
 const address_ends = ascii_set(" \t,#;")
+const word_separators = ascii_set(" \t,")
+const value_ends = ascii_set("#;\r\n")
 
 // Copied text has no-break spaces, and files that were joined have byte order marks inside.
 fn is_unseen(bytes: [u8]) -> Bool {
@@ -185,6 +187,14 @@ pub fn SceneFile.scene_end(self, start: Int) -> Size {
 
 // Returns what the file has where the entry's address should be.
 pub fn SceneFile.word(self, entry: Entry) -> [u8] { @source[entry.start..entry.end] }
+
+// Whether the entry's line has several addresses before any comment. Only its first word is ever
+// corrected, so such a line could end up with one bulb twice.
+pub fn SceneFile.is_crowded(self, entry: Entry) -> Bool {
+  rest = @source[entry.start..]
+  value = rest[..rest.find_in(value_ends) else rest.size]
+  value.split_in(word_separators).count(word => Ip.parse(word) is not none) > 1
+}
 
 spec fn SceneFile.end_of_first(self, count: Int) -> Int {
   if 0 < count <= @entries.size { @entries[count - 1].end } else { 0 }
