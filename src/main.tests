@@ -297,6 +297,26 @@ test "a replacement is suggested, and not applied" with scenarios {
   })
 }
 
+test "a replacement is suggested by name, though two listings had both bulbs" with scenarios {
+  in_flat(() => {
+    new = "192.168.1.24 d0:73:d5:00:00:09 Bedside\n192.168.1.25 d0:73:d5:00:00:0a Desk"
+    for day in [5, 6] {
+      write_file("listings/2020-11-0{day}.txt", "{before_restart}\n{new}")
+    }
+
+    write_file("listings/2020-11-09.txt", "192.168.1.21 d0:73:d5:00:00:02 Kitchen\n{new}")
+    expect run_command(first_run) == CommandResult {
+      exit_code: 1,
+      stdout: """
+        Bedtime, line 3: 192.168.1.20 is left alone: Bedside (d0:73:d5:00:00:01) isn't in the newest listing
+          perhaps replaced by Bedside (d0:73:d5:00:00:09) at 192.168.1.24: the same name, the same maker
+        0 corrected, 1 already right, 1 left alone
+
+        """,
+    }
+  })
+}
+
 test "a corrected file stays correct, and follows the next restart" with scenarios {
   in_flat(() => {
     _ = run_command(first_run)
