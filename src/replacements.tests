@@ -1,4 +1,4 @@
-import ./listings { Listing }
+import ./listings { Device, Listing }
 import ./samples { bulb, daily, ip, stamp }
 
 // Returns the address and the clues of each suggestion for bulb 1.
@@ -60,4 +60,54 @@ test "a bulb that was in use beside it, or has gone too, isn't suggested" {
   ])
 
   expect suggested(timeline) == [(ip(23), [:maker])]
+}
+
+// The old bulb is never listed on the last of six days.
+type Day = Int where 0 <= it < 5
+
+data Other { from: Day, stays_to_end: Bool, has_name: Bool, has_maker: Bool }
+type Others = List<Other> where it.size <= 3
+
+// One that doesn't stay is listed for a single day.
+fn Other.is_listed(self, day: Int) -> Bool { day == @from or (day > @from and @stays_to_end) }
+
+test "a name counts after any overlap, and a maker alone after one listing at most" (
+  one_end: Day,
+  other_end: Day,
+  others: Others,
+) {
+  (first, last) = (min(one_end, other_end), max(one_end, other_end))
+  listings = List.filled_by(6, day => {
+    var devices = List<Device>()
+    if first <= day <= last {
+      devices.push(Device { ip: ip(20), hardware: bulb(1), name: "Hall" })
+    }
+
+    for at, other in others {
+      if not other.is_listed(day) { continue }
+      hardware = if other.has_maker { bulb(u8(2 + at)) } else { Hardware { bits: 2 + at } }
+      name = if other.has_name { "Hall" } else { "Desk" }
+      devices.push(Device { ip: ip(u8(30 + at)), hardware, name })
+    }
+
+    Listing { stamp: stamp("2026-11-0{day + 1}"), devices }
+  })
+
+  found = suggested(Timeline(listings))
+  for at, other in others {
+    is_shared = any third_at, third in others {
+      third_at != at and third.has_name and third.is_listed(last)
+    }
+
+    by_name = other.has_name and not is_shared
+    expected: List<Clue>? = match (by_name, other.has_maker) {
+      _ if other.from <= first or not other.stays_to_end => none
+      (true, true) => [:name, :maker]
+      (true, false) => [:name]
+      (false, true) if other.from >= last => [:maker]
+      else => none
+    }
+
+    expect found.first_where(suggestion => suggestion.0 == ip(u8(30 + at)))?.1 == expected
+  }
 }
