@@ -6,7 +6,6 @@
 - **What if the newest listing is deleted after a run?** The next run is refused until it's put back or a new one is saved, since it would undo the repair. The alternative is to take the deletion as a wish to go back.
 - **Is every `#` in a listing a comment?** Only one that begins its line. So a line that begins with a name such as `#2 lamp` is passed over with no warning, and an address in a note such as `# was 192.168.1.30` is read as its line's. Ending every line at `#` would lose names such as `Lamp #2` instead.
 - **Can a listing be cut short?** One that's cut inside its last address, leaving 192.168.1.2 for 192.168.1.20, is believed. Refusing a listing with no final line end would catch that, but also most that are pasted.
-- **How long may a replacement overlap the old bulb?** For one listing. A router that keeps the old bulb's lease for a week, with daily listings, gets no suggestion. Allowing more would also suggest bulbs that were in use beside it.
 - **What if two scenes read alike?** The record knows a scene by its name, date and bulb lines. If two scenes have come to read the same and mean different bulbs, both are left alone until they have new saved dates, and it takes different names to keep that from recurring. A scene that no run has met, and that has the name and bulb lines of one on record, is taken to be that one, since nothing tells it from a copy.
 - **Is an unknown scene an edited one, or a new one?** In a file that a run has read or written since the scene's date, it's taken to be edited, whatever was changed. In a file at another path, it's only suspected if it keeps the name, the date or the bulb lines of one on record, since otherwise a second scene file could never be repaired. So a corrected scene that's moved to a new path, and has all three changed with a date from before the repair, can be swapped back.
 - **Can every change by hand be noticed?** No. An address that's changed without a new date is missed if no run had met the scene, or if each position among its lines keeps its address, as when it's changed back before the next run. If the scene is also renamed, a run must have read that file beside a listing from after the scene's date.
@@ -37,6 +36,6 @@
 - If a scene's name or bulb lines are edited after a run, or its date is moved to before a repair, any entry whose address may have been written by that repair or moved by hand is left alone until the scene has a new saved date.
 - If a scene is given a date from before a run met it with an address changed by hand, or with any other entry that needed a new saved date, all of its entries are left alone until it has a later one.
 - In a file that a run has read or written since a scene's date, a scene that differs from all those on record in two of its name, its date and its bulb lines is left alone entirely, until it has a new saved date. repairs.json holds the files' full paths for this. A renamed scene is also compared with the others of its date and settings, and its entries are left alone where those differ.
-- A suggested replacement first appeared no earlier than the vanished bulb's last listing, is in the newest one, and has the bulb's name or maker. A name ranks above a maker, and the old address breaks ties. A name doesn't count if a third device had it in the vanished bulb's last listing.
+- A suggested replacement first appeared later than the vanished bulb first did, has one address of its own in the newest listing, and has the bulb's name or maker. With the name, any number of listings may have both. With only the maker, it first appeared no earlier than the bulb's last listing. A name ranks above a maker, and the old address breaks ties. A name doesn't count if a third device had it in the vanished bulb's last listing.
 - The history covers every device, since listings don't say which are bulbs. Those that an entry is known to mean come first.
 - `--out` can't be in the folder of listings, or be where it would replace the scene file. Files of the same names there are replaced, but a link of such a name stops the run.

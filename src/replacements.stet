@@ -1,6 +1,6 @@
 // Guesses which new device took the place of a bulb that has vanished. A guess is only ever shown.
 import ./addresses { Hardware, Ip }
-import ./history { History, Track }
+import ./history { History }
 import ./timeline { Timeline }
 
 // A clue outweighs all of those below it together.
@@ -24,12 +24,18 @@ pub fn suggest(timeline: Timeline, history: History, vanished: Hardware) -> List
 
   var suggestions = List<Suggestion>()
   for hardware, track in history.tracks {
-    if not arrived_in_place_of(track, gone) { continue }
+    arrival = track.stays[0].first
+    if arrival <= gone.stays[0].first { continue }
+
+    // A router goes on listing a device until its lease ends, so the two may overlap. But without
+    // the name, one that shares several listings is likelier to have been in use beside the bulb.
+    has_own_name = gone.name is not none and namesakes.all(device => device.hardware == hardware)
+    has_same_name = has_own_name and track.name == gone.name
+    if arrival < last_stay.last and not has_same_name { continue }
     :at(ip) = timeline.locate(hardware) else continue
 
     var clues = List<Clue>()
-    has_own_name = gone.name is not none and namesakes.all(device => device.hardware == hardware)
-    if has_own_name and track.name == gone.name { clues.push(:name) }
+    if has_same_name { clues.push(:name) }
     if hardware.maker() == vanished.maker() { clues.push(:maker) }
 
     // The router may give a free address to any phone, so that can only add to another clue.
@@ -39,10 +45,4 @@ pub fn suggest(timeline: Timeline, history: History, vanished: Hardware) -> List
   }
 
   suggestions.sorted_by(suggestion => -suggestion.clues.sum(clue => clue.weight))
-}
-
-// The two may share one listing, since a router goes on listing a device until its lease ends.
-fn arrived_in_place_of(newcomer: Track, gone: Track) -> Bool {
-  arrival = newcomer.stays[0].first
-  arrival > gone.stays[0].first and arrival >= gone.stays[gone.stays.size - 1].last
 }
