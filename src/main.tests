@@ -261,6 +261,15 @@ test "a bulb's line is corrected though it's indented with no-break spaces" with
   })
 }
 
+test "a line of my own is kept, though its key ends in bulb" with scenarios {
+  in_flat(() => {
+    (mine, padded) = ("旧bulb = 192.168.1.21 off\n", "\u{200b}bulb\u{a0}= 192.168.1.")
+    write_file("scenes.ini", "{bedtime(20, 21)}{mine}{padded}21 on\n")
+    expect run_command(first_run).exit_code == 0
+    expect read_file("fixed/scenes.ini") == "{bedtime(21, 20)}{mine}{padded}20 on\n"
+  })
+}
+
 test "an entry that's left alone gives exit code 1" with scenarios {
   in_flat(() => {
     write_file("scenes.ini", bedtime(20, 99))
