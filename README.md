@@ -41,7 +41,7 @@ Proved, given the listings as they were read, and each scene's name and date:
 - An entry is chosen for correction exactly when the rule above identifies its bulb and puts it at another address, and it's given that address. So both halves of a swap are corrected, and two bulbs are never sent to one address. The bulb is identified from the entry's first address, which repairs.json supplies.
 - A bulb is never identified against a listing that could be from the moment its scene was saved.
 - No listing is lost in putting them in order, and repairs.json is taken to be empty only if it's missing or reads as empty.
-- What's replaced is the whole first word after `bulb =`, and only if that word is an IPv4 address and nothing more. Every other byte of the scene file is kept, in order. If no entry is corrected, the result is the same as the input. A run that finishes has saved that result, and nothing after it.
+- What's replaced is the whole first word after `bulb =`, and only if that word is an IPv4 address and nothing more. Nothing stands around that key on its line but spaces and invisible marks, which are Unicode's White_Space and Default_Ignorable_Code_Point. Every other byte of the scene file is kept, in order. If no entry is corrected, the result is the same as the input. A run that finishes has saved that result, and nothing after it.
 - Nothing is saved without `--first-run` unless repairs.json was read, or with it unless repairs.json was missing.
 - A run that's refused has saved no file and made no folder.
 - The corrected scenes are saved only after repairs.json has been, with each scene as it was read and as it's corrected, and with every version that it had before.
@@ -55,7 +55,7 @@ Checked on every call:
 
 Only tested:
 - Reading addresses (by glibc's `inet_pton` and `ether_aton_r`, in C), refusing junk after a hardware address, printing addresses, and reading dates and listings, damaged ones included.
-- That no `bulb` line is missed, that any characters outside ASCII around its key are invisible ones, which scene each is in, and that a corrected file reads back as the same scenes with their new addresses.
+- That no `bulb` line is missed, which scene each is in, and that a corrected file reads back as the same scenes with their new addresses.
 - That a line with two addresses is refused.
 - That a scene which is new, or corrected and not edited, is trusted. The proofs would allow it to be left alone.
 - The other edits: a moved date, an address that's changed by hand, and knowing a file by its path and a scene's settings by their hash. Tests play out restarts and repairs in a flat whose true bulbs are known, with two scene files, scenes that look alike, and seven kinds of edit in any mix.

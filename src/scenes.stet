@@ -58,11 +58,20 @@ spec fn begins_line(source: [u8], at: Int) -> Bool {
   at == 0 or (0 < at <= source.size and source[at - 1] is '\r' | '\n')
 }
 
-// The key is "bulb", with no other ASCII around it but blanks.
+// Spaces and invisible marks, and no other ASCII than blanks. Invalid UTF-8 reads as U+FFFD, which
+// is neither. This mustn't call is_unseen, since it's what holds that function to the rule.
+spec fn is_padding(bytes: [u8]) -> Bool {
+  text = bytes.utf8_lossy()
+  (every byte in bytes { byte.is_space() or byte >= 0x80 })
+    and text.size <= Size.max_items()
+    and every c in text.chars { c.is_space() or unicode.is_default_ignorable(c) }
+}
+
 spec fn spells_bulb(key: [u8]) -> Bool {
   any start in 0..key.size - 3 {
-    key[start..start + 4].equals_no_case_ascii("bulb")
-      and every at, byte in key { start <= at < start + 4 or byte.is_space() or byte >= 0x80 }
+    is_padding(key[..start])
+      and key[start..start + 4].equals_no_case_ascii("bulb")
+      and is_padding(key[start + 4..])
   }
 }
 
