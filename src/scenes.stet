@@ -202,7 +202,9 @@ pub fn SceneFile.word(self, entry: Entry) -> [u8] { @source[entry.start..entry.e
 pub fn SceneFile.is_crowded(self, entry: Entry) -> Bool {
   rest = @source[entry.start..]
   value = rest[..rest.find_in(value_ends) else rest.size]
-  value.split_in(word_separators).count(word => Ip.parse(word) is not none) > 1
+
+  // A call to glibc is slow, so it's only asked about a word that has a dot.
+  value.split_in(word_separators).count(word => word.has('.') and Ip.parse(word) is not none) > 1
 }
 
 spec fn SceneFile.end_of_first(self, count: Int) -> Int {
