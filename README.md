@@ -19,7 +19,7 @@ It writes the corrected scenes to fixed/scenes.ini, for you to copy over your ow
 Give `--first-run` only once, to start the record of repairs, repairs.json. A run is refused if it has neither the record nor the option, or has both. A first run that couldn't finish may have started the record, and then you run it again without the option.
 
 ## The files
-**Listings** go in one folder. Each name ends in its date, and preferably its time, as in `router-2026-11-09_0800.txt`. Each line has a device's IPv4 address and hardware address, in any order, and perhaps its name. A table copied from the router's page, a CSV export and a dnsmasq lease file all work. A damaged address stops the run, and says which line to mend or to comment out with `#` in front. If it's too damaged to be recognized, a line that's left with only one kind of address is skipped with a warning. Damage that leaves another valid address, such as 192.168.1.2 for 192.168.1.20, can't be noticed.
+**Listings** go in one folder. Each name ends in its date, and preferably its time, as in `router-2026-11-09_0800.txt`. Each line has a device's IPv4 address and hardware address, in any order, and perhaps its name. A table copied from the router's page, a CSV export and a dnsmasq lease file all work. A damaged address stops the run, and says which line to mend or to comment out with `#` in front. If it's too damaged to be recognized, a line that's left with only one kind of address is skipped with a warning.
 
 **The scene file** has a heading and a saved date for each scene, and a line for each bulb. Only the address after `bulb =` ever changes. Any other line or setting is yours. A `bulb` line with two IPv4 addresses before any comment stops the run. Its words are parted by spaces, tabs and commas, so `gateway=192.168.1.1` is just a setting.
 
@@ -27,14 +27,33 @@ Give `--first-run` only once, to start the record of repairs, repairs.json. A ru
     saved = 2026-11-02 21:30
     bulb = 192.168.1.20  warm 20%
 
-**repairs.json** is the program's own record, in the folder of listings. Keep it there. A corrected scene still has its old saved date, and without the record a second run could swap its bulbs back. It knows a scene by its name, date and bulb lines, so give each scene a name of its own, across all the scene files that share these listings. The open questions in NOTES.md say which edits it can't see.
+**repairs.json** is the program's own record, in the folder of listings. Keep it there. A corrected scene still has its old saved date, and without the record a second run could swap its bulbs back. It knows a scene by its name, date and bulb lines, so give each scene a name of its own, across all the scene files that share these listings.
 
 **If repairs.json is gone for good,** don't just give `--first-run`, which would swap corrected bulbs back. First save a new listing with a time in its name. In every scene file that has been corrected, check each address against that listing, put it right by hand, and set each scene's `saved` to that listing's date and time. Then run once with `--first-run`.
 
 ## When an entry changes
-Its bulb has to be beyond doubt: a listing from before the scene was saved and one from after both show that bulb at the address, and none from the one to the other disagrees. A listing with the very same date and time counts as both. The newest listing must then have the bulb at one address, which no other device has.
+Its bulb has to be beyond doubt: a listing from before the scene was saved and one from after both show that bulb at the address, and none from the one to the other disagrees. A listing with the very same date and time counts as both, but one that only has the same day doesn't. The newest listing must then have the bulb at one address, which no other device has.
 
 To settle an entry that was left alone, or to accept a replacement, save a new listing with a time in its name. Put all of that scene's addresses right by hand, and set its `saved` to that listing's date and time. Do the same whenever you edit a scene's bulbs.
+
+## What can send an entry to the wrong lamp
+The program gives no warning of any of these.
+
+In the listings:
+- An address went to another bulb and came back, with no listing to show it. Thinning out old listings makes that likelier.
+- A listing is damaged so that it has another valid address, as when it's cut short at 192.168.1.2 for 192.168.1.20.
+- A line begins with `#`, which makes it a comment even if it's a name such as `#2 lamp`. It may be the line that would have cast doubt.
+- A `#` later in a line doesn't begin a comment, so the address in a note such as `# was 192.168.1.30` is read as that line's.
+- A listing's or a scene's date is wrong, or the router has restarted since the newest listing.
+
+In the scenes:
+- An address is changed by hand, and the scene gets no new date. That's missed if no run had met the scene, or if each position among its lines keeps its address, as when it's changed back before the next run. If the scene is also renamed, it's missed unless a run has read that file beside a listing from after the scene's date.
+- A corrected scene is moved to a new path, and its name, date and bulb lines are all changed, with a date from before the repair. It passes for a new scene, and can be swapped back.
+- A scene that no run has met has the name and bulb lines of one on record. It's taken for a copy of that one.
+- A second bulb on a line isn't a word of its own before any comment, as in `192.168.1.21:80` or after a `;`. It's neither refused nor corrected.
+
+In the record:
+- `--first-run` is given for scenes that were corrected before, or repairs.json is an older copy or another folder's. A repair that it doesn't know of can be swapped back.
 
 ## What's proved, and what's tested
 Proved, given the listings as they were read, and each scene's name and date:
