@@ -75,7 +75,7 @@ Checked on every call:
 Only tested:
 - Reading addresses (by glibc's `inet_pton` and `ether_aton_r`, in C), refusing junk after a hardware address, printing addresses, and reading dates and listings, damaged ones included.
 - That no `bulb` line is missed, which scene each is in, and that a corrected file reads back as the same scenes with their new addresses.
-- That a line with two addresses is refused.
+- That a line with two addresses is refused, that a run with nothing wrong goes ahead, and the messages and exit codes.
 - That a scene which is new, or corrected and not edited, is trusted. The proofs would allow it to be left alone.
 - The other edits: a moved date, an address that's changed by hand, and knowing a file by its path and a scene's settings by their hash. Tests play out restarts and repairs in a flat whose true bulbs are known, with two scene files, scenes that look alike, and seven kinds of edit in any mix.
 - The history, the suggestions and the report.
