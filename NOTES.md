@@ -1,22 +1,23 @@
 # Notes
 
 ## Open questions about the spec
-- **Is a replacement suggested if the newest listing has it at two addresses, or at one that it shares?** Not today, since a suggestion names one address to use. The alternative is to suggest it and say that its address is unclear.
-- **What if an older copy of repairs.json is put back?** It's believed, since nothing shows that it's out of date. So a scene that was first met and corrected after the copy was made can be swapped back, with exit code 0.
+- **What if an answered scene reads just as another one does, in name, date and bulb lines?** Later runs should follow the answer, but by rule 1 the other scene mustn't. So it's followed in the file that had the answered scene at its last run, and in that run's output. At any other path, or if one file has both scenes, the entry is left alone, unless both mean the same bulb. The alternative is that the latest answer wins everywhere, which can send the other scene to the wrong lamp.
 
 ## Rules that must always hold
-1. An address in my scenes changes only when its bulb is identified beyond doubt, and only to where that bulb is now. A suggested replacement is never applied.
+1. An address in my scenes changes only when its bulb is identified beyond doubt, by the listings or by my answer, and only to where that bulb is now, or a replacement that I named for it. A suggestion that I haven't accepted is never applied.
 2. Everything else in my scene file stays the same, byte for byte, including every line that isn't a bulb's.
 3. Two bulbs that swapped addresses are both corrected in one run.
-4. Running it again on a corrected file never undoes the repair. No repair is undone because its record is missing, unless I said that this is a first run.
+4. Running it again on a corrected file, with the same answers or none, never undoes the repair. No repair is undone because its record is missing, unless I said that this is a first run.
 5. A word with junk after an address is never taken for that address.
 6. My scene file and my listings are never written over.
 7. A run that's refused changes no file and creates none.
+8. An entry that I've answered for goes to no bulb but the one I named, or a replacement that I named for it, until I answer again or give its scene a new date.
 
 ## Other rules
-README.md defines the files and "beyond doubt", and gives the known limits that can send an entry to the wrong lamp.
+README.md defines the files, "beyond doubt", `--means` and `--replaced`, and gives the known limits that can send an entry to the wrong lamp.
 - Dates have no time zone. A date with no time stands for an unknown moment in that day.
 - The folder of listings has to be writable, since repairs.json is kept there. `--first-run` is refused even if that file is empty or damaged.
+- An older copy of repairs.json is believed, since nothing shows that it's out of date.
 - In both kinds of file, a line ends with LF, CR LF or CR.
 - A listing that has neither the address nor the bulb, as when a lamp is off at the wall, casts no doubt.
 - The run is refused if a listing has no date, no devices, or a date more than 14 hours ahead of UTC, or if the order of two listings is unknown. Hidden files in the folder are ignored.
@@ -28,12 +29,18 @@ README.md defines the files and "beyond doubt", and gives the known limits that 
 - A word is a damaged hardware address, even beside a valid one, if it begins with a short group and has five groups of hex digits, or three pairs with a letter among them. DHCP client ids pass: `01` and any address, any type and the line's own address, or nine groups or more.
 - In a scene file, keys may be in any case, `#` and `;` begin a comment, and lines before the first heading are a scene with no name. Spaces and invisible marks of any kind are ignored around a heading, a key or a date. A file with no `bulb` line is refused.
 - A `bulb` line with two addresses is refused even if they're the same, or neither is its first word. The message gives the first such line.
-- An entry is left alone if its address isn't plain IPv4 (a port counts as junk), or if its scene doesn't have exactly one valid `saved` line.
-- If two scenes have come to read the same and mean different bulbs, both are left alone until they have new saved dates. It takes different names to keep that from recurring.
-- If a scene's name or bulb lines are edited after a run, or its date is moved to before a repair, any entry whose address may have been written by that repair or moved by hand is left alone until the scene has a new saved date.
+- An entry is left alone if its address isn't plain IPv4 (a port counts as junk), or, unless it's answered, if its scene doesn't have exactly one valid `saved` line.
+- If two scenes have come to read the same and mean different bulbs, both are left alone until they have new saved dates or answers. It takes different names to keep that from recurring.
+- If a scene's name or bulb lines are edited after a run, or its date is moved to before a repair, any entry whose address may have been written by that repair, answered for or moved by hand is left alone until it's answered or the scene has a new saved date.
 - If a scene is given a date from before a run met it with an address changed by hand, or with any other entry that needed a new saved date, all of its entries are left alone until it has a later one.
 - In a file that a run has read or written since a scene's date, a scene that differs from all those on record in two of its name, its date and its bulb lines is left alone entirely, until it has a new saved date. repairs.json holds the files' full paths for this. A renamed scene is also compared with the others of its date and settings, and its entries are left alone where those differ.
 - In a file at any other path, a scene is only suspected of being edited if it keeps the name, the date or the bulb lines of one on record.
-- A suggested replacement first appeared later than the vanished bulb first did, has one address of its own in the newest listing, and has the bulb's name or maker. With the name, any number of listings may have both. With only the maker, it first appeared no earlier than the bulb's last listing. A name ranks above a maker, and the old address breaks ties. A name doesn't count if a third device had it in the vanished bulb's last listing.
+- `--means` settles its own entry whatever the rules above say of edited scenes. It holds for every copy of the scene, before or after any repair. But if one file has the scene twice, it's for the line that was named.
+- An edited scene is answered for by itself, so a copy from before the edit keeps what it meant. But if an answered scene is edited back to read as it once did, its answered entries are left alone. That's noticed if it keeps its name or its file.
+- A replacement applies to an answered entry in an undated scene too. It never applies to an entry whose bulb isn't identified.
+- A replacement is in force until it's cancelled, even if NEW has since been replaced by OLD. One that's repeated keeps its first run, both for the scenes that it touches and for what follows on from it.
+- A bulb's name is the latest that a listing gave it, and case counts. If names with `=` in them let OLD=NEW be read in two ways, it's refused.
+- A bulb that's remembered, and that no listing has any more, is shown by its hardware address as not being in the newest listing. Nothing is suggested for it.
+- A suggested replacement first appeared later than the vanished bulb first did, has one address of its own in the newest listing (so not two, or a shared one), and has the bulb's name or maker. With the name, any number of listings may have both. With only the maker, it first appeared no earlier than the bulb's last listing. A name ranks above a maker, and the old address breaks ties. A name doesn't count if a third device had it in the vanished bulb's last listing.
 - The history covers every device, since listings don't say which are bulbs. Those that an entry is known to mean come first.
 - `--out` can't be in the folder of listings, or be where it would replace the scene file. Files of the same names there are replaced, but a link of such a name stops the run.
