@@ -10,6 +10,8 @@ pub Ip is Json
 // A hardware (MAC) address, which stays with its device.
 pub data Hardware { bits: Bits48 }
 
+pub Hardware is Json
+
 pub fn Ip.parse(word: [u8]) -> Ip? {
   // The word is the address and nothing more. The port checks that of each answer from C.
   claim if result is some(ip) { word == "{ip}".bytes }

@@ -41,10 +41,12 @@ fn Track.record(edit self, at: Size, take ips: List<Ip>) {
 }
 
 // A device chooses its own name, so that's made safe to show.
+pub fn Track.shown_name(self) -> Text? { printf.replace_control_chars(try @name) }
+
 pub Track is Shown {
   fn text(self) -> Text {
-    name = @name else return "{@hardware}"
-    "{printf.replace_control_chars(name)} ({@hardware})"
+    name = @shown_name() else return "{@hardware}"
+    "{name} ({@hardware})"
   }
 }
 

@@ -7,6 +7,7 @@ import codec
 import json { Json }
 import sha256
 import ./addresses { Ip }
+import ./answers { Replacement }
 import ./scenes { Entry, SceneFile }
 import ./stamps { Stamp }
 
@@ -28,6 +29,7 @@ pub data Ledger {
   versions: List<Version> = [],
   // The newest listing when each scene file was last read or written, by the file's full path.
   last_runs: Map<Text, Stamp> = Map(),
+  replacements: List<Replacement> = [],  // Those in force, in the order that they were given.
 }
 
 pub Ledger is Json { is_saved = true }
@@ -347,6 +349,11 @@ pub fn Ledger.remember(edit self, file: SceneFile, slots: [Slot], as_of: Stamp) 
     @add(Version { name, saved, settings, slots: slots[start..end], as_of })
     start = end
   }
+}
+
+// Returns a turn that's after all those on record.
+pub fn Ledger.next_turn(self) -> Size {
+  (@replacements.map(replacement => replacement.turn).max() else 0) + 1
 }
 
 pub spec fn Ledger.has_run(self, path: Str, as_of: Stamp) -> Bool {

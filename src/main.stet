@@ -1,10 +1,12 @@
-// which-bulb LISTINGS SCENES --out FOLDER [--first-run]
+// which-bulb LISTINGS SCENES --out FOLDER [--first-run] [--replaced OLD=NEW]...
 //
 // This is the only module that uses files.
 import cli
 import io
 import json
 import system
+import ./answers { Given }
+import ./arguments
 import ./history { History }
 import ./ledger { Ledger }
 import ./listings { Listing }
@@ -17,16 +19,18 @@ import ./timeline { Timeline }
 // Follows smart bulbs through dated router listings, and corrects the addresses in a scene file.
 data Options {
   listings: cli.File,  // a folder of listings, with names such as router-2026-11-02_2130.txt
-  scenes: cli.File,    // the scene file, which is left as it is
-  out: cli.File,       // where to write scenes.ini and history.txt
+  scenes: cli.File,  // the scene file, which is left as it is
+  out: cli.File,  // where to write scenes.ini and history.txt
   is_first_run: Bool,  // start repairs.json, since no scene has ever been corrected
+  replaced: List<cli.AnyText>,  // every entry that means the bulb OLD now means NEW
 }
 
 Options is cli.Cli {
   listings as "LISTINGS",
   scenes as "SCENES",
   out as "-o --out FOLDER",
-  is_first_run as "--first-run"
+  is_first_run as "--first-run",
+  replaced as "--replaced OLD=NEW"
 }
 
 // A run that's refused has written nothing.
@@ -119,6 +123,10 @@ fn refuse_stale_listings(timeline: Timeline, ledger: Ledger) {
   }
 }
 
+fn read_given(options: Options, history: History) -> Given {
+  Given { replaced: arguments.read_replaced(history, options.replaced.map(value => value.text())) }
+}
+
 // A name for the file that's the same from any working folder. A pipe has none but the one given.
 fn full_name(path: Path) -> Text {
   io.real_path(path) catch io.Error { reason: :missing, .. } { path.display() }
@@ -180,7 +188,7 @@ spec fn was_missing(path: Path) -> Bool {
 // Returns true if every entry now points at its bulb.
 fn run(options: Options) -> Bool {
   // The verdicts that are saved are for the user's own file, and rest on the ledger that was read.
-  claim before repair.plan(_, _, _, ledger) {
+  claim before repair.plan(_, _, _, ledger, _) {
     last read_ledger returned was and identical(ledger, was)
   }
 
@@ -254,7 +262,8 @@ fn run(options: Options) -> Bool {
   history = History(timeline)
   var ledger = read_ledger(ledger_path, options.is_first_run)
   refuse_stale_listings(timeline, ledger)
-  verdicts = repair.plan(timeline, file, full_name(options.scenes.path()), edit ledger)
+  given = read_given(options, history) catch e { fail Failure.refused("{e}") }
+  verdicts = repair.plan(timeline, file, full_name(options.scenes.path()), edit ledger, given)
   bulbs = Set.of(verdicts.filter_map(verdict => verdict.bulb()))
 
   {

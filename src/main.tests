@@ -527,3 +527,71 @@ test "whatever fails in a first run, the next one finishes the work" with scenar
     expect read_file("again/scenes.ini") == bedtime(21, 20)
   })
 }
+
+const swap_lamps = "--replaced Bedside=Kitchen --replaced Kitchen=Bedside"
+
+fn expect_all_right(arguments: Str, count: Int) {
+  expect run_command(arguments)
+    == CommandResult { stdout: "0 corrected, {count} already right, 0 left alone\n" }
+}
+
+test "two bulbs can change lamps, and a scene from later isn't touched" with scenarios {
+  in_flat(() => {
+    remove_file("listings/2020-11-09.txt")
+    expect run_command("{first_run} {swap_lamps}") == CommandResult {
+      stdout: """
+        Bedtime, line 3: 192.168.1.20 is now 192.168.1.21, for Kitchen (d0:73:d5:00:00:02)
+        Bedtime, line 4: 192.168.1.21 is now 192.168.1.20, for Bedside (d0:73:d5:00:00:01)
+        2 corrected, 0 already right, 0 left alone
+
+        """,
+    }
+
+    write_file("listings/2020-11-09.txt", before_restart)
+    write_file("later.ini", bedtime(21, 20) + "[Late]\nsaved = 2020-11-07\nbulb = 192.168.1.20 on")
+    expect_all_right("listings later.ini --out again {each(swap_lamps, "")}".trim(), 3)
+  })
+}
+
+const new_bulb = "192.168.1.30 d0:73:d5:00:00:03 New"
+
+test "a replacement holds in every file, while the old bulb is listed, until it's cancelled"
+    with scenarios {
+  in_flat(() => {
+    write_file("listings/2020-11-10.txt", "{after_restart}\n{new_bulb}")
+    expect run_command("{first_run} --replaced Bedside=New").exit_code == 0
+    expect read_file("fixed/scenes.ini") == bedtime(30, 20)
+    expect read_file("fixed/history.txt")?.cut_text("# Other devices\n\n").1?.starts_with("Bedside")
+      == true
+
+    write_file("tablet.ini", "[Wake]\nsaved = 2020-11-02 07:00\nbulb = 192.168.1.20")
+    expect run_command("listings tablet.ini --out tablet").stdout
+      .starts_with("Wake, line 3: 192.168.1.20 is now 192.168.1.30, for New (d0:73:d5:00:00:03)\n")
+
+    expect run_command("listings fixed/scenes.ini --out again --replaced Bedside=Bedside").exit_code
+      == 0
+    expect read_file("again/scenes.ini") == bedtime(21, 20)
+    expect_all_right("listings again/scenes.ini --out third", 2)
+  })
+}
+
+test "a replacement that can't be read is refused and quoted" with scenarios {
+  (argument, reason) = each(
+    ("Kitchen", "it isn't of the form OLD=NEW"),
+    ("--out", "it isn't of the form OLD=NEW"),
+    ("Kitchen=Hall", `no listing has "Hall", as a hardware address or as a device's latest name`),
+    (
+      "Bedside=Bedside",
+      `several devices are named "Bedside", so give one of d0:73:d5:00:00:01, d0:73:d5:00:00:03`,
+    ),
+    ("Kitchen=d0:73:d5:0:0:1", `"Kitchen=Kitchen" gives a different bulb`),
+  )
+
+  in_flat(() => {
+    write_file("listings/2020-11-10.txt", new_bulb.replace("New", "Bedside"))
+    expect_refusal(
+      "{first_run} --replaced Kitchen=Kitchen --replaced {argument}",
+      "--replaced \"{argument}\": {reason}",
+    )
+  })
+}

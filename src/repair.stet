@@ -1,5 +1,6 @@
 // Decides what becomes of each entry in a scene file.
 import ./addresses { Hardware, Ip }
+import ./answers { Given, Replacement, follow }
 import ./ledger {
   Ledger, Slot, a_record_is_never_contradicted, differ_only_in_addresses, has_addresses,
 }
@@ -24,33 +25,43 @@ spec fn is_now_at(listings: [Listing], bulb: Hardware, ip: Ip) -> Bool {
   listings.last() is some(newest) and shows(newest, ip, bulb) and allows(newest, ip, bulb)
 }
 
+// The entry's bulb is beyond doubt, and is this one once the user's replacements are followed.
+spec fn means(
+  listings: [Listing],
+  replacements: [Replacement],
+  slot: Slot,
+  saved: Stamp?,
+  bulb: Hardware,
+) -> Bool {
+  slot.original is some(original) and saved is some(when) and any first: Hardware {
+    surely_held(listings, original, when, first) and bulb == follow(replacements, first, 0, saved)
+  }
+}
+
 // `saved` is the date of the entry's scene.
-fn judge(timeline: Timeline, slot: Slot, saved: Stamp?) -> Verdict {
+fn judge(timeline: Timeline, replacements: [Replacement], slot: Slot, saved: Stamp?) -> Verdict {
   // An entry moves exactly when its bulb is beyond doubt, and is now somewhere else.
   claim every bulb: Hardware {
     every to: Ip {
       (result == :moved(bulb, to))
         == (slot.address is some(written)
           and to != written
-          and slot.original is some(original)
-          and saved is some(when)
-          and surely_held(timeline.listings, original, when, bulb)
+          and means(timeline.listings, replacements, slot, saved, bulb)
           and is_now_at(timeline.listings, bulb, to))
     }
   }
 
   claim if result is :right(bulb) {
     slot.address is some(written)
-      and slot.original is some(original)
-      and saved is some(when)
-      and surely_held(timeline.listings, original, when, bulb)
+      and means(timeline.listings, replacements, slot, saved, bulb)
       and is_now_at(timeline.listings, bulb, written)
   }
 
   written = slot.address else return :not_an_address
   when = saved else return :undated
   original = slot.original else return :edited
-  bulb = timeline.identify(original, when) else return :unidentified(original, when)
+  first = timeline.identify(original, when) else return :unidentified(original, when)
+  bulb = follow(replacements, first, 0, saved)
   match timeline.locate(bulb) {
     :at(now) => if now == written { :right(bulb) } else { :moved(bulb, now) }
     :vanished => :vanished(bulb)
@@ -70,17 +81,18 @@ pub proof fn a_swap_is_corrected(
   require surely_held(timeline.listings, here, when, one), is_now_at(timeline.listings, one, there)
   require surely_held(timeline.listings, there, when, other),
     is_now_at(timeline.listings, other, here)
-  claim judge(timeline, Slot { address: here, original: here }, when) == :moved(one, there)
-  claim judge(timeline, Slot { address: there, original: there }, when) == :moved(other, here)
+  claim judge(timeline, [], Slot { address: here, original: here }, when) == :moved(one, there)
+  claim judge(timeline, [], Slot { address: there, original: there }, when) == :moved(other, here)
 }
 
 pub proof fn two_bulbs_never_get_one_address(
   timeline: Timeline,
+  replacements: [Replacement],
   one: (Slot, Stamp),
   other: (Slot, Stamp),
 ) {
-  claim if judge(timeline, one.0, one.1) is :moved(bulb, to)
-      and judge(timeline, other.0, other.1) is :moved(other_bulb, other_to) {
+  claim if judge(timeline, replacements, one.0, one.1) is :moved(bulb, to)
+      and judge(timeline, replacements, other.0, other.1) is :moved(other_bulb, other_to) {
     (bulb == other_bulb) == (to == other_to)
   }
 }
@@ -99,16 +111,21 @@ pub fn Verdict.bulb(self) -> Hardware? {
 }
 
 // Each entry is judged by itself, from the file as it was read.
-fn judge_all(timeline: Timeline, file: SceneFile, slots: [Slot]) -> List<Verdict> {
+fn judge_all(
+  timeline: Timeline,
+  replacements: [Replacement],
+  file: SceneFile,
+  slots: [Slot],
+) -> List<Verdict> {
   require slots.size == file.entries.size
   claim result.size == file.entries.size
   claim every at, entry in file.entries {
-    result[at] == judge(timeline, slots[at], file.scenes[entry.scene].saved)
+    result[at] == judge(timeline, replacements, slots[at], file.scenes[entry.scene].saved)
   }
 
   List.filled_by(
     slots.size,
-    at => judge(timeline, slots[at], file.scenes[file.entries[at].scene].saved),
+    at => judge(timeline, replacements, slots[at], file.scenes[file.entries[at].scene].saved),
   )
 }
 
@@ -131,7 +148,12 @@ spec fn is_recorded_as(
     and has_addresses(file, before)
     and verdicts.size == file.entries.size
     and every at, verdict in verdicts {
-      verdict == judge(timeline, before[at], file.scenes[file.entries[at].scene].saved)
+      verdict == judge(
+        timeline,
+        ledger.replacements,
+        before[at],
+        file.scenes[file.entries[at].scene].saved,
+      )
         and after[at].original == before[at].original
         and if verdict is :moved(_, to) {
           after[at].address == to and after[at].is_written
@@ -165,6 +187,7 @@ pub proof fn is_recorded_by_versions(
   verdicts: [Verdict],
 ) {
   require is_recorded(ledger, timeline, file, verdicts), identical(ledger.versions, other.versions)
+  require ledger.replacements == other.replacements
   claim is_recorded(other, timeline, file, verdicts)
 }
 
@@ -192,13 +215,14 @@ pub proof fn a_repair_is_never_undone(
   at: Size,
 ) {
   require is_recorded_as(ledger, timeline, file, verdicts, before, after)
-  require ledger.versions.is_prefix_of(later.versions)
+  require ledger.versions.is_prefix_of(later.versions), later.replacements == ledger.replacements
   require is_correction_of(again, file, verdicts), at < again.entries.size
 
   spec entry = again.entries[at]
   spec slot = Slot { address: entry.ip, original: later.originals(again, path)[at] }
   claim slot.original is none or slot.original == before[at].original
-  claim judge(timeline, slot, again.scenes[entry.scene].saved) is not :moved(_, _)
+  claim judge(timeline, later.replacements, slot, again.scenes[entry.scene].saved)
+    is not :moved(_, _)
 
   as_of = timeline.newest().stamp
   a_record_is_never_contradicted(ledger, file, after, as_of, later, again, path, at)
@@ -206,25 +230,34 @@ pub proof fn a_repair_is_never_undone(
 
 // Returns a verdict for each entry, and adds the scenes to the ledger as they are and as they'll
 // be. `path` is where the file was read from.
-pub fn plan(timeline: Timeline, file: SceneFile, path: Str, edit ledger: Ledger) -> List<Verdict> {
+pub fn plan(
+  timeline: Timeline,
+  file: SceneFile,
+  path: Str,
+  edit ledger: Ledger,
+  given: Given = Given {},
+) -> List<Verdict> {
   claim result.size == file.entries.size
   claim every at, entry in file.entries {
     spec slot = Slot { address: entry.ip, original: (old ledger).originals(file, path)[at] }
-    result[at] == judge(timeline, slot, file.scenes[entry.scene].saved)
+    result[at] == judge(timeline, ledger.replacements, slot, file.scenes[entry.scene].saved)
   }
 
   claim is_recorded(ledger, timeline, file, result)
     and ledger.has_run(path, timeline.newest().stamp)
   claim (old ledger).versions.is_prefix_of(ledger.versions)
 
+  as_of = timeline.newest().stamp
+  turn = ledger.next_turn()
+  answers.update(edit ledger.replacements, given, turn, as_of)
+
   originals = ledger.originals(file, path)
   before = List.filled_by(originals.size, at => {
     Slot { address: file.entries[at].ip, original: originals[at] }
   })
 
-  verdicts = judge_all(timeline, file, before)
+  verdicts = judge_all(timeline, ledger.replacements, file, before)
   after = List.filled_by(before.size, at => verdicts[at].applied_to(before[at]))
-  as_of = timeline.newest().stamp
   ledger.remember(file, before, as_of)
   ledger.remember(file, after, as_of)
   ledger.note_run(path, as_of)
