@@ -32,6 +32,11 @@ pub fn History.new(timeline: Timeline) -> History {
   History { tracks }
 }
 
+// A bulb that the user once named may be in none of the listings that are left.
+pub fn History.track(self, hardware: Hardware) -> Track {
+  @tracks.get(hardware) else Track { hardware }
+}
+
 fn Track.record(edit self, at: Size, take ips: List<Ip>) {
   if edit @stays.last() is some(stay) and stay.last + 1 == at and stay.ips == ips {
     stay.last = at
@@ -77,6 +82,11 @@ pub fn History.describe(self, timeline: Timeline, bulbs: Set<Hardware>) -> Text 
   for hardware, track in @tracks {
     edit section = if bulbs.has(hardware) { used } else { others }
     section.push(track.describe(timeline))
+  }
+
+  for hardware in bulbs {
+    if @tracks.has(hardware) { continue }
+    used.push("{hardware}\n  {period(timeline, 0, timeline.listings.size - 1)}: not listed\n")
   }
 
   if not used.is_empty() { used.insert(0, "# Bulbs in your scenes\n") }

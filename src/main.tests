@@ -595,3 +595,23 @@ test "a replacement that can't be read is refused and quoted" with scenarios {
     )
   })
 }
+
+test "a replacement is remembered though its only listing is deleted" with scenarios {
+  in_flat(() => {
+    write_file("listings/2020-11-08.txt", new_bulb)
+    _ = run_command("{first_run} --replaced Bedside=New")
+    remove_file("listings/2020-11-08.txt")
+    expect run_command(command) == CommandResult {
+      exit_code: 1,
+      stdout: """
+        Bedtime, line 3: 192.168.1.20 is left alone: d0:73:d5:00:00:03 isn't in the newest listing
+        Bedtime, line 4: 192.168.1.21 is now 192.168.1.20, for Kitchen (d0:73:d5:00:00:02)
+        1 corrected, 0 already right, 1 left alone
+
+        """,
+    }
+
+    history = read_file("fixed/history.txt") else panic("the run saved it")
+    expect history.contains("d0:73:d5:00:00:03\n  2020-11-01 to 2020-11-09: not listed\n\n# Other")
+  })
+}

@@ -14,7 +14,7 @@ pub data Suggestion { hardware: Hardware, ip: Ip, clues: List<Clue> }
 
 // Returns the likeliest first.
 pub fn suggest(timeline: Timeline, history: History, vanished: Hardware) -> List<Suggestion> {
-  gone = history.tracks[vanished]
+  gone = history.tracks.get(vanished) else return []
   last_stay = gone.stays[gone.stays.size - 1]
 
   // A name that a third device had too, such as "unknown", says nothing about these two.

@@ -35,7 +35,7 @@ fn Report.outcome(self, verdict: Verdict) -> Text? {
   reason: Text = match verdict {
     :right(_) => return none
     :moved(bulb, to) => return "is now {to}, for {@history.tracks[bulb]}"
-    :vanished(bulb) | :unclear(bulb) => "{@history.tracks[bulb]} {@whereabouts(bulb)}"
+    :vanished(bulb) | :unclear(bulb) => "{@history.track(bulb)} {@whereabouts(bulb)}"
     :unidentified(ip, saved) => @doubt(ip, saved)
     :edited => "its scene has been edited since an earlier run, or is too like another, and needs a new saved date"
     :undated => "its scene needs one line such as \"saved = 2026-11-02 21:30\""
