@@ -1,21 +1,23 @@
-// What the user has said that the listings can't show: which bulb replaced which.
-import json { Json }
+// What the user has said that the listings can't show: which bulb an entry means, and which bulb
+// replaced which.
 import ./addresses { Hardware }
 import ./stamps { Stamp }
 
 // What one run was told.
 pub data Given {
+  means: Map<Int, Hardware> = Map(),          // By the entry's line number.
   replaced: Map<Hardware, Hardware> = Map(),  // The new bulb, by the old one.
 }
+
+// A turn is the same for all that one run was told, and higher for a later run.
+pub data Answer { bulb: Hardware, turn: Size }
 
 pub data Replacement {
   from: Hardware,
   to: Hardware,
-  turn: Size,    // This is the same for all that one run was told, and higher for a later run.
-  as_of: Stamp,  // That run's newest listing.
+  turn: Size,
+  as_of: Stamp,  // The newest listing in that turn.
 }
-
-pub Replacement is Json
 
 // The old bulb may have been put to a new use in a scene that's surely from later.
 fn Replacement.touches(self, saved: Stamp?) -> Bool {

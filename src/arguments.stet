@@ -1,11 +1,13 @@
-// Reads the values of --replaced.
+// Reads the values of --means and --replaced.
 import ./addresses { Hardware }
 import ./history { History }
+import ./scenes { SceneFile }
 
 pub data Refusal { option: Text, argument: Text, problem: Problem }
 
 pub type Problem =
   | not_of_form(Text)
+  | not_an_entry(Text)
   | unlisted(Text)
   | shared_name(Text, List<Hardware>)
   | two_readings
@@ -15,6 +17,7 @@ pub Refusal is Shown {
   fn text(self) -> Text {
     reason: Text = match @problem {
       :not_of_form(form) => "it isn't of the form {form}"
+      :not_an_entry(line) => "the scene file's line {line} isn't a bulb line with an IPv4 address"
       :unlisted(bulb) =>
         "no listing has \"{bulb}\", as a hardware address or as a device's latest name"
       :shared_name(name, bulbs) => "several devices are named \"{name}\", so give one of {bulbs.map(bulb => "{bulb}").join(", ")}"
@@ -74,6 +77,21 @@ fn read_all<K: Key + Copy>(
   }
 
   bulbs
+}
+
+// Returns each bulb, by the number of its line.
+pub fn read_means(history: History, file: SceneFile, arguments: [Text]) -> Map<Int, Hardware> {
+  lines = Set.of(file.entries.filter_map(entry => entry.ip.map(_ => entry.line_number)))
+  read_all("--means", arguments, argument => {
+    (digits, some(word)) = argument.cut('=') else fail Problem.not_of_form("LINE=BULB")
+    if digits.is_empty() or word.is_empty() or not digits.bytes.all(byte => byte.is_digit()) {
+      fail Problem.not_of_form("LINE=BULB")
+    }
+
+    line_number = digits.to_int() else fail Problem.not_an_entry(digits)
+    if not lines.has(line_number) { fail Problem.not_an_entry(digits) }
+    (line_number, find_bulb(history, word))
+  })
 }
 
 // Returns each new bulb, by the old one.

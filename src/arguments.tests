@@ -70,3 +70,29 @@ test "an old bulb may be given twice, but only with one new bulb" {
   expect replaced_problem(["a=Bedside lamp", "d0:73:d5:0:0:5=d0:73:d5:0:0:1"]) is none
   expect replaced_problem(["a=Bedside lamp", "d0:73:d5:0:0:5=a"]) == :contradicts("a=Bedside lamp")
 }
+
+const scene_text =
+  "[Night]\r\nbulb = 192.168.1.1\rbulb = 192.168.1.1:80\n# bulb = 192.168.1.1\nbulb = 10.0.0.1"
+
+fn means_problem(arguments: [Text]) -> Problem? {
+  _ = read_means(devices(), SceneFile.parse(scene_text), arguments) catch Refusal(refusal) {
+    expect refusal.argument == arguments[arguments.size - 1]
+    return refusal.problem
+  }
+
+  none
+}
+
+test "an answer gives a line and a bulb" {
+  expect read_means(devices(), SceneFile.parse(scene_text), ["2=a=a", "5=a", "05=d0:73:d5:0:0:5"])
+    == Map.of_pairs([(2, bulb(6)), (5, bulb(5))])
+  expect means_problem([each("", "2", "2=", "=a", "a=2", "+2=a", "-2=a", " 2=a", "2.0=a")])
+    == :not_of_form("LINE=BULB")
+  expect means_problem(["2=Bulb"]) == :unlisted("Bulb")
+  expect means_problem(["2=a", "5=a", "2=a=a"]) == :contradicts("2=a")
+}
+
+test "its line has to be a bulb's, with an address" {
+  line = each("0", "1", "3", "4", "6", "99999999999999999999")
+  expect means_problem(["{line}=a"]) == :not_an_entry(line)
+}

@@ -2,19 +2,33 @@
 //
 // A corrected scene keeps its saved date, but has addresses from later. Looking those up at that
 // date would name the wrong bulbs, and undo a swap. So the ledger keeps the addresses that the
-// scene had at first, and every run identifies bulbs from those.
+// scene had at first, and every run identifies bulbs from those, or from the user's answers.
 import codec
 import json { Json }
 import sha256
-import ./addresses { Ip }
-import ./answers { Replacement }
+import ./addresses { Hardware, Ip }
+import ./answers { Answer, Replacement, follow }
 import ./scenes { Entry, SceneFile }
 import ./stamps { Stamp }
+import ./timeline { Timeline }
 
 pub data Slot {
   address: Ip?,
   original: Ip?,  // The entry's address when its scene was saved, or none if that's unknown.
-  is_written: Bool = false,  // The repair that made this version put the address there.
+  // The run that made this version put the address there, or was told which bulb it means.
+  is_written: Bool = false,
+  answer: Answer? = none,  // This outranks the original.
+}
+
+// Returns the bulb that the entry now means, if that's beyond doubt. `saved` is its scene's date.
+pub fn Slot.bulb(
+  self,
+  timeline: Timeline,
+  replacements: [Replacement],
+  saved: Stamp?,
+) -> Hardware? {
+  if @answer is some(answer) { return follow(replacements, answer.bulb, answer.turn, saved) }
+  follow(replacements, try timeline.identify(try @original, try saved), 0, saved)
 }
 
 pub data Version {
@@ -75,6 +89,25 @@ fn Version.has_lines_of(self, scene: Reading) -> Bool {
 // Whether the scene is this version, but perhaps for its date.
 fn Version.is_twin_of(self, scene: Reading) -> Bool { @name == scene.name and @has_lines_of(scene) }
 
+fn Version.reads_as(self, scene: Reading) -> Bool { @is_twin_of(scene) and @saved == scene.saved }
+
+// Whether the two are one scene, before or after any repairs. An entry with neither an answer nor
+// an original is never repaired, so it's known by its address.
+fn Version.is_kin_of(self, other: Version) -> Bool {
+  @name == other.name
+    and @saved == other.saved
+    and @settings == other.settings
+    and @slots.size == other.slots.size
+    and every at, slot in other.slots {
+      @slots[at].answer == slot.answer
+        and (slot.answer is not none
+          or (@slots[at].original == slot.original
+            and (slot.original is not none or @slots[at].address == slot.address)))
+    }
+}
+
+fn Version.answers(self) -> List<Answer?> { @slots.map(slot => slot.answer) }
+
 // Whether the scene could have been made by editing this version. A scene that's been saved again
 // since the version was written makes a fresh start.
 fn Version.may_precede(self, scene: Reading, is_edited: Bool) -> Bool {
@@ -103,19 +136,40 @@ spec fn Version.records(self, file: SceneFile, start: Int, slots: [Slot], as_of:
   @is_of(file, start) and slots.size == file.entries.size and every at, kept in @slots {
     kept.address == slots[start + at].address
       and kept.original == slots[start + at].original
+      and kept.answer == slots[start + at].answer
       and if slots[start + at].is_written {
         kept.is_written and @as_of.earliest() >= as_of.earliest()
       }
   }
 }
 
-// If the version reads just as the scene that begins at `start` does, it disputes none of these.
-spec fn Version.allows(self, file: SceneFile, start: Int, originals: [Ip?]) -> Bool {
-  if @is_of(file, start)
-      and every at, slot in @slots { slot.address == file.entries[start + at].ip } {
-    originals.size == @slots.size
-      and every at, original in originals { original is none or original == @slots[at].original }
-  }
+// The version has the addresses of the scene that begins at `start` too, so it reads just the same.
+pub spec fn Version.is_just(self, file: SceneFile, start: Int) -> Bool {
+  @is_of(file, start) and every at, slot in @slots { slot.address == file.entries[start + at].ip }
+}
+
+// The recalled slot has the kept one's original or none, and doesn't go by it past an answer.
+spec fn Slot.allows(self, recalled: Slot) -> Bool {
+  recalled.original is none
+    or (recalled.original == @original and (@answer is none or recalled.answer is not none))
+}
+
+// No version that reads just as the scene at `start` disputes these slots, and each of their
+// answers comes from such a version.
+spec fn Ledger.allows(self, file: SceneFile, start: Int, slots: [Slot]) -> Bool {
+  (every version in @versions {
+    if version.is_just(file, start) {
+      slots.size == version.slots.size
+        and every at, slot in slots { version.slots[at].allows(slot) }
+    }
+  })
+    and every at, slot in slots {
+      slot.answer is none or any version in @versions {
+        version.is_just(file, start)
+          and at < version.slots.size
+          and version.slots[at].answer == slot.answer
+      }
+    }
 }
 
 // Each of the file's scenes is on record, with these slots in place of its addresses.
@@ -132,51 +186,44 @@ pub spec fn has_addresses(file: SceneFile, slots: [Slot]) -> Bool {
     and every at, slot in slots { slot.address == file.entries[at].ip }
 }
 
-// Returns the address that each entry had when its scene was saved, if that's known.
-pub fn Ledger.originals(self, file: SceneFile, path: Str) -> List<Ip?> {
-  claim result.size == file.entries.size
+// Returns what's known of each entry: its address when its scene was saved, and any answer for it.
+pub fn Ledger.recall(self, timeline: Timeline, file: SceneFile, path: Str) -> List<Slot> {
+  claim has_addresses(file, result)
   claim every start in 0..file.entries.size {
     if file.begins_scene(start) {
-      result[start..file.scene_end(start)] == @scene_originals(Reading(file, start), path)
+      result[start..file.scene_end(start)] == @scene_slots(timeline, Reading(file, start), path)
     }
   }
 
   claim every start in 0..file.entries.size {
-    if file.begins_scene(start) {
-      every version in @versions {
-        version.allows(file, start, result[start..file.scene_end(start)])
-      }
-    }
+    if file.begins_scene(start) { @allows(file, start, result[start..file.scene_end(start)]) }
   }
 
-  var originals = List<Ip?>()
-  while originals.size < file.entries.size {
-    invariant originals.size == file.entries.size or file.begins_scene(originals.size)
-    invariant every start in 0..originals.size {
+  var slots = List<Slot>()
+  while slots.size < file.entries.size {
+    invariant slots.size == file.entries.size or file.begins_scene(slots.size)
+    invariant every at, slot in slots { slot.address == file.entries[at].ip }
+    invariant every start in 0..slots.size {
       if file.begins_scene(start) {
-        file.scene_end(start) <= originals.size
-          and originals[start..file.scene_end(start)]
-            == @scene_originals(Reading(file, start), path)
+        file.scene_end(start) <= slots.size
+          and slots[start..file.scene_end(start)]
+            == @scene_slots(timeline, Reading(file, start), path)
       }
     }
 
-    invariant every start in 0..originals.size {
-      if file.begins_scene(start) {
-        every version in @versions {
-          version.allows(file, start, originals[start..file.scene_end(start)])
-        }
-      }
+    invariant every start in 0..slots.size {
+      if file.begins_scene(start) { @allows(file, start, slots[start..file.scene_end(start)]) }
     }
 
-    next = originals.size
+    next = slots.size
     scene = Reading(file, next)
-    found = @scene_originals(scene, path)
+    found = @scene_slots(timeline, scene, path)
     prove scene.settings == hash_settings(settings_of(file, next))
-    prove every version in @versions { version.allows(file, next, found) }
-    originals.append(found)
+    prove @allows(file, next, found)
+    slots.append(found)
   }
 
-  originals
+  slots
 }
 
 // The two files have the same scenes and settings, whatever their addresses.
@@ -188,9 +235,39 @@ pub spec fn differ_only_in_addresses(file: SceneFile, other: SceneFile) -> Bool 
     }
 }
 
+// It has every version that the earlier ledger had. Only their answers may have been given anew.
+pub spec fn Ledger.keeps(self, earlier: Ledger) -> Bool {
+  earlier.versions.size <= @versions.size
+    and every at, version in earlier.versions { @versions[at].keeps(version) }
+}
+
+spec fn Version.keeps(self, earlier: Version) -> Bool {
+  @name == earlier.name
+    and @saved == earlier.saved
+    and @settings == earlier.settings
+    and @as_of == earlier.as_of
+    and @slots.size == earlier.slots.size
+    and every at, slot in earlier.slots {
+      @slots[at].address == slot.address
+        and @slots[at].original == slot.original
+        and @slots[at].is_written == slot.is_written
+        and (slot.answer is none or @slots[at].answer is not none)
+    }
+}
+
+// Some scene on record reads just as this entry's does, and has this answer in its place.
+pub spec fn Ledger.has_answer(self, file: SceneFile, at: Size, answer: Answer) -> Bool {
+  at < file.entries.size and any version in @versions {
+    start = scene_start(file, at)
+    version.is_just(file, start) and version.slots.get(at - start)?.answer == answer
+  }
+}
+
 // However much has been added to the ledger since, and wherever the file now is, an entry leads
-// back to the original that was recorded for it, or to none.
+// back to the original that was recorded for it, or to none. If it was answered for, the listings
+// never decide its bulb. Nor does any answer but one for a scene that reads just the same.
 pub proof fn a_record_is_never_contradicted(
+  timeline: Timeline,
   ledger: Ledger,
   file: SceneFile,
   slots: [Slot],
@@ -200,19 +277,18 @@ pub proof fn a_record_is_never_contradicted(
   path: Str,
   at: Size,
 ) {
-  require ledger.knows(file, slots, as_of), ledger.versions.is_prefix_of(later.versions)
+  require ledger.knows(file, slots, as_of), later.keeps(ledger)
   require differ_only_in_addresses(file, again), has_addresses(again, slots), at < slots.size
-  claim later.originals(again, path)[at] is none
-    or later.originals(again, path)[at] == slots[at].original
+
+  spec recalled = later.recall(timeline, again, path)[at]
+  claim recalled.original is none or recalled.original == slots[at].original
+  claim slots[at].answer is none or recalled.answer is not none or recalled.original is none
+  claim if recalled.answer is some(answer) { later.has_answer(again, at, answer) }
 
   start = scene_start(file, at)
   end = file.scene_end(start)
   prove again.begins_scene(start) and again.scene_end(start) == end
   prove any version in ledger.versions { version.records(file, start, slots, as_of) }
-  prove any version in later.versions { version.records(file, start, slots, as_of) }
-  prove every version in later.versions {
-    if version.records(file, start, slots, as_of) { version.is_of(again, start) }
-  }
 }
 
 // The position of the first entry in this entry's scene.
@@ -222,6 +298,23 @@ spec fn scene_start(file: SceneFile, at: Size) -> Size {
   claim every between in result..at + 1 { file.entries[between].scene == file.entries[at].scene }
 
   if file.begins_scene(at) { at } else { scene_start(file, at - 1) }
+}
+
+fn Ledger.scene_slots(self, timeline: Timeline, scene: Reading, path: Str) -> List<Slot> {
+  originals = @scene_originals(scene, path)
+  matches = @versions.filter(version => version.reads_as(scene))
+  List.filled_by(scene.addresses.size, at => {
+    address = scene.addresses[at]
+    kept = matches.map(version => version.slots[at])
+    answer = kept.filter_map(slot => slot.answer).max_by(answer => answer.turn)
+    slot = Slot { address, original: originals[at], answer }
+    is_disputed = answer is not none and kept.any(other => {
+      other.bulb(timeline, @replacements, scene.saved)
+        != slot.bulb(timeline, @replacements, scene.saved)
+    })
+
+    if is_disputed { Slot { address, original: none } } else { slot }
+  })
 }
 
 fn Ledger.scene_originals(self, scene: Reading, path: Str) -> List<Ip?> {
@@ -257,7 +350,7 @@ fn Ledger.scene_originals(self, scene: Reading, path: Str) -> List<Ip?> {
   // With an empty ledger, it's taken as it's written.
   claim if @versions.is_empty() and @last_runs.is_empty() { result == scene.addresses }
 
-  matches = @versions.filter(version => version.is_twin_of(scene) and version.saved == scene.saved)
+  matches = @versions.filter(version => version.reads_as(scene))
   if matches.is_empty() { return @unmatched_originals(scene, path) }
   List.filled_by(scene.addresses.size, at => agreed_original(matches, at))
 }
@@ -329,31 +422,66 @@ fn Version.has_at(self, at: Int, address: Ip?) -> Bool {
   @slots.get(at) is some(slot) and slot.address == address
 }
 
-// Whether this version has the address anywhere that it's not known to have been from the start.
+// Whether this version has the address anywhere that it's not known to have been from the start, or
+// where an answer gives it its meaning.
 fn Version.may_have_written(self, address: Ip?) -> Bool {
-  @slots.any(slot => slot.address == address and (slot.is_written or slot.original != address))
+  @slots.any(
+    slot => slot.address == address
+      and (slot.is_written or slot.original != address or slot.answer is not none)
+  )
 }
 
 // Records the file's scenes as they are with these slots, one for each entry.
 pub fn Ledger.remember(edit self, file: SceneFile, slots: [Slot], as_of: Stamp) {
   require slots.size == file.entries.size
   claim @knows(file, slots, as_of)
-  claim (old @versions).is_prefix_of(@versions) and identical(@last_runs, old @last_runs)
+  claim (old @versions).is_prefix_of(@versions)
+    and identical(self, Ledger { ..old self, versions: @versions })
 
   var start: Size = 0
   while start < file.entries.size {
     invariant start == file.entries.size or file.begins_scene(start)
 
+    @add(Version(file, start, slots, as_of))
+    start = file.scene_end(start)
+  }
+}
+
+// The scene that begins at `start`, with its part of the file's slots.
+fn Version.new(file: SceneFile, start: Int, slots: [Slot], as_of: Stamp) -> Version {
+  Reading { name, saved, settings, .. } = Reading(file, start)
+  Version { name, saved, settings, slots: slots[start..file.scene_end(start)], as_of }
+}
+
+// Gives the answers that are new in `now` to each version of their scenes, so that they replace the
+// old ones for good. `was` is what `recall` returned for the file.
+pub fn Ledger.revise(edit self, file: SceneFile, was: [Slot], now: [Slot], as_of: Stamp) {
+  require was.size == file.entries.size, now.size == file.entries.size
+
+  var scenes = List<(Version, List<Answer?>)>(), start: Size = 0
+  while start < file.entries.size {
     end = file.scene_end(start)
-    Reading { name, saved, settings, .. } = Reading(file, start)
-    @add(Version { name, saved, settings, slots: slots[start..end], as_of })
+    scenes.push((Version(file, start, was, as_of), now[start..end].map(slot => slot.answer)))
     start = end
+  }
+
+  // If the file has a scene twice, an answer for just one of them makes that a scene of its own.
+  answered = scenes.filter(((scene, answers)) => {
+    answers != scene.answers()
+      and scenes.all(((other, theirs)) => not other.is_kin_of(scene) or theirs == answers)
+  })
+
+  for edit version in @versions {
+    (_, answers) = answered.first_where(((scene, _)) => scene.is_kin_of(version)) else continue
+    for at, edit slot in version.slots { slot.answer = answers[at] }
   }
 }
 
 // Returns a turn that's after all those on record.
 pub fn Ledger.next_turn(self) -> Size {
-  (@replacements.map(replacement => replacement.turn).max() else 0) + 1
+  turns = @replacements.map(replacement => replacement.turn)
+    + @versions.flat_map(version => version.slots.filter_map(slot => slot.answer?.turn))
+  (turns.max() else 0) + 1
 }
 
 pub spec fn Ledger.has_run(self, path: Str, as_of: Stamp) -> Bool {
@@ -386,9 +514,10 @@ pub fn Ledger.note_run(edit self, path: Str, as_of: Stamp) {
   @last_runs[path] = as_of
 }
 
-// A version is never replaced, since some file may still hold it.
+// A version is never dropped, since some file may still hold it.
 fn Ledger.add(edit self, take new: Version) {
-  claim (old @versions).is_prefix_of(@versions) and identical(@last_runs, old @last_runs)
+  claim (old @versions).is_prefix_of(@versions)
+    and identical(self, Ledger { ..old self, versions: @versions })
   claim any version in @versions { version.covers(new) }
 
   if not @versions.any(version => version.covers(new)) { @versions.push(new) }
@@ -404,6 +533,7 @@ fn Version.covers(self, new: Version) -> Bool {
     and every at, slot in new.slots {
       @slots[at].address == slot.address
         and @slots[at].original == slot.original
+        and @slots[at].answer == slot.answer
         and (not slot.is_written
           or (@slots[at].is_written and @as_of.earliest() >= new.as_of.earliest()))
     }

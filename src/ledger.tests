@@ -1,4 +1,8 @@
-import ./samples { ip, stamp }
+import ./samples { daily, ip, stamp }
+
+fn Ledger.originals(self, file: SceneFile, path: Str) -> List<Ip?> {
+  @recall(daily([[(1, 20)]]), file, path).map(slot => slot.original)
+}
 
 const original =
   "[Bed]\nsaved=2026-11-02\nbulb=192.168.1.20 on\nbulb=192.168.1.21 off\nbulb=192.168.1.22 dim"

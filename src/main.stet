@@ -1,4 +1,4 @@
-// which-bulb LISTINGS SCENES --out FOLDER [--first-run] [--replaced OLD=NEW]...
+// which-bulb LISTINGS SCENES --out FOLDER [--first-run] [--means LINE=BULB] [--replaced OLD=NEW]
 //
 // This is the only module that uses files.
 import cli
@@ -22,6 +22,7 @@ data Options {
   scenes: cli.File,  // the scene file, which is left as it is
   out: cli.File,  // where to write scenes.ini and history.txt
   is_first_run: Bool,  // start repairs.json, since no scene has ever been corrected
+  means: List<cli.AnyText>,  // the entry on that line of the scene file means that bulb
   replaced: List<cli.AnyText>,  // every entry that means the bulb OLD now means NEW
 }
 
@@ -30,6 +31,7 @@ Options is cli.Cli {
   scenes as "SCENES",
   out as "-o --out FOLDER",
   is_first_run as "--first-run",
+  means as "--means LINE=BULB",
   replaced as "--replaced OLD=NEW"
 }
 
@@ -123,8 +125,11 @@ fn refuse_stale_listings(timeline: Timeline, ledger: Ledger) {
   }
 }
 
-fn read_given(options: Options, history: History) -> Given {
-  Given { replaced: arguments.read_replaced(history, options.replaced.map(value => value.text())) }
+fn read_given(options: Options, history: History, file: SceneFile) -> Given {
+  Given {
+    means: arguments.read_means(history, file, options.means.map(value => value.text())),
+    replaced: arguments.read_replaced(history, options.replaced.map(value => value.text())),
+  }
 }
 
 // A name for the file that's the same from any working folder. A pipe has none but the one given.
@@ -226,11 +231,13 @@ fn run(options: Options) -> Bool {
       and any read_timeline returned timeline { repair.is_recorded(kept, timeline, file, verdicts) }
   }
 
-  // The ledger is saved where it was read, and keeps all the versions that it had.
+  // The ledger is saved where it was read, and keeps all the versions that it had. Only --means
+  // changes one, and only in its answers.
   claim before save_ledger(to, kept) {
     last read_ledger(from) returned was
       and from.display() == to.display()
-      and was.versions.is_prefix_of(kept.versions)
+      and kept.keeps(was)
+      and (not options.means.is_empty() or was.versions.is_prefix_of(kept.versions))
   }
 
   // Nothing is saved from listings that are all older than one that an earlier run had.
@@ -262,7 +269,7 @@ fn run(options: Options) -> Bool {
   history = History(timeline)
   var ledger = read_ledger(ledger_path, options.is_first_run)
   refuse_stale_listings(timeline, ledger)
-  given = read_given(options, history) catch e { fail Failure.refused("{e}") }
+  given = read_given(options, history, file) catch e { fail Failure.refused("{e}") }
   verdicts = repair.plan(timeline, file, full_name(options.scenes.path()), edit ledger, given)
   bulbs = Set.of(verdicts.filter_map(verdict => verdict.bulb()))
 

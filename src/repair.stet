@@ -1,6 +1,6 @@
 // Decides what becomes of each entry in a scene file.
 import ./addresses { Hardware, Ip }
-import ./answers { Given, Replacement, follow }
+import ./answers { Answer, Given, Replacement, follow }
 import ./ledger {
   Ledger, Slot, a_record_is_never_contradicted, differ_only_in_addresses, has_addresses,
 }
@@ -25,7 +25,8 @@ spec fn is_now_at(listings: [Listing], bulb: Hardware, ip: Ip) -> Bool {
   listings.last() is some(newest) and shows(newest, ip, bulb) and allows(newest, ip, bulb)
 }
 
-// The entry's bulb is beyond doubt, and is this one once the user's replacements are followed.
+// The entry's bulb is beyond doubt, by an answer or else by the listings, and is this one once the
+// user's replacements are followed.
 spec fn means(
   listings: [Listing],
   replacements: [Replacement],
@@ -33,6 +34,10 @@ spec fn means(
   saved: Stamp?,
   bulb: Hardware,
 ) -> Bool {
+  if slot.answer is some(answer) {
+    return bulb == follow(replacements, answer.bulb, answer.turn, saved)
+  }
+
   slot.original is some(original) and saved is some(when) and any first: Hardware {
     surely_held(listings, original, when, first) and bulb == follow(replacements, first, 0, saved)
   }
@@ -58,10 +63,12 @@ fn judge(timeline: Timeline, replacements: [Replacement], slot: Slot, saved: Sta
   }
 
   written = slot.address else return :not_an_address
-  when = saved else return :undated
-  original = slot.original else return :edited
-  first = timeline.identify(original, when) else return :unidentified(original, when)
-  bulb = follow(replacements, first, 0, saved)
+  bulb = slot.bulb(timeline, replacements, saved) else {
+    when = saved else return :undated
+    original = slot.original else return :edited
+    return :unidentified(original, when)
+  }
+
   match timeline.locate(bulb) {
     :at(now) => if now == written { :right(bulb) } else { :moved(bulb, now) }
     :vanished => :vanished(bulb)
@@ -155,6 +162,7 @@ spec fn is_recorded_as(
         file.scenes[file.entries[at].scene].saved,
       )
         and after[at].original == before[at].original
+        and after[at].answer == before[at].answer
         and if verdict is :moved(_, to) {
           after[at].address == to and after[at].is_written
         } else {
@@ -200,8 +208,9 @@ spec fn is_correction_of(again: SceneFile, file: SceneFile, verdicts: [Verdict])
     }
 }
 
-// A later run on the corrected file moves nothing, while the listings are the same. Other runs may
-// have added to the ledger, and the file may be anywhere.
+// A later run on the corrected file moves nothing, while the listings and the replacements are the
+// same, and no other bulb has been named for a scene that reads just so. Other runs may have added
+// to the ledger, and the file may be anywhere.
 pub proof fn a_repair_is_never_undone(
   timeline: Timeline,
   file: SceneFile,
@@ -215,21 +224,24 @@ pub proof fn a_repair_is_never_undone(
   at: Size,
 ) {
   require is_recorded_as(ledger, timeline, file, verdicts, before, after)
-  require ledger.versions.is_prefix_of(later.versions), later.replacements == ledger.replacements
+  require later.keeps(ledger), later.replacements == ledger.replacements
   require is_correction_of(again, file, verdicts), at < again.entries.size
 
-  spec entry = again.entries[at]
-  spec slot = Slot { address: entry.ip, original: later.originals(again, path)[at] }
+  spec saved = again.scenes[again.entries[at].scene].saved
+  spec slot = later.recall(timeline, again, path)[at]
   claim slot.original is none or slot.original == before[at].original
-  claim judge(timeline, later.replacements, slot, again.scenes[entry.scene].saved)
-    is not :moved(_, _)
+  claim if judge(timeline, later.replacements, slot, saved) is :moved(bulb, _) {
+    bulb != verdicts[at].bulb()
+      and slot.answer is some(answer)
+      and later.has_answer(again, at, answer)
+  }
 
   as_of = timeline.newest().stamp
-  a_record_is_never_contradicted(ledger, file, after, as_of, later, again, path, at)
+  a_record_is_never_contradicted(timeline, ledger, file, after, as_of, later, again, path, at)
 }
 
-// Returns a verdict for each entry, and adds the scenes to the ledger as they are and as they'll
-// be. `path` is where the file was read from.
+// Returns a verdict for each entry. It adds what the run was told to the ledger, and the scenes as
+// they are and as they'll be. `path` is where the file was read from.
 pub fn plan(
   timeline: Timeline,
   file: SceneFile,
@@ -239,25 +251,31 @@ pub fn plan(
 ) -> List<Verdict> {
   claim result.size == file.entries.size
   claim every at, entry in file.entries {
-    spec slot = Slot { address: entry.ip, original: (old ledger).originals(file, path)[at] }
-    result[at] == judge(timeline, ledger.replacements, slot, file.scenes[entry.scene].saved)
+    spec known = Ledger { ..old ledger, replacements: ledger.replacements }
+    spec slot = known.recall(timeline, file, path)[at]
+    if not given.means.has(entry.line_number) {
+      result[at] == judge(timeline, ledger.replacements, slot, file.scenes[entry.scene].saved)
+    }
   }
 
   claim is_recorded(ledger, timeline, file, result)
     and ledger.has_run(path, timeline.newest().stamp)
-  claim (old ledger).versions.is_prefix_of(ledger.versions)
+  claim ledger.keeps(old ledger)
+  claim if given.means.is_empty() { (old ledger).versions.is_prefix_of(ledger.versions) }
 
   as_of = timeline.newest().stamp
   turn = ledger.next_turn()
   answers.update(edit ledger.replacements, given, turn, as_of)
 
-  originals = ledger.originals(file, path)
-  before = List.filled_by(originals.size, at => {
-    Slot { address: file.entries[at].ip, original: originals[at] }
+  recalled = ledger.recall(timeline, file, path)
+  before = List.filled_by(recalled.size, at => {
+    bulb = given.means.get(file.entries[at].line_number) else return recalled[at]
+    Slot { ..recalled[at], answer: Answer { bulb, turn }, is_written: true }
   })
 
   verdicts = judge_all(timeline, ledger.replacements, file, before)
   after = List.filled_by(before.size, at => verdicts[at].applied_to(before[at]))
+  ledger.revise(file, recalled, before, as_of)
   ledger.remember(file, before, as_of)
   ledger.remember(file, after, as_of)
   ledger.note_run(path, as_of)

@@ -60,3 +60,88 @@ test "one address means different bulbs in scenes from different days" {
 
   expect first_plan(timeline, file) == [:moved(bulb(1), ip(31)), :moved(bulb(2), ip(32))]
 }
+
+// A user's runs, on listings in which bulbs 1 and 2 swapped addresses on the fourth day.
+data Runs {
+  days: List<List<(u8, u8)>> =
+    List.filled(3, [(1, 20), (2, 21), (3, 22)]) + [[(1, 21), (2, 20), (3, 22)]],
+  ledger: Ledger = Ledger {},
+}
+
+// Returns the number of the bulb that each entry means, or 0 if that's unknown.
+fn Runs.run(
+  edit self,
+  text: Str,
+  means: [(Int, u8)] = [],
+  replaced: [(u8, u8)] = [],
+  path: Str = "scenes.ini",
+) -> List<Int> {
+  given = Given {
+    means: Map.of(means, ((line_number, number)) => (line_number, bulb(number))),
+    replaced: Map.of(replaced, ((from, to)) => (bulb(from), bulb(to))),
+  }
+
+  verdicts = plan(daily(@days), SceneFile.parse(text), path, edit @ledger, given)
+  verdicts.map(verdict => (verdict.bulb()?.bits else 0) & 255)
+}
+
+fn night(address: Int) -> Text {
+  "[Night]\nsaved = 2026-11-02\nbulb = 192.168.1.{address} on\n"
+}
+
+test "a new answer replaces the old one, in each form that the scene has had" {
+  var runs = Runs {}
+  expect runs.run(night(20)) == [1]
+  for number in [u8(3), 2, 3, 1, 2] {
+    expect runs.run(night(each(20, 21)), means: [(3, number)]) == [Int(number)]
+    for address in [20, 21, 22] {
+      expect runs.run(night(address), path: "copy.ini") == [Int(number)]
+    }
+  }
+}
+
+test "a replacement touches an earlier answer, but not one from its own run or later" {
+  var runs = Runs {}
+  scene = each(night(20), night(20).replace("saved", "#"))
+  _ = runs.run(scene, means: [(3, 2)])
+  expect runs.run(scene, replaced: [(2, 3)]) == [3]
+  expect runs.run(scene, means: [(3, 2)], replaced: [(2, 3)]) == [2]
+  expect runs.run(scene, means: [(3, 2)], replaced: [(2, 1)]) == [2]
+  expect runs.run(scene, replaced: [(2, 1)]) == [2]
+  expect runs.run(scene, replaced: [(2, 3)]) == [3]
+  expect runs.run(scene, replaced: [(2, 2)]) == [2]
+}
+
+test "an answered entry is left alone after any edit, whether or not its address changed" {
+  var runs = Runs {}
+  (number, corrected_to) = each((u8(2), 20), (u8(3), 22))
+  expect runs.run(night(20), means: [(3, number)]) == [Int(number)]
+
+  (from, to) = each(("on", "off"), ("Night", "Late"), ("11-02", "11-02 12:00"), ("saved", "#"))
+  edited = night(each(20, corrected_to)).replace(from, to)
+  path = each("scenes.ini", "edited.ini")
+  for _ in 0..2 { expect runs.run(edited, path: path) == [0] }
+  expect runs.run(edited, means: [(3, 3)], path: path) == [3]
+  expect runs.run(edited, path: "copy.ini") == [3]
+}
+
+test "a new date makes a fresh start, if it isn't from before the answer" {
+  var runs = Runs {}
+  _ = runs.run(night(20))
+  runs.days.append(List.filled(3, [(1, 21), (2, 20), (3, 22)]))
+  _ = runs.run(night(20), means: [(3, 3)])
+  runs.days.push([(1, 21), (2, 20), (3, 22)])
+  (date, number) = each(("11-06", 0), ("11-07", 2))
+  expect runs.run(night(20).replace("11-02", date)) == [number]
+}
+
+test "an answer is for its own entry, even in a scene that's in the file twice" {
+  var runs = Runs {}
+  both = night(20) + "bulb = 192.168.1.20 on\n"
+  expect runs.run(both, means: [(3, 3)]) == [3, 1]
+
+  runs = Runs {}
+  expect runs.run(night(20) + night(20), means: [(3, 3)]) == [3, 1]
+  expect runs.run(night(22) + night(21)) == [3, 1]
+  expect runs.run(night(20) + night(20)) == [0, 0]
+}
