@@ -43,6 +43,9 @@ pub data Ledger {
   versions: List<Version> = [],
   // The newest listing when each scene file was last read or written, by the file's full path.
   last_runs: Map<Text, Stamp> = Map(),
+  // The positions of the versions that were read and written then. They tell an answered scene from
+  // another that reads the same.
+  last_scenes: Map<Text, Set<Size>> = Map(),
   replacements: List<Replacement> = [],  // Those in force, in the order that they were given.
 }
 
@@ -303,9 +306,17 @@ spec fn scene_start(file: SceneFile, at: Size) -> Size {
 fn Ledger.scene_slots(self, timeline: Timeline, scene: Reading, path: Str) -> List<Slot> {
   originals = @scene_originals(scene, path)
   matches = @versions.filter(version => version.reads_as(scene))
+  at_home = matches.filter(version => @last_had(path, version))
+
+  // An answer needn't change an address, so an edit can make its scene read as it did before.
+  overruled = if at_home.is_empty() { @answered_since(last_turn(matches), scene, path) } else { [] }
+
   List.filled_by(scene.addresses.size, at => {
+    // An answer holds in its own file, whatever some other scene that reads the same may mean.
+    is_answered_here = at_home.any(version => version.slots[at].answer is not none)
+    kept = (if is_answered_here { at_home } else { matches }).map(version => version.slots[at])
+
     address = scene.addresses[at]
-    kept = matches.map(version => version.slots[at])
     answer = kept.filter_map(slot => slot.answer).max_by(answer => answer.turn)
     slot = Slot { address, original: originals[at], answer }
     is_disputed = answer is not none and kept.any(other => {
@@ -313,8 +324,34 @@ fn Ledger.scene_slots(self, timeline: Timeline, scene: Reading, path: Str) -> Li
         != slot.bulb(timeline, @replacements, scene.saved)
     })
 
-    if is_disputed { Slot { address, original: none } } else { slot }
+    if is_disputed or overruled.has(address) { Slot { address, original: none } } else { slot }
   })
+}
+
+// Whether the file had this scene at its last run, before or after any repairs.
+fn Ledger.last_had(self, path: Str, scene: Version) -> Bool {
+  positions = @last_scenes.get(path) else return false
+  positions.any(at => @versions.get(at) is some(version) and version.is_kin_of(scene))
+}
+
+// Returns the addresses that were answered for after that turn, in any scene of this one's date
+// that has its name or was last in its file.
+fn Ledger.answered_since(self, turn: Size, scene: Reading, path: Str) -> List<Ip?> {
+  var addresses = List<Ip?>()
+  for at, version in @versions {
+    if version.saved != scene.saved { continue }
+    if version.name != scene.name and @last_scenes.get(path)?.has(at) != true { continue }
+    for slot in version.slots {
+      if slot.answer is some(answer) and answer.turn > turn { addresses.push(slot.address) }
+    }
+  }
+
+  addresses
+}
+
+// Returns the turn of the latest answer in these versions, or 0 if they have none.
+fn last_turn(versions: [Version]) -> Size {
+  versions.flat_map(version => version.slots.filter_map(slot => slot.answer?.turn)).max() else 0
 }
 
 fn Ledger.scene_originals(self, scene: Reading, path: Str) -> List<Ip?> {
@@ -431,20 +468,23 @@ fn Version.may_have_written(self, address: Ip?) -> Bool {
   )
 }
 
-// Records the file's scenes as they are with these slots, one for each entry.
-pub fn Ledger.remember(edit self, file: SceneFile, slots: [Slot], as_of: Stamp) {
+// Records the file's scenes as they are with these slots, one for each entry. Returns the positions
+// of their versions.
+pub fn Ledger.remember(edit self, file: SceneFile, slots: [Slot], as_of: Stamp) -> List<Size> {
   require slots.size == file.entries.size
   claim @knows(file, slots, as_of)
   claim (old @versions).is_prefix_of(@versions)
     and identical(self, Ledger { ..old self, versions: @versions })
 
-  var start: Size = 0
+  var positions = List<Size>(), start: Size = 0
   while start < file.entries.size {
     invariant start == file.entries.size or file.begins_scene(start)
 
-    @add(Version(file, start, slots, as_of))
+    positions.push(@add(Version(file, start, slots, as_of)))
     start = file.scene_end(start)
   }
+
+  positions
 }
 
 // The scene that begins at `start`, with its part of the file's slots.
@@ -479,9 +519,7 @@ pub fn Ledger.revise(edit self, file: SceneFile, was: [Slot], now: [Slot], as_of
 
 // Returns a turn that's after all those on record.
 pub fn Ledger.next_turn(self) -> Size {
-  turns = @replacements.map(replacement => replacement.turn)
-    + @versions.flat_map(version => version.slots.filter_map(slot => slot.answer?.turn))
-  (turns.max() else 0) + 1
+  max(last_turn(@versions), @replacements.last()?.turn else 0) + 1
 }
 
 pub spec fn Ledger.has_run(self, path: Str, as_of: Stamp) -> Bool {
@@ -514,13 +552,24 @@ pub fn Ledger.note_run(edit self, path: Str, as_of: Stamp) {
   @last_runs[path] = as_of
 }
 
-// A version is never dropped, since some file may still hold it.
-fn Ledger.add(edit self, take new: Version) {
+// Notes that a run wrote the scenes that it had read from `source`, once corrected, to `path`.
+pub fn Ledger.note_output(edit self, source: Str, path: Str, as_of: Stamp) {
+  claim identical(@versions, old @versions) and @replacements == old @replacements
+
+  @note_run(path, as_of)
+  scenes = @last_scenes.get(source) else panic("the run has been planned")
+  @last_scenes[path] = scenes
+}
+
+// A version is never dropped, since some file may still hold it. Returns its position.
+fn Ledger.add(edit self, take new: Version) -> Size {
   claim (old @versions).is_prefix_of(@versions)
     and identical(self, Ledger { ..old self, versions: @versions })
   claim any version in @versions { version.covers(new) }
 
-  if not @versions.any(version => version.covers(new)) { @versions.push(new) }
+  if @versions.find_where(version => version.covers(new)) is some(at) { return at }
+  @versions.push(new)
+  @versions.size - 1
 }
 
 // Whether this version says all that the new one does. A repair that writes an old version again is

@@ -16,8 +16,8 @@ fn slots(addresses: [u8]) -> List<Slot> {
 
 fn after_swap() -> Ledger {
   var ledger = Ledger {}
-  ledger.remember(SceneFile.parse(original), slots([20, 21, 22]), stamp("2026-11-09 08:00"))
-  ledger.remember(SceneFile.parse(original), slots([21, 20, 22]), stamp("2026-11-09 08:00"))
+  _ = ledger.remember(SceneFile.parse(original), slots([20, 21, 22]), stamp("2026-11-09 08:00"))
+  _ = ledger.remember(SceneFile.parse(original), slots([21, 20, 22]), stamp("2026-11-09 08:00"))
   ledger.note_run("scenes.ini", stamp("2026-11-09 08:00"))
   ledger
 }
@@ -72,7 +72,11 @@ test "in its own file, it holds if none of them is" {
 test "a scene that had no date can be given one from before a repair" {
   undated = "[Wake]\nbulb=192.168.1.21"
   var ledger = Ledger {}
-  ledger.remember(SceneFile.parse(undated), slots([21, 21, 22])[1..2], stamp("2026-11-09 08:00"))
+  _ = ledger.remember(
+    SceneFile.parse(undated),
+    slots([21, 21, 22])[1..2],
+    stamp("2026-11-09 08:00"),
+  )
   ledger = Ledger { ..after_swap(), versions: ledger.versions + after_swap().versions }
   dated = SceneFile.parse(undated + "\nsaved=2026-11-03")
   expect ledger.originals(dated, "scenes.ini") == [ip(21)]
@@ -84,7 +88,7 @@ test "so is one that was put in by hand" {
 
 test "so are two that were swapped by hand" {
   var ledger = Ledger {}
-  ledger.remember(SceneFile.parse(original), slots([20, 21, 22]), stamp("2026-11-03"))
+  _ = ledger.remember(SceneFile.parse(original), slots([20, 21, 22]), stamp("2026-11-03"))
   expect ledger.originals(SceneFile.parse(repaired), "new.ini") == [none, none, ip(22)]
 }
 
@@ -92,7 +96,11 @@ test "and one that was changed by hand to read as another scene, and renamed" {
   (one, other) =
     ("[A]\nsaved=2026-11-02\nbulb=192.168.1.20", "[B]\nsaved=2026-11-02\nbulb=192.168.1.21")
   var ledger = Ledger {}
-  ledger.remember(SceneFile.parse("{one}\n{other}"), slots([20, 21, 22])[..2], stamp("2026-11-03"))
+  _ = ledger.remember(
+    SceneFile.parse("{one}\n{other}"),
+    slots([20, 21, 22])[..2],
+    stamp("2026-11-03"),
+  )
   ledger.note_run("scenes.ini", stamp("2026-11-03"))
   expect ledger.originals(SceneFile.parse(one.replace("A", "C")), "scenes.ini") == [none]
 }
@@ -100,7 +108,7 @@ test "and one that was changed by hand to read as another scene, and renamed" {
 test "and one that a repair freed, and that was then used for another bulb" {
   var ledger = Ledger {}
   for first in [u8(20), 25] {
-    ledger.remember(SceneFile.parse(original), slots([first, 21, 22]), stamp("2026-11-09"))
+    _ = ledger.remember(SceneFile.parse(original), slots([first, 21, 22]), stamp("2026-11-09"))
   }
 
   reused = original.replace("1.20", "1.25").replace("1.22", "1.20")
@@ -117,7 +125,7 @@ test "but not by an edit that makes a later version read as the original did" {
   later = original.replace("11-02", "11-05").replace("on", "warm")
   var ledger = after_swap()
   unknown = slots([20, 21, 22]).map(slot => Slot { ..slot, original: none })
-  ledger.remember(SceneFile.parse(later), unknown, stamp("2026-11-10"))
+  _ = ledger.remember(SceneFile.parse(later), unknown, stamp("2026-11-10"))
   expect ledger.originals(SceneFile.parse(later.replace("warm", "on")), "scenes.ini")
     == [none, none, none]
 }
@@ -125,9 +133,9 @@ test "but not by an edit that makes a later version read as the original did" {
 test "nor to before a run met it with any address changed by hand" {
   by_hand = original.replace("1.22", "1.30")
   var ledger = Ledger {}
-  ledger.remember(SceneFile.parse(original), slots([20, 21, 22]), stamp("2026-11-03"))
+  _ = ledger.remember(SceneFile.parse(original), slots([20, 21, 22]), stamp("2026-11-03"))
   changed = slots([20, 21, 22])[..2] + [Slot { address: ip(30), original: none }]
-  ledger.remember(SceneFile.parse(by_hand), changed, stamp("2026-11-09 08:00"))
+  _ = ledger.remember(SceneFile.parse(by_hand), changed, stamp("2026-11-09 08:00"))
   ledger.note_run("scenes.ini", stamp("2026-11-09 08:00"))
 
   (text, path) = (each(by_hand, original), each("scenes.ini", "new.ini"))
@@ -146,7 +154,7 @@ test "a scene that's saved again makes a fresh start" {
 
 test "a version is kept once" {
   var ledger = after_swap()
-  ledger.remember(SceneFile.parse(repaired), slots([21, 20, 22]), stamp("2026-12-01"))
+  _ = ledger.remember(SceneFile.parse(repaired), slots([21, 20, 22]), stamp("2026-12-01"))
   expect ledger == after_swap()
 }
 
@@ -154,7 +162,7 @@ test "a repair that writes a version again is kept, but only once for each listi
   var ledger = after_swap()
   written = slots([21, 20, 22]).map(slot => Slot { ..slot, is_written: slot.address != ip(22) })
   for _ in 0..2 {
-    ledger.remember(SceneFile.parse(repaired), written, stamp("2026-12-01"))
+    _ = ledger.remember(SceneFile.parse(repaired), written, stamp("2026-12-01"))
   }
 
   expect ledger.versions.size == 3

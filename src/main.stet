@@ -270,13 +270,14 @@ fn run(options: Options) -> Bool {
   var ledger = read_ledger(ledger_path, options.is_first_run)
   refuse_stale_listings(timeline, ledger)
   given = read_given(options, history, file) catch e { fail Failure.refused("{e}") }
-  verdicts = repair.plan(timeline, file, full_name(options.scenes.path()), edit ledger, given)
+  source = full_name(options.scenes.path())
+  verdicts = repair.plan(timeline, file, source, edit ledger, given)
   bulbs = Set.of(verdicts.filter_map(verdict => verdict.bulb()))
 
   {
     io.make_folders(out)
     spec planned = ledger
-    ledger.note_run("{full_name(out)}/scenes.ini", timeline.newest().stamp)
+    ledger.note_output(source, "{full_name(out)}/scenes.ini", timeline.newest().stamp)
     proof repair.is_recorded_by_versions(planned, ledger, timeline, file, verdicts)
     save_ledger(ledger_path, ledger)
     io.save(history_out, history.describe(timeline, bulbs))

@@ -739,3 +739,16 @@ test "an answer for a line that isn't a bulb's is refused" with scenarios {
     )
   })
 }
+
+test "an answer holds though it makes a scene read as it did when it meant another bulb"
+    with scenarios {
+  in_flat(() => {
+    _ = run_command(first_run)
+    write_file("scenes.ini", bedtime(21, 21))
+    expect run_command("{command} --means 3=Kitchen --means 4=Bedside").exit_code == 0
+    expect read_file("fixed/scenes.ini") == bedtime(20, 21)
+
+    write_file("scenes.ini", bedtime(20, 21))
+    expect_all_right("listings {each("scenes.ini", "fixed/scenes.ini")} --out again", 2)
+  })
+}

@@ -145,3 +145,63 @@ test "an answer is for its own entry, even in a scene that's in the file twice" 
   expect runs.run(night(22) + night(21)) == [3, 1]
   expect runs.run(night(20) + night(20)) == [0, 0]
 }
+
+test "an answered entry is left alone if its scene is edited back to how it once read" {
+  var runs = Runs {}
+  (from, to, path) =
+    each(("on", "off", "scenes.ini"), ("on", "off", "back.ini"), ("Night", "Late", "scenes.ini"))
+
+  if each(true, false) { _ = runs.run(night(20), means: [(3, 3)]) } else { _ = runs.run(night(20)) }
+  expect runs.run(night(20).replace(from, to), means: [(3, 2)]) == [2]
+  expect runs.run(night(20).replace(from, to), path: "copy.ini") == [2]
+  for _ in 0..2 { expect runs.run(night(20), path: path) == [0] }
+  expect runs.run(night(20), means: [(3, 2)], path: path) == [2]
+  expect runs.run(night(20), path: path) == [2]
+}
+
+test "an answer doesn't disturb another scene of that date and address" {
+  var runs = Runs {}
+  other = night(20).replace(each("Night", "on"), "Late")
+  expect runs.run(night(20) + other) == [1, 1]
+  expect runs.run(night(20) + other, means: [(3, 3)]) == [3, 1]
+  expect runs.run(night(22) + other) == [3, 1]
+}
+
+test "scenes that have come to read alike can be answered for, at once or in turn" {
+  var runs = Runs {}
+  _ = runs.run(night(20) + night(21))
+  swapped = night(21) + night(20)
+  expect runs.run(swapped) == [0, 0]
+  if each(true, false) {
+    _ = runs.run(swapped, means: [(3, 1), (6, 2)])
+  } else {
+    expect runs.run(swapped, means: [(3, 1)]) == [1, 0]
+    _ = runs.run(swapped, means: [(6, 2)])
+  }
+
+  expect runs.run(swapped) == [1, 2]
+}
+
+test "in two files, such scenes each keep their own answer" {
+  var runs = Runs {}
+  _ = runs.run(night(20), means: [(3, 1)], path: "phone.ini")
+  _ = runs.run(night(22), means: [(3, 2)], path: "tablet.ini")  // This is corrected to 20.
+  expect runs.run(night(20), path: "copy.ini") == [0]
+  expect runs.run(night(20), path: "phone.ini") == [1]
+  expect runs.run(night(20), path: "tablet.ini") == [2]
+}
+
+test "and one that wasn't answered for doesn't take the other's" {
+  var runs = Runs {}
+  _ = runs.run(night(20), path: "phone.ini")
+  _ = runs.run(night(22), means: [(3, 2)], path: "tablet.ini")
+  expect runs.run(night(20), path: "phone.ini") == [0]
+  expect runs.run(night(20), path: "tablet.ini") == [2]
+}
+
+test "if they mean the same bulb, it doesn't matter which a copy is" {
+  var runs = Runs {}
+  _ = runs.run(night(20))
+  expect runs.run(night(30), means: [(3, 1)]) == [1]
+  expect runs.run(night(21), path: "copy.ini") == [1]
+}
