@@ -1,6 +1,7 @@
 // Plays out life in a flat, where the test knows which bulb each entry really means, and checks
 // every repair against that.
 import random
+import ./answers { Given }
 import ./glibc { Bits48, Glibc }
 import ./ledger { Ledger }
 import ./listings { Listing }
@@ -31,10 +32,20 @@ type Step =
   | save_lookalikes(File, Bulb, File, Bulb)  // Two scenes that differ only in their addresses.
   | edit_newest_scene(File, List<Edit>)
   | repair(File, installs: Bool)
+  | tell(File, Word, installs: Bool)  // A repair with an option.
+
+type Word =
+  | means(lamp: Bulb, Bulb)  // This is for the newest scene.
+  | replaced(Bulb, Bulb)
+  | changed_lamps(Bulb, Bulb)
+
+// The replacements that one run made, and that are still in force.
+data Round { new_bulbs: Map<Int, Bulb>, as_of: Int }
 
 data Lamp {
-  id: Int,  // A line that's given another address counts as a new one.
-  bulb: Bulb,
+  id: Int,               // A line that's given another address counts as a new one.
+  bulb: Bulb,            // This is before any replacement.
+  first_round: Int = 0,  // Replacements from before its answer don't count.
   address: Int,
   setting: Text,
   // These two only count listings with no restart between them and the save.
@@ -43,6 +54,7 @@ data Lamp {
   // The newest listing that the program had seen when the address was changed in each way.
   repaired_as_of: Int = 0,
   moved_by_hand_as_of: Int = 0,
+  is_newly_answered: Bool = false,  // Its scene hasn't been edited since.
   moved_from: Int? = none,  // Its address at the last run, if it's been moved by hand since.
 }
 
@@ -52,7 +64,9 @@ data Scene {
   restarts: Int,
   last_run: Int = 0,  // The newest listing when a run last read it.
   lamps: List<Lamp>,
-  is_plain: Bool = true,  // It's unedited and unlike any other, so it has to be corrected.
+  had_namesake: Bool = false,  // Its file had another scene of its name at some run.
+  is_edited: Bool = false,     // This is since the last run.
+  is_plain: Bool = true,       // It's unedited and unlike any other, so it has to be corrected.
 }
 
 // What the flat keeps of each scene that a run has read or written. It's keyed, since a long life
@@ -60,6 +74,7 @@ data Scene {
 data Met {
   lamp_ids: Map<(Text, Text), Set<List<Int>>> = Map(),  // By a scene's name and bulb lines.
   bulbs: Map<(Text, Int, Int), Set<Bulb>> = Map(),      // By its name, a position and an address.
+  answered_names: Set<Text> = Set(),
 }
 
 data Flat {
@@ -75,6 +90,7 @@ data Flat {
   files: List<List<Scene>> = [[], []],
   lamp_count: Int = 0,
   edit_count: Int = 0,
+  rounds: List<Round> = [],
   met: Met = Met {},
   ledger: Ledger = Ledger {},
 }
@@ -122,6 +138,15 @@ fn Flat.begin_restart(edit self) {
   @restarts += 1
 }
 
+fn Flat.bulb_of(self, lamp: Lamp, saved: Int) -> Bulb {
+  var bulb = lamp.bulb
+  for round in @rounds[lamp.first_round..] {
+    if saved <= round.as_of { bulb = round.new_bulbs.get(bulb) else bulb }
+  }
+
+  bulb
+}
+
 fn Flat.new_id(edit self) -> Int {
   @lamp_count += 1
   @lamp_count - 1
@@ -157,6 +182,8 @@ fn Flat.save_lookalikes(edit self, places: [(File, Bulb)]) {
 fn Flat.edit_newest_scene(edit self, file: File, change: Edit) {
   var scene = @files[Int(file)].pop() else return
   @edit_count += 1
+  scene.is_edited = true
+  for edit lamp in scene.lamps { lamp.is_newly_answered = false }
   match change {
     :reorder => scene.lamps.reverse()
     :rename => scene.name = "Renamed {@edit_count}"
@@ -174,9 +201,10 @@ fn Flat.edit_newest_scene(edit self, file: File, change: Edit) {
 fn Flat.put_right_by_hand(edit self, edit scene: Scene) {
   if scene.last_run <= scene.saved { return }
   for edit lamp in scene.lamps {
-    if lamp.address == @addresses[lamp.bulb] { continue }
+    address = @addresses[@bulb_of(lamp, scene.saved)]
+    if lamp.address == address { continue }
     if lamp.moved_from is none { lamp.moved_from = lamp.address }
-    (lamp.id, lamp.address) = (@new_id(), @addresses[lamp.bulb])
+    (lamp.id, lamp.address) = (@new_id(), address)
     (lamp.repaired_as_of, lamp.moved_by_hand_as_of) = (0, scene.last_run)
   }
 }
@@ -191,7 +219,7 @@ fn Flat.move_date(edit self, edit scene: Scene, choice: u8) {
   for edit lamp in scene.lamps {
     if scene.saved < max(lamp.repaired_as_of, lamp.moved_by_hand_as_of) { continue }
     lamp.bulb = @past_addresses[tick].find(lamp.address) else panic("each address has a bulb")
-    lamp.moved_by_hand_as_of = 0
+    (lamp.moved_by_hand_as_of, lamp.first_round) = (0, 0)
   }
 }
 
@@ -212,7 +240,7 @@ fn Met.add(edit self, scene: Scene) {
 }
 
 // No program could tell a scene that it has never met from one that it has, if the two have the
-// same name and bulb lines. NOTES.md lists this among the open questions.
+// same name and bulb lines. README.md lists this among the limits.
 fn Scene.passes_for_another(self, met: Met) -> Bool {
   twins = met.lamp_ids.get((@name, @bulb_lines())) else return false
   not twins.has(@lamps.map(lamp => lamp.id))
@@ -234,25 +262,76 @@ fn Scene.was_moved_back(self) -> Bool {
   not moved.is_empty() and moved.all(lamp => lamp.moved_from == lamp.address)
 }
 
-fn Flat.repair(edit self, file: File, installs: Bool) {
+// Nor if an answer set apart two scenes of one name in a file, and one is edited to read as the
+// other did. It might as well have been deleted, and the other one copied.
+fn Scene.passes_for_its_namesake(self, met: Met) -> Bool {
+  met.answered_names.has(@name)
+    and @had_namesake
+    and @is_edited
+    and met.lamp_ids.has((@name, @bulb_lines()))
+}
+
+fn Flat.replace(edit self, pairs: [(Bulb, Bulb)]) -> Given {
+  var round = Round { new_bulbs: Map(), as_of: @newest_date }
+  for (from, to) in pairs {
+    if @rounds.any(earlier => earlier.new_bulbs.get(from) == to) { continue }
+    for edit earlier in @rounds { _ = earlier.new_bulbs.swap_remove(from) }
+    if from != to { round.new_bulbs[from] = to }
+  }
+
+  @rounds.push(round)
+  Given { replaced: Map.of(pairs, ((from, to)) => (samples.bulb(u8(from)), samples.bulb(u8(to)))) }
+}
+
+// Makes the word true, and returns it as the program is told it.
+fn Flat.tell(edit self, edit scenes: List<Scene>, word: Word) -> Given {
+  match word {
+    :replaced(from, to) => @replace([(from, to)])
+    :changed_lamps(one, other) => @replace([(one, other), (other, one)])
+    :means(choice, bulb) => {
+      last_line = scene_file(scenes).lines().size
+      edit scene = scenes.last() else return Given {}
+      at = choice % scene.lamps.size
+      @met.answered_names.add(scene.name)
+      scene.lamps[at] = Lamp {
+        ..scene.lamps[at],
+        bulb,
+        first_round: @rounds.size,
+        repaired_as_of: @newest_date,
+        is_newly_answered: true,
+      }
+
+      Given {
+        means: Map.of_pairs([(last_line - (scene.lamps.size - 1 - at), samples.bulb(u8(bulb)))]),
+      }
+    }
+  }
+}
+
+fn Flat.repair(edit self, file: File, installs: Bool, word: Word? = none) {
   if @listings.is_empty() { return }
-  scenes = @files[Int(file)].filter(scene => {
+  var scenes = @files[Int(file)].filter(scene => {
     not scene.passes_for_another(@met)
       and not scene.hides_a_move(@met)
       and not scene.was_moved_back()
+      and not scene.passes_for_its_namesake(@met)
   })
 
+  given = if word is some(told) { @tell(edit scenes, told) } else { Given {} }
   parsed = SceneFile.parse(scene_file(scenes))
-  verdicts = repair.plan(Timeline(@listings), parsed, file.name, edit @ledger)
+  verdicts = repair.plan(Timeline(@listings), parsed, file.name, edit @ledger, given)
   output = repair.corrected(parsed, verdicts).utf8_lossy()
   var written = output.lines().filter_map(line => line.strip_prefix("bulb = 192.168.1.")).reversed()
-  var repaired = scenes
+  var repaired = scenes, names = Map<Text, Int>()
+  for scene in scenes { names.increment(scene.name) }
   for edit scene in repaired {
+    is_alone = names[scene.name] == 1 and not scene.had_namesake
     for edit lamp in scene.lamps {
       address = written.pop()?.cut(' ').0.to_int() else panic("each lamp still has an address")
-      truth = @newest_listing.get(lamp.bulb)
+      truth = @newest_listing.get(@bulb_of(lamp, scene.saved))
       expect address == lamp.address or truth == address
-      if lamp.was_listed_before and lamp.was_listed_after and scene.is_plain {
+      is_witnessed = lamp.was_listed_before and lamp.was_listed_after and scene.is_plain
+      if is_witnessed or (lamp.is_newly_answered and is_alone) {
         expect truth is none or truth == address
       }
 
@@ -262,8 +341,10 @@ fn Flat.repair(edit self, file: File, installs: Bool) {
   }
 
   // An entry that's reported to be right must be so too.
-  for at, lamp in repaired.flat_map(scene => copy scene.lamps) {
-    if verdicts[at].is_settled() { expect @newest_listing.get(lamp.bulb) == lamp.address }
+  meant =
+    repaired.flat_map(scene => scene.lamps.map(lamp => (@bulb_of(lamp, scene.saved), lamp.address)))
+  for at, (bulb, address) in meant {
+    if verdicts[at].is_settled() { expect @newest_listing.get(bulb) == address }
   }
 
   expect output == scene_file(repaired)
@@ -271,6 +352,8 @@ fn Flat.repair(edit self, file: File, installs: Bool) {
   @files[Int(file)] = if installs { repaired } else { scenes }
   for edit scene in @files[Int(file)] {
     scene.last_run = @newest_date
+    scene.is_edited = false
+    if names[scene.name] > 1 { scene.had_namesake = true }
     for edit lamp in scene.lamps { lamp.moved_from = none }
   }
 }
@@ -291,6 +374,7 @@ fn Flat.take_step(edit self, step: Step) {
       @save_lookalikes([(file, bulb), (other_file, other_bulb)])
     :edit_newest_scene(file, edits) => for change in edits { @edit_newest_scene(file, change) }
     :repair(file, installs) => @repair(file, installs)
+    :tell(file, word, installs) => @repair(file, installs, word)
   }
 }
 
@@ -454,6 +538,34 @@ test "and over long lives" (seed: u64) with Glibc = FakeGlibc {} {
     flat.save_listing(none)
     flat.save_scene(:phone, [0, 1, 2])
     for _ in 0..40 { flat.take_step(random_step(edit rng)) }
+    flat.finish()
+  }
+}
+
+fn random_word(edit rng: random.Rng) -> Word {
+  (one, other) = (rng.below(4), rng.below(4))
+  match rng.below(6) {
+    0 => :replaced(one, other)
+    1 => :changed_lamps(one, other)
+    else => :means(one, other)
+  }
+}
+
+test "and over long lives with answers and replacements" (seed: u64) with Glibc = FakeGlibc {} {
+  var rng = random.new(seed)
+  for _ in 0..20 {
+    var flat = Flat {}
+    flat.save_listing(none)
+    flat.save_scene(:phone, [0, 1, 2])
+    for _ in 0..40 {
+      step = random_step(edit rng)
+      if step is :repair(file, installs) and rng.below(2) == 0 {
+        flat.repair(file, installs, random_word(edit rng))
+      } else {
+        flat.take_step(step)
+      }
+    }
+
     flat.finish()
   }
 }

@@ -43,9 +43,9 @@ pub data Ledger {
   versions: List<Version> = [],
   // The newest listing when each scene file was last read or written, by the file's full path.
   last_runs: Map<Text, Stamp> = Map(),
-  // The positions of the versions that were read and written then. They tell an answered scene from
+  // The positions of the versions that each file had then. They tell an answered scene from
   // another that reads the same.
-  last_scenes: Map<Text, Set<Size>> = Map(),
+  last_scenes: Map<Text, List<Size>> = Map(),
   replacements: List<Replacement> = [],  // Those in force, in the order that they were given.
 }
 
@@ -107,6 +107,13 @@ fn Version.is_kin_of(self, other: Version) -> Bool {
           or (@slots[at].original == slot.original
             and (slot.original is not none or @slots[at].address == slot.address)))
     }
+}
+
+// Whether the two read the same, and aren't one scene.
+fn Version.is_confused_with(self, other: Version) -> Bool {
+  Version { name, saved, settings, slots, .. } = other
+  @reads_as(Reading { name, saved, settings, addresses: slots.map(slot => slot.address) })
+    and not @is_kin_of(other)
 }
 
 fn Version.answers(self) -> List<Answer?> { @slots.map(slot => slot.answer) }
@@ -318,14 +325,25 @@ fn Ledger.scene_slots(self, timeline: Timeline, scene: Reading, path: Str) -> Li
 
     address = scene.addresses[at]
     answer = kept.filter_map(slot => slot.answer).max_by(answer => answer.turn)
-    slot = Slot { address, original: originals[at], answer }
-    is_disputed = answer is not none and kept.any(other => {
-      other.bulb(timeline, @replacements, scene.saved)
-        != slot.bulb(timeline, @replacements, scene.saved)
-    })
+    is_disputed = answer is some(given)
+      and (not (is_answered_here or at_home.is_empty())
+        or not kept.all(other => @agrees(timeline, other, scene.saved, given)))
 
-    if is_disputed or overruled.has(address) { Slot { address, original: none } } else { slot }
+    if is_disputed or overruled.has(address) {
+      Slot { address, original: none }
+    } else {
+      Slot { address, original: originals[at], answer }
+    }
   })
+}
+
+// Whether the slot means the answer's bulb, and will whichever replacements are cancelled.
+fn Ledger.agrees(self, timeline: Timeline, slot: Slot, saved: Stamp?, answer: Answer) -> Bool {
+  slot.answer == answer
+    or (slot.bulb(timeline, [], saved) == answer.bulb
+      and not @replacements.any(
+        earlier => earlier.from == answer.bulb and earlier.turn <= answer.turn
+      ))
 }
 
 // Whether the file had this scene at its last run, before or after any repairs.
@@ -334,13 +352,19 @@ fn Ledger.last_had(self, path: Str, scene: Version) -> Bool {
   positions.any(at => @versions.get(at) is some(version) and version.is_kin_of(scene))
 }
 
-// Returns the addresses that were answered for after that turn, in any scene of this one's date
-// that has its name or was last in its file.
+// Returns the addresses that were answered for after that turn, in any version that may have been
+// edited into this scene. It's for a scene that wasn't in its file at the last run.
 fn Ledger.answered_since(self, turn: Size, scene: Reading, path: Str) -> List<Ip?> {
+  is_known_file = @last_scenes.has(path)
   var addresses = List<Ip?>()
-  for at, version in @versions {
-    if version.saved != scene.saved { continue }
-    if version.name != scene.name and @last_scenes.get(path)?.has(at) != true { continue }
+  for version in @versions {
+    is_source = if version.saved == scene.saved {
+      is_known_file or version.name == scene.name
+    } else {
+      is_known_file and version.name == scene.name and scene.predates(version.as_of)
+    }
+
+    if not is_source { continue }
     for slot in version.slots {
       if slot.answer is some(answer) and answer.turn > turn { addresses.push(slot.address) }
     }
@@ -505,9 +529,12 @@ pub fn Ledger.revise(edit self, file: SceneFile, was: [Slot], now: [Slot], as_of
     start = end
   }
 
-  // If the file has a scene twice, an answer for just one of them makes that a scene of its own.
+  // If the file has a scene twice, an answer for just one of them makes that a scene of its own. So
+  // does the first answer for a scene that has been confused with another.
   answered = scenes.filter(((scene, answers)) => {
     answers != scene.answers()
+      and (scene.slots.any(slot => slot.answer is not none)
+        or not @versions.any(version => version.is_confused_with(scene)))
       and scenes.all(((other, theirs)) => not other.is_kin_of(scene) or theirs == answers)
   })
 

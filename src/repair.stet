@@ -276,9 +276,9 @@ pub fn plan(
   verdicts = judge_all(timeline, ledger.replacements, file, before)
   after = List.filled_by(before.size, at => verdicts[at].applied_to(before[at]))
   ledger.revise(file, recalled, before, as_of)
-  as_read = ledger.remember(file, before, as_of)
-  as_corrected = ledger.remember(file, after, as_of)
-  ledger.last_scenes[path] = Set.of(as_read + as_corrected)
+  positions = ledger.remember(file, before, as_of)
+  _ = ledger.remember(file, after, as_of)
+  ledger.last_scenes[path] = positions
   ledger.note_run(path, as_of)
   prove is_recorded_as(ledger, timeline, file, verdicts, before, after)
   verdicts

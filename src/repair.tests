@@ -148,8 +148,12 @@ test "an answer is for its own entry, even in a scene that's in the file twice" 
 
 test "an answered entry is left alone if its scene is edited back to how it once read" {
   var runs = Runs {}
-  (from, to, path) =
-    each(("on", "off", "scenes.ini"), ("on", "off", "back.ini"), ("Night", "Late", "scenes.ini"))
+  (from, to, path) = each(
+    ("on", "off", "scenes.ini"),
+    ("on", "off", "back.ini"),
+    ("Night", "Late", "scenes.ini"),
+    ("11-02", "11-03", "scenes.ini"),
+  )
 
   if each(true, false) { _ = runs.run(night(20), means: [(3, 3)]) } else { _ = runs.run(night(20)) }
   expect runs.run(night(20).replace(from, to), means: [(3, 2)]) == [2]
@@ -204,4 +208,39 @@ test "if they mean the same bulb, it doesn't matter which a copy is" {
   _ = runs.run(night(20))
   expect runs.run(night(30), means: [(3, 1)]) == [1]
   expect runs.run(night(21), path: "copy.ini") == [1]
+}
+
+test "two scenes aren't taken for one because a replacement gives them the same bulb" {
+  var runs = Runs {}
+  twice = night(22) + night(22)
+  expect runs.run(twice, means: [(6, 1)], replaced: [(3, 1)]) == [1, 1]
+  _ = runs.run(night(21) + night(21))
+  expect runs.run(night(21) + night(21), replaced: [(3, 3)]) == [0, 0]
+}
+
+test "nor does a later answer cross to a file whose scene has come to read the same" {
+  var runs = Runs {}
+  _ = runs.run(night(20), path: "phone.ini")
+  _ = runs.run(night(22), path: "tablet.ini")
+  _ = runs.run(night(22), means: [(3, 1)], path: "tablet.ini")  // Both are corrected to 21.
+  expect runs.run(night(21), means: [(3, 3)], path: "phone.ini") == [3]
+  expect runs.run(night(21), path: "tablet.ini") == [1]
+}
+
+test "nor if both had been left alone for that" {
+  var runs = Runs {}
+  _ = runs.run(night(20), path: "phone.ini")
+  _ = runs.run(night(22), path: "tablet.ini")
+  runs.days.push([(1, 22), (2, 20), (3, 21)])
+  _ = runs.run(night(21), path: "phone.ini")
+  expect runs.run(night(22), path: "phone.ini") == [0]
+  expect runs.run(night(22), means: [(3, 2)], path: "tablet.ini") == [2]
+  expect runs.run(night(22), path: "phone.ini") == [0]
+}
+
+test "an answered entry is left alone if its old lines are put back with a date from before the answer" {
+  var runs = Runs {}
+  _ = runs.run(night(20).replace("11-02", "11-01"))
+  expect runs.run(night(20).replace("on", "off").replace("11-02", "11-03"), means: [(3, 2)]) == [2]
+  expect runs.run(night(20)) == [0]
 }
