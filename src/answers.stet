@@ -25,12 +25,28 @@ fn Replacement.touches(self, saved: Stamp?) -> Bool {
   when.earliest() <= @as_of.latest()
 }
 
+// Some of these replacements, all from after turn `since`, lead from the one bulb to the other.
+pub spec fn leads(replacements: [Replacement], from: Hardware, since: Size, to: Hardware) -> Bool {
+  last = replacements.last() else return to == from
+  earlier = replacements[..replacements.size - 1]
+  leads(earlier, from, since, to)
+    or (last.turn > since and last.to == to and leads(earlier, from, since, last.from))
+}
+
 // Returns the bulb that has taken this one's place in a scene of that date, or else the bulb
 // itself. The replacements are in the order that they were given, and only those after turn `since`
 // count.
 pub fn follow(replacements: [Replacement], bulb: Hardware, since: Size, saved: Stamp?) -> Hardware {
+  claim leads(replacements, bulb, since, result)
+  claim if replacements.all(next => next.turn <= since) { result == bulb }
+  claim if saved is some(when) and replacements.all(next => next.as_of.latest() < when.earliest()) {
+    result == bulb
+  }
+
   var now = bulb, turn = since
-  for next in replacements {
+  for at, next in replacements {
+    invariant turn >= since and leads(replacements[..at], bulb, since, now)
+
     // It takes one step in each turn, so that two bulbs can change lamps.
     if next.turn > turn and next.from == now and next.touches(saved) {
       (now, turn) = (next.to, next.turn)
@@ -42,6 +58,18 @@ pub fn follow(replacements: [Replacement], bulb: Hardware, since: Size, saved: S
 
 // Brings the replacements that are in force up to date with those of one run.
 pub fn update(edit replacements: List<Replacement>, given: Given, turn: Size, as_of: Stamp) {
+  // No replacement comes into force unless the user named it.
+  claim every kept in replacements {
+    (old replacements).has(kept) or (given.replaced.get(kept.from) == kept.to and kept.turn == turn)
+  }
+
+  // Repeating those that are in force changes nothing.
+  claim if given.replaced.all(
+    (from, to) => (old replacements).any(kept => kept.from == from and kept.to == to)
+  ) {
+    replacements == old replacements
+  }
+
   for from, to in given.replaced {
     if replacements.any(kept => kept.from == from and kept.to == to) { continue }
     replacements.retain(kept => kept.from != from)

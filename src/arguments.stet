@@ -65,6 +65,8 @@ fn read_all<K: Key + Copy>(
   arguments: [Text],
   read_one: fn(Str) -> (K, Hardware) fails Problem,
 ) -> Map<K, Hardware> {
+  claim if succeeds and arguments.is_empty() { result.is_empty() }
+
   var bulbs = Map<K, Hardware>(), sources = Map<K, Text>()
   for argument in arguments {
     (key, bulb) = read_one(argument) catch problem { fail Refusal { option, argument, problem } }
@@ -81,6 +83,8 @@ fn read_all<K: Key + Copy>(
 
 // Returns each bulb, by the number of its line.
 pub fn read_means(history: History, file: SceneFile, arguments: [Text]) -> Map<Int, Hardware> {
+  claim if succeeds and arguments.is_empty() { result.is_empty() }
+
   lines = Set.of(file.entries.filter_map(entry => entry.ip.map(_ => entry.line_number)))
   read_all("--means", arguments, argument => {
     (digits, some(word)) = argument.cut('=') else fail Problem.not_of_form("LINE=BULB")

@@ -311,6 +311,29 @@ spec fn scene_start(file: SceneFile, at: Size) -> Size {
 }
 
 fn Ledger.scene_slots(self, timeline: Timeline, scene: Reading, path: Str) -> List<Slot> {
+  claim result.size == scene.addresses.size
+  claim every at, slot in result {
+    slot.address == scene.addresses[at]
+      and (slot.original is none or slot.original == @scene_originals(scene, path)[at])
+  }
+
+  claim every version in @versions {
+    if version.reads_as(scene) {
+      every at, slot in result { version.slots[at].allows(slot) }
+    }
+  }
+
+  claim every at, slot in result {
+    slot.answer is none or any version in @versions {
+      version.reads_as(scene) and version.slots[at].answer == slot.answer
+    }
+  }
+
+  // With no answer on record, a scene is judged by its originals alone.
+  claim if @versions.all(version => version.slots.all(slot => slot.answer is none)) {
+    every at, slot in result { slot.original == @scene_originals(scene, path)[at] }
+  }
+
   originals = @scene_originals(scene, path)
   matches = @versions.filter(version => version.reads_as(scene))
   at_home = matches.filter(version => @last_had(path, version))
@@ -320,21 +343,27 @@ fn Ledger.scene_slots(self, timeline: Timeline, scene: Reading, path: Str) -> Li
 
   List.filled_by(scene.addresses.size, at => {
     // An answer holds in its own file, whatever some other scene that reads the same may mean.
-    is_answered_here = at_home.any(version => version.slots[at].answer is not none)
-    kept = (if is_answered_here { at_home } else { matches }).map(version => version.slots[at])
-
     address = scene.addresses[at]
-    answer = kept.filter_map(slot => slot.answer).max_by(answer => answer.turn)
-    is_disputed = answer is some(given)
-      and (not (is_answered_here or at_home.is_empty())
-        or not kept.all(other => @agrees(timeline, other, scene.saved, given)))
-
-    if is_disputed or overruled.has(address) {
-      Slot { address, original: none }
+    own = if at_home.is_empty() { matches[..] } else { at_home[..] }
+    answer = latest_answer(own, at)
+    is_agreed = if answer is some(given) {
+      own.all(version => @agrees(timeline, version.slots[at], scene.saved, given))
     } else {
+      matches.all(version => version.slots[at].answer is none)
+    }
+
+    if is_agreed and not overruled.has(address) {
       Slot { address, original: originals[at], answer }
+    } else {
+      Slot { address, original: none }
     }
   })
+}
+
+fn latest_answer(versions: [Version], at: Int) -> Answer? {
+  claim result is none or any version in versions { version.slots[at].answer == result }
+
+  versions.max_by(version => version.slots[at].answer?.turn else 0)?.slots[at].answer
 }
 
 // Whether the slot means the answer's bulb, and will whichever replacements are cancelled.
@@ -355,6 +384,10 @@ fn Ledger.last_had(self, path: Str, scene: Version) -> Bool {
 // Returns the addresses that were answered for after that turn, in any version that may have been
 // edited into this scene. It's for a scene that wasn't in its file at the last run.
 fn Ledger.answered_since(self, turn: Size, scene: Reading, path: Str) -> List<Ip?> {
+  claim if @versions.all(version => version.slots.all(slot => slot.answer is none)) {
+    result.is_empty()
+  }
+
   is_known_file = @last_scenes.has(path)
   var addresses = List<Ip?>()
   for version in @versions {
@@ -403,6 +436,17 @@ fn Ledger.scene_originals(self, scene: Reading, path: Str) -> List<Ip?> {
           if slot.is_written {
             every original in result { original is none or original != slot.address }
           }
+        }
+      }
+    }
+  }
+
+  // Nor is one ever trusted for an address that an answered entry of its date has had.
+  claim if @versions.all(version => not version.is_twin_of(scene)) {
+    every version in @versions {
+      every slot in version.slots {
+        if version.saved == scene.saved and slot.answer is not none {
+          every original in result { original is none or original != slot.address }
         }
       }
     }
@@ -521,7 +565,10 @@ fn Version.new(file: SceneFile, start: Int, slots: [Slot], as_of: Stamp) -> Vers
 // old ones for good. `was` is what `recall` returned for the file.
 pub fn Ledger.revise(edit self, file: SceneFile, was: [Slot], now: [Slot], as_of: Stamp) {
   require was.size == file.entries.size, now.size == file.entries.size
+  claim @keeps(old self) and identical(self, Ledger { ..old self, versions: @versions })
+  claim if was == now { @versions == old @versions }
 
+  if was == now { return }
   var scenes = List<(Version, List<Answer?>)>(), start: Size = 0
   while start < file.entries.size {
     end = file.scene_end(start)
@@ -540,13 +587,23 @@ pub fn Ledger.revise(edit self, file: SceneFile, was: [Slot], now: [Slot], as_of
 
   for edit version in @versions {
     (_, answers) = answered.first_where(((scene, _)) => scene.is_kin_of(version)) else continue
-    for at, edit slot in version.slots { slot.answer = answers[at] }
+    version.set_answers(answers)
+  }
+}
+
+fn Version.set_answers(edit self, answers: [Answer?]) {
+  claim @keeps(old self)
+
+  for at, edit slot in @slots {
+    if answers[at] is some(answer) { slot.answer = answer }
   }
 }
 
 // Returns a turn that's after all those on record.
 pub fn Ledger.next_turn(self) -> Size {
-  max(last_turn(@versions), @replacements.last()?.turn else 0) + 1
+  claim every replacement in @replacements { replacement.turn < result }
+
+  max(last_turn(@versions), @replacements.map(replacement => replacement.turn).max() else 0) + 1
 }
 
 pub spec fn Ledger.has_run(self, path: Str, as_of: Stamp) -> Bool {

@@ -126,6 +126,8 @@ fn refuse_stale_listings(timeline: Timeline, ledger: Ledger) {
 }
 
 fn read_given(options: Options, history: History, file: SceneFile) -> Given {
+  claim if succeeds and options.means.is_empty() { result.means.is_empty() }
+
   Given {
     means: arguments.read_means(history, file, options.means.map(value => value.text())),
     replaced: arguments.read_replaced(history, options.replaced.map(value => value.text())),

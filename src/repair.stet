@@ -62,6 +62,11 @@ fn judge(timeline: Timeline, replacements: [Replacement], slot: Slot, saved: Sta
       and is_now_at(timeline.listings, bulb, written)
   }
 
+  // An answered entry means no bulb but the one that was named, or a later replacement for it.
+  claim if slot.answer is some(answer) and result.bulb() is some(bulb) {
+    answers.leads(replacements, answer.bulb, answer.turn, bulb)
+  }
+
   written = slot.address else return :not_an_address
   bulb = slot.bulb(timeline, replacements, saved) else {
     when = saved else return :undated
@@ -255,6 +260,16 @@ pub fn plan(
     spec slot = known.recall(timeline, file, path)[at]
     if not given.means.has(entry.line_number) {
       result[at] == judge(timeline, ledger.replacements, slot, file.scenes[entry.scene].saved)
+    }
+  }
+
+  // An entry that's answered for in this run is sent to that bulb, whatever else is known of it.
+  claim every at, entry in file.entries {
+    if given.means.get(entry.line_number) is some(bulb) and entry.ip is some(written) {
+      result[at].bulb() == bulb and every to: Ip {
+        (result[at] == :moved(bulb, to))
+          == (to != written and is_now_at(timeline.listings, bulb, to))
+      }
     }
   }
 
