@@ -273,6 +273,11 @@ pub fn plan(
     }
   }
 
+  // No replacement is followed unless the user named it, so a suggestion never is.
+  claim every kept in ledger.replacements {
+    (old ledger).replacements.has(kept) or given.replaced.get(kept.from) == kept.to
+  }
+
   claim is_recorded(ledger, timeline, file, result)
     and ledger.has_run(path, timeline.newest().stamp)
   claim ledger.keeps(old ledger)
