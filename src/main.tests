@@ -752,3 +752,13 @@ test "an answer holds though it makes a scene read as it did when it meant anoth
     expect_all_right("listings {each("scenes.ini", "fixed/scenes.ini")} --out again", 2)
   })
 }
+
+test "two runs at once lose neither one's answers" with scenarios {
+  in_flat(() => {
+    start_record()
+    check_concurrent(
+      "{command} --means 3=Kitchen",
+      "listings scenes.ini --out elsewhere {each("--means 3=Bedside", "--means 4=Bedside", swap_lamps)}",
+    )
+  })
+}

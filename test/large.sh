@@ -35,3 +35,12 @@ test "$(tail -n 1 report)" = '10000 corrected, 0 already right, 0 left alone'
 "$PROGRAM" listings fixed/scenes.ini --out again > report
 cmp expected again/scenes.ini
 test "$(cat report)" = '0 corrected, 10000 already right, 0 left alone'
+
+# Every entry is answered with the next lamp along, and then each lamp is replaced by the one before.
+means=$(awk '/^.Scene/ { device = ($2 + 0) % 240 } /^bulb/ { print "--means " NR "=lamp-" ++device % 250 }' scenes.ini)
+"$PROGRAM" listings again/scenes.ini --out answered $means > report
+test "$(tail -n 1 report)" = '10000 corrected, 0 already right, 0 left alone'
+
+replaced=$(seq 0 249 | awk '{ print "--replaced lamp-" ($1 + 1) % 250 "=lamp-" $1 }')
+"$PROGRAM" listings answered/scenes.ini --out replaced $replaced > report
+cmp expected replaced/scenes.ini
