@@ -1,7 +1,7 @@
 # Notes
 
 ## Open questions about the spec
-- **What if an answered scene reads just as another one does, in name, date and bulb lines?** Later runs should follow the answer, but by rule 1 the other scene mustn't. So it's followed in the file that had the answered scene at its last run, and in that run's output. At any other path, or if one file has both scenes, the entry is left alone, unless both mean the same bulb. The alternative is that the latest answer wins everywhere, which can send the other scene to the wrong lamp.
+- **What if an answered scene reads just as another one does, in name, date and bulb lines?** Later runs should follow the answer, but by rule 1 the other scene mustn't. So it's followed in the file that had the answered scene at its last run, and in that run's output. At any other path, or if one file has both scenes, the entry is left alone, unless both mean the same bulb and that wasn't replaced before the answer. The alternative is that the latest answer wins everywhere, which can send the other scene to the wrong lamp.
 
 ## Rules that must always hold
 1. An address in my scenes changes only when its bulb is identified beyond doubt, by the listings or by my answer, and only to where that bulb is now, or a replacement that I named for it. A suggestion that I haven't accepted is never applied.
@@ -36,7 +36,8 @@ README.md defines the files, "beyond doubt", `--means` and `--replaced`, and giv
 - In a file that a run has read or written since a scene's date, a scene that differs from all those on record in two of its name, its date and its bulb lines is left alone entirely, until it has a new saved date. repairs.json holds the files' full paths for this. A renamed scene is also compared with the others of its date and settings, and its entries are left alone where those differ.
 - In a file at any other path, a scene is only suspected of being edited if it keeps the name, the date or the bulb lines of one on record.
 - `--means` settles its own entry whatever the rules above say of edited scenes. It holds for every copy of the scene, before or after any repair. But if one file has the scene twice, it's for the line that was named.
-- An edited scene is answered for by itself, so a copy from before the edit keeps what it meant. But if an answered scene is edited back to read as it once did, its answered entries are left alone. So is an entry with that address in a known scene of that date that has the answered one's name and is at a new path, or that has been moved into another file.
+- An edited scene is answered for by itself, so a file that still has it from before the edit keeps what it meant.
+- A known scene that its file didn't have at the last run may be an answered one that was edited back. So its entry is left alone if that address has since been answered for in a scene with the same date and name. In a file that a run has met, the same date is enough, and so is the same name with a date from before the answer.
 - A replacement applies to an answered entry in an undated scene too. It never applies to an entry whose bulb isn't identified.
 - A replacement is in force until it's cancelled, even if NEW has since been replaced by OLD. One that's repeated keeps its first run, both for the scenes that it touches and for what follows on from it.
 - A bulb's name is the latest that a listing gave it, and case counts. If names with `=` in them let OLD=NEW be read in two ways, it's refused.

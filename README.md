@@ -18,6 +18,20 @@ It writes the corrected scenes to fixed/scenes.ini, for you to copy over your ow
 
 Give `--first-run` only once, to start the record of repairs, repairs.json. A run is refused if it has neither the record nor the option, or has both. A first run that couldn't finish may have started the record, and then you run it again without the option.
 
+## Saying which bulb you meant
+Two options settle the entries that the example leaves alone:
+
+    $ out/which-bulb example/listings fixed/scenes.ini --out settled --means 9=Kitchen --replaced d0:73:d5:1a:00:03=d0:73:d5:2b:00:09
+    Bedtime, line 5: 192.168.1.22 is now 192.168.1.24, for Hall (d0:73:d5:2b:00:09)
+    Cooking, line 9: 192.168.1.21 is now 192.168.1.20, for Kitchen (d0:73:d5:1a:00:02)
+    2 corrected, 2 already right, 0 left alone
+
+Each may be given several times, and is remembered in repairs.json, so you say it once. **A mistaken answer is believed,** whatever the listings say, until you put it right. Name a bulb by its hardware address, or by its name exactly as the report shows it, in quotes if it has spaces. Two devices here are named Hall, so that name would be refused. So is a bulb that no listing has, a line that isn't a `bulb` line with an IPv4 address, and two different bulbs for one line or one OLD.
+
+**`--means LINE=BULB`** names the bulb for the entry on that line, even if its scene is undated or edited. Later runs follow that bulb, in the scene as it was read or as corrected, whatever line it's then on. A new answer replaces the old one for good. If you edit the scene, the entry is left alone until you answer again, or a new saved date makes a fresh start.
+
+**`--replaced OLD=NEW`** makes every entry that means OLD mean NEW, in every scene file that shares the record, even while the router still lists OLD. You can reuse the old bulb, since this doesn't touch a scene that's surely dated after that run's newest listing, or a `--means` given in that run or later. One run's replacements apply at once, so two bulbs can change lamps. If NEW is replaced in a later run, its entries follow on. Repeating a replacement changes nothing, another NEW for the same OLD cancels it, and `OLD=OLD` only cancels it.
+
 ## The files
 **Listings** go in one folder. Each name ends in its date, and preferably its time, as in `router-2026-11-09_0800.txt`. Each line has a device's IPv4 address and hardware address, in any order, and perhaps its name. A table copied from the router's page, a CSV export and a dnsmasq lease file all work. A damaged address stops the run, and says which line to mend or to comment out with `#` in front. If it's too damaged to be recognized, a line that's left with only one kind of address is skipped with a warning.
 
@@ -29,12 +43,12 @@ Give `--first-run` only once, to start the record of repairs, repairs.json. A ru
 
 **repairs.json** is the program's own record, in the folder of listings. Keep it there. A corrected scene still has its old saved date, and without the record a second run could swap its bulbs back. It knows a scene by its name, date and bulb lines, so give each scene a name of its own, across all the scene files that share these listings.
 
-**If repairs.json is gone for good,** don't just give `--first-run`, which would swap corrected bulbs back. First save a new listing with a time in its name. In every scene file that has been corrected, check each address against that listing, put it right by hand, and set each scene's `saved` to that listing's date and time. Then run once with `--first-run`.
+**If repairs.json is gone for good,** don't just give `--first-run`, which would swap corrected bulbs back. First save a new listing with a time in its name. In every scene file that has been corrected, check each address against that listing, put it right by hand, and set each scene's `saved` to that listing's date and time. Then run once with `--first-run`. Your answers and replacements went with the record.
 
 ## When an entry changes
-Its bulb has to be beyond doubt: a listing from before the scene was saved and one from after both show that bulb at the address, and none from the one to the other disagrees. A listing with the very same date and time counts as both, but one that only has the same day doesn't. The newest listing must then have the bulb at one address, which no other device has.
+Its bulb has to be beyond doubt. Either you've named it with `--means`, or a listing from before the scene was saved and one from after both show that bulb at the address, and none from the one to the other disagrees. A listing with the very same date and time counts as both, but one that only has the same day doesn't. The newest listing must then have the bulb, or the replacement that you named for it, at one address, which no other device has.
 
-To settle an entry that was left alone, or to accept a replacement, save a new listing with a time in its name. Put all of that scene's addresses right by hand, and set its `saved` to that listing's date and time. Do the same whenever you edit a scene's bulbs.
+To give a scene a fresh start, save a new listing with a time in its name. Put all of that scene's addresses right by hand, and set its `saved` to that listing's date and time. Do that whenever you edit a scene's bulbs, or else answer for the entries that are left alone.
 
 ## What can send an entry to the wrong lamp
 The program gives no warning of any of these.
@@ -52,21 +66,29 @@ In the scenes:
 - A scene that no run has met has the name and bulb lines of one on record. It's taken for a copy of that one.
 - A second bulb on a line isn't a word of its own before any comment, as in `192.168.1.21:80` or after a `;`. It's neither refused nor corrected.
 
+In your answers:
+- An answer or a replacement is mistaken.
+- A scene uses the old bulb in its new place, and isn't surely dated after the newest listing of the run that replaced it. That includes a scene with that listing's own date, so save a new listing before you give one a fresh start.
+- An answered scene is edited to read exactly as another that's on record, or as it did before an earlier edit, and passes for that one. That's missed if the file had that scene at its last run, or is at a new path and the scene's name or date was changed.
+- Two files have scenes with the same name, date and settings, and one file is copied over the other when they've come to read the same. It takes the other's answer.
+
 In the record:
-- `--first-run` is given for scenes that were corrected before, or repairs.json is an older copy or another folder's. A repair that it doesn't know of can be swapped back.
+- `--first-run` is given for scenes that were corrected before, or repairs.json is an older copy or another folder's. A repair that it doesn't know of can be swapped back, and an answer that it doesn't know of isn't followed.
 
 ## What's proved, and what's tested
-Proved, given the listings as they were read, and each scene's name and date:
-- An entry is chosen for correction exactly when the rule above identifies its bulb and puts it at another address, and it's given that address. So both halves of a swap are corrected, and two bulbs are never sent to one address. The bulb is identified from the entry's first address, which repairs.json supplies.
-- A bulb is never identified against a listing that could be from the moment its scene was saved.
+Proved, given the listings and the options as they were read, and each scene's name and date:
+- An entry is chosen for correction exactly when the rule above identifies its bulb and puts it at another address, and it's given that address. So both halves of a swap are corrected, and two bulbs are never sent to one address. The bulb is identified from the entry's answer or first address, which repairs.json supplies. Which of your replacements then apply is only tested, apart from what's said below.
+- An entry that a run is given `--means` for gets just that bulb. One whose answer is recalled gets no bulb but that one, or one that your later replacements lead to.
+- No replacement comes into force unless you named it, so a suggestion is never applied. Repeating those in force changes none of them.
+- Unless you've answered for it, a bulb is never identified against a listing that could be from the moment its scene was saved.
 - No listing is lost in putting them in order, and repairs.json is taken to be empty only if it's missing or reads as empty.
 - What's replaced is the whole first word after `bulb =`, and only if that word is an IPv4 address and nothing more. Nothing stands around that key on its line but spaces and invisible marks, which are Unicode's White_Space and Default_Ignorable_Code_Point. Every other byte of the scene file is kept, in order. If no entry is corrected, the result is the same as the input. A run that finishes has saved that result, and nothing after it.
 - Nothing is saved without `--first-run` unless repairs.json was read, or with it unless repairs.json was missing.
 - A run that's refused has saved no file and made no folder.
-- The corrected scenes are saved only after repairs.json has been, with each scene as it was read and as it's corrected, and with every version that it had before.
-- With that record, a later run on the corrected scenes leads each entry back to the same first address, or leaves it alone. So it moves nothing while the listings are the same. That holds wherever the file is copied, and whatever other runs have recorded since.
+- The corrected scenes are saved only after repairs.json has been, with each scene as it was read and as it's corrected, and with every version that it had before. Only `--means` changes one of those, and only in its answers.
+- With that record, a later run on the corrected scenes leads each entry back to the same first address, or leaves it alone. An entry with an answer on record is never judged by the listings, and only takes an answer that's on record for a scene that reads just the same. So nothing moves while the listings and replacements are the same, unless such an answer leads to another bulb. That holds wherever the file is copied, and whatever other runs have recorded since.
 - Nothing is saved if repairs.json knows of a listing that's surely newer than all those in the folder.
-- If a file's last run is on record, a scene in it whose name or bulb lines are new is never trusted for an address that a repair wrote between the scene's date and that run.
+- If a file's last run is on record, a scene in it whose name or bulb lines are new is never trusted for an address that a repair wrote between the scene's date and that run. Nor, in any file, is such a scene trusted for an address that an answered entry of its date has had.
 - The corrected scenes and the history are saved only to paths that were found not to be the scene file, or among the listings. The only other file that's saved is repairs.json.
 
 Checked on every call:
@@ -78,6 +100,7 @@ Only tested:
 - That a line with two addresses is refused, that a run with nothing wrong goes ahead, and the messages and exit codes.
 - That a scene which is new, or corrected and not edited, is trusted. The proofs would allow it to be left alone.
 - The other edits: a moved date, an address that's changed by hand, and knowing a file by its path and a scene's settings by their hash. Tests play out restarts and repairs in a flat whose true bulbs are known, with two scene files, scenes that look alike, and seven kinds of edit in any mix.
+- Reading and refusing the two options, that an answer is remembered and then followed, that a new one replaces it in every copy of the scene, and telling apart scenes that read the same. The flat is played out with answers and replacements too, and the order and cancelling of replacements are compared with a plain model.
 - The history, the suggestions and the report.
 - That the checks on paths see through links, that no output is saved through one, and that a crash or two runs at once can't undo a repair.
 - Ten years of daily listings of 250 devices, with 10,000 entries, which takes about five seconds. It took about a minute, timed by hand, when no listing had any of their addresses.

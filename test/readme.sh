@@ -1,12 +1,19 @@
 #!/bin/sh
-# Checks that the example in README.md prints what it says. It runs in an empty folder.
+# Checks that the examples in README.md print what it says. It runs in an empty folder.
 set -eu
 
 project=$(dirname "$0")/..
 cp -R "$project/example" .
-sed -n '/^    \$ out\/which-bulb/,/^$/s/^    //p' "$project/README.md" | tail -n +2 > expected
+sed -n '/^    \$ out\/which-bulb/,/^$/s/^    //p' "$project/README.md" > expected
 
-code=0
-"$PROGRAM" example/listings example/scenes.ini --out fixed --first-run > report || code=$?
-test "$code" = 1
+codes=
+sed -n 's/^\$ out\/which-bulb //p' expected > commands
+while read -r arguments; do
+  echo "\$ out/which-bulb $arguments"
+  code=0
+  "$PROGRAM" $arguments < /dev/null || code=$?
+  codes="$codes$code"
+done < commands > report
+
+test "$codes" = 10
 diff expected report
