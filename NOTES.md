@@ -1,7 +1,7 @@
 # Notes
 
 ## Open questions about the spec
-- **What if an answered scene reads just as another one does, in name, date and bulb lines?** Later runs should follow the answer, but by rule 1 the other scene mustn't. So it's followed in the file that had the answered scene at its last run, and in that run's output. At any other path, or if one file has both scenes, the entry is left alone, unless both mean the same bulb and that wasn't replaced before the answer. The alternative is that the latest answer wins everywhere, which can send the other scene to the wrong lamp.
+- **What if a line that `--skip-damaged` skips is the one that would have cast doubt?** The ticket has the run go on with the rest of the listing, but by rule 1 an address changes only beyond doubt. So the run goes on, and an entry is left alone if a skipped line may be about its address or its bulb, as README.md sets out. The alternative is to ignore the line altogether, which can send a scene to the wrong lamp.
 
 ## Rules that must always hold
 1. An address in my scenes changes only when its bulb is identified beyond doubt, by the listings or by my answer, and only to where that bulb is now, or a replacement that I named for it. A suggestion that I haven't accepted is never applied.
@@ -9,12 +9,14 @@
 3. Two bulbs that swapped addresses are both corrected in one run.
 4. Running it again on a corrected file, with the same answers or none, never undoes the repair. No repair is undone because its record is missing, unless I said that this is a first run.
 5. A word with junk after an address is never taken for that address.
-6. My scene file and my listings are never written over.
+6. My scene file and my listings are never changed or written over.
 7. A run that's refused changes no file and creates none.
 8. An entry that I've answered for goes to no bulb but the one I named, or a replacement that I named for it, until I answer again or give its scene a new date.
+9. No line is skipped by `--skip-damaged` without a warning.
+10. When no listing has a line for `--skip-damaged` to skip, it makes no difference to anything that's printed or written.
 
 ## Other rules
-README.md defines the files, "beyond doubt", `--means` and `--replaced`, and gives the known limits that can send an entry to the wrong lamp.
+README.md defines the files, "beyond doubt", `--means`, `--replaced` and `--skip-damaged`, and gives the known limits that can send an entry to the wrong lamp.
 - Dates have no time zone. A date with no time stands for an unknown moment in that day.
 - The folder of listings has to be writable, since repairs.json is kept there. `--first-run` is refused even if that file is empty or damaged.
 - An older copy of repairs.json is believed, since nothing shows that it's out of date.
@@ -22,11 +24,15 @@ README.md defines the files, "beyond doubt", `--means` and `--replaced`, and giv
 - A listing that has neither the address nor the bulb, as when a lamp is off at the wall, casts no doubt.
 - The run is refused if a listing has no date, no devices, or a date more than 14 hours ahead of UTC, or if the order of two listings is unknown. Hidden files in the folder are ignored.
 - If the newest listing is deleted after a run, the next run is refused until it's put back or a new one is saved.
-- A listing's line with only one kind of address is skipped with a warning. One with both kinds, and two of either, stops the run. All zeros, all ones and IPv6 count as no address.
-- Junk in front of an address, as in `MAC:d0:73:d5:00:00:01`, stops the run if the line would be a device without it, and isn't one with it.
+- A listing's line with only one kind of address is skipped with a warning. One with both kinds, and two of either, counts as damaged. All zeros, all ones and IPv6 count as no address.
+- Junk in front of an address, as in `MAC:d0:73:d5:00:00:01`, counts as damage if the line would be a device without it, and isn't one with it.
 - A word is an IPv4 address that's cut short if it has a dot and begins as the first two numbers of a device in that listing do. Beside a valid address it needs three numbers, so that a version such as 10.0 passes.
 - A hardware address may have dashes for colons, either case, and groups of one digit.
 - A word is a damaged hardware address, even beside a valid one, if it begins with a short group and has five groups of hex digits, or three pairs with a letter among them. DHCP client ids pass: `01` and any address, any type and the line's own address, or nine groups or more.
+- A damaged line is skipped whole, even if it has a valid address of each kind. Its one warning gives the first fault that's found, and is printed even if the listing is then refused for having no device.
+- A bulb whose only line in a listing is skipped counts as not being in that listing, in the report and in the history.
+- A skipped line casts doubt even if it seems to agree, since by rule 5 a damaged word isn't taken for an address.
+- A damaged word could be an address if it has all of that address's digits in order, or has no digits but some of those, in order. A number above 255 in an IPv4 address counts as lost.
 - In a scene file, keys may be in any case, `#` and `;` begin a comment, and lines before the first heading are a scene with no name. Spaces and invisible marks of any kind are ignored around a heading, a key or a date. A file with no `bulb` line is refused.
 - A `bulb` line with two addresses is refused even if they're the same, or neither is its first word. The message gives the first such line.
 - An entry is left alone if its address isn't plain IPv4 (a port counts as junk), or, unless it's answered, if its scene doesn't have exactly one valid `saved` line.
@@ -36,6 +42,7 @@ README.md defines the files, "beyond doubt", `--means` and `--replaced`, and giv
 - In a file that a run has read or written since a scene's date, a scene that differs from all those on record in two of its name, its date and its bulb lines is left alone entirely, until it has a new saved date. repairs.json holds the files' full paths for this. A renamed scene is also compared with the others of its date and settings, and its entries are left alone where those differ.
 - In a file at any other path, a scene is only suspected of being edited if it keeps the name, the date or the bulb lines of one on record.
 - `--means` settles its own entry whatever the rules above say of edited scenes. It holds for every copy of the scene, before or after any repair. But if one file has the scene twice, it's for the line that was named.
+- If an answered scene reads just as another does, in name, date and bulb lines, the answer is followed in the file that had the answered scene at its last run, and in that run's output. At any other path, or if one file has both scenes, the entry is left alone, unless both mean the same bulb and that wasn't replaced before the answer.
 - An edited scene is answered for by itself, so a file that still has it from before the edit keeps what it meant.
 - A known scene that its file didn't have at the last run may be an answered one that was edited back. So its entry is left alone if that address has since been answered for in a scene with the same date and name. In a file that a run has met, the same date is enough, and so is the same name with a date from before the answer.
 - A replacement applies to an answered entry in an undated scene too. It never applies to an entry whose bulb isn't identified.
