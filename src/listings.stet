@@ -9,9 +9,12 @@ pub data Listing {
   stamp: Stamp,
   devices: List<Device>,
   skipped_lines: List<Int> = [],  // Each has only one of the two addresses.
+  damaged_lines: List<DamagedLine> = [],
 }
 
-// A line that's damaged may be the one that would have cast doubt, so it's never just skipped.
+// It may be the line that would have cast doubt, so it's never just dropped.
+pub data DamagedLine { line_number: Int, problem: Problem }
+
 pub type Problem = damaged(line_number: Int, word: Text) | crowded(line_number: Int) | no_devices
 
 pub Problem is Shown {
@@ -27,38 +30,60 @@ pub Problem is Shown {
 const line_ends = ascii_set("\r\n")
 const cell_separators = ascii_set(",;|\t\"()")
 
+// Sets the damaged lines aside, and reads the rest. `check` says whether the result will do.
 pub fn Listing.parse(stamp: Stamp, contents: [u8]) -> Listing {
   // Text that's copied from a router's web page often has no-break spaces.
-  text = contents.utf8_lossy().replace("\u{a0}", " ")
-  var listing = Listing { stamp, devices: [] }, fragments = List<Fragment>()
-  for index, marked_line in text.replace("\r\n", "\n").split_in(line_ends) {
-    // Exports that were joined into one file each begin with a byte order mark.
-    line = marked_line.trim_prefix("\u{feff}")
+  text = contents.utf8_lossy().replace("\u{a0}", " ").replace("\r\n", "\n")
+
+  // Exports that were joined into one file each begin with a byte order mark.
+  lines = text.split_in(line_ends).map(line => line.trim_prefix("\u{feff}"))
+  var parsed = List<(Int, Line)>(), fragments = List<Fragment>(), problems = Map<Int, Problem>()
+  for index, line in lines {
     if line.trim_start().starts_with("#") { continue }
-    match parse_line(line, index + 1, edit fragments) {
+    parsed.push((index + 1, parse_line(line, index + 1, edit fragments))) catch problem {
+      problems[index + 1] = problem
+    }
+  }
+
+  for Fragment { word, line_number } in cut_addresses(fragments, parsed) {
+    _ = problems.get_or_insert(line_number, :damaged(line_number, word))
+  }
+
+  damaged_lines = problems.map((line_number, problem) => DamagedLine { line_number, problem })
+  var listing = Listing { stamp, devices: [], damaged_lines }
+  for (line_number, line) in take parsed {
+    if problems.has(line_number) { continue }
+    match take line {
       :device(device) => listing.devices.push(device)
-      :incomplete => listing.skipped_lines.push(index + 1)
+      :incomplete => listing.skipped_lines.push(line_number)
       :other => {}
     }
   }
 
-  if listing.devices.is_empty() { fail Problem.no_devices }
-  refuse_cut_addresses(fragments, listing.devices)
   listing
+}
+
+pub fn Listing.check(self) {
+  if @damaged_lines.first() is some(line) { fail line.problem }
+  if @devices.is_empty() { fail Problem.no_devices }
 }
 
 // A word such as 10.0.1, which may be a version number or an IPv4 address that's cut short.
 data Fragment { word: Text, line_number: Int }
 
 // A fragment is taken for an address if it begins as some device's address does.
-fn refuse_cut_addresses(fragments: [Fragment], devices: [Device]) {
-  if fragments.is_empty() { return }
-  networks = Set.of(devices.map(device => "{device.ip.bits >> 24}.{(device.ip.bits >> 16) & 255}."))
-  for Fragment { word, line_number } in fragments {
-    if networks.any(network => word.starts_with(network) or network.starts_with(word)) {
-      fail Problem.damaged(line_number, word)
-    }
-  }
+fn cut_addresses(fragments: [Fragment], lines: [(Int, Line)]) -> List<Fragment> {
+  if fragments.is_empty() { return [] }
+  networks = Set.of(lines.filter_map(((_, line)) => {
+    :device(device) = line else return none
+    "{device.ip.bits >> 24}.{(device.ip.bits >> 16) & 255}."
+  }))
+
+  fragments.filter(fragment => {
+    networks.any(
+      network => fragment.word.starts_with(network) or network.starts_with(fragment.word)
+    )
+  })
 }
 
 type Line = device(Device) | incomplete | other

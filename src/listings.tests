@@ -1,6 +1,12 @@
 import ./samples { bulb, ip, stamp }
 
-fn parse(text: [u8]) -> Listing { Listing.parse(stamp("2026-11-02"), text) }
+fn parse_unchecked(text: [u8]) -> Listing { Listing.parse(stamp("2026-11-02"), text) }
+
+fn parse(text: [u8]) -> Listing {
+  listing = parse_unchecked(text)
+  listing.check()
+  listing
+}
 
 test "a device is found in any of the usual layouts" {
   text = each(
@@ -207,3 +213,52 @@ test "a damaged listing is read or refused, and never panics" (position: u8, dam
   at = Int(position) % text.size
   _ = parse(concat([text[..at], damage, text[at + 1..]])) catch _ { return }
 }
+
+// Each line, and the word that's at fault in it. One with no such word is crowded.
+table Damage   | line: Str                                     | word: Str? {
+  subnet       | "Subnet 192.168.1.0/24"                       | "192.168.1.0/24"
+  firmware     | "Firmware Version: 3.0.0.4.386_51665"         | "3.0.0.4.386_51665"
+  junk_after   | "192.168.1.50 a4:5d:36:00:00:07x"             | "a4:5d:36:00:00:07x"
+  junk_before  | "*192.168.1.50 a4:5d:36:00:00:07"             | "*192.168.1.50"
+  cut          | "192.168.1 a4:5d:36:00:00:07"                 | "192.168.1"
+  cut_twice    | "Printer 192.168 192.168.1"                   | "192.168"
+  cut_beside   | "192.168.1.50 a4:5d:36:00:00:07 192.168.1"    | "192.168.1"
+  cut_and_junk | "192.168.1 a4:5d:36:00:00:07x"                | "a4:5d:36:00:00:07x"
+  two_ips      | "192.168.1.60 192.168.1.61 00:62:6e:00:00:08" | none
+  two_hardware | "192.168.1.60 0:62:6e:0:0:8 0:62:6e:0:0:9"    | none
+}
+
+type MixedLine = device(u8) | only_ip(u8) | damaged(Damage)
+
+test "each damaged line is set aside once, and the rest reads as if it were commented out" (
+  lines: List<(MixedLine, LineEnd)>,
+) {
+  var text = "192.168.1.9 d0:73:d5:00:00:09\n"
+  var commented = copy text, expected = List<(Int, Problem)>()
+  for at, (kind, end) in lines {
+    line: Text = match kind {
+      :device(number) => "{ip(number)} {bulb(number)}"
+      :only_ip(number) => "{ip(number)}"
+      :damaged(damage) => damage.line
+    }
+
+    if kind is :damaged(damage) {
+      problem = damage.word.map(word => Problem.damaged(at + 2, word)) else Problem.crowded(at + 2)
+      expected.push((at + 2, problem))
+      commented.add("#")
+    }
+
+    text.add(line + end.text)
+    commented.add(line + end.text)
+  }
+
+  listing = parse_unchecked(text)
+  expect Listing { ..listing, damaged_lines: [] } == parse(commented)
+  expect listing.damaged_lines
+      .map(line => (line.line_number, line.problem))
+      .sorted_by(pair => pair.0)
+    == expected
+}
+
+// What's plainly damaged is reported before what's only suspected of being cut short.
+expect parse("192.168.1.20 d0:73:d5:00:00:01 192.168.1\n10.0.0.1x") fails :damaged(2, _)

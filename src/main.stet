@@ -53,8 +53,8 @@ fn read_listing(folder: Path, name: Str) -> Listing {
     fail Failure.refused("{name}: its date is in the future")
   }
 
-  contents = io.read("{folder}/{name}")
-  listing = Listing.parse(stamp, contents) catch e { fail Failure.refused("{name}: {e}") }
+  listing = Listing.parse(stamp, io.read("{folder}/{name}"))
+  listing.check() catch e { fail Failure.refused("{name}: {e}") }
   for line_number in listing.skipped_lines {
     warn("{name}: line {line_number}: skipped, as it needs both an IPv4 and a hardware address")
   }
