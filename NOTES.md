@@ -32,7 +32,7 @@ README.md defines the files, "beyond doubt", `--means`, `--replaced` and `--skip
 - A damaged line is skipped whole, even if it has a valid address of each kind. Its one warning gives the first fault that's found, and is printed even if the listing is then refused for having no device.
 - A bulb whose only line in a listing is skipped counts as not being in that listing, in the report and in the history.
 - A skipped line casts doubt even if it seems to agree, since by rule 5 a damaged word isn't taken for an address.
-- A damaged word could be an address if it has all of that address's digits in order, or has no digits but some of those, in order. A number above 255 in an IPv4 address counts as lost.
+- A damaged word could be an address if it has all of that address's digits in order, or has no digits but some of those, in order. In an IPv4 address, a number above 255 or with a zero in front counts as lost.
 - In a scene file, keys may be in any case, `#` and `;` begin a comment, and lines before the first heading are a scene with no name. Spaces and invisible marks of any kind are ignored around a heading, a key or a date. A file with no `bulb` line is refused.
 - A `bulb` line with two addresses is refused even if they're the same, or neither is its first word. The message gives the first such line.
 - An entry is left alone if its address isn't plain IPv4 (a port counts as junk), or, unless it's answered, if its scene doesn't have exactly one valid `saved` line.

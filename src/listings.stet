@@ -1,6 +1,7 @@
 // One saved listing of a router's devices. Routers lay these out in many ways, so the reader takes
 // any text with a device on each line, and finds its addresses among the line's words.
 import ./addresses { Hardware, Ip }
+import ./remains { Remains }
 import ./stamps { Stamp }
 
 pub data Device { ip: Ip, hardware: Hardware, name: Text? = none }
@@ -13,7 +14,7 @@ pub data Listing {
 }
 
 // It may be the line that would have cast doubt, so it's never just dropped.
-pub data DamagedLine { line_number: Int, problem: Problem }
+pub data DamagedLine { line_number: Int, problem: Problem, remains: Remains }
 
 pub type Problem = damaged(line_number: Int, word: Text) | crowded(line_number: Int) | no_devices
 
@@ -49,7 +50,10 @@ pub fn Listing.parse(stamp: Stamp, contents: [u8]) -> Listing {
     _ = problems.get_or_insert(line_number, :damaged(line_number, word))
   }
 
-  damaged_lines = problems.map((line_number, problem) => DamagedLine { line_number, problem })
+  damaged_lines = problems.map((line_number, problem) => {
+    DamagedLine { line_number, problem, remains: find_remains(lines[line_number - 1]) }
+  })
+
   var listing = Listing { stamp, devices: [], damaged_lines }
   for (line_number, line) in take parsed {
     if problems.has(line_number) { continue }
@@ -107,11 +111,8 @@ fn parse_line(line: Str, line_number: Int, edit fragments: List<Fragment>) -> Li
     }
   }
 
-  // Beside a valid address, a word such as 10.0 or 10.0.19045 is far likelier to be a version.
   for word in dotted {
-    if ips.is_empty() or Ip.parse("{word}.0") is not none {
-      fragments.push(Fragment { word, line_number })
-    }
+    if may_be_cut(word, ips) { fragments.push(Fragment { word, line_number }) }
   }
 
   for word in grouped {
@@ -128,6 +129,40 @@ fn parse_line(line: Str, line_number: Int, edit fragments: List<Fragment>) -> Li
 
   if ips.size > 1 or hardware.size > 1 { fail Problem.crowded(line_number) }
   :device(Device { ip: ips[0], hardware: hardware[0], name: find_name(line) })
+}
+
+// Beside a valid address, a word such as 10.0 or 10.0.19045 is far likelier to be a version.
+fn may_be_cut(dotted: Str, ips: [Ip]) -> Bool {
+  ips.is_empty() or Ip.parse("{dotted}.0") is not none
+}
+
+// Goes through all of a damaged line, where `parse_line` stops at the first fault.
+fn find_remains(line: Str) -> Remains {
+  var remains = Remains {}, others = List<(Str, Word)>()
+  for cell in line.split_in(cell_separators) {
+    for word in cell.words() {
+      match classify(word) {
+        :ip(ip) => if not ip.is_placeholder() { remains.ips.push(ip) }
+        :hardware(address) => if not address.is_placeholder() { remains.hardware.push(address) }
+        kind => others.push((word, kind))
+      }
+    }
+  }
+
+  // One word is both kinds if the gap between two addresses was lost.
+  for (word, kind) in others {
+    if kind is :damaged_ip
+        or hides_ip(word)
+        or (kind is :dotted and may_be_cut(word, remains.ips)) {
+      remains.garbled_ips.push(word)
+    }
+
+    if kind is :grouped or hides_hardware(word) {
+      remains.garbled_hardware.push(word.lower_ascii().replace("-", ":"))
+    }
+  }
+
+  remains
 }
 
 // Only a word that's shaped like an address is passed to glibc, which has the last word.

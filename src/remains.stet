@@ -1,0 +1,68 @@
+// What can still be made out on a listing's damaged line. It can only cast doubt, and never says
+// where a device was.
+import ./addresses { Hardware, Ip }
+
+pub data Remains {
+  ips: List<Ip> = [],
+  hardware: List<Hardware> = [],
+  garbled_ips: List<Text> = [],
+  garbled_hardware: List<Text> = [],  // These are in lower case, with colons.
+}
+
+// A line with no trace of one kind of address, such as a heading, would be no device if it were
+// mended.
+pub fn Remains.may_be_a_device(self) -> Bool {
+  not (@ips.is_empty() and @garbled_ips.is_empty())
+    and not (@hardware.is_empty() and @garbled_hardware.is_empty())
+}
+
+// Whether the line may have had another device at the address, or the bulb somewhere else. If a
+// sound line has the bulb there, as `is_shown` says, it takes more than a likeness to doubt that.
+pub fn Remains.casts_doubt(self, ip: Ip, bulb: Hardware, is_shown: Bool) -> Bool {
+  @may_be_a_device() and (@spells(ip, bulb) or (not is_shown and @resembles(ip, bulb)))
+}
+
+// Whether either address is there in full, with or without junk around it.
+fn Remains.spells(self, ip: Ip, bulb: Hardware) -> Bool {
+  @ips.has(ip)
+    or @hardware.has(bulb)
+    or @garbled_ips.any(word => has_whole_ip(word, "{ip}"))
+    or @garbled_hardware.any(word => word.contains("{bulb}"))
+}
+
+// 192.168.1.2 isn't whole in 192.168.1.20x.
+fn has_whole_ip(word: Str, ip: Str) -> Bool {
+  any end in ip.size..word.size + 1 {
+    word.bytes[..end].ends_with(ip) and (end == word.size or not word[end].is_digit())
+  }
+}
+
+fn Remains.resembles(self, ip: Ip, bulb: Hardware) -> Bool {
+  @garbled_ips.any(word => are_alike(ip_digits(word), ip_digits("{ip}")))
+    or @garbled_hardware.any(word => are_alike(hex_digits(word), hex_digits("{bulb}")))
+}
+
+const not_digits = ascii_set_where(byte => not byte.is_digit())
+
+// A number such as 992 or 092 has a wrong digit, and nothing says which, so it's left out.
+fn ip_digits(word: Str) -> List<u8> {
+  numbers = word.split_in(not_digits).filter(run => {
+    run.parse_digits(10) is some(number) and number <= 255 and run == "{number}"
+  })
+
+  numbers.join("").into_bytes()
+}
+
+fn hex_digits(word: Str) -> List<u8> { word.bytes.filter(byte => byte.to_digit(16) is not none) }
+
+// Whether the one is the other with some digits lost, or with some added.
+fn are_alike(one: [u8], other: [u8]) -> Bool { is_within(one, other) or is_within(other, one) }
+
+fn is_within(part: [u8], whole: [u8]) -> Bool {
+  var found = 0
+  for digit in whole {
+    if part.get(found) == digit { found += 1 }
+  }
+
+  found == part.size
+}
