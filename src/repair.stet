@@ -14,7 +14,7 @@ pub type Verdict =
   | right(Hardware)
   | moved(Hardware, to: Ip)
   | vanished(Hardware)
-  | unclear(Hardware)  // The newest listing doesn't give it one address of its own.
+  | unclear(Hardware)  // The newest listing doesn't surely give it one address of its own.
   | unidentified(Ip, Stamp)
   | edited  // The ledger can't say what its address was when its scene was saved.
   | undated
@@ -77,7 +77,7 @@ fn judge(timeline: Timeline, replacements: [Replacement], slot: Slot, saved: Sta
   match timeline.locate(bulb) {
     :at(now) => if now == written { :right(bulb) } else { :moved(bulb, now) }
     :vanished => :vanished(bulb)
-    :unclear => :unclear(bulb)
+    :unclear | :obscured(_) => :unclear(bulb)
   }
 }
 

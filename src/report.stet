@@ -50,10 +50,15 @@ fn Report.whereabouts(self, bulb: Hardware) -> Text {
     :at(ip) => "is now at {ip}"
     :vanished => "isn't in the newest listing"
     :unclear => "has two addresses in the newest listing, or shares one"
+    :obscured(line_number) => "may have two addresses in the newest listing, or share one, as its line {line_number} was skipped"
   }
 }
 
 fn Report.doubt(self, ip: Ip, saved: Stamp) -> Text {
+  if @timeline.obstacle(ip, saved) is some((stamp, line_number)) {
+    return "the listing of {stamp} may disagree, as its line {line_number} was skipped"
+  }
+
   match @timeline.witnesses(ip, saved) {
     (some(_), some(_)) => "the listings around {saved} disagree"
     (none, some(_)) => "no listing from before {saved} has it"

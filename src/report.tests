@@ -1,6 +1,7 @@
 import ./ledger { Ledger }
+import ./listings { Listing }
 import ./repair
-import ./samples { daily }
+import ./samples { daily, stamp }
 
 fn report(timeline: Timeline, scenes: Str) -> Text {
   file = SceneFile.parse(scenes)
@@ -47,6 +48,31 @@ test "a doubtful entry lists the bulbs that it could mean" {
     line 4: 192.168.1.23 is left alone: no listing from before 2026-11-03 has it
       on 2026-11-03 it was d0:73:d5:00:00:04, which is now at 192.168.1.23
     0 corrected, 0 already right, 3 left alone
+
+    """
+}
+
+test "an entry that only a damaged line casts doubt on is told which" {
+  sound = [1, 2, 3, 4].map(number => "192.168.1.2{number} d0:73:d5:00:00:0{number}\n").join("")
+  between = """
+    Subnet 192.168.1.0/24
+    192.168.1.21 d0:73:d5:00:00:09x
+    192.168.1.23 d0:73:d5:00:00:08
+    192.168.1.23 d0:73:d5:00:00:07x
+    """
+
+  texts: List<Text> = [sound, between, sound + "192.168.1.3O d0:73:d5:00:00:02"]
+  timeline = Timeline(List.filled_by(3, at => Listing.parse(stamp("2026-11-0{at + 1}"), texts[at])))
+  bulbs = [1, 2, 3, 4].map(number => "\nbulb = 192.168.1.2{number}").join("")
+  expect report(timeline, "saved = 2026-11-02{bulbs}") == """
+    line 2: 192.168.1.21 is left alone: the listing of 2026-11-02 may disagree, as its line 2 was skipped
+      on 2026-11-01 it was d0:73:d5:00:00:01, which is now at 192.168.1.21
+    line 3: 192.168.1.22 is left alone: the listing of 2026-11-03 may disagree, as its line 5 was skipped
+      on 2026-11-01 it was d0:73:d5:00:00:02, which may have two addresses in the newest listing, or share one, as its line 5 was skipped
+    line 4: 192.168.1.23 is left alone: the listings around 2026-11-02 disagree
+      on 2026-11-01 it was d0:73:d5:00:00:03, which is now at 192.168.1.23
+      on 2026-11-02 it was d0:73:d5:00:00:08, which isn't in the newest listing
+    0 corrected, 1 already right, 3 left alone
 
     """
 }

@@ -43,9 +43,13 @@ pub spec fn shows(listing: Listing, ip: Ip, bulb: Hardware) -> Bool {
   any device in listing.devices { device.ip == ip and device.hardware == bulb }
 }
 
-// The listing has neither another device at this address, nor the bulb at another address.
+// The listing has neither another device at this address, nor the bulb at another address, nor a
+// damaged line that may have said so.
 pub spec fn allows(listing: Listing, ip: Ip, bulb: Hardware) -> Bool {
-  every device in listing.devices { (device.ip == ip) == (device.hardware == bulb) }
+  (every device in listing.devices { (device.ip == ip) == (device.hardware == bulb) })
+    and every line in listing.damaged_lines {
+      not line.remains.casts_doubt(ip, bulb, shows(listing, ip, bulb))
+    }
 }
 
 // These two listings show the bulb at the address on both sides of the moment, and nothing from
@@ -81,6 +85,15 @@ fn disputes(listing: Listing, ip: Ip, bulb: Hardware) -> Bool {
   listing.devices.any(device => (device.ip == ip) != (device.hardware == bulb))
 }
 
+// Returns the number of a damaged line that may have disputed it.
+fn doubtful_line(listing: Listing, ip: Ip, bulb: Hardware) -> Int? {
+  if listing.damaged_lines.is_empty() { return none }
+  is_shown = listing.devices.any(device => device.ip == ip and device.hardware == bulb)
+  listing.damaged_lines.first_where(
+    line => line.remains.casts_doubt(ip, bulb, is_shown)
+  )?.line_number
+}
+
 // Returns the positions of the nearest listings on each side of the moment that have the address.
 // A bulb that's switched off at the wall isn't listed, so these may not be the nearest of all.
 pub fn Timeline.witnesses(self, ip: Ip, when: Stamp) -> (Size?, Size?) {
@@ -112,9 +125,24 @@ pub fn Timeline.identify(self, ip: Ip, when: Stamp) -> Hardware? {
 
   (some(first), some(last)) = @witnesses(ip, when) else return none
   bulb = try holder(@listings[first], ip)
-  if @listings[first..last + 1].any(listing => disputes(listing, ip, bulb)) { return none }
+  between = @listings[first..last + 1]
+  if between.any(listing => disputes(listing, ip, bulb)) { return none }
+  if between.any(listing => doubtful_line(listing, ip, bulb) is not none) { return none }
   prove attest(@listings, first, last, ip, when, bulb)
   bulb
+}
+
+// If only damaged lines keep `identify` from an answer, returns one's listing and its number.
+pub fn Timeline.obstacle(self, ip: Ip, when: Stamp) -> (Stamp, Int)? {
+  (some(first), some(last)) = @witnesses(ip, when) else return none
+  bulb = try holder(@listings[first], ip)
+  between = @listings[first..last + 1]
+  if between.any(listing => disputes(listing, ip, bulb)) { return none }
+  for listing in between {
+    if doubtful_line(listing, ip, bulb) is some(line_number) { return (listing.stamp, line_number) }
+  }
+
+  none
 }
 
 // For when `identify` has no answer. Returns each device that the listings around that moment have
@@ -132,7 +160,8 @@ pub fn Timeline.suspects(self, ip: Ip, when: Stamp) -> Map<Hardware, Stamp> {
 }
 
 // A bulb's place is unclear if it's listed at two addresses, or shares one with another device.
-pub type Whereabouts = at(Ip) | vanished | unclear
+// It's obscured if a damaged line may have said so.
+pub type Whereabouts = at(Ip) | vanished | unclear | obscured(line_number: Int)
 
 // Says where the newest listing has the bulb.
 pub fn Timeline.locate(self, bulb: Hardware) -> Whereabouts {
@@ -144,5 +173,10 @@ pub fn Timeline.locate(self, bulb: Hardware) -> Whereabouts {
   claim (result is :vanished) == every device in newest.devices { device.hardware != bulb }
 
   found = @newest().devices.first_where(device => device.hardware == bulb) else return :vanished
-  if disputes(@newest(), found.ip, bulb) { :unclear } else { :at(found.ip) }
+  if disputes(@newest(), found.ip, bulb) { return :unclear }
+  if doubtful_line(@newest(), found.ip, bulb) is some(line) {
+    :obscured(line)
+  } else {
+    :at(found.ip)
+  }
 }

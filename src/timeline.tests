@@ -51,3 +51,48 @@ test "a bulb is located by the newest listing alone" {
   expect timeline.locate(bulb(each(2, 3, 4))) == :unclear
   expect timeline.locate(bulb(6)) == :vanished
 }
+
+type Few = Int where 0 <= it < 3
+
+// What became of a row when its listing was saved.
+type Fate = sound | junk_after_ip | junk_after_hardware | junk_in_front | run_together | version
+
+data Row { bulb: Few, address: Few, fate: Fate }
+type Rows = List<Row> where it.size <= 3
+
+fn Row.spelled(self, fate: Fate) -> Text {
+  (address, hardware) = (ip(u8(20 + @address)), bulb(u8(@bulb)))
+  match fate {
+    :sound => "{address} {hardware}"
+    :junk_after_ip => "{address}x {hardware}"
+    :junk_after_hardware => "{address} {hardware}00"
+    :junk_in_front => "ip={address} mac={hardware}"
+    :run_together => "{address}{hardware}"
+    :version => "{address} {hardware} 3.0.0.4.386"
+  }
+}
+
+fn parse_days(days: [Rows], spell: fn(Row) -> Text) -> Timeline {
+  Timeline(List.filled_by(days.size, at => {
+    Listing.parse(stamp("2026-11-0{at + 1}"), days[at].map(row => spell(row)).join("\n"))
+  }))
+}
+
+test "what damaged listings establish, they would establish if they were mended" (
+  before: Rows,
+  between: Rows,
+  after: Rows,
+) {
+  days = [before, between, after]
+  damaged = parse_days(days, row => row.spelled(row.fate))
+  mended = parse_days(days, row => row.spelled(:sound))
+  when = stamp("2026-11-02")
+  for number in 0..3 {
+    (address, hardware) = (ip(u8(20 + number)), bulb(u8(number)))
+    if damaged.identify(address, when) is some(found) {
+      expect mended.identify(address, when) == found
+    }
+
+    if damaged.locate(hardware) is :at(now) { expect mended.locate(hardware) == :at(now) }
+  }
+}
