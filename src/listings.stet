@@ -18,12 +18,20 @@ pub data DamagedLine { line_number: Int, problem: Problem, remains: Remains }
 
 pub type Problem = damaged(line_number: Int, word: Text) | crowded(line_number: Int) | no_devices
 
+pub fn Problem.reason(self) -> Text {
+  match self {
+    :damaged(_, word) => "\"{word}\" isn't a valid address"
+    :crowded(_) => "it has more than one address of a kind"
+    :no_devices => "no line has both an IPv4 address and a hardware address"
+  }
+}
+
 pub Problem is Shown {
   fn text(self) -> Text {
     match self {
-      :damaged(line_number, word) => "line {line_number}: \"{word}\" isn't a valid address"
-      :crowded(line_number) => "line {line_number}: it has more than one address of a kind"
-      :no_devices => "no line has both an IPv4 address and a hardware address"
+      :damaged(line_number, _) | :crowded(line_number) =>
+        "line {line_number}: {@reason()}; mend it, or give --skip-damaged"
+      :no_devices => @reason()
     }
   }
 }
@@ -67,8 +75,8 @@ pub fn Listing.parse(stamp: Stamp, contents: [u8]) -> Listing {
   listing
 }
 
-pub fn Listing.check(self) {
-  if @damaged_lines.first() is some(line) { fail line.problem }
+pub fn Listing.check(self, skips_damaged: Bool) {
+  if not skips_damaged and @damaged_lines.first() is some(line) { fail line.problem }
   if @devices.is_empty() { fail Problem.no_devices }
 }
 

@@ -4,7 +4,7 @@ fn parse_unchecked(text: [u8]) -> Listing { Listing.parse(stamp("2026-11-02"), t
 
 fn parse(text: [u8]) -> Listing {
   listing = parse_unchecked(text)
-  listing.check()
+  listing.check(skips_damaged: false)
   listing
 }
 

@@ -1,4 +1,5 @@
-// which-bulb LISTINGS SCENES --out FOLDER [--first-run] [--means LINE=BULB] [--replaced OLD=NEW]
+// which-bulb LISTINGS SCENES --out FOLDER [--first-run] [--skip-damaged]
+//            [--means LINE=BULB] [--replaced OLD=NEW]
 //
 // This is the only module that uses files.
 import cli
@@ -22,6 +23,7 @@ data Options {
   scenes: cli.File,  // the scene file, which is left as it is
   out: cli.File,  // where to write scenes.ini and history.txt
   is_first_run: Bool,  // start repairs.json, since no scene has ever been corrected
+  skips_damaged: Bool,  // skip a listing's damaged lines, with a warning for each, and go on
   means: List<cli.AnyText>,  // the entry on that line of the scene file means that bulb
   replaced: List<cli.AnyText>,  // every entry that means the bulb OLD now means NEW
 }
@@ -31,6 +33,7 @@ Options is cli.Cli {
   scenes as "SCENES",
   out as "-o --out FOLDER",
   is_first_run as "--first-run",
+  skips_damaged as "--skip-damaged",
   means as "--means LINE=BULB",
   replaced as "--replaced OLD=NEW"
 }
@@ -44,7 +47,11 @@ const ledger_name = "repairs.json"
 // No time zone is further ahead of UTC than this.
 const max_zone_offset = 14h
 
-fn read_listing(folder: Path, name: Str) -> Listing {
+fn warn_of_skip(name: Str, line_number: Int, reason: Str) {
+  warn("{name}: line {line_number}: skipped, as {reason}")
+}
+
+fn read_listing(folder: Path, name: Str, skips_damaged: Bool) -> Listing {
   stamp = Stamp.of_file_name(name)
     else fail Failure.refused("{name}: a listing's name must end in its date, as in 2026-11-02.txt")
 
@@ -54,17 +61,23 @@ fn read_listing(folder: Path, name: Str) -> Listing {
   }
 
   listing = Listing.parse(stamp, io.read("{folder}/{name}"))
-  listing.check() catch e { fail Failure.refused("{name}: {e}") }
+  if skips_damaged {
+    for line in listing.damaged_lines.sorted_by(line => line.line_number) {
+      warn_of_skip(name, line.line_number, line.problem.reason())
+    }
+  }
+
+  listing.check(skips_damaged) catch e { fail Failure.refused("{name}: {e}") }
   for line_number in listing.skipped_lines {
-    warn("{name}: line {line_number}: skipped, as it needs both an IPv4 and a hardware address")
+    warn_of_skip(name, line_number, "it needs both an IPv4 and a hardware address")
   }
 
   listing
 }
 
-fn read_timeline(folder: Path) -> Timeline {
+fn read_timeline(folder: Path, skips_damaged: Bool) -> Timeline {
   names = io.list_names(folder).filter(name => not name.starts_with(".") and name != ledger_name)
-  listings = names.map(name => read_listing(folder, name))
+  listings = names.map(name => read_listing(folder, name, skips_damaged))
   Timeline(listings) catch e { fail Failure.refused("{e}") }
 }
 
@@ -266,7 +279,7 @@ fn run(options: Options) -> Bool {
   refuse_to_overwrite_input(options, history_out)
 
   _lock = io.lock("{folder}/")  // Runs take turns, so that neither loses the other's record.
-  timeline = read_timeline(folder)
+  timeline = read_timeline(folder, options.skips_damaged)
   file = read_scenes(options.scenes.path())
   history = History(timeline)
   var ledger = read_ledger(ledger_path, options.is_first_run)
