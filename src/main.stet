@@ -52,6 +52,17 @@ fn warn_of_skip(name: Str, line_number: Int, reason: Str) {
 }
 
 fn read_listing(folder: Path, name: Str, skips_damaged: Bool) -> Listing {
+  // A run goes on past a damaged line only if it was asked to, and has warned of that line.
+  claim if succeeds {
+    every line in result.damaged_lines {
+      skips_damaged and any warn_of_skip(listed, number, _) returned _ {
+        listed == name and number == line.line_number
+      }
+    }
+  }
+
+  claim if succeeds { not result.devices.is_empty() }
+
   stamp = Stamp.of_file_name(name)
     else fail Failure.refused("{name}: a listing's name must end in its date, as in 2026-11-02.txt")
 

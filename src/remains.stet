@@ -19,6 +19,9 @@ pub fn Remains.may_be_a_device(self) -> Bool {
 // Whether the line may have had another device at the address, or the bulb somewhere else. If a
 // sound line has the bulb there, as `is_shown` says, it takes more than a likeness to doubt that.
 pub fn Remains.casts_doubt(self, ip: Ip, bulb: Hardware, is_shown: Bool) -> Bool {
+  claim never panics
+  claim terminates
+
   @may_be_a_device() and (@spells(ip, bulb) or (not is_shown and @resembles(ip, bulb)))
 }
 

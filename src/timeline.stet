@@ -47,9 +47,22 @@ pub spec fn shows(listing: Listing, ip: Ip, bulb: Hardware) -> Bool {
 // damaged line that may have said so.
 pub spec fn allows(listing: Listing, ip: Ip, bulb: Hardware) -> Bool {
   (every device in listing.devices { (device.ip == ip) == (device.hardware == bulb) })
-    and every line in listing.damaged_lines {
-      not line.remains.casts_doubt(ip, bulb, shows(listing, ip, bulb))
-    }
+    and not obscures(listing, ip, bulb)
+}
+
+spec fn obscures(listing: Listing, ip: Ip, bulb: Hardware) -> Bool {
+  opaque
+  any line in listing.damaged_lines { line.remains.casts_doubt(ip, bulb, shows(listing, ip, bulb)) }
+}
+
+// A damaged line has the address beside some hardware address, or the bulb beside some address,
+// however garbled that other one is.
+spec fn skips_either(listing: Listing, ip: Ip, bulb: Hardware) -> Bool {
+  any line in listing.damaged_lines {
+    left = line.remains
+    (left.ips.has(ip) and left.hardware.size + left.garbled_hardware.size > 0)
+      or (left.hardware.has(bulb) and left.ips.size + left.garbled_ips.size > 0)
+  }
 }
 
 // These two listings show the bulb at the address on both sides of the moment, and nothing from
@@ -87,6 +100,8 @@ fn disputes(listing: Listing, ip: Ip, bulb: Hardware) -> Bool {
 
 // Returns the number of a damaged line that may have disputed it.
 fn doubtful_line(listing: Listing, ip: Ip, bulb: Hardware) -> Int? {
+  claim (result is not none) == obscures(listing, ip, bulb)
+
   if listing.damaged_lines.is_empty() { return none }
   is_shown = listing.devices.any(device => device.ip == ip and device.hardware == bulb)
   listing.damaged_lines.first_where(
@@ -119,6 +134,15 @@ pub fn Timeline.identify(self, ip: Ip, when: Stamp) -> Hardware? {
     every listing in @listings {
       if listing.stamp.earliest() <= when.latest() and when.earliest() <= listing.stamp.latest() {
         allows(listing, ip, bulb)
+      }
+    }
+  }
+
+  // Nor while a skipped line in such a listing has the address or the bulb, and may be a device's.
+  claim if result is some(bulb) {
+    every listing in @listings {
+      if listing.stamp.earliest() <= when.latest() and when.earliest() <= listing.stamp.latest() {
+        not skips_either(listing, ip, bulb)
       }
     }
   }
@@ -170,6 +194,7 @@ pub fn Timeline.locate(self, bulb: Hardware) -> Whereabouts {
     (result == :at(ip)) == (shows(newest, ip, bulb) and allows(newest, ip, bulb))
   }
 
+  claim if result is :at(ip) { not skips_either(newest, ip, bulb) }
   claim (result is :vanished) == every device in newest.devices { device.hardware != bulb }
 
   found = @newest().devices.first_where(device => device.hardware == bulb) else return :vanished
