@@ -44,3 +44,15 @@ test "$(tail -n 1 report)" = '10000 corrected, 0 already right, 0 left alone'
 replaced=$(seq 0 249 | awk '{ print "--replaced lamp-" ($1 + 1) % 250 "=lamp-" $1 }')
 "$PROGRAM" listings answered/scenes.ini --out replaced $replaced > report
 cmp expected replaced/scenes.ini
+
+# Every listing gets two headings and a printer's garbled row, each of which is warned of once.
+for listing in listings/*.txt; do
+  printf 'Subnet 192.168.1.0/24\nFirmware 3.0.0.4.386_51665\n192.168.1.254x a4:5d:36:00:00\n' >> "$listing"
+done
+
+cat listings/*.txt | cksum > kept
+"$PROGRAM" listings scenes.ini --out skipped --skip-damaged > report 2> warnings
+cmp expected skipped/scenes.ini
+test "$(wc -l < warnings)" = 10950
+test "$(sort -u warnings | grep -c ': line 25[123]: skipped, as ')" = 10950
+cat listings/*.txt | cksum | cmp kept -
