@@ -32,8 +32,19 @@ Each may be given several times, and is remembered in repairs.json, so you say i
 
 **`--replaced OLD=NEW`** makes every entry that means OLD mean NEW, in every scene file that shares the record, even while the router still lists OLD. You can reuse the old bulb, since this doesn't touch a scene that's surely dated after that run's newest listing, or a `--means` given in that run or later. One run's replacements apply at once, so two bulbs can change lamps. If NEW is replaced in a later run, its entries follow on. Repeating a replacement changes nothing, another NEW for the same OLD cancels it, and `OLD=OLD` only cancels it.
 
+## Skipping the lines that it can't read
+A listing's line stops the run if it has a damaged address, or more than one address of a kind. So does a heading such as `Subnet 192.168.1.0/24`. With **`--skip-damaged`** the line is skipped, and the run goes on with the rest of that listing. Each such line gets one warning on standard error, which doesn't change the exit code:
+
+```
+which-bulb: 2026-11-01.txt: line 2: skipped, as "192.168.1.0/24" isn't a valid address
+```
+
+The option isn't remembered, never changes a listing, and has no effect on how the scene file is read. A listing that's left with no device still stops the run. A device that's only on skipped lines isn't in the history, is never suggested, and can't be named in `--means` or `--replaced`.
+
+**A skipped line can still cast doubt,** since it may be the one that had another device at the address, or the bulb somewhere else. It does if it has something of both kinds of address, and has the address or the bulb in full, with or without junk. If no sound line in its listing has the bulb at that address, it's enough that a garbled word, such as `192.168.1.??`, could have been either. The entry is then left alone, and the report names the line to mend. `--means` settles which bulb was meant, but not where the newest listing has it.
+
 ## The files
-**Listings** go in one folder. Each name ends in its date, and preferably its time, as in `router-2026-11-09_0800.txt`. Each line has a device's IPv4 address and hardware address, in any order, and perhaps its name. A table copied from the router's page, a CSV export and a dnsmasq lease file all work. A damaged address stops the run, and says which line to mend or to comment out with `#` in front. If it's too damaged to be recognized, a line that's left with only one kind of address is skipped with a warning.
+**Listings** go in one folder. Each name ends in its date, and preferably its time, as in `router-2026-11-09_0800.txt`. Each line has a device's IPv4 address and hardware address, in any order, and perhaps its name. A table copied from the router's page, a CSV export and a dnsmasq lease file all work. Without `--skip-damaged`, a damaged address stops the run, and says which line to mend or to comment out with `#` in front. If it's too damaged to be recognized, a line that's left with only one kind of address is skipped with a warning.
 
 **The scene file** has a heading and a saved date for each scene, and a line for each bulb. Only the address after `bulb =` ever changes. Any other line or setting is yours. A `bulb` line with two IPv4 addresses before any comment stops the run. Its words are parted by spaces, tabs and commas, so `gateway=192.168.1.1` is just a setting.
 
@@ -46,16 +57,17 @@ Each may be given several times, and is remembered in repairs.json, so you say i
 **If repairs.json is gone for good,** don't just give `--first-run`, which would swap corrected bulbs back. First save a new listing with a time in its name. In every scene file that has been corrected, check each address against that listing, put it right by hand, and set each scene's `saved` to that listing's date and time. Then run once with `--first-run`. Your answers and replacements went with the record.
 
 ## When an entry changes
-Its bulb has to be beyond doubt. Either you've named it with `--means`, or a listing from before the scene was saved and one from after both show that bulb at the address, and none from the one to the other disagrees. A listing with the very same date and time counts as both, but one that only has the same day doesn't. The newest listing must then have the bulb, or the replacement that you named for it, at one address, which no other device has.
+Its bulb has to be beyond doubt. Either you've named it with `--means`, or a listing from before the scene was saved and one from after both show that bulb at the address, and none from the one to the other disagrees. A listing with the very same date and time counts as both, but one that only has the same day doesn't. The newest listing must then have the bulb, or the replacement that you named for it, at one address, which no other device has. A line that `--skip-damaged` skipped counts against both of these if it casts doubt, as above.
 
 To give a scene a fresh start, save a new listing with a time in its name. Put all of that scene's addresses right by hand, and set its `saved` to that listing's date and time. Do that whenever you edit a scene's bulbs, or else answer for the entries that are left alone.
 
 ## What can send an entry to the wrong lamp
-The program gives no warning of any of these.
+The program gives no warning of any of these, beyond saying that a line was skipped.
 
 In the listings:
 - An address went to another bulb and came back, with no listing to show it. Thinning out old listings makes that likelier.
 - A listing is damaged so that it has another valid address, as when it's cut short at 192.168.1.2 for 192.168.1.20.
+- A skipped line would have cast doubt, but has lost one of its addresses altogether, or is garbled past any likeness. Or its listing also has a sound line for the bulb, and the skipped one no longer has the address or the bulb in full.
 - A line begins with `#`, which makes it a comment even if it's a name such as `#2 lamp`. It may be the line that would have cast doubt.
 - A `#` later in a line doesn't begin a comment, so the address in a note such as `# was 192.168.1.30` is read as that line's.
 - A listing's or a scene's date is wrong, or the router has restarted since the newest listing.
@@ -81,6 +93,8 @@ Proved, given the listings and the options as they were read, and each scene's n
 - An entry that a run is given `--means` for gets just that bulb. One whose answer is recalled gets no bulb but that one, or one that your later replacements lead to.
 - No replacement comes into force unless you named it, so a suggestion is never applied. Repeating those in force changes none of them.
 - Unless you've answered for it, a bulb is never identified against a listing that could be from the moment its scene was saved.
+- Nor is it identified if such a listing has a skipped line with that address or that bulb intact, beside anything that was taken for the other kind of address. No entry is sent to an address if the newest listing has such a line for it or its bulb.
+- A listing with a line that was found to be damaged is only used with `--skip-damaged`, and after a warning that's given its name and that line's number. One with no device is never used.
 - No listing is lost in putting them in order, and repairs.json is taken to be empty only if it's missing or reads as empty.
 - What's replaced is the whole first word after `bulb =`, and only if that word is an IPv4 address and nothing more. Nothing stands around that key on its line but spaces and invisible marks, which are Unicode's White_Space and Default_Ignorable_Code_Point. Every other byte of the scene file is kept, in order. If no entry is corrected, the result is the same as the input. A run that finishes has saved that result, and nothing after it.
 - Nothing is saved without `--first-run` unless repairs.json was read, or with it unless repairs.json was missing.
@@ -96,6 +110,7 @@ Checked on every call:
 
 Only tested:
 - Reading addresses (by glibc's `inet_pton` and `ether_aton_r`, in C), refusing junk after a hardware address, printing addresses, and reading dates and listings, damaged ones included.
+- Finding a listing's damaged lines and what's left on them, which garbled words cast doubt, that each warning is then printed with its reason, and that `--skip-damaged` makes no difference when there's nothing to skip.
 - That no `bulb` line is missed, which scene each is in, and that a corrected file reads back as the same scenes with their new addresses.
 - That a line with two addresses is refused, that a run with nothing wrong goes ahead, and the messages and exit codes.
 - That a scene which is new, or corrected and not edited, is trusted. The proofs would allow it to be left alone.
