@@ -88,22 +88,34 @@ In the record:
 - `--first-run` is given for scenes that were corrected before, or repairs.json is an older copy or another folder's. A repair that it doesn't know of can be swapped back, and an answer that it doesn't know of isn't followed.
 
 ## What's proved, and what's tested
-Proved, given the listings and the options as they were read, and each scene's name and date:
-- An entry is chosen for correction exactly when the rule above identifies its bulb and puts it at another address, and it's given that address. So both halves of a swap are corrected, and two bulbs are never sent to one address. The bulb is identified from the entry's answer or first address, which repairs.json supplies. Which of your replacements then apply is only tested, apart from what's said below.
-- An entry that a run is given `--means` for gets just that bulb. One whose answer is recalled gets no bulb but that one, or one that your later replacements lead to.
-- No replacement comes into force unless you named it, so a suggestion is never applied. Repeating those in force changes none of them.
-- Unless you've answered for it, a bulb is never identified against a listing that could be from the moment its scene was saved.
-- Nor is it identified if such a listing has a skipped line with that address or that bulb intact, beside anything that was taken for the other kind of address. No entry is sent to an address if the newest listing has such a line for it or its bulb.
-- A listing with a line that was found to be damaged is only used with `--skip-damaged`, and after a warning that's given its name and that line's number. One with no device is never used.
-- No listing is lost in putting them in order, and repairs.json is taken to be empty only if it's missing or reads as empty.
-- What's replaced is the whole first word after `bulb =`, and only if that word is an IPv4 address and nothing more. Nothing stands around that key on its line but spaces and invisible marks, which are Unicode's White_Space and Default_Ignorable_Code_Point. Every other byte of the scene file is kept, in order. If no entry is corrected, the result is the same as the input. A run that finishes has saved that result, and nothing after it.
-- Nothing is saved without `--first-run` unless repairs.json was read, or with it unless repairs.json was missing.
-- A run that's refused has saved no file and made no folder.
-- The corrected scenes are saved only after repairs.json has been, with each scene as it was read and as it's corrected, and with every version that it had before. Only `--means` changes one of those, and only in its answers.
-- With that record, a later run on the corrected scenes leads each entry back to the same first address, or leaves it alone. An entry with an answer on record is never judged by the listings, and only takes an answer that's on record for a scene that reads just the same. So nothing moves while the listings and replacements are the same, unless such an answer leads to another bulb. That holds wherever the file is copied, and whatever other runs have recorded since.
+The proofs start from the listings, the options, and each scene's name and date, as the program has read them. Finding and reading those, and handing them to the proved code, is only tested. Many of the proofs say what can't happen to an entry, and would still allow it to be left alone.
+
+Proved, of which entries change:
+- An entry is corrected exactly when the rule in "When an entry changes" identifies its bulb and puts it at another address, and it's given that address. The rule goes by your answer for the entry, or else by the address that it had when its scene was saved, if repairs.json can vouch for that.
+- So both halves of a swap are corrected if both are beyond doubt, and two bulbs are never sent to one address. An entry that's left alone keeps its address, even if another entry is given the same one.
+- Unless you've answered for an entry, its bulb is never identified against a listing that could be from the moment its scene was saved.
+- In the run that's given `--means`, that entry gets just the bulb that you named. A later run that goes by that answer gives it no other, unless your later replacements lead there.
+- No replacement comes into force unless you named it, so a suggestion is never applied. Only repeating those in force changes none of them.
+
+Proved, of listings:
+- A listing with a line that was found to be damaged is only used with `--skip-damaged`, and after a warning is raised with its name and that line's number. A listing with no device is never used, and none is lost in putting them in order.
+- A damaged line casts doubt if it was found to have the address or the bulb with no junk, beside something taken for the other kind of address. In a listing that could be from when the scene was saved, it stops the listings from identifying the bulb. In the newest, it stops the entry from being sent there.
+
+Proved, of the scene file:
+- Only the whole first word after `bulb =` is ever replaced, and only if it's an IPv4 address and nothing more. The word `bulb` has nothing around it but spaces and invisible marks (Unicode's White_Space and Default_Ignorable_Code_Point).
+- Every other byte is kept, in order, so a file with nothing to correct comes out the same. A run that finishes has saved that result, and nothing after it.
+
+Proved, of running it again:
+- The corrected scenes are saved only after repairs.json has been, with each scene as it was read and as it's corrected. The record loses no scene that it had. Only `--means` changes one of those, and only in its answers.
+- A later run moves nothing in a corrected scene that you haven't edited, while the listings and the replacements are the same. That holds wherever the file is copied, and whatever other runs have recorded since. The one exception is an answer for that scene, or for one that reads just the same, which leads to another bulb.
+- Even with new listings, an entry in such a scene is judged by the address that it had when the scene was saved, or is left alone. If you've answered for it, only such an answer can decide its bulb.
+- If you edit a scene's name or bulb lines so that together they match no scene on record, two kinds of address in it are left alone until you answer for them. One is any that an answered entry with the same saved date has had. The other, in a file that a run has met, is any that a repair wrote between the scene's date and that file's last run.
+
+Proved, of what's saved:
+- A run that's refused has saved no file and made no folder. That doesn't cover one that couldn't write, which may already have saved repairs.json.
+- Nothing is saved unless repairs.json was read, or with `--first-run`, was missing. The record is taken to be empty only if it's missing or reads as empty.
 - Nothing is saved if repairs.json knows of a listing that's surely newer than all those in the folder.
-- If a file's last run is on record, a scene in it whose name or bulb lines are new is never trusted for an address that a repair wrote between the scene's date and that run. Nor, in any file, is such a scene trusted for an address that an answered entry of its date has had.
-- The corrected scenes and the history are saved only to paths that were found not to be the scene file, or among the listings. The only other file that's saved is repairs.json.
+- Before the corrected scenes or the history are saved, their path is found to be neither the scene file nor in the folder of listings. The only other file that's saved is repairs.json.
 
 Checked on every call:
 - A word that glibc accepts as an IPv4 address prints back as exactly that word. The proof of what's replaced rests on this.
@@ -111,11 +123,12 @@ Checked on every call:
 Only tested:
 - Reading addresses (by glibc's `inet_pton` and `ether_aton_r`, in C), refusing junk after a hardware address, printing addresses, and reading dates and listings, damaged ones included.
 - Finding a listing's damaged lines and what's left on them, which garbled words cast doubt, that each warning is then printed with its reason, and that `--skip-damaged` makes no difference when there's nothing to skip.
-- That no `bulb` line is missed, which scene each is in, and that a corrected file reads back as the same scenes with their new addresses.
+- That no `bulb` line is missed, which scene each is in, and that a corrected file reads back as the same scenes with their new addresses. The proofs about running it again rest on this.
 - That a line with two addresses is refused, that a run with nothing wrong goes ahead, and the messages and exit codes.
-- That a scene which is new, or corrected and not edited, is trusted. The proofs would allow it to be left alone.
-- The other edits: a moved date, an address that's changed by hand, and knowing a file by its path and a scene's settings by their hash. Tests play out restarts and repairs in a flat whose true bulbs are known, with two scene files, scenes that look alike, and seven kinds of edit in any mix.
-- Reading and refusing the two options, that an answer is remembered and then followed, that a new one replaces it in every copy of the scene, and telling apart scenes that read the same. The flat is played out with answers and replacements too, and the order and cancelling of replacements are compared with a plain model.
+- That repairs.json vouches for a scene which is new, or corrected and not edited, so that it isn't just left alone.
+- Noticing other edits, such as a moved date or an address that's changed by hand, and knowing a file by its path and a scene's settings by their hash. Tests play out restarts and repairs in a flat whose true bulbs are known, with two scene files, scenes that look alike, and seven kinds of edit in any mix.
+- Reading and refusing `--means` and `--replaced`, that an answer is remembered and then followed, that a new one replaces it in every copy of the scene, and telling apart scenes that read the same.
+- That a replacement is remembered, which entries it applies to, and when it's cancelled. The flat is played out with answers and replacements too, and the order and cancelling of replacements are compared with a plain model.
 - The history, the suggestions and the report.
 - That the checks on paths see through links, that no output is saved through one, and that a crash or two runs at once can't undo a repair.
 - Ten years of daily listings of 250 devices, with 10,000 entries, which takes about five seconds. It took about a minute, timed by hand, when no listing had any of their addresses.
