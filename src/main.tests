@@ -945,3 +945,24 @@ test "with no damaged line, --skip-damaged makes no difference" (lines: SoundLin
     expect (run_command(skipping), files_and_empty_folders().0) == plain
   })
 }
+
+const holiday = "[Holiday]\nsaved = 2020-11-02 18:00\nbulb = 192.168.1.21 bright\n"
+
+fn not_a_runs(path: Str) -> Text {
+  "{path} isn't on record as a run's own output, so move it or choose another --out"
+}
+
+test "my own scenes.ini isn't replaced by another file's scenes" with scenarios {
+  in_flat(() => {
+    write_file("holiday.ini", holiday)
+    expect_refusal("listings holiday.ini --out . --first-run", not_a_runs("./scenes.ini"))
+  })
+}
+
+test "nor is a corrected one that I've edited" with scenarios {
+  in_flat(() => {
+    _ = run_command(first_run)
+    write_file("fixed/scenes.ini", bedtime(21, 20) + "# my own note\n")
+    expect_refusal(command, not_a_runs("fixed/scenes.ini"))
+  })
+}
