@@ -966,3 +966,58 @@ test "nor is a corrected one that I've edited" with scenarios {
     expect_refusal(command, not_a_runs("fixed/scenes.ini"))
   })
 }
+
+table Folder | path: Str {
+  top        | "."
+  fixed      | "fixed"
+}
+
+table Output | file_name: Str {
+  scenes     | "scenes.ini"
+  history    | "history.txt"
+}
+
+// What the user can do between two runs, to one of the two names that a run writes.
+type Handling = write_scenes | add_a_byte | empty | remove | copy_an_output(u8)
+
+type Deed = run(is_holiday: Bool, Folder) | handle(Folder, Output, Handling)
+type Deeds = List<Deed> where it.size <= 8
+
+test "a run replaces just the scenes that some run wrote in that very place" (deeds: Deeds)
+    with scenarios {
+  in_flat(() => {
+    write_file("holiday.ini", holiday)
+    write_file("bedtime.ini", bedtime(20, 21))
+    _ = run_command("listings holiday.ini --out fixed --first-run")
+    first = read_file("fixed/scenes.ini") else panic("the run saved it")
+    var written: List<(Folder, Text)> = [(:fixed, first)]
+    for deed in deeds + [:run(false, :fixed), :run(true, :top)] {
+      match deed {
+        :handle(folder, output, handling) => {
+          path = "{folder.path}/{output.file_name}".trim_prefix("./")
+          match handling {
+            :write_scenes => write_file(path, bedtime(20, 21))
+            :add_a_byte => write_file(path, ((read_file(path) else "").bytes) + "\n")
+            :empty => write_file(path, "")
+            :remove => if read_file(path) is not none { remove_file(path) }
+            :copy_an_output(choice) => write_file(path, written[Int(choice) % written.size].1)
+          }
+        }
+        :run(is_holiday, folder) => {
+          arguments =
+            "listings {if is_holiday { "holiday" } else { "bedtime" }}.ini -o {folder.path}"
+          (scenes, history) = ("{folder.path}/scenes.ini", "{folder.path}/history.txt")
+          if read_file(scenes.trim_prefix("./")) is some(text) and not written.has((folder, text)) {
+            expect_refusal(arguments, not_a_runs(scenes))
+          } else if read_file(history.trim_prefix("./"))?.contains("bulb =") == true {
+            expect_refusal(arguments, not_a_runs(history))
+          } else {
+            expect run_command(arguments).exit_code == 0
+            text = read_file(scenes.trim_prefix("./")) else panic("the run saved it")
+            written.push((folder, text))
+          }
+        }
+      }
+    }
+  })
+}
