@@ -9,7 +9,7 @@
 3. Two bulbs that swapped addresses are both corrected in one run.
 4. Running it again on a corrected file, with the same answers or none, never undoes the repair. No repair is undone because its record is missing, unless I said that this is a first run.
 5. A word with junk after an address is never taken for that address.
-6. My scene file and my listings are never changed or written over.
+6. A scene file that I wrote or edited is never changed or written over, and nor are my listings.
 7. A run that's refused changes no file and creates none.
 8. An entry that I've answered for goes to no bulb but the one I named, or a replacement that I named for it, until I answer again or give its scene a new date.
 9. No line is skipped by `--skip-damaged` without a warning.
@@ -51,4 +51,5 @@ README.md defines the files, "beyond doubt", `--means`, `--replaced` and `--skip
 - A bulb that's remembered, and that no listing has any more, is shown by its hardware address as not being in the newest listing. Nothing is suggested for it.
 - A suggested replacement first appeared later than the vanished bulb first did, has one address of its own in the newest listing (so not two, or a shared one), and has the bulb's name or maker. With the name, any number of listings may have both. With only the maker, it first appeared no earlier than the bulb's last listing. A name ranks above a maker, and the old address breaks ties. A name doesn't count if a third device had it in the vanished bulb's last listing.
 - The history covers every device, since listings don't say which are bulbs. Those that an entry is known to mean come first.
-- `--out` can't be in the folder of listings, or be where it would replace the scene file. Files of the same names there are replaced, but a link of such a name stops the run.
+- `--out` can't be in the folder of listings, or be where it would replace the scene file. A history.txt there is replaced, unless it has a `bulb` line and no run wrote it. A link, a pipe or a folder with an output's name stops the run.
+- An output is on record, by a hash and its full path, from just before it's saved. So it can't be replaced once its folder has been moved, and one that a run failed to save counts as written.

@@ -16,6 +16,8 @@ Build it with `stet release -o out/which-bulb`, on Linux with glibc and a C comp
 
 It writes the corrected scenes to fixed/scenes.ini, for you to copy over your own, and each bulb's addresses over time to fixed/history.txt. It exits with 0 if every entry now points at its bulb, 1 if some were left alone, 2 if it refused its input and wrote nothing, and 3 if it couldn't write.
 
+A scenes.ini that's already in that folder is replaced only if it's byte for byte as some run wrote it there. Otherwise the run is refused, and names the file for you to move. That includes one that repairs.json can't vouch for, as when it was written before the program kept track of its outputs.
+
 Give `--first-run` only once, to start the record of repairs, repairs.json. A run is refused if it has neither the record nor the option, or has both. A first run that couldn't finish may have started the record, and then you run it again without the option.
 
 ## Saying which bulb you meant
@@ -54,7 +56,7 @@ The option isn't remembered, never changes a listing, and has no effect on how t
 
 **repairs.json** is the program's own record, in the folder of listings. Keep it there. A corrected scene still has its old saved date, and without the record a second run could swap its bulbs back. It knows a scene by its name, date and bulb lines, so give each scene a name of its own, across all the scene files that share these listings.
 
-**If repairs.json is gone for good,** don't just give `--first-run`, which would swap corrected bulbs back. First save a new listing with a time in its name. In every scene file that has been corrected, check each address against that listing, put it right by hand, and set each scene's `saved` to that listing's date and time. Then run once with `--first-run`. Your answers and replacements went with the record.
+**If repairs.json is gone for good,** don't just give `--first-run`, which would swap corrected bulbs back. First save a new listing with a time in its name. In every scene file that has been corrected, check each address against that listing, put it right by hand, and set each scene's `saved` to that listing's date and time. Then run once with `--first-run`, and an `--out` that has no scenes.ini. Your answers and replacements went with the record.
 
 ## When an entry changes
 Its bulb has to be beyond doubt. Either you've named it with `--means`, or a listing from before the scene was saved and one from after both show that bulb at the address, and none from the one to the other disagrees. A listing with the very same date and time counts as both, but one that only has the same day doesn't. The newest listing must then have the bulb, or the replacement that you named for it, at one address, which no other device has. A line that `--skip-damaged` skipped counts against both of these if it casts doubt, as above.

@@ -47,6 +47,9 @@ pub data Ledger {
   // another that reads the same.
   last_scenes: Map<Text, List<Size>> = Map(),
   replacements: List<Replacement> = [],  // Those in force, in the order that they were given.
+  // A hash of all that was written to each output, by its full path. The latest alone wouldn't do,
+  // since a run can be stopped between saving the ledger and saving the file.
+  outputs: Map<Text, Set<Text>> = Map(),
 }
 
 pub Ledger is Json { is_saved = true }
@@ -643,6 +646,19 @@ pub fn Ledger.note_output(edit self, source: Str, path: Str, as_of: Stamp) {
   @note_run(path, as_of)
   scenes = @last_scenes.get(source) else panic("the run has been planned")
   @last_scenes[path] = scenes
+}
+
+fn hash_output(contents: [u8]) -> Text { codec.hex(sha256.sha256(contents)) }
+
+pub fn Ledger.note_written(edit self, path: Str, contents: [u8]) {
+  claim identical(self, Ledger { ..old self, outputs: @outputs })
+
+  @outputs.get_or_insert(path, Set()).add(hash_output(contents))
+}
+
+// Whether some run wrote just these bytes to that path.
+pub fn Ledger.wrote(self, path: Str, contents: [u8]) -> Bool {
+  @outputs.get(path) is some(hashes) and hashes.has(hash_output(contents))
 }
 
 // A version is never dropped, since some file may still hold it. Returns its position.

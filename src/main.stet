@@ -44,6 +44,9 @@ type Failure = refused(Text) | write_failed(Text)
 // The ledger is kept among the listings, so that it's found wherever the scene file is copied to.
 const ledger_name = "repairs.json"
 
+const scenes_name = "scenes.ini"
+const history_name = "history.txt"
+
 // No time zone is further ahead of UTC than this.
 const max_zone_offset = 14h
 
@@ -206,6 +209,34 @@ fn refuse_to_overwrite_input(options: Options, output: Path) {
   }
 }
 
+// What the ledger calls the output of that name.
+fn output_name(out: Path, name: Str) -> Text { "{full_name(out)}/{name}" }
+
+// `output` is the file of that name in the folder `out`.
+fn refuse_to_overwrite_scenes(ledger: Ledger, out: Path, name: Str, output: Path) {
+  claim if succeeds and name == scenes_name {
+    (any io.stat(path) returned found {
+      path.display() == output.display() and found?.kind is not some(:file)
+    })
+      or any io.read(path, _) returned contents {
+        path.display() == output.display()
+          and any output_name returned place { ledger.wrote(place, contents) }
+      }
+  }
+
+  // A save fails on anything but a plain file.
+  if io.stat(output)?.kind is not some(:file) { return }
+  contents = io.read(output)
+  if ledger.wrote(output_name(out, name), contents) { return }
+
+  // The user may keep scenes under any name, even the history's.
+  if name == scenes_name or not SceneFile.parse(contents).entries.is_empty() {
+    fail Failure.refused(
+      "{output.display()} isn't on record as a run's own output, so move it or choose another --out"
+    )
+  }
+}
+
 spec fn was_found(path: Path) -> Bool {
   any io.read(from, _) returned _ { from.display() == path.display() }
 }
@@ -280,12 +311,30 @@ fn run(options: Options) -> Bool {
       or any refuse_to_overwrite_input(_, output) returned _ { output.display() == to.display() }
   }
 
+  // Nor without being checked against what earlier runs wrote there.
+  claim before io.save(to, _, _) {
+    (any read_ledger(from) returned _ { from.display() == to.display() })
+      or any refuse_to_overwrite_scenes(_, _, _, output) returned _ {
+        output.display() == to.display()
+      }
+  }
+
+  claim before refuse_to_overwrite_scenes(known, _, _, _) {
+    last read_ledger returned was and identical(known.outputs, was.outputs)
+  }
+
+  claim before save_scenes(to, _, _) {
+    any refuse_to_overwrite_scenes(_, _, name, output) returned _ {
+      name == scenes_name and output.display() == to.display()
+    }
+  }
+
   (folder, out) = (options.listings.path(), options.out.path())
   ledger_path: Path = "{folder}/{ledger_name}"
 
   // A save to one of these refuses a link, so the file that's written is the one on record.
-  scenes_out = out.inside("scenes.ini") else panic("--out isn't empty")
-  history_out = out.inside("history.txt") else panic("--out isn't empty")
+  scenes_out = out.inside(scenes_name) else panic("--out isn't empty")
+  history_out = out.inside(history_name) else panic("--out isn't empty")
   refuse_to_overwrite_input(options, scenes_out)
   refuse_to_overwrite_input(options, history_out)
 
@@ -299,14 +348,21 @@ fn run(options: Options) -> Bool {
   source = full_name(options.scenes.path())
   verdicts = repair.plan(timeline, file, source, edit ledger, given)
   bulbs = Set.of(verdicts.filter_map(verdict => verdict.bulb()))
+  described = history.describe(timeline, bulbs)
+
+  // These come last, to leave the least time for an edit between them and the saves.
+  refuse_to_overwrite_scenes(ledger, out, scenes_name, scenes_out)
+  refuse_to_overwrite_scenes(ledger, out, history_name, history_out)
 
   {
     io.make_folders(out)
     spec planned = ledger
-    ledger.note_output(source, "{full_name(out)}/scenes.ini", timeline.newest().stamp)
+    ledger.note_output(source, output_name(out, scenes_name), timeline.newest().stamp)
+    ledger.note_written(output_name(out, scenes_name), repair.corrected(file, verdicts))
+    ledger.note_written(output_name(out, history_name), described)
     proof repair.is_recorded_by_versions(planned, ledger, timeline, file, verdicts)
     save_ledger(ledger_path, ledger)
-    io.save(history_out, history.describe(timeline, bulbs))
+    io.save(history_out, described)
     save_scenes(scenes_out, file, verdicts)
     io.write_stdout(Report { timeline, history, file }.describe(verdicts))
   } catch e {

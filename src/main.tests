@@ -410,6 +410,8 @@ test "if the record is gone for good, a scene that's saved again starts a new on
     remove_file("listings/repairs.json")
     write_file("listings/2020-11-10_0800.txt", after_restart)
     write_file("scenes.ini", bedtime(21, 20).replace("11-02", "11-10 08:00"))
+    expect_refusal(first_run, not_a_runs("fixed/scenes.ini"))
+    remove_file("fixed/scenes.ini")
     expect run_command(first_run)
       == CommandResult { stdout: "0 corrected, 2 already right, 0 left alone\n" }
   })
@@ -1019,5 +1021,33 @@ test "a run replaces just the scenes that some run wrote in that very place" (de
         }
       }
     }
+  })
+}
+
+test "nor one that the record can't vouch for, though it's just what the run would write"
+    with scenarios {
+  in_flat(() => {
+    write_file("fixed/scenes.ini", bedtime(21, 20))
+    expect_refusal(first_run, not_a_runs("fixed/scenes.ini"))
+    write_file("listings/repairs.json", older_record.replace("2026", "2020"))
+    expect_refusal(command, not_a_runs("fixed/scenes.ini"))
+  })
+}
+
+test "a run's own history is replaced, even if a device's name reads as a bulb line"
+    with scenarios {
+  in_flat(() => {
+    write_file("listings/2020-11-09.txt", after_restart.replace("Kitchen", "bulb = Kitchen"))
+    for arguments in [first_run, command] { expect run_command(arguments).exit_code == 0 }
+  })
+}
+
+test "whatever fails as a run replaces its output, the next can replace that" with scenarios {
+  in_flat(() => {
+    write_file("holiday.ini", holiday)
+    _ = run_command("listings holiday.ini --out fixed --first-run")
+    simulate(() => { _ = run_command(command) })
+    expect run_command(command).exit_code == 0
+    expect read_file("fixed/scenes.ini") == bedtime(21, 20)
   })
 }

@@ -284,7 +284,7 @@ pub fn plan(
 
   claim is_recorded(ledger, timeline, file, result)
     and ledger.has_run(path, timeline.newest().stamp)
-  claim ledger.keeps(old ledger)
+  claim ledger.keeps(old ledger) and identical(ledger.outputs, (old ledger).outputs)
   claim if given.means.is_empty() { (old ledger).versions.is_prefix_of(ledger.versions) }
 
   as_of = timeline.newest().stamp

@@ -60,6 +60,18 @@ for out in new/.. new/../listings; do
   test ! -e listings/scenes.ini
 done
 
+# Another scene file of the user's is kept, however its folder is named.
+cp scenes.ini other.ini
+ln -s . here
+for out in . here fixed/.. new/..; do
+  expect_exit 2 "$PROGRAM" listings other.ini --out "$out"
+  expect_text err scenes.ini
+  cmp kept scenes.ini
+done
+
+# A run's own output is known by any name.
+expect_exit 0 "$PROGRAM" listings other.ini --out "$PWD/here/fixed/"
+
 # A scene file is known by its real path, however it's named, so no mix of edits swaps it back.
 LC_ALL=C sed 's/\[.*\]/[Night]/; s/11-02/11-02 12:00/; s/ off/ dim/' expected > scenes.ini
 ln -s scenes.ini link.ini
