@@ -1051,3 +1051,41 @@ test "whatever fails as a run replaces its output, the next can replace that" wi
     expect read_file("fixed/scenes.ini") == bedtime(21, 20)
   })
 }
+
+const bed_and_hall = """
+  Bedside 192.168.1.21 d0:73:d5:00:00:01
+  Hall 192.168.1.22 d0:73:d5:00:00:03
+  Desk 192.168.1.23 d0:73:d5:00:00:04
+  """
+
+fn earlier_replacement(from: Int, to: Int, fate: Str) -> Text {
+  "which-bulb: the earlier replacement of d0:73:d5:00:00:0{from} by d0:73:d5:00:00:0{to} is {fate}\n"
+}
+
+test "replacing a bulb that changed lamps moves only the lamp that it's now in" with scenarios {
+  in_flat(() => {
+    expect_all_right("{first_run} {swap_lamps}", 2)
+    write_file("listings/2020-11-20.txt", bed_and_hall)
+    in_force = earlier_replacement(2, 1, "still in force")
+    expect run_command("listings fixed/scenes.ini --out again --replaced Kitchen=Hall")
+      == CommandResult {
+        stdout: """
+          Bedtime, line 3: 192.168.1.20 is now 192.168.1.22, for Hall (d0:73:d5:00:00:03)
+          1 corrected, 1 already right, 0 left alone
+
+          """,
+        stderr: in_force,
+      }
+
+    // With the same listing, this mends a mistake.
+    expect run_command("listings again/scenes.ini --out fixed --replaced Kitchen=Desk")
+      == CommandResult {
+        stdout: """
+          Bedtime, line 3: 192.168.1.22 is now 192.168.1.23, for Desk (d0:73:d5:00:00:04)
+          1 corrected, 1 already right, 0 left alone
+
+          """,
+        stderr: in_force + earlier_replacement(2, 3, "cancelled"),
+      }
+  })
+}
