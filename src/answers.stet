@@ -63,6 +63,11 @@ pub fn update(edit replacements: List<Replacement>, given: Given, turn: Size, as
     (old replacements).has(kept) or (given.replaced.get(kept.from) == kept.to and kept.turn == turn)
   }
 
+  // One from the time of another listing is lost only if the user takes it back.
+  claim every kept in old replacements {
+    if kept.as_of != as_of and given.replaced.get(kept.from) != kept.from { replacements.has(kept) }
+  }
+
   // Repeating those that are in force changes nothing.
   claim if given.replaced.all(
     (from, to) => (old replacements).any(kept => kept.from == from and kept.to == to)

@@ -81,3 +81,12 @@ test "any runs agree with a plain model" (drawn: Runs, day: Day) {
   runs = drawn.map(pairs => pairs.map(((from, to)) => (u8(from), u8(to))))
   expect meanings(runs, "2026-11-{day.zero_pad(2)}") == model(runs, day)
 }
+
+test "with a new listing, a replacement moves the entries that mean the old bulb, and no others" (
+  drawn: Runs,
+) {
+  runs = drawn.map(pairs => pairs.map(((from, to)) => (u8(from), u8(to))))
+  (worn_out, new) = (each(u8(1), 2, 3), u8(4))
+  expect meanings(runs + [[(worn_out, new)]])
+    == meanings(runs).map(number => if number == worn_out { Int(new) } else { number })
+}
