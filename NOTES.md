@@ -47,6 +47,8 @@ README.md defines the files, "beyond doubt", `--means`, `--replaced` and `--skip
 - A known scene that its file didn't have at the last run may be an answered one that was edited back. So its entry is left alone if that address has since been answered for in a scene with the same date and name. In a file that a run has met, the same date is enough, and so is the same name with a date from before the answer.
 - A replacement applies to an answered entry in an undated scene too. It never applies to an entry whose bulb isn't identified.
 - A replacement is in force until it's cancelled, even if NEW has since been replaced by OLD. One that's repeated keeps its first run, both for the scenes that it touches and for what follows on from it.
+- Repeating a replacement that's in force cancels no other replacement of OLD. Those others are warned of, and the repeated one isn't. The warnings come once repairs.json is saved, so a refused run has none.
+- A listing whose name gains or loses its time of day no longer has the same date and time, for cancelling a replacement.
 - A bulb's name is the latest that a listing gave it, and case counts. If names with `=` in them let OLD=NEW be read in two ways, it's refused.
 - A bulb that's remembered, and that no listing has any more, is shown by its hardware address as not being in the newest listing. Nothing is suggested for it.
 - A suggested replacement first appeared later than the vanished bulb first did, has one address of its own in the newest listing (so not two, or a shared one), and has the bulb's name or maker. With the name, any number of listings may have both. With only the maker, it first appeared no earlier than the bulb's last listing. A name ranks above a maker, and the old address breaks ties. A name doesn't count if a third device had it in the vanished bulb's last listing.

@@ -32,7 +32,9 @@ Each may be given several times, and is remembered in repairs.json, so you say i
 
 **`--means LINE=BULB`** names the bulb for the entry on that line, even if its scene is undated or edited. Later runs follow that bulb, in the scene as it was read or as corrected, whatever line it's then on. A new answer replaces the old one for good. If you edit the scene, the entry is left alone until you answer again, or a new saved date makes a fresh start.
 
-**`--replaced OLD=NEW`** makes every entry that means OLD mean NEW, in every scene file that shares the record, even while the router still lists OLD. You can reuse the old bulb, since this doesn't touch a scene that's surely dated after that run's newest listing, or a `--means` given in that run or later. One run's replacements apply at once, so two bulbs can change lamps. If NEW is replaced in a later run, its entries follow on. Repeating a replacement changes nothing, another NEW for the same OLD cancels it, and `OLD=OLD` only cancels it.
+**`--replaced OLD=NEW`** makes every entry that means OLD mean NEW, in every scene file that shares the record, even while the router still lists OLD. You can reuse the old bulb, since this doesn't touch a scene that's surely dated after that run's newest listing, or a `--means` given in that run or later. One run's replacements apply at once, so two bulbs can change lamps. If NEW is replaced in a later run, its entries follow on. Repeating a replacement that's in force changes nothing, and `OLD=OLD` cancels every replacement of OLD.
+
+Another NEW for the same OLD cancels only a replacement that was given while the newest listing had the same date and time as now. An older one stays in force, and the new one applies after it, to the entries that then mean OLD. A warning on standard error gives each earlier replacement of OLD as "cancelled" or "still in force". **The listing's date is all that tells mending a mistake from replacing a reused bulb.** So save a new listing before you replace a reused bulb, or its earlier replacement is cancelled. And once there's a newer listing, another NEW doesn't mend a mistake: give `OLD=OLD`, and then the right replacement in another run.
 
 ## Skipping the lines that it can't read
 A listing's line stops the run if it has a damaged address, or more than one address of a kind. So does a heading such as `Subnet 192.168.1.0/24`. With **`--skip-damaged`** the line is skipped, and the run goes on with the rest of that listing. Each such line gets one warning on standard error, which doesn't change the exit code:

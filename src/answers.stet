@@ -77,7 +77,20 @@ pub fn update(edit replacements: List<Replacement>, given: Given, turn: Size, as
 
   for from, to in given.replaced {
     if replacements.any(kept => kept.from == from and kept.to == to) { continue }
-    replacements.retain(kept => kept.from != from)
+
+    // With the same listing, another new bulb mends a mistake. With a later one, the old bulb may
+    // have been reused since.
+    replacements.retain(kept => kept.from != from or (to != from and kept.as_of != as_of))
     if to != from { replacements.push(Replacement { from, to, turn, as_of }) }
   }
+}
+
+// Says what became of each replacement whose old bulb the run named with another new one.
+pub fn warnings(given: Given, before: [Replacement], after: [Replacement]) -> List<Text> {
+  before.filter_map(earlier => {
+    to = try given.replaced.get(earlier.from)
+    if to == earlier.to { return none }
+    fate = if after.has(earlier) { "still in force" } else { "cancelled" }
+    "the earlier replacement of {earlier.from} by {earlier.to} is {fate}"
+  })
 }

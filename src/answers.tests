@@ -1,20 +1,23 @@
 import ./samples { bulb, stamp }
 
-// Each run is a list of pairs of an old bulb and a new one. The first has the listing of the 10th,
-// the second that of the 11th, and so on.
-fn in_force(runs: [List<(u8, u8)>]) -> List<Replacement> {
+// The first run has the listing of the 10th. Each later one has the next day's, unless its position
+// is in `reruns`.
+fn day_of(run: Int, reruns: [Int]) -> Int { 10 + run - Set.of(reruns).count(at => at <= run) }
+
+// Each run is a list of pairs of an old bulb and a new one.
+fn in_force(runs: [List<(u8, u8)>], reruns: [Int] = []) -> List<Replacement> {
   var replacements = List<Replacement>()
   for at, pairs in runs {
     given = Given { replaced: Map.of(pairs, ((from, to)) => (bulb(from), bulb(to))) }
-    update(edit replacements, given, at + 1, stamp("2026-11-{10 + at}"))
+    update(edit replacements, given, at + 1, stamp("2026-11-{day_of(at, reruns)}"))
   }
 
   replacements
 }
 
 // Returns what bulbs 1, 2 and 3 now mean in a scene of that date.
-fn meanings(runs: [List<(u8, u8)>], saved: Str = "2026-11-02") -> List<Int> {
-  replacements = in_force(runs)
+fn meanings(runs: [List<(u8, u8)>], saved: Str = "2026-11-02", reruns: [Int] = []) -> List<Int> {
+  replacements = in_force(runs, reruns)
   [u8(1), 2, 3].map(number => follow(replacements, bulb(number), 0, stamp(saved)).bits & 255)
 }
 
@@ -32,10 +35,24 @@ test "entries follow on to a later run's replacement, but not an earlier one's" 
 test "repeating a replacement changes nothing" {
   swap: List<(u8, u8)> = [(1, 2), (2, 1)]
   expect in_force([swap, swap, [(2, 1)]]) == in_force([swap])
+  expect in_force([swap, [(2, 3)], [(2, 1)]], reruns: [2]) == in_force([swap, [(2, 3)]])
 }
 
-test "another new bulb cancels the earlier one, and the old bulb itself only cancels it" {
-  expect meanings([[(1, 2)], [(1, 3)]]) == [3, 2, 3]
+test "another new bulb cancels the earlier one only while the newest listing is the same" {
+  expect meanings([[(1, 2)], [(1, 3)]], reruns: [1]) == [3, 2, 3]
+  expect meanings([[(1, 2)], [(1, 3)]]) == [2, 2, 3]
+  expect meanings([[(1, 2), (2, 1)], [(2, 3)], [(2, 4)]], reruns: [2]) == [4, 1, 3]
+
+  var timed: List<Replacement> = [
+    Replacement { from: bulb(1), to: bulb(2), turn: 1, as_of: stamp("2026-11-10 08:00") },
+  ]
+  (now, count) = each(("2026-11-10 08:00:00", 1), ("2026-11-10 08:01", 2), ("2026-11-10", 2))
+  update(edit timed, Given { replaced: Map.of_pairs([(bulb(1), bulb(3))]) }, 2, stamp(now))
+  expect timed.size == count
+}
+
+test "the old bulb itself cancels all of its replacements, and no others" {
+  expect meanings([[(1, 2), (2, 1)], [(2, 3)], [(2, 2)]]) == [2, 2, 3]
   expect meanings([[(1, 2)], [(2, 3)], [(1, 1)]]) == [1, 3, 3]
   expect meanings([[(1, 2)], [(2, 3)], [(2, 2)]]) == [2, 2, 3]
 }
@@ -53,16 +70,20 @@ test "a scene that's surely from after the run's newest listing isn't touched" {
 type Number = u8 where 1 <= it <= 3
 type Pairs = List<(Number, Number)> where it.size <= 3
 type Runs = List<Pairs> where it.size <= 6
+type Position = Int where 1 <= it <= 5
 type Day = Int where 9 <= it <= 16
 
 // The ticket's words, with a table for each run.
-fn model(runs: [List<(u8, u8)>], day: Int) -> List<Int> {
+fn model(runs: [List<(u8, u8)>], day: Int, reruns: [Int]) -> List<Int> {
   var tables = List<Map<u8, u8>>()
-  for pairs in runs {
+  for run, pairs in runs {
     var news = Map<u8, u8>()
     for from, to in Map.of_pairs(pairs) {
       if tables.any(earlier => earlier.get(from) == to) { continue }
-      for edit earlier in tables { _ = earlier.swap_remove(from) }
+      for at, edit earlier in tables {
+        if from == to or day_of(at, reruns) == day_of(run, reruns) { _ = earlier.swap_remove(from) }
+      }
+
       if from != to { news[from] = to }
     }
 
@@ -71,15 +92,16 @@ fn model(runs: [List<(u8, u8)>], day: Int) -> List<Int> {
 
   var meant: List<u8> = [1, 2, 3]
   for at, news in tables {
-    if day <= 10 + at { meant = meant.map(number => news.get(number) else number) }
+    if day <= day_of(at, reruns) { meant = meant.map(number => news.get(number) else number) }
   }
 
   meant.map(number => Int(number))
 }
 
-test "any runs agree with a plain model" (drawn: Runs, day: Day) {
+test "any runs agree with a plain model" (drawn: Runs, day: Day, reruns: List<Position>) {
   runs = drawn.map(pairs => pairs.map(((from, to)) => (u8(from), u8(to))))
-  expect meanings(runs, "2026-11-{day.zero_pad(2)}") == model(runs, day)
+  same = reruns.first_items(4).map(at => Int(at))
+  expect meanings(runs, "2026-11-{day.zero_pad(2)}", same) == model(runs, day, same)
 }
 
 test "with a new listing, a replacement moves the entries that mean the old bulb, and no others" (

@@ -275,7 +275,10 @@ fn Flat.replace(edit self, pairs: [(Bulb, Bulb)]) -> Given {
   var round = Round { new_bulbs: Map(), as_of: @newest_date }
   for (from, to) in pairs {
     if @rounds.any(earlier => earlier.new_bulbs.get(from) == to) { continue }
-    for edit earlier in @rounds { _ = earlier.new_bulbs.swap_remove(from) }
+    for edit earlier in @rounds {
+      if from == to or earlier.as_of == round.as_of { _ = earlier.new_bulbs.swap_remove(from) }
+    }
+
     if from != to { round.new_bulbs[from] = to }
   }
 

@@ -346,6 +346,7 @@ fn run(options: Options) -> Bool {
   refuse_stale_listings(timeline, ledger)
   given = read_given(options, history, file) catch e { fail Failure.refused("{e}") }
   source = full_name(options.scenes.path())
+  replacements = copy ledger.replacements
   verdicts = repair.plan(timeline, file, source, edit ledger, given)
   bulbs = Set.of(verdicts.filter_map(verdict => verdict.bulb()))
   described = history.describe(timeline, bulbs)
@@ -362,6 +363,7 @@ fn run(options: Options) -> Bool {
     ledger.note_written(output_name(out, history_name), described)
     proof repair.is_recorded_by_versions(planned, ledger, timeline, file, verdicts)
     save_ledger(ledger_path, ledger)
+    for warning in answers.warnings(given, replacements, ledger.replacements) { warn(warning) }
     io.save(history_out, described)
     save_scenes(scenes_out, file, verdicts)
     io.write_stdout(Report { timeline, history, file }.describe(verdicts))

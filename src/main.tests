@@ -1087,5 +1087,12 @@ test "replacing a bulb that changed lamps moves only the lamp that it's now in" 
           """,
         stderr: in_force + earlier_replacement(2, 3, "cancelled"),
       }
+
+    // A repeat isn't warned of, and a run that's refused has cancelled nothing.
+    expect run_command("{command} --replaced Bedside=Kitchen").stderr == ""
+    write_file("holiday.ini", holiday)
+    expect_refusal("listings holiday.ini -o . --replaced Kitchen=Hall", not_a_runs("./scenes.ini"))
+    expect run_command("{command} --replaced Kitchen=Kitchen").stderr
+      == earlier_replacement(2, 1, "cancelled") + earlier_replacement(2, 4, "cancelled")
   })
 }
