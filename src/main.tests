@@ -1096,3 +1096,30 @@ test "replacing a bulb that changed lamps moves only the lamp that it's now in" 
       == earlier_replacement(2, 1, "cancelled") + earlier_replacement(2, 4, "cancelled")
   })
 }
+
+// These are "Кухня" and "Вечер" in Windows-1251.
+const kitchen_1251: [u8] = [0xca, 0xf3, 0xf5, 0xed, 0xff]
+const evening_1251: [u8] = [0xc2, 0xe5, 0xf7, 0xe5, 0xf0]
+
+const hall_row = "192.168.1.22 d0:73:d5:00:00:03 Hall"
+
+fn one_lamp(name: [u8], address: Int) -> List<u8> {
+  concat(["[", name, "]\nsaved = 2020-11-02\nbulb = 192.168.1.{address} on\n"])
+}
+
+test "an answer stays with its own scene, though the names aren't UTF-8" with scenarios {
+  in_flat(() => {
+    write_file("listings/2020-11-09.txt", "{after_restart}\n{hall_row}")
+    write_file("a.ini", one_lamp(kitchen_1251, 20))
+    write_file("b.ini", one_lamp(evening_1251, 20))
+    _ = run_command("listings b.ini --out fixed --first-run")
+    _ = run_command("listings a.ini --out fixed --means 3=Hall")
+    expect run_command("listings b.ini --out fixed") == CommandResult {
+      stdout: """
+        {"\u{fffd}".repeat(5)}, line 3: 192.168.1.20 is now 192.168.1.21, for Bedside (d0:73:d5:00:00:01)
+        1 corrected, 0 already right, 0 left alone
+
+        """,
+    }
+  })
+}
