@@ -71,7 +71,7 @@ data Runs {
 // Returns the number of the bulb that each entry means, or 0 if that's unknown.
 fn Runs.run(
   edit self,
-  text: Str,
+  text: [u8],
   means: [(Int, u8)] = [],
   replaced: [(u8, u8)] = [],
   path: Str = "scenes.ini",
@@ -244,3 +244,37 @@ test "an answered entry is left alone if its old lines are put back with a date 
   expect runs.run(night(20).replace("on", "off").replace("11-02", "11-03"), means: [(3, 2)]) == [2]
   expect runs.run(night(20)) == [0]
 }
+
+// Bytes of older encodings, the parts of a UTF-8 character, and what a decoder may put for them.
+const name_parts: List<List<u8>> = [
+  ['a'],
+  ['?'],
+  [0xc3],
+  [0xa9],
+  [0xca],
+  [0xff],
+  [0xc3, 0xa9],
+  [0xef, 0xbf, 0xbd],
+  [0xf4, 0x8f, 0xbb, 0xbf],
+]
+
+type Name = List<u8> where it.size <= 3
+
+fn spell(name: Name) -> List<u8> {
+  name.flat_map(part => copy name_parts[Int(part) % name_parts.size])
+}
+
+test "an answer reaches another file's scene just if their names are the same bytes" (name: Name) {
+  for at in 0..name.size {
+    for part in 0..name_parts.size {
+      var other = copy name, runs = Runs {}
+      other[at] = u8(part)
+      (mine, theirs) = (named(spell(name)), named(spell(other)))
+      expect runs.run(theirs, path: "theirs.ini") == [1]
+      expect runs.run(mine, means: [(3, 3)]) == [3]
+      expect runs.run(theirs, path: "theirs.ini") == [if mine == theirs { 3 } else { 1 }]
+    }
+  }
+}
+
+fn named(name: [u8]) -> List<u8> { night(20).bytes.replace("Night", name) }
