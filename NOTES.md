@@ -34,6 +34,8 @@ README.md defines the files, "beyond doubt", `--means`, `--replaced` and `--skip
 - A skipped line casts doubt even if it seems to agree, since by rule 5 a damaged word isn't taken for an address.
 - A damaged word could be an address if it has all of that address's digits in order, or has no digits but some of those, in order. In an IPv4 address, a number above 255 or with a zero in front counts as lost.
 - In a scene file, keys may be in any case, `#` and `;` begin a comment, and lines before the first heading are a scene with no name. Spaces and invisible marks of any kind are ignored around a heading, a key or a date. A file with no `bulb` line is refused.
+- Scenes' names are compared byte for byte, so saving a file in another encoding can rename its scenes. The report shows what isn't UTF-8 as U+FFFD.
+- An older repairs.json has such names only as they're shown, so its repairs hold for each name that's shown that way. Its answer for one is kept if the first file to be run with that name was the only one to have the scene, beside one input or output, or has it as that answer corrected it. Otherwise the entry is left alone until it's answered again.
 - A `bulb` line with two addresses is refused even if they're the same, or neither is its first word. The message gives the first such line.
 - An entry is left alone if its address isn't plain IPv4 (a port counts as junk), or, unless it's answered, if its scene doesn't have exactly one valid `saved` line.
 - If two scenes have come to read the same and mean different bulbs, both are left alone until they have new saved dates or answers. It takes different names to keep that from recurring.

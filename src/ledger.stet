@@ -3,6 +3,8 @@
 // A corrected scene keeps its saved date, but has addresses from later. Looking those up at that
 // date would name the wrong bulbs, and undo a swap. So the ledger keeps the addresses that the
 // scene had at first, and every run identifies bulbs from those, or from the user's answers.
+part older
+
 import codec
 import json { Json }
 import sha256

@@ -251,6 +251,10 @@ spec fn was_missing(path: Path) -> Bool {
 fn run(options: Options) -> Bool {
   // The verdicts that are saved are for the user's own file, and rest on the ledger that was read.
   claim before repair.plan(_, _, _, ledger, _) {
+    last Ledger.with_names_of returned named and identical(ledger, named)
+  }
+
+  claim before Ledger.with_names_of(ledger, _, _, _) {
     last read_ledger returned was and identical(ledger, was)
   }
 
@@ -346,6 +350,7 @@ fn run(options: Options) -> Bool {
   refuse_stale_listings(timeline, ledger)
   given = read_given(options, history, file) catch e { fail Failure.refused("{e}") }
   source = full_name(options.scenes.path())
+  ledger = ledger.with_names_of(timeline, file, source)
   replacements = copy ledger.replacements
   verdicts = repair.plan(timeline, file, source, edit ledger, given)
   bulbs = Set.of(verdicts.filter_map(verdict => verdict.bulb()))

@@ -24,7 +24,7 @@ pub fn Report.describe(self, verdicts: [Verdict]) -> Text {
 }
 
 fn Report.label(self, entry: Entry) -> Text {
-  name = @file.scenes[entry.scene].name
+  name = scenes.shown_name(@file.scenes[entry.scene].name)
   scene = if name.is_empty() { "" } else { "{name}, " }
   word = if entry.ip is some(ip) { "{ip}" } else { "\"{@file.word(entry).utf8_lossy()}\"" }
   printf.replace_control_chars("{scene}line {entry.line_number}: {word}")

@@ -1,9 +1,11 @@
 // A scene file. It's kept as its own bytes and the places of its addresses, and is never printed
 // from a parsed form, so that whatever the reader doesn't understand comes through unchanged.
+import system
 import unicode
 import ./addresses { Ip }
 import ./stamps { Stamp }
 
+// `name` is from `exact_name`.
 // `saved` is none unless the scene has exactly one `saved` line, with a valid date.
 pub data Scene { name: Text, saved: Stamp? = none }
 
@@ -106,15 +108,28 @@ fn trim_unseen(bytes: [u8]) -> [u8] {
   bytes[start..end]
 }
 
+// Different bytes give different text, in any encoding. Those that aren't UTF-8 are escaped, and so
+// are those of U+FFFD, which older ledgers have in place of any of them.
+fn exact_name(bytes: [u8]) -> Text {
+  system.decode_file_name(bytes).replace("\u{fffd}", "\u{10feef}\u{10febf}\u{10febd}")
+}
+
+// Returns a scene's name with U+FFFD for whatever wasn't UTF-8. A name from an older ledger, which
+// may not be an exact one, is already as it's shown.
+pub fn shown_name(name: Str) -> Text {
+  bytes = system.encode_file_name(name) else return name
+  bytes.utf8_lossy()
+}
+
 // Takes what follows a heading's "[". Both the name and a comment after it may have brackets.
 fn scene_name(heading: [u8]) -> Text {
   for at, byte in heading {
     if byte == ']' and trim_unseen(heading[at + 1..]) is ['#' | ';', ..] {
-      return heading[..at].trim().utf8_lossy()
+      return exact_name(heading[..at].trim())
     }
   }
 
-  heading.cut_last(']').0.trim().utf8_lossy()
+  exact_name(heading.cut_last(']').0.trim())
 }
 
 type Line = heading(Text) | saved(Stamp?) | bulb(start: Size, end: Size) | other

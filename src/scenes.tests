@@ -59,7 +59,7 @@ test "an address with junk after it isn't one" {
 test "only the addresses change" {
   around = concat(["\u{feff}[K", [0xfc], "che]\r\n# 10.0.0.1\n\tbulb =  "])
   file = SceneFile.parse(concat([around, "10.0.0.1 10.0.0.1 \r\nbulb=10.0.0.7\nbulb=10.0.0.100"]))
-  expect file.scenes[1].name == "K\u{fffd}che"
+  expect shown_name(file.scenes[1].name) == "K\u{fffd}che"
   expect file.rewritten(["10.0.0.100", none, "10.0.0.1"])
     == concat([around, "10.0.0.100 10.0.0.1 \r\nbulb=10.0.0.7\nbulb=10.0.0.1"])
 }
@@ -112,4 +112,13 @@ test "what can't be seen around a heading, a key or a date changes nothing" (
   expect file.scenes == plain.scenes
   expect file.entries.map(entry => (entry.scene, entry.ip))
     == plain.entries.map(entry => (entry.scene, entry.ip))
+}
+
+test "a name keeps all of its bytes, and is shown as older ledgers have it" (
+  one: List<u8>,
+  other: Text,
+) {
+  name = concat([one, each("", "\u{fffd}", "\u{10feff}"), other])
+  expect system.encode_file_name(exact_name(name)) == name
+  expect shown_name(exact_name(name)) == name.utf8_lossy()
 }
