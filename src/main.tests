@@ -1182,3 +1182,36 @@ test "an answer that it may have shared between two scenes has to be given again
     expect_lamp("b.ini", evening_1251, 21)
   })
 }
+
+// Leaves the scene's correction in fixed/, reading just as an edit that was undone did.
+fn correct_after_an_undone_edit() {
+  remove_file("listings/2020-11-09.txt")
+  expect_all_right(first_run, 2)
+  write_file("listings/2020-11-09.txt", "{after_restart}\n{hall_row}")
+  write_file("scenes.ini", bedtime(21, 20))
+  expect run_command(command).exit_code == 1
+  write_file("scenes.ini", bedtime(20, 21))
+  expect run_command(command).stdout.starts_with(swap_report)
+}
+
+const line_3_is_left_alone = """
+  Bedtime, line 3: 192.168.1.20 is left alone: its scene has been edited since an earlier run, or is too like another, and needs a new saved date
+  Bedtime, line 4: 192.168.1.21 is now 192.168.1.20, for Kitchen (d0:73:d5:00:00:02)
+  1 corrected, 0 already right, 1 left alone
+
+  """
+
+test "an answer in a corrected copy isn't ignored in the original, after an edit that was undone"
+    with scenarios {
+  in_flat(() => {
+    correct_after_an_undone_edit()
+    if each(true, false) { _ = run_command("listings fixed/scenes.ini --out settled") }
+    answers = "--means 3=Hall --means 4=Kitchen"
+    expect run_command("listings fixed/scenes.ini --out settled {answers}").exit_code == 0
+    expect run_command(command) == CommandResult { exit_code: 1, stdout: line_3_is_left_alone }
+
+    expect run_command("{command} --means 3=Hall").exit_code == 0
+    expect read_file("fixed/scenes.ini") == bedtime(22, 20)
+    expect_all_right("listings settled/scenes.ini --out again", 2)
+  })
+}
