@@ -2,11 +2,11 @@
 // every repair against that.
 import random
 import ./answers { Given }
-import ./glibc { Bits48, Glibc }
+import ./glibc { Glibc }
 import ./ledger { Ledger }
 import ./listings { Listing }
 import ./repair
-import ./samples { stamp }
+import ./samples { FakeGlibc, stamp }
 import ./scenes { SceneFile }
 import ./timeline { Timeline }
 
@@ -501,16 +501,6 @@ test "and for hundreds of copies of a scene, over dozens of swaps" {
 
   expect flat.files[0].size == 301
   expect flat.files[0].all(scene => scene.lamps.map(lamp => lamp.address) == [20, 2])
-}
-
-// This reads only the flat's own addresses, and is far quicker than a call to the sandbox.
-type FakeGlibc {}
-
-FakeGlibc is Glibc {
-  fn parse_ipv4(self, word: [u8]) -> u32? { u32(0xc0a8_0100 + try word.cut_last('.').1?.to_int()) }
-  fn parse_ether(self, word: [u8]) -> Bits48? {
-    0xd073_d500_0000 + try word.cut_last(':').1?.to_int()
-  }
 }
 
 fn random_edit(edit rng: random.Rng) -> Edit {

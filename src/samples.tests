@@ -1,5 +1,6 @@
 // Short ways for tests to write addresses and dates.
 import ./addresses { Hardware, Ip }
+import ./glibc { Bits48, Glibc }
 import ./listings { Device, Listing }
 import ./stamps { Stamp }
 import ./timeline { Timeline }
@@ -21,4 +22,14 @@ pub fn listing(date: Str, pairs: [(u8, u8)]) -> Listing {
 // Makes a listing for each day from 2026-11-01 on.
 pub fn daily(days: [List<(u8, u8)>]) -> Timeline {
   Timeline(List.filled_by(days.size, at => listing("2026-11-{(at + 1).zero_pad(2)}", days[at])))
+}
+
+// This reads only addresses such as those above, and is far quicker than a call to the sandbox.
+pub data FakeGlibc {}
+
+pub FakeGlibc is Glibc {
+  fn parse_ipv4(self, word: [u8]) -> u32? { u32(0xc0a8_0100 + try word.cut_last('.').1?.to_int()) }
+  fn parse_ether(self, word: [u8]) -> Bits48? {
+    0xd073_d500_0000 + try word.cut_last(':').1?.to_int()
+  }
 }
