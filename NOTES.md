@@ -43,7 +43,8 @@ README.md defines the files, "beyond doubt", `--means`, `--replaced` and `--skip
 - If a scene is given a date from before a run met it with an address changed by hand, or with any other entry that needed a new saved date, all of its entries are left alone until it has a later one.
 - In a file that a run has read or written since a scene's date, a scene that differs from all those on record in two of its name, its date and its bulb lines is left alone entirely, until it has a new saved date. repairs.json holds the files' full paths for this. A renamed scene is also compared with the others of its date and settings, and its entries are left alone where those differ.
 - In a file at any other path, a scene is only suspected of being edited if it keeps the name, the date or the bulb lines of one on record.
-- `--means` settles its own entry whatever the rules above say of edited scenes. It holds for every copy of the scene, before or after any repair. But if one file has the scene twice, it's for the line that was named.
+- `--means` settles its own entry whatever the rules above say of edited scenes. It holds for every copy of the scene, before or after any repair, except as the next rule says. If one file has the scene twice, it's for the line that was named.
+- An answer for a scene that reads just as another does may not reach its other copies. In every scene that it may have been for, that entry is then left alone until it's answered too, unless it means the same bulb. A scene is taken for the one that its file had at the last run, or else for any that reads the same. Two that one file has are different scenes. An older repairs.json doesn't say which file an answer came from, so there it may have been for any that read the same.
 - If an answered scene reads just as another does, in name, date and bulb lines, the answer is followed in the file that had the answered scene at its last run, and in that run's output. At any other path, or if one file has both scenes, the entry is left alone, unless both mean the same bulb and that wasn't replaced before the answer.
 - An edited scene is answered for by itself, so a file that still has it from before the edit keeps what it meant.
 - A known scene that its file didn't have at the last run may be an answered one that was edited back. So its entry is left alone if that address has since been answered for in a scene with the same date and name. In a file that a run has met, the same date is enough, and so is the same name with a date from before the answer.

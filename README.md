@@ -30,7 +30,7 @@ Two options settle the entries that the example leaves alone:
 
 Each may be given several times, and is remembered in repairs.json, so you say it once. **A mistaken answer is believed,** whatever the listings say, until you put it right. Name a bulb by its hardware address, or by its name exactly as the report shows it, in quotes if it has spaces. Two devices here are named Hall, so that name would be refused. So is a bulb that no listing has, a line that isn't a `bulb` line with an IPv4 address, and two different bulbs for one line or one OLD.
 
-**`--means LINE=BULB`** names the bulb for the entry on that line, even if its scene is undated or edited. Later runs follow that bulb, in the scene as it was read or as corrected, whatever line it's then on. A new answer replaces the old one for good. If you edit the scene, the entry is left alone until you answer again, or a new saved date makes a fresh start.
+**`--means LINE=BULB`** names the bulb for the entry on that line, even if its scene is undated or edited. Later runs follow that bulb, in the scene as it was read or as corrected, whatever line it's then on. A new answer replaces the old one for good. If the scene reads just as another on record does, such as an edit that you undid, its other copies may have that entry left alone until you answer there too. If you edit the scene, the entry is left alone until you answer again, or a new saved date makes a fresh start.
 
 **`--replaced OLD=NEW`** makes every entry that means OLD mean NEW, in every scene file that shares the record, even while the router still lists OLD. You can reuse the old bulb, since this doesn't touch a scene that's surely dated after that run's newest listing, or a `--means` given in that run or later. One run's replacements apply at once, so two bulbs can change lamps. If NEW is replaced in a later run, its entries follow on. Repeating a replacement that's in force changes nothing, and `OLD=OLD` cancels every replacement of OLD.
 

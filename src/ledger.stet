@@ -39,6 +39,19 @@ pub data Version {
   settings: Text,  // A hash, which tells a swap of addresses from a swap of whole lines.
   slots: List<Slot>,
   as_of: Stamp,  // The newest listing when this version was first met, or was written.
+  lineages: Lineages = Set(),
+}
+
+// Which scenes a version may be a copy of, among those of its name, date and settings. Each is
+// known by the addresses that it was first met with. There are several once two have read the same.
+pub type Lineages = Set<Text>
+
+fn new_lineage(addresses: [Ip?]) -> Lineages {
+  Set.of([addresses.map(address => address.map(ip => "{ip}") else "?").join(" ")])
+}
+
+fn all_lineages(versions: [Version]) -> Lineages {
+  Set.of(versions.flat_map(version => version.lineages.keys()))
 }
 
 pub data Ledger {
@@ -114,11 +127,18 @@ fn Version.is_kin_of(self, other: Version) -> Bool {
     }
 }
 
+fn Version.reading(self) -> Reading {
+  Reading {
+    name: @name,
+    saved: @saved,
+    settings: @settings,
+    addresses: @slots.map(slot => slot.address),
+  }
+}
+
 // Whether the two read the same, and aren't one scene.
 fn Version.is_confused_with(self, other: Version) -> Bool {
-  Version { name, saved, settings, slots, .. } = other
-  @reads_as(Reading { name, saved, settings, addresses: slots.map(slot => slot.address) })
-    and not @is_kin_of(other)
+  @reads_as(other.reading()) and not @is_kin_of(other)
 }
 
 fn Version.answers(self) -> List<Answer?> { @slots.map(slot => slot.answer) }
@@ -346,10 +366,12 @@ fn Ledger.scene_slots(self, timeline: Timeline, scene: Reading, path: Str) -> Li
   // An answer needn't change an address, so an edit can make its scene read as it did before.
   overruled = if at_home.is_empty() { @answered_since(last_turn(matches), scene, path) } else { [] }
 
+  // An answer holds in its own file, whatever some other scene that reads the same may mean.
+  own = if at_home.is_empty() { matches[..] } else { at_home[..] }
+  strays = @answered_strays(scene, path, own)
+
   List.filled_by(scene.addresses.size, at => {
-    // An answer holds in its own file, whatever some other scene that reads the same may mean.
     address = scene.addresses[at]
-    own = if at_home.is_empty() { matches[..] } else { at_home[..] }
     answer = latest_answer(own, at)
     is_agreed = if answer is some(given) {
       own.all(version => @agrees(timeline, version.slots[at], scene.saved, given))
@@ -357,12 +379,74 @@ fn Ledger.scene_slots(self, timeline: Timeline, scene: Reading, path: Str) -> Li
       matches.all(version => version.slots[at].answer is none)
     }
 
-    if is_agreed and not overruled.has(address) {
-      Slot { address, original: originals[at], answer }
+    slot = Slot { address, original: originals[at], answer }
+    is_outdated = strays.any(stray => {
+      stray.slots[at].answer is some(later)
+        and own.any(version => later.turn > (version.slots[at].answer?.turn else 0))
+        and not @agrees(timeline, slot, scene.saved, later)
+    })
+
+    if is_agreed and not overruled.has(address) and not is_outdated {
+      slot
     } else {
       Slot { address, original: none }
     }
   })
+}
+
+// Returns the answered versions that may be copies of this scene, though they aren't kin to its
+// `own`. An answer that's given where a scene is confused with another reaches no other copy.
+fn Ledger.answered_strays(self, scene: Reading, path: Str, own: [Version]) -> List<Version> {
+  claim every stray in result {
+    @versions.has(stray) and stray.slots.size == scene.addresses.size
+  }
+
+  lineages = @lineages_of(scene, path)
+  @versions.filter(version => {
+    version.name == scene.name
+      and version.saved == scene.saved
+      and version.settings == scene.settings
+      and version.slots.size == scene.addresses.size
+      and version.slots.any(slot => slot.answer is not none)
+      and version.lineages.has_any(lineages)
+      and not own.any(mine => mine.is_kin_of(version))
+      and not @are_side_by_side(version, own)
+  })
+}
+
+// Whether some file has this version beside those, which shows that it's another scene.
+fn Ledger.are_side_by_side(self, version: Version, others: [Version]) -> Bool {
+  @last_scenes.any(
+    (path, _) => @last_had(path, version) and others.all(other => @last_had(path, other))
+  )
+}
+
+// A scene is taken for the one that its file had at the last run, if it can be.
+fn Ledger.lineages_of(self, scene: Reading, path: Str) -> Lineages {
+  matches = @versions.filter(version => version.reads_as(scene))
+  if matches.is_empty() { return new_lineage(scene.addresses) }
+
+  var lineages = Set<Text>()
+  if @last_scenes.get(path) is some(positions) {
+    for at in positions {
+      if @versions.get(at) is some(had) and matches.any(version => version.is_kin_of(had)) {
+        lineages.add_all(had.lineages)
+      }
+    }
+  }
+
+  if lineages.is_empty() { all_lineages(matches) } else { lineages }
+}
+
+// Returns the lineages of each of the file's scenes that has an entry.
+pub fn Ledger.lineages(self, file: SceneFile, path: Str) -> List<Lineages> {
+  var lineages = List<Lineages>(), start: Size = 0
+  while start < file.entries.size {
+    lineages.push(@lineages_of(Reading(file, start), path))
+    start = file.scene_end(start)
+  }
+
+  lineages
 }
 
 fn latest_answer(versions: [Version], at: Int) -> Answer? {
@@ -541,9 +625,15 @@ fn Version.may_have_written(self, address: Ip?) -> Bool {
   )
 }
 
-// Records the file's scenes as they are with these slots, one for each entry. Returns the positions
-// of their versions.
-pub fn Ledger.remember(edit self, file: SceneFile, slots: [Slot], as_of: Stamp) -> List<Size> {
+// Records the file's scenes as they are with these slots, one for each entry, and these lineages,
+// one for each scene. Returns the positions of their versions.
+pub fn Ledger.remember(
+  edit self,
+  file: SceneFile,
+  slots: [Slot],
+  lineages: [Lineages],
+  as_of: Stamp,
+) -> List<Size> {
   require slots.size == file.entries.size
   claim @knows(file, slots, as_of)
   claim (old @versions).is_prefix_of(@versions)
@@ -553,7 +643,8 @@ pub fn Ledger.remember(edit self, file: SceneFile, slots: [Slot], as_of: Stamp) 
   while start < file.entries.size {
     invariant start == file.entries.size or file.begins_scene(start)
 
-    positions.push(@add(Version(file, start, slots, as_of)))
+    version = Version { ..Version(file, start, slots, as_of), lineages: lineages[positions.size] }
+    positions.push(@add(version))
     start = file.scene_end(start)
   }
 
@@ -568,7 +659,14 @@ fn Version.new(file: SceneFile, start: Int, slots: [Slot], as_of: Stamp) -> Vers
 
 // Gives the answers that are new in `now` to each version of their scenes, so that they replace the
 // old ones for good. `was` is what `recall` returned for the file.
-pub fn Ledger.revise(edit self, file: SceneFile, was: [Slot], now: [Slot], as_of: Stamp) {
+pub fn Ledger.revise(
+  edit self,
+  file: SceneFile,
+  was: [Slot],
+  now: [Slot],
+  lineages: [Lineages],
+  as_of: Stamp,
+) {
   require was.size == file.entries.size, now.size == file.entries.size
   claim @keeps(old self) and identical(self, Ledger { ..old self, versions: @versions })
   claim if was == now { @versions == old @versions }
@@ -577,21 +675,27 @@ pub fn Ledger.revise(edit self, file: SceneFile, was: [Slot], now: [Slot], as_of
   var scenes = List<(Version, List<Answer?>)>(), start: Size = 0
   while start < file.entries.size {
     end = file.scene_end(start)
-    scenes.push((Version(file, start, was, as_of), now[start..end].map(slot => slot.answer)))
+    scene = Version { ..Version(file, start, was, as_of), lineages: lineages[scenes.size] }
+    scenes.push((scene, now[start..end].map(slot => slot.answer)))
     start = end
   }
 
   // If the file has a scene twice, an answer for just one of them makes that a scene of its own. So
-  // does the first answer for a scene that has been confused with another.
+  // does the first answer for a scene that has been confused with another, and any answer for one
+  // that may be a copy of several.
   answered = scenes.filter(((scene, answers)) => {
     answers != scene.answers()
+      and scene.lineages.size == 1
       and (scene.slots.any(slot => slot.answer is not none)
         or not @versions.any(version => version.is_confused_with(scene)))
       and scenes.all(((other, theirs)) => not other.is_kin_of(scene) or theirs == answers)
   })
 
   for edit version in @versions {
-    (_, answers) = answered.first_where(((scene, _)) => scene.is_kin_of(version)) else continue
+    (_, answers) = answered.first_where(((scene, _)) => {
+      scene.is_kin_of(version) and scene.lineages == version.lineages
+    }) else continue
+
     version.set_answers(answers)
   }
 }
@@ -680,6 +784,7 @@ fn Version.covers(self, new: Version) -> Bool {
   @saved == new.saved
     and @name == new.name
     and @settings == new.settings
+    and @lineages == new.lineages
     and @slots.size == new.slots.size
     and every at, slot in new.slots {
       @slots[at].address == slot.address

@@ -4,6 +4,10 @@ fn Ledger.originals(self, file: SceneFile, path: Str) -> List<Ip?> {
   @recall(daily([[(1, 20)]]), file, path).map(slot => slot.original)
 }
 
+fn Ledger.meet(edit self, file: SceneFile, slots: [Slot], as_of: Stamp) {
+  _ = @remember(file, slots, @lineages(file, "scenes.ini"), as_of)
+}
+
 const original =
   "[Bed]\nsaved=2026-11-02\nbulb=192.168.1.20 on\nbulb=192.168.1.21 off\nbulb=192.168.1.22 dim"
 
@@ -16,8 +20,8 @@ fn slots(addresses: [u8]) -> List<Slot> {
 
 fn after_swap() -> Ledger {
   var ledger = Ledger {}
-  _ = ledger.remember(SceneFile.parse(original), slots([20, 21, 22]), stamp("2026-11-09 08:00"))
-  _ = ledger.remember(SceneFile.parse(original), slots([21, 20, 22]), stamp("2026-11-09 08:00"))
+  ledger.meet(SceneFile.parse(original), slots([20, 21, 22]), stamp("2026-11-09 08:00"))
+  ledger.meet(SceneFile.parse(original), slots([21, 20, 22]), stamp("2026-11-09 08:00"))
   ledger.note_run("scenes.ini", stamp("2026-11-09 08:00"))
   ledger
 }
@@ -72,11 +76,7 @@ test "in its own file, it holds if none of them is" {
 test "a scene that had no date can be given one from before a repair" {
   undated = "[Wake]\nbulb=192.168.1.21"
   var ledger = Ledger {}
-  _ = ledger.remember(
-    SceneFile.parse(undated),
-    slots([21, 21, 22])[1..2],
-    stamp("2026-11-09 08:00"),
-  )
+  ledger.meet(SceneFile.parse(undated), slots([21, 21, 22])[1..2], stamp("2026-11-09 08:00"))
   ledger = Ledger { ..after_swap(), versions: ledger.versions + after_swap().versions }
   dated = SceneFile.parse(undated + "\nsaved=2026-11-03")
   expect ledger.originals(dated, "scenes.ini") == [ip(21)]
@@ -88,7 +88,7 @@ test "so is one that was put in by hand" {
 
 test "so are two that were swapped by hand" {
   var ledger = Ledger {}
-  _ = ledger.remember(SceneFile.parse(original), slots([20, 21, 22]), stamp("2026-11-03"))
+  ledger.meet(SceneFile.parse(original), slots([20, 21, 22]), stamp("2026-11-03"))
   expect ledger.originals(SceneFile.parse(repaired), "new.ini") == [none, none, ip(22)]
 }
 
@@ -96,11 +96,7 @@ test "and one that was changed by hand to read as another scene, and renamed" {
   (one, other) =
     ("[A]\nsaved=2026-11-02\nbulb=192.168.1.20", "[B]\nsaved=2026-11-02\nbulb=192.168.1.21")
   var ledger = Ledger {}
-  _ = ledger.remember(
-    SceneFile.parse("{one}\n{other}"),
-    slots([20, 21, 22])[..2],
-    stamp("2026-11-03"),
-  )
+  ledger.meet(SceneFile.parse("{one}\n{other}"), slots([20, 21, 22])[..2], stamp("2026-11-03"))
   ledger.note_run("scenes.ini", stamp("2026-11-03"))
   expect ledger.originals(SceneFile.parse(one.replace("A", "C")), "scenes.ini") == [none]
 }
@@ -108,7 +104,7 @@ test "and one that was changed by hand to read as another scene, and renamed" {
 test "and one that a repair freed, and that was then used for another bulb" {
   var ledger = Ledger {}
   for first in [u8(20), 25] {
-    _ = ledger.remember(SceneFile.parse(original), slots([first, 21, 22]), stamp("2026-11-09"))
+    ledger.meet(SceneFile.parse(original), slots([first, 21, 22]), stamp("2026-11-09"))
   }
 
   reused = original.replace("1.20", "1.25").replace("1.22", "1.20")
@@ -125,7 +121,7 @@ test "but not by an edit that makes a later version read as the original did" {
   later = original.replace("11-02", "11-05").replace("on", "warm")
   var ledger = after_swap()
   unknown = slots([20, 21, 22]).map(slot => Slot { ..slot, original: none })
-  _ = ledger.remember(SceneFile.parse(later), unknown, stamp("2026-11-10"))
+  ledger.meet(SceneFile.parse(later), unknown, stamp("2026-11-10"))
   expect ledger.originals(SceneFile.parse(later.replace("warm", "on")), "scenes.ini")
     == [none, none, none]
 }
@@ -133,9 +129,9 @@ test "but not by an edit that makes a later version read as the original did" {
 test "nor to before a run met it with any address changed by hand" {
   by_hand = original.replace("1.22", "1.30")
   var ledger = Ledger {}
-  _ = ledger.remember(SceneFile.parse(original), slots([20, 21, 22]), stamp("2026-11-03"))
+  ledger.meet(SceneFile.parse(original), slots([20, 21, 22]), stamp("2026-11-03"))
   changed = slots([20, 21, 22])[..2] + [Slot { address: ip(30), original: none }]
-  _ = ledger.remember(SceneFile.parse(by_hand), changed, stamp("2026-11-09 08:00"))
+  ledger.meet(SceneFile.parse(by_hand), changed, stamp("2026-11-09 08:00"))
   ledger.note_run("scenes.ini", stamp("2026-11-09 08:00"))
 
   (text, path) = (each(by_hand, original), each("scenes.ini", "new.ini"))
@@ -154,7 +150,7 @@ test "a scene that's saved again makes a fresh start" {
 
 test "a version is kept once" {
   var ledger = after_swap()
-  _ = ledger.remember(SceneFile.parse(repaired), slots([21, 20, 22]), stamp("2026-12-01"))
+  ledger.meet(SceneFile.parse(repaired), slots([21, 20, 22]), stamp("2026-12-01"))
   expect ledger == after_swap()
 }
 
@@ -162,7 +158,7 @@ test "a repair that writes a version again is kept, but only once for each listi
   var ledger = after_swap()
   written = slots([21, 20, 22]).map(slot => Slot { ..slot, is_written: slot.address != ip(22) })
   for _ in 0..2 {
-    _ = ledger.remember(SceneFile.parse(repaired), written, stamp("2026-12-01"))
+    ledger.meet(SceneFile.parse(repaired), written, stamp("2026-12-01"))
   }
 
   expect ledger.versions.size == 3

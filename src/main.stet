@@ -121,8 +121,9 @@ fn read_ledger(path: Path, is_first_run: Bool) -> Ledger {
   // Only a file that's missing passes for an empty ledger.
   claim before io.read(from, _) { from.display() == path.display() }
   claim if succeeds {
-    (any io.read failed error { error.reason is :missing })
-      or any io.read returned contents { identical(result, json.decode_saved<Ledger>(contents)) }
+    (any io.read failed error { error.reason is :missing }) or any io.read returned contents {
+      identical(result, json.decode_saved<Ledger>(contents).with_lineages())
+    }
   }
 
   contents = io.read(path) catch io.Error { reason: :missing, .. } {
@@ -136,7 +137,7 @@ fn read_ledger(path: Path, is_first_run: Bool) -> Ledger {
     fail Failure.refused("{ledger_name} is already among the listings, so leave out --first-run")
   }
 
-  json.decode_saved<Ledger>(contents) catch e {
+  json.decode_saved<Ledger>(contents).with_lineages() catch e {
     fail Failure.refused("{ledger_name} is damaged: {e}")
   }
 }

@@ -1215,3 +1215,16 @@ test "an answer in a corrected copy isn't ignored in the original, after an edit
     expect_all_right("listings settled/scenes.ini --out again", 2)
   })
 }
+
+// The program wrote this before it kept lineages, in the runs above as far as the first answers.
+const answered_record: [u8] = embed "golden/answered-repairs.json"
+
+test "nor is one that's in an older record" with scenarios {
+  in_flat(() => {
+    write_file("listings/2020-11-09.txt", "{after_restart}\n{hall_row}")
+    write_file("listings/repairs.json", answered_record.replace("\"2026", "\"2020"))
+    expect run_command(command) == CommandResult { exit_code: 1, stdout: line_3_is_left_alone }
+    write_file("settled.ini", bedtime(22, 20))
+    expect_all_right("listings settled.ini --out again", 2)
+  })
+}

@@ -92,3 +92,29 @@ fn Version.was_sent_by_answers(self, timeline: Timeline, replacements: [Replacem
       listing.devices.any(device => device.ip == slot.address and device.hardware == bulb)
     })
 }
+
+// An older ledger has no lineages. A version takes those of its first kin. If it's the first, it
+// may be a copy of any earlier one that reads the same.
+pub fn Ledger.with_lineages(take self) -> Ledger {
+  claim identical(result, Ledger { ..old self, versions: result.versions })
+  claim result.versions.size == (old self).versions.size
+    and every at, version in (old self).versions {
+      identical(result.versions[at], Version { ..version, lineages: result.versions[at].lineages })
+    }
+
+  var ledger = self
+  for at in 0..ledger.versions.size {
+    if not ledger.versions[at].lineages.is_empty() { continue }
+    lineages = ledger.versions[at].guess_lineages(ledger.versions[..at])
+    ledger.versions[at].lineages = lineages
+  }
+
+  ledger
+}
+
+fn Version.guess_lineages(self, earlier: [Version]) -> Lineages {
+  if earlier.first_where(version => version.is_kin_of(self)) is some(kin) { return kin.lineages }
+  scene = @reading()
+  matches = earlier.filter(version => version.reads_as(scene))
+  if matches.is_empty() { new_lineage(scene.addresses) } else { all_lineages(matches) }
+}

@@ -292,6 +292,7 @@ pub fn plan(
   answers.update(edit ledger.replacements, given, turn, as_of)
 
   recalled = ledger.recall(timeline, file, path)
+  lineages = ledger.lineages(file, path)
   before = List.filled_by(recalled.size, at => {
     bulb = given.means.get(file.entries[at].line_number) else return recalled[at]
     Slot { ..recalled[at], answer: Answer { bulb, turn }, is_written: true }
@@ -299,9 +300,9 @@ pub fn plan(
 
   verdicts = judge_all(timeline, ledger.replacements, file, before)
   after = List.filled_by(before.size, at => verdicts[at].applied_to(before[at]))
-  ledger.revise(file, recalled, before, as_of)
-  positions = ledger.remember(file, before, as_of)
-  _ = ledger.remember(file, after, as_of)
+  ledger.revise(file, recalled, before, lineages, as_of)
+  positions = ledger.remember(file, before, lineages, as_of)
+  _ = ledger.remember(file, after, lineages, as_of)
   ledger.last_scenes[path] = positions
   ledger.note_run(path, as_of)
   prove is_recorded_as(ledger, timeline, file, verdicts, before, after)

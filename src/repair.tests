@@ -278,3 +278,33 @@ test "an answer reaches another file's scene just if their names are the same by
 }
 
 fn named(name: [u8]) -> List<u8> { night(20).bytes.replace("Night", name) }
+
+test "an old answer isn't followed once a copy that was left alone has a new one" {
+  var runs = Runs {}
+  _ = runs.run(night(20))
+  _ = runs.run(night(30), means: [(3, 2)], path: "edited.ini")  // This is corrected to 20.
+  _ = runs.run(night(21), means: [(3, 1)])
+  expect runs.run(night(20), path: "copy.ini") == [0]
+  expect runs.run(night(20), means: [(3, 3)], path: "copy.ini") == [3]
+  expect runs.run(night(21)) == [0]
+  expect runs.run(night(20), path: "copy.ini") == [3]
+}
+
+test "an answer for a copy that may be either of two scenes isn't given to the other" {
+  var runs = Runs {}
+  _ = runs.run(night(20))
+  _ = runs.run(night(30), means: [(3, 1)], path: "edited.ini")  // Both are corrected to 21.
+  expect runs.run(night(21), means: [(3, 3)], path: "copy.ini") == [3]
+  expect runs.run(night(30), path: "edited.ini") == [0]
+  expect runs.run(night(20)) == [0]
+}
+
+test "an answer for an edit leaves the scene as it was, though its correction reads the same" {
+  var runs = Runs {}
+  _ = runs.run(night(22))
+  runs.days.push([(1, 22), (2, 20), (3, 21)])
+  _ = runs.run(night(21), path: "edited.ini")
+  expect runs.run(night(22)) == [3]  // This is corrected to 21.
+  expect runs.run(night(21), means: [(3, 2)], path: "edited.ini") == [2]
+  expect runs.run(night(22)) == [3]
+}
