@@ -1228,3 +1228,38 @@ test "nor is one that's in an older record" with scenarios {
     expect_all_right("listings settled.ini --out again", 2)
   })
 }
+
+test "a skipped row has the bulb in full, though its groups have one digit" with scenarios {
+  in_flat(() => {
+    row = "Bed 192.168.1.23 {each("d0:73:d5:0:0:1x", "MAC:d0:73:d5:0:0:1")}"
+    (day, reason) = each(
+      ("09", "Bed (d0:73:d5:00:00:01) may have two addresses in the newest listing, or share one"),
+      ("02", "the listing of 2020-11-02 may disagree"),
+    )
+
+    rows = if day == "09" { after_restart } else { before_restart }
+    write_file("listings/2020-11-{day}.txt", "{rows.replace("Bedside", "Bed")}\n{row}")
+    result = run_command(skipping)
+    expect result.exit_code == 1 and read_file("fixed/scenes.ini") == bedtime(20, 20)
+    expect result.stdout.starts_with(
+      "Bedtime, line 3: 192.168.1.20 is left alone: {reason}, as its line 3 was skipped\n"
+    )
+  })
+}
+
+test "nothing is suggested for a bulb whose only row in the newest listing was skipped"
+    with scenarios {
+  in_flat(() => {
+    write_file("listings/2020-11-09.txt", "{after_restart.replace("1.21", "1.21x")}\n{hall_row}")
+    expect run_command(skipping) == CommandResult {
+      exit_code: 1,
+      stdout: """
+        Bedtime, line 3: 192.168.1.20 is left alone: Bedside (d0:73:d5:00:00:01) may be in the newest listing, but its line 1 was skipped
+        Bedtime, line 4: 192.168.1.21 is now 192.168.1.20, for Kitchen (d0:73:d5:00:00:02)
+        1 corrected, 0 already right, 1 left alone
+
+        """,
+      stderr: skip_warning("11-09", 1, "192.168.1.21x"),
+    }
+  })
+}
