@@ -79,3 +79,39 @@ test "no slip of one byte, and no cut in it, hides the address or the bulb on a 
     }
   }
 }
+
+table Junk | text: Str {
+  nothing  | ""
+  letter   | "x"
+  label    | "MAC:"
+  setting  | "mac="
+  word     | "expired"
+  zeros    | "00"
+  group    | "-00"
+  foreign  | "é"
+}
+
+test "any form of the bulb that a sound line allows is in full on a skipped one, whatever its junk" (
+  groups: [(u8, Bool, Bool); 6],
+  has_dashes: Bool,
+) {
+  // Half of the bytes are small, since only those have two forms.
+  form = groups
+    .map(
+      ((byte, is_small, is_short)) => (if is_small { byte % 16 } else { byte }).hex(
+        if is_short { 1 } else { 2 }
+      )
+    )
+    .join(if has_dashes { "-" } else { ":" })
+
+  for cased in [form, form.upper_ascii()] {
+    [device] = Listing.parse(stamp("2026-11-02"), "192.168.1.30 {cased}").devices else return
+    for before in Junk.all {
+      for after in Junk.all {
+        [line] =
+          damaged_lines("192.168.1.30x {before.text}{cased}{after.text}") else panic("it's damaged")
+        expect line.remains.casts_doubt(ip(20), device.hardware, is_shown: true)
+      }
+    }
+  }
+}

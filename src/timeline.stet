@@ -195,6 +195,10 @@ pub fn Timeline.locate(self, bulb: Hardware) -> Whereabouts {
   }
 
   claim if result is :at(ip) { not skips_either(newest, ip, bulb) }
+  claim if result is :vanished {
+    every line in newest.damaged_lines { not line.remains.hardware.has(bulb) }
+  }
+
   claim (result is :vanished) == every device in newest.devices { device.hardware != bulb }
 
   found = @newest().devices.first_where(device => device.hardware == bulb) else return :vanished

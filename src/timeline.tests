@@ -96,3 +96,11 @@ test "what damaged listings establish, they would establish if they were mended"
     if damaged.locate(hardware) is :at(now) { expect mended.locate(hardware) == :at(now) }
   }
 }
+
+test "a bulb has vanished only if it would have when its listing was mended" (rows: Rows) {
+  damaged = parse_days([rows], row => row.spelled(row.fate))
+  for number in 0..3 {
+    is_listed = rows.any(row => row.bulb == number)
+    expect is_listed != (damaged.locate(bulb(u8(number))) is :vanished)
+  }
+}
