@@ -1,7 +1,7 @@
 # Notes
 
 ## Open questions about the spec
-- **What if a line that `--skip-damaged` skips is the one that would have cast doubt?** The ticket has the run go on with the rest of the listing, but by rule 1 an address changes only beyond doubt. So the run goes on, and an entry is left alone if a skipped line may be about its address or its bulb, as README.md sets out. The alternative is to ignore the line altogether, which can send a scene to the wrong lamp.
+- **Does a row with only the bulb's hardware address, such as `Bed offline d0:73:d5:00:00:01`, mean that it "may be in the newest listing"?** The ticket says so of skipped rows with `--skip-damaged`. This one is skipped with or without the option, and it's how a router lists a dead bulb. So the bulb still "isn't in the newest listing", and a replacement is suggested. The alternative is to suggest nothing until the row is commented out.
 
 ## Rules that must always hold
 1. An address in my scenes changes only when its bulb is identified beyond doubt, by the listings or by my answer, and only to where that bulb is now, or a replacement that I named for it. A suggestion that I haven't accepted is never applied.
@@ -30,7 +30,8 @@ README.md defines the files, "beyond doubt", `--means`, `--replaced` and `--skip
 - A hardware address may have dashes for colons, either case, and groups of one digit.
 - A word is a damaged hardware address, even beside a valid one, if it begins with a short group and has five groups of hex digits, or three pairs with a letter among them. DHCP client ids pass: `01` and any address, any type and the line's own address, or nine groups or more.
 - A damaged line is skipped whole, even if it has a valid address of each kind. Its one warning gives the first fault that's found, and is printed even if the listing is then refused for having no device.
-- A bulb whose only line in a listing is skipped counts as not being in that listing, in the report and in the history.
+- A bulb whose only line in a listing is skipped counts as not being in that listing, in the history.
+- Beside junk, a group of one digit isn't the bulb's if it plainly reads as another group of two. So `:12x` and `:1a` aren't `:01`, but `:1x`, `:1expired` and `:100` are.
 - A skipped line casts doubt even if it seems to agree, since by rule 5 a damaged word isn't taken for an address.
 - A damaged word could be an address if it has all of that address's digits in order, or has no digits but some of those, in order. In an IPv4 address, a number above 255 or with a zero in front counts as lost.
 - In a scene file, keys may be in any case, `#` and `;` begin a comment, and lines before the first heading are a scene with no name. Spaces and invisible marks of any kind are ignored around a heading, a key or a date. A file with no `bulb` line is refused.

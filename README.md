@@ -45,7 +45,7 @@ which-bulb: 2026-11-01.txt: line 2: skipped, as "192.168.1.0/24" isn't a valid a
 
 The option isn't remembered, never changes a listing, and has no effect on how the scene file is read. A listing that's left with no device still stops the run. A device that's only on skipped lines isn't in the history, is never suggested, and can't be named in `--means` or `--replaced`.
 
-**A skipped line can still cast doubt,** since it may be the one that had another device at the address, or the bulb somewhere else. It does if it has something of both kinds of address, and has the address or the bulb in full, with or without junk. If no sound line in its listing has the bulb at that address, it's enough that a garbled word, such as `192.168.1.??`, could have been either. The entry is then left alone, and the report names the line to mend. `--means` settles which bulb was meant, but not where the newest listing has it.
+**A skipped line can still cast doubt,** since it may be the one that had another device at the address, or the bulb somewhere else. It does if it has something of both kinds of address, and has the address or the bulb in full, in any form that a listing allows, with or without junk. If no sound line in its listing has the bulb at that address, it's enough that a garbled word, such as `192.168.1.??`, could have been either. The entry is then left alone, and the report names the line to mend. `--means` settles which bulb was meant, but not where the newest listing has it. If only skipped lines there have the bulb in full, the report names the first, and suggests no replacement.
 
 ## The files
 **Listings** go in one folder. Each name ends in its date, and preferably its time, as in `router-2026-11-09_0800.txt`. Each line has a device's IPv4 address and hardware address, in any order, and perhaps its name. A table copied from the router's page, a CSV export and a dnsmasq lease file all work. Without `--skip-damaged`, a damaged address stops the run, and says which line to mend or to comment out with `#` in front. If it's too damaged to be recognized, a line that's left with only one kind of address is skipped with a warning.

@@ -27,10 +27,48 @@ pub fn Remains.casts_doubt(self, ip: Ip, bulb: Hardware, is_shown: Bool) -> Bool
 
 // Whether either address is there in full, with or without junk around it.
 fn Remains.spells(self, ip: Ip, bulb: Hardware) -> Bool {
-  @ips.has(ip)
-    or @hardware.has(bulb)
-    or @garbled_ips.any(word => has_whole_ip(word, "{ip}"))
-    or @garbled_hardware.any(word => word.contains("{bulb}"))
+  @ips.has(ip) or @garbled_ips.any(word => has_whole_ip(word, "{ip}")) or @has_in_full(bulb)
+}
+
+// Whether the bulb is there in any form that a listing allows, with or without junk around it.
+pub fn Remains.has_in_full(self, bulb: Hardware) -> Bool {
+  claim if @hardware.has(bulb) { result }
+
+  @hardware.has(bulb) or @garbled_hardware.any(word => has_whole_hardware(word, bulb))
+}
+
+// Junk runs into an address's first and last groups, so only the four between stand alone.
+fn has_whole_hardware(word: Str, bulb: Hardware) -> Bool {
+  groups = word.bytes.split(':').list()
+  bytes = u64(bulb.bits).be_bytes()
+  any at in 0..groups.size - 5 {
+    (every inner in 1..5 { is_group(groups[at + inner], bytes[2 + inner]) })
+      and ends_with_group(groups[at], bytes[2])
+      and begins_with_group(groups[at + 5], bytes[7])
+  }
+}
+
+fn is_group(digits: [u8], byte: u8) -> Bool {
+  digits.size <= 2 and digits.parse_digits(16) == u64(byte)
+}
+
+fn begins_with_group(text: [u8], byte: u8) -> Bool {
+  is_group(text.first_items(2), byte)
+    or (is_group(text.first_items(1), byte) and not is_second_digit(text.get(1), text.get(2)))
+}
+
+fn ends_with_group(text: [u8], byte: u8) -> Bool {
+  is_group(text.last_items(2), byte)
+    or (is_group(text.last_items(1), byte)
+      and not is_second_digit(text.get(text.size - 2), text.get(text.size - 3)))
+}
+
+// Whether what's beside a lone digit makes another group with it, going by what lies beyond that.
+// It does in "1a" and "12x", but "1expired" and "100" may be 1 with junk.
+fn is_second_digit(beside: u8?, beyond: u8?) -> Bool {
+  digit = beside else return false
+  next = beyond else return digit.to_digit(16) is not none
+  digit.is_digit() and next.to_digit(16) is none
 }
 
 // 192.168.1.2 isn't whole in 192.168.1.20x.

@@ -24,6 +24,7 @@ test "a line that has the address or the bulb in full casts doubt, whatever else
     "Bedside 192.168. d0:73:d5:00:00:01",
     "Bedside 192.168.1.30 MAC:D0-73-D5-00-00-01",
     "Bedside 192.168.1.30 d0:73:d5:00:00:0100",
+    "192.168.1.30 D0-73-D5-0-0-1x",
     "Bedside 192.168.1.30 d0:73:d5:00:00:02 d0:73:d5:00:00:01",
     "Bedside 192.168.1.20x d0:73:d5:00:00:01",
   )
@@ -41,7 +42,6 @@ test "a word that could have been either casts doubt, unless a sound line has th
     "192.168.1.020 d0:73:d5:00:00:02",
     "192.168.1.30 d0:73:d5:00",
     "192.168.1.30 d0:73:d5:00:0g:01",
-    "192.168.1.30 D0-73-D5-0-0-1x",
   )
 
   expect doubts(line, is_shown: false) and not doubts(line, is_shown: true)
@@ -114,4 +114,9 @@ test "any form of the bulb that a sound line allows is in full on a skipped one,
       }
     }
   }
+}
+
+test "a group of one digit isn't found in another group of two" {
+  other = each("d0:73:d5:00:00:10x", "d0:73:d5:0:0:12x", "MAC:d0:73:d5:0:0:1a", "d0:73:d5:0:10:1x")
+  expect not doubts("192.168.1.30 {other}", is_shown: true)
 }

@@ -184,8 +184,13 @@ pub fn Timeline.suspects(self, ip: Ip, when: Stamp) -> Map<Hardware, Stamp> {
 }
 
 // A bulb's place is unclear if it's listed at two addresses, or shares one with another device.
-// It's obscured if a damaged line may have said so.
-pub type Whereabouts = at(Ip) | vanished | unclear | obscured(line_number: Int)
+// It's obscured if a damaged line may have said so, and skipped if only such lines have the bulb.
+pub type Whereabouts =
+  | at(Ip)
+  | vanished
+  | unclear
+  | obscured(line_number: Int)
+  | skipped(line_number: Int)
 
 // Says where the newest listing has the bulb.
 pub fn Timeline.locate(self, bulb: Hardware) -> Whereabouts {
@@ -199,9 +204,14 @@ pub fn Timeline.locate(self, bulb: Hardware) -> Whereabouts {
     every line in newest.damaged_lines { not line.remains.hardware.has(bulb) }
   }
 
-  claim (result is :vanished) == every device in newest.devices { device.hardware != bulb }
+  claim (result is :vanished | :skipped(_))
+    == every device in newest.devices { device.hardware != bulb }
 
-  found = @newest().devices.first_where(device => device.hardware == bulb) else return :vanished
+  found = @newest().devices.first_where(device => device.hardware == bulb) else {
+    lines = @newest().damaged_lines.filter(line => line.remains.has_in_full(bulb))
+    return :skipped(lines.map(line => line.line_number).min() else return :vanished)
+  }
+
   if disputes(@newest(), found.ip, bulb) { return :unclear }
   if doubtful_line(@newest(), found.ip, bulb) is some(line) {
     :obscured(line)

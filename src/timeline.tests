@@ -97,10 +97,19 @@ test "what damaged listings establish, they would establish if they were mended"
   }
 }
 
-test "a bulb has vanished only if it would have when its listing was mended" (rows: Rows) {
+test "a bulb has vanished just if no row can be its own" (rows: Rows) {
   damaged = parse_days([rows], row => row.spelled(row.fate))
   for number in 0..3 {
-    is_listed = rows.any(row => row.bulb == number)
+    // A last group of 0100 is bulb 1 with junk, and is also bulb 0 in one digit with junk.
+    is_listed =
+      rows.any(row => row.bulb == number or (number == 0 and row.fate is :junk_after_hardware))
     expect is_listed != (damaged.locate(bulb(u8(number))) is :vanished)
   }
+}
+
+test "the first damaged line that has a bulb is named, whatever is wrong with it" {
+  first = each("192.168.1 d0:73:d5:00:00:01", "offline d0:73:d5:0:0:1x")
+  rows = "192.168.1.9 d0:73:d5:00:00:09\n192.168.1.8 d0:73:d5:00:00\n{first}\n192.168.1.21x d0:73:d5:00:00:01"
+  timeline = Timeline([Listing.parse(stamp("2026-11-02"), rows)])
+  expect timeline.locate(bulb(1)) == :skipped(3) and timeline.locate(bulb(2)) == :vanished
 }
