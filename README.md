@@ -74,22 +74,35 @@ In the listings:
 - A skipped line would have cast doubt, but has lost one of its addresses altogether, or is garbled past any likeness. Or its listing also has a sound line for the bulb, and the skipped one no longer has the address or the bulb in full.
 - A line begins with `#`, which makes it a comment even if it's a name such as `#2 lamp`. It may be the line that would have cast doubt.
 - A `#` later in a line doesn't begin a comment, so the address in a note such as `# was 192.168.1.30` is read as that line's.
+- A row has its own address behind junk, as in `ip=192.168.1.21`, beside another address such as the router's. The other is taken for its own.
+- A row's status is ignored, so an expired lease or an address such as 169.254.7.9 is believed.
 - A listing's or a scene's date is wrong, or the router has restarted since the newest listing.
 
 In the scenes:
 - An address is changed by hand, and the scene gets no new date. That's missed if no run had met the scene, or if each position among its lines keeps its address, as when it's changed back before the next run. If the scene is also renamed, it's missed unless a run has read that file beside a listing from after the scene's date.
 - A corrected scene is moved to a new path, and its name, date and bulb lines are all changed, with a date from before the repair. It passes for a new scene, and can be swapped back.
-- A scene that no run has met has the name and bulb lines of one on record. It's taken for a copy of that one.
-- A second bulb on a line isn't a word of its own before any comment, as in `192.168.1.21:80` or after a `;`. It's neither refused nor corrected.
+- A scene that no run has met has the name and bulb lines of one on record. It's taken for a copy of that one. Text after a heading's `]` isn't part of its name.
+- A second bulb on a line isn't a word of its own before any comment, as in `192.168.1.21:80`, or after a `;` or a no-break space. It's neither refused nor corrected. Nor is a line with a slip in its key, such as `bulb: 192.168.1.21`.
 
 In your answers:
 - An answer or a replacement is mistaken.
+- A replacement is taken for a repeat. Giving a swap a second time doesn't change two bulbs back, and giving both halves after just one sends both lamps to one bulb. Cancel with `OLD=OLD` first.
+- An old `--means` is given again with or after a replacement of its bulb, which sends that entry back to the old bulb.
 - A scene uses the old bulb in its new place, and isn't surely dated after the newest listing of the run that replaced it. That includes a scene with that listing's own date, so save a new listing before you give one a fresh start.
 - An answered scene is edited to read exactly as another that's on record, or as it did before an earlier edit, and passes for that one. That's missed if the file had that scene at its last run, or is at a new path and the scene's name or date was changed.
-- Two files have scenes with the same name, date and settings, and one file is copied over the other when they've come to read the same. It takes the other's answer.
+- Two files have scenes with the same name, date and settings, such as a scene and an edit of it, and one file is copied over the other when they've come to read the same. It takes the other's answer, and an answer that's given there counts as the other's.
 
 In the record:
-- `--first-run` is given for scenes that were corrected before, or repairs.json is an older copy or another folder's. A repair that it doesn't know of can be swapped back, and an answer that it doesn't know of isn't followed.
+- `--first-run` is given for scenes that were corrected before, or repairs.json is an older copy, is another folder's or holds just `{}`. A repair that it doesn't know of can be swapped back, and an answer that it doesn't know of isn't followed.
+- An earlier version of the program took two scenes for one, and repairs.json doesn't show that. It could if they had come to read the same, or if their names differ only in bytes that aren't UTF-8. Answer for both, or give each a fresh start.
+
+## Other limits
+- A device's name can be cut short or misread, so that "1st floor" and "2nd floor" are both "floor", or a status column names them all. Names that aren't UTF-8 can pass for the same too. That can mislead a suggestion, so check it, and use hardware addresses.
+- When a corrected entry becomes doubtful, the report shows its present address, but what it says of the listings is about the address that it was saved with.
+- `--replaced A=C --replaced C=D` in one run stops at C, and `C=D` is then a repeat. Give `A=D` instead, before you save another listing.
+- A new scene file that shares a saved date with a corrected scene may be left alone as too like it. So may any file that's piped in after another, since those count as one file.
+- A listing that's a link to a file outside its folder is refused.
+- A new output doesn't get the scene file's permissions.
 
 ## What's proved, and what's tested
 The proofs start from the listings, the options, and each scene's name and date, as the program has read them. Finding and reading those, and handing them to the proved code, is only tested. Many of the proofs say what can't happen to an entry, and would still allow it to be left alone.
@@ -99,18 +112,19 @@ Proved, of which entries change:
 - So both halves of a swap are corrected if both are beyond doubt, and two bulbs are never sent to one address. An entry that's left alone keeps its address, even if another entry is given the same one.
 - Unless you've answered for an entry, its bulb is never identified against a listing that could be from the moment its scene was saved.
 - In the run that's given `--means`, that entry gets just the bulb that you named. A later run that goes by that answer gives it no other, unless your later replacements lead there.
-- No replacement comes into force unless you named it, so a suggestion is never applied. Only repeating those in force changes none of them.
+- No replacement comes into force unless you named it, so a suggestion is never applied. Only repeating those in force changes none of them. One that was given with another newest listing is cancelled by nothing but `OLD=OLD`.
 
 Proved, of listings:
 - A listing with a line that was found to be damaged is only used with `--skip-damaged`, and after a warning is raised with its name and that line's number. A listing with no device is never used, and none is lost in putting them in order.
 - A damaged line casts doubt if it was found to have the address or the bulb with no junk, beside something taken for the other kind of address. In a listing that could be from when the scene was saved, it stops the listings from identifying the bulb. In the newest, it stops the entry from being sent there.
+- A bulb isn't taken to have vanished if a damaged line in the newest listing was found to have it with no junk.
 
 Proved, of the scene file:
 - Only the whole first word after `bulb =` is ever replaced, and only if it's an IPv4 address and nothing more. The word `bulb` has nothing around it but spaces and invisible marks (Unicode's White_Space and Default_Ignorable_Code_Point).
 - Every other byte is kept, in order, so a file with nothing to correct comes out the same. A run that finishes has saved that result, and nothing after it.
 
 Proved, of running it again:
-- The corrected scenes are saved only after repairs.json has been, with each scene as it was read and as it's corrected. The record loses no scene that it had. Only `--means` changes one of those, and only in its answers.
+- The corrected scenes are saved only after repairs.json has been, with each scene as it was read and as it's corrected. The record loses no scene that it had. Only `--means` changes one of those, and only in its answers, apart from a note of which scenes it may be a copy of, which is added to an older record as it's read.
 - A later run moves nothing in a corrected scene that you haven't edited, while the listings and the replacements are the same. That holds wherever the file is copied, and whatever other runs have recorded since. The one exception is an answer for that scene, or for one that reads just the same, which leads to another bulb.
 - Even with new listings, an entry in such a scene is judged by the address that it had when the scene was saved, or is left alone. If you've answered for it, only such an answer can decide its bulb.
 - If you edit a scene's name or bulb lines so that together they match no scene on record, two kinds of address in it are left alone until you answer for them. One is any that an answered entry with the same saved date has had. The other, in a file that a run has met, is any that a repair wrote between the scene's date and that file's last run.
@@ -120,19 +134,22 @@ Proved, of what's saved:
 - Nothing is saved unless repairs.json was read, or with `--first-run`, was missing. The record is taken to be empty only if it's missing or reads as empty.
 - Nothing is saved if repairs.json knows of a listing that's surely newer than all those in the folder.
 - Before the corrected scenes or the history are saved, their path is found to be neither the scene file nor in the folder of listings. The only other file that's saved is repairs.json.
+- Before the corrected scenes are saved, their path is found to have no plain file, or one whose hash repairs.json already had as an output's.
 
 Checked on every call:
 - A word that glibc accepts as an IPv4 address prints back as exactly that word. The proof of what's replaced rests on this.
 
 Only tested:
 - Reading addresses (by glibc's `inet_pton` and `ether_aton_r`, in C), refusing junk after a hardware address, printing addresses, and reading dates and listings, damaged ones included.
-- Finding a listing's damaged lines and what's left on them, which garbled words cast doubt, that each warning is then printed with its reason, and that `--skip-damaged` makes no difference when there's nothing to skip.
+- Finding a listing's damaged lines and what's left on them, which garbled words cast doubt or have a bulb in full, that each warning is then printed with its reason, and that `--skip-damaged` makes no difference when there's nothing to skip.
 - That no `bulb` line is missed, which scene each is in, and that a corrected file reads back as the same scenes with their new addresses. The proofs about running it again rest on this.
 - That a line with two addresses is refused, that a run with nothing wrong goes ahead, and the messages and exit codes.
 - That repairs.json vouches for a scene which is new, or corrected and not edited, so that it isn't just left alone.
 - Noticing other edits, such as a moved date or an address that's changed by hand, and knowing a file by its path and a scene's settings by their hash. Tests play out restarts and repairs in a flat whose true bulbs are known, with two scene files, scenes that look alike, and seven kinds of edit in any mix.
-- Reading and refusing `--means` and `--replaced`, that an answer is remembered and then followed, that a new one replaces it in every copy of the scene, and telling apart scenes that read the same.
-- That a replacement is remembered, which entries it applies to, and when it's cancelled. The flat is played out with answers and replacements too, and the order and cancelling of replacements are compared with a plain model.
+- Reading and refusing `--means` and `--replaced`, that an answer is remembered and then followed, that a new one replaces it in every copy of the scene or has that entry left alone, and telling apart scenes that read the same. Copies of a scene in many files are played out with edits by hand and answers.
+- That names are told apart in any encoding, and that a record from an earlier version of the program still works.
+- That a replacement is remembered, which entries it applies to, that it's cancelled when it should be, and the warnings of that. The flat is played out with answers and replacements too, and the order and cancelling of replacements are compared with a plain model.
 - The history, the suggestions and the report.
+- That repairs.json has the hashes of just what runs wrote, each under its own path, and that a scene file named history.txt is kept. An edit in the moment between the check and the save would be lost.
 - That the checks on paths see through links, that no output is saved through one, and that a crash or two runs at once can't undo a repair.
 - Ten years of daily listings of 250 devices, with 10,000 entries, which takes about five seconds. It took about a minute, timed by hand, when no listing had any of their addresses.
