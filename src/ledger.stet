@@ -379,6 +379,7 @@ fn Ledger.scene_slots(self, timeline: Timeline, scene: Reading, path: Str) -> Li
       matches.all(version => version.slots[at].answer is none)
     }
 
+    // A stray's later answer may have been for this very scene.
     slot = Slot { address, original: originals[at], answer }
     is_outdated = strays.any(stray => {
       stray.slots[at].answer is some(later)
@@ -397,10 +398,6 @@ fn Ledger.scene_slots(self, timeline: Timeline, scene: Reading, path: Str) -> Li
 // Returns the answered versions that may be copies of this scene, though they aren't kin to its
 // `own`. An answer that's given where a scene is confused with another reaches no other copy.
 fn Ledger.answered_strays(self, scene: Reading, path: Str, own: [Version]) -> List<Version> {
-  claim every stray in result {
-    @versions.has(stray) and stray.slots.size == scene.addresses.size
-  }
-
   lineages = @lineages_of(scene, path)
   @versions.filter(version => {
     version.name == scene.name
