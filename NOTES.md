@@ -14,6 +14,7 @@
 8. An entry that I've answered for goes to no bulb but the one I named, or a replacement that I named for it, until I answer again or give its scene a new date.
 9. No line is skipped by `--skip-damaged` without a warning.
 10. When no listing has a line for `--skip-damaged` to skip, it makes no difference to anything that's printed or written.
+11. A record that an earlier version of the program wrote still works, and no repair in it is undone.
 
 ## Other rules
 README.md defines the files, "beyond doubt", `--means`, `--replaced` and `--skip-damaged`, and gives the known limits that can send an entry to the wrong lamp.
