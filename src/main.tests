@@ -141,7 +141,7 @@ test "a line with junk in front of an address isn't overlooked" with scenarios {
 test "nothing is written among the listings" with scenarios {
   in_flat(() => {
     expect_refusal(
-      "listings scenes.ini --out listings --first-run",
+      "listings scenes.ini --out {each("listings", "listings/fixed")} --first-run",
       "--out must be outside the folder of listings",
     )
   })
@@ -891,10 +891,14 @@ test "a skipped line that gives the address to another device keeps its entry as
     row = each("192.168.1.20 3c:22:fb:9e:41:07x", "192.168.1.2O 3c:22:fb:9e:41:07")
     write_file("listings/2020-11-02.txt", "192.168.1.21 d0:73:d5:00:00:02\n{row}")
     result = run_command(skipping)
-    expect result.exit_code == 1
-      and result.stdout.starts_with(
-        "Bedtime, line 3: 192.168.1.20 is left alone: the listing of 2020-11-02 may disagree, as its line 2 was skipped\n"
-      )
+    expect result.exit_code == 1 and result.stderr.contains("line 2: skipped")
+    expect result.stdout == """
+      Bedtime, line 3: 192.168.1.20 is left alone: the listing of 2020-11-02 may disagree, as its line 2 was skipped
+        on 2020-11-01 it was Bedside (d0:73:d5:00:00:01), which is now at 192.168.1.21
+      Bedtime, line 4: 192.168.1.21 is now 192.168.1.20, for Kitchen (d0:73:d5:00:00:02)
+      1 corrected, 0 already right, 1 left alone
+
+      """
 
     expect read_file("fixed/scenes.ini") == bedtime(20, 20)
     expect run_command(
@@ -1261,5 +1265,172 @@ test "nothing is suggested for a bulb whose only row in the newest listing was s
         """,
       stderr: skip_warning("11-09", 1, "192.168.1.21x"),
     }
+  })
+}
+
+test "listings in three layouts correct a scene with CR LF, and an edit then holds up its swap"
+    with scenarios {
+  csv = """
+    Name,IP,MAC
+    "Bed lamp",192.168.1.20,D0-73-D5-00-00-01
+    "Kitchen",192.168.1.21,D0-73-D5-00-00-02
+    "Hall",192.168.1.22,D0-73-D5-00-00-03
+
+    """.replace("\n", "\r\n")
+
+  leases = """
+    1793800000 d0:73:d5:00:00:01 192.168.1.20 bed 01:d0:73:d5:00:00:01
+    1793800000 d0:73:d5:00:00:02 192.168.1.21 kitchen *
+    1793800000 d0:73:d5:00:00:03 192.168.1.22 hall *
+
+    """
+
+  page = """
+    Device\tAddress\tHardware
+    Bed lamp\t192.168.1.21\td0:73:d5:0:0:1
+    Kitchen\t192.168.1.20\td0:73:d5:00:00:02
+    Hall\t192.168.1.22\td0:73:d5:00:00:03
+
+    """
+
+  heading = "[Evening]\r\nSaved = 2020-11-02 21:30\r\n# bulb = 192.168.1.20\r\n"
+  rest = "off ; by the sink\r\nbulb = 192.168.1.22 dim"
+  scenes = "{heading}BULB=192.168.1.20,warm\r\nbulb = 192.168.1.21 {rest}"
+  corrected = "{heading}BULB=192.168.1.21,warm\r\nbulb = 192.168.1.20 {rest}"
+  files: List<(Str, [u8])> = [
+    ("listings/export-2020-11-01_0900.csv", csv),
+    ("listings/dnsmasq-2020-11-03_0900.leases", leases),
+    ("listings/router-2020-11-09_0800.txt", page),
+    ("scenes.ini", scenes),
+  ]
+
+  scenarios.run(main, autostart: false, files: files, () => {
+    expect run_command(first_run) == CommandResult {
+      stdout: """
+        Evening, line 4: 192.168.1.20 is now 192.168.1.21, for Bed lamp (d0:73:d5:00:00:01)
+        Evening, line 5: 192.168.1.21 is now 192.168.1.20, for Kitchen (d0:73:d5:00:00:02)
+        2 corrected, 1 already right, 0 left alone
+
+        """,
+    }
+
+    expect read_file("fixed/scenes.ini") == corrected
+    write_file("scenes.ini", corrected.replace("dim", "bright"))
+    expect run_command(command) == CommandResult {
+      exit_code: 1,
+      stdout: """
+        Evening, line 4: 192.168.1.21 is left alone: its scene has been edited since an earlier run, or is too like another, and needs a new saved date
+        Evening, line 5: 192.168.1.20 is left alone: its scene has been edited since an earlier run, or is too like another, and needs a new saved date
+        0 corrected, 1 already right, 2 left alone
+
+        """,
+    }
+  })
+}
+
+test "an entry is told whether its bulb's place, the listings or its scene's date is in doubt"
+    with scenarios {
+  in_flat(() => {
+    for day in [1, 3] {
+      write_file("listings/2020-11-0{day}.txt", "{before_restart}\n{hall_row}")
+    }
+
+    newest = """
+      Bed 192.168.1.30 d0:73:d5:00:00:01
+      Bed 192.168.1.31 d0:73:d5:00:00:01
+      Kitchen 192.168.1.32 d0:73:d5:00:00:02
+      Phone 192.168.1.32 3c:22:fb:9e:41:07
+      Hall 192.168.1.33 d0:73:d5:00:00:03
+      """
+
+    others = """
+      [Old]
+      saved = 2020-10-01
+      bulb = 192.168.1.22 dim
+      [New]
+      saved = 2020-11-10
+      bulb = 192.168.1.33 on
+      [Loose]
+      bulb = 192.168.1.22 off
+      """
+
+    write_file("listings/2020-11-09.txt", newest)
+    write_file("scenes.ini", bedtime(20, 21) + others)
+    expect run_command(first_run) == CommandResult {
+      exit_code: 1,
+      stdout: """
+        Bedtime, line 3: 192.168.1.20 is left alone: Bed (d0:73:d5:00:00:01) has two addresses in the newest listing, or shares one
+        Bedtime, line 4: 192.168.1.21 is left alone: Kitchen (d0:73:d5:00:00:02) has two addresses in the newest listing, or shares one
+        Old, line 7: 192.168.1.22 is left alone: no listing from before 2020-10-01 has it
+          on 2020-11-01 it was Hall (d0:73:d5:00:00:03), which is now at 192.168.1.33
+        New, line 10: 192.168.1.33 is left alone: no listing from after 2020-11-10 has it
+          on 2020-11-09 it was Hall (d0:73:d5:00:00:03), which is now at 192.168.1.33
+        Loose, line 12: 192.168.1.22 is left alone: its scene needs one line such as "saved = 2026-11-02 21:30"
+        0 corrected, 0 already right, 5 left alone
+
+        """,
+    }
+  })
+}
+
+test "a bulb that's listed as offline has vanished, and can be replaced until it's back"
+    with scenarios {
+  in_flat(() => {
+    others = "Kitchen 192.168.1.21 d0:73:d5:00:00:02\nSpare 192.168.1.20 d0:73:d5:00:00:04"
+    write_file("listings/2020-11-09.txt", "Bed offline d0:73:d5:00:00:01\n{others}")
+    warning = "which-bulb: 2020-11-09.txt: line 1: skipped, as it needs both an IPv4 and a hardware address\n"
+
+    expect run_command(each(first_run, skipping)) == CommandResult {
+      exit_code: 1,
+      stdout: """
+        Bedtime, line 3: 192.168.1.20 is left alone: Bedside (d0:73:d5:00:00:01) isn't in the newest listing
+          perhaps replaced by Spare (d0:73:d5:00:00:04) at 192.168.1.20: the same maker, its old address
+        0 corrected, 1 already right, 1 left alone
+
+        """,
+      stderr: warning,
+    }
+
+    expect run_command("{command} --replaced Bedside=Spare")
+      == CommandResult { stdout: "0 corrected, 2 already right, 0 left alone\n", stderr: warning }
+
+    write_file("listings/2020-11-12.txt", "Bed 192.168.1.25 d0:73:d5:00:00:01\n{others}")
+    expect run_command("listings fixed/scenes.ini --out again --replaced Bed=Bed")
+      == CommandResult {
+        stdout: """
+          Bedtime, line 3: 192.168.1.20 is now 192.168.1.25, for Bed (d0:73:d5:00:00:01)
+          1 corrected, 1 already right, 0 left alone
+
+          """,
+        stderr: warning + earlier_replacement(1, 4, "cancelled"),
+      }
+  })
+}
+
+// An address that's cut short is only suspected, so its line comes after one that's plainly
+// damaged.
+test "each message names its own one of two damaged lines" with scenarios {
+  in_flat(() => {
+    damaged = "192.168.1 d0:73:d5:00:00:01\n192.168.1.30x d0:73:d5:00:00:01"
+    (day, rows, reason) = each(
+      ("02", before_restart, "the listing of 2020-11-02 may disagree, as its line 4 was skipped"),
+      ("09", after_restart, "or share one, as its line 4 was skipped"),
+      (
+        "09",
+        after_restart.replace(":01", ":03"),
+        "may be in the newest listing, but its line 3 was skipped",
+      ),
+    )
+
+    write_file("listings/2020-11-{day}.txt", "{rows}\n{damaged}")
+    expect_refusal(
+      first_run,
+      "2020-11-{day}.txt: line 4: \"192.168.1.30x\" isn't a valid address{advice}",
+    )
+
+    result = run_command(skipping)
+    expect result.stdout.lines()[0].ends_with(reason)
+    expect result.stderr
+      == skip_warning("11-{day}", 3, "192.168.1") + skip_warning("11-{day}", 4, "192.168.1.30x")
   })
 }
