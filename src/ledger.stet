@@ -3,7 +3,7 @@
 // A corrected scene keeps its saved date, but has addresses from later. Looking those up at that
 // date would name the wrong bulbs, and undo a swap. So the ledger keeps the addresses that the
 // scene had at first, and every run identifies bulbs from those, or from the user's answers.
-part older
+part ledger/older, ledger/specs, ledger/versions
 
 import codec
 import json { Json }
@@ -69,156 +69,11 @@ pub data Ledger {
 
 pub Ledger is Json { is_saved = true }
 
-fn hash_settings(settings: [List<u8>]) -> Text {
-  claim never panics
-  claim terminates
-
-  var hash = sha256.Sha256.new()
-  for line in settings {
-    hash.add(line)
-    hash.add("\n")
-  }
-
-  codec.hex(hash.digest())
-}
-
-// A scene as a file has it now.
-data Reading { name: Text, saved: Stamp?, settings: Text, addresses: List<Ip?> }
-
-// Reads the scene whose first entry is in this position.
-fn Reading.new(file: SceneFile, start: Int) -> Reading {
-  entries = file.entries[start..file.scene_end(start)]
-  scene = file.scenes[entries[0].scene]
-  Reading {
-    name: scene.name,
-    saved: scene.saved,
-    settings: hash_settings(entries.map(entry => copy entry.settings)),
-    addresses: entries.map(entry => entry.ip),
-  }
-}
-
-// A scene with no date may be from any time.
-fn Reading.predates(self, stamp: Stamp) -> Bool {
-  saved = @saved else return true
-  saved.latest() < stamp.earliest()
-}
-
-fn Version.has_lines_of(self, scene: Reading) -> Bool {
-  @settings == scene.settings and @slots.map(slot => slot.address) == scene.addresses
-}
-
-// Whether the scene is this version, but perhaps for its date.
-fn Version.is_twin_of(self, scene: Reading) -> Bool { @name == scene.name and @has_lines_of(scene) }
-
-fn Version.reads_as(self, scene: Reading) -> Bool { @is_twin_of(scene) and @saved == scene.saved }
-
-// Whether the two are one scene, before or after any repairs. An entry with neither an answer nor
-// an original is never repaired, so it's known by its address.
-fn Version.is_kin_of(self, other: Version) -> Bool {
-  @name == other.name
-    and @saved == other.saved
-    and @settings == other.settings
-    and @slots.size == other.slots.size
-    and every at, slot in other.slots {
-      @slots[at].answer == slot.answer
-        and (slot.answer is not none
-          or (@slots[at].original == slot.original
-            and (slot.original is not none or @slots[at].address == slot.address)))
-    }
-}
-
-fn Version.reading(self) -> Reading {
-  Reading {
-    name: @name,
-    saved: @saved,
-    settings: @settings,
-    addresses: @slots.map(slot => slot.address),
-  }
-}
-
-// Whether the two read the same, and aren't one scene.
-fn Version.is_confused_with(self, other: Version) -> Bool {
-  @reads_as(other.reading()) and not @is_kin_of(other)
-}
-
-fn Version.answers(self) -> List<Answer?> { @slots.map(slot => slot.answer) }
-
 // Whether the scene could have been made by editing this version. A scene that's been saved again
 // since the version was written makes a fresh start.
 fn Version.may_precede(self, scene: Reading, is_edited: Bool) -> Bool {
   @saved == scene.saved
     or (scene.predates(@as_of) and (is_edited or @name == scene.name or @has_lines_of(scene)))
-}
-
-spec fn settings_of(file: SceneFile, start: Int) -> [List<u8>] {
-  if not (0 <= start < file.entries.size) { return [] }
-  file.entries[start..file.scene_end(start)].map(entry => entry.settings)
-}
-
-// The version has the name, the date and the settings of the scene that begins at `start`.
-spec fn Version.is_of(self, file: SceneFile, start: Int) -> Bool {
-  if not (0 <= start < file.entries.size) { return false }
-  scene = file.scenes[file.entries[start].scene]
-  @name == scene.name
-    and @saved == scene.saved
-    and @settings == hash_settings(settings_of(file, start))
-    and @slots.size == file.scene_end(start) - start
-}
-
-// It also has that scene's part of the file's slots. If one of them was written, the version is
-// from no earlier than `as_of`.
-spec fn Version.records(self, file: SceneFile, start: Int, slots: [Slot], as_of: Stamp) -> Bool {
-  @is_of(file, start) and slots.size == file.entries.size and every at, kept in @slots {
-    kept.address == slots[start + at].address
-      and kept.original == slots[start + at].original
-      and kept.answer == slots[start + at].answer
-      and if slots[start + at].is_written {
-        kept.is_written and @as_of.earliest() >= as_of.earliest()
-      }
-  }
-}
-
-// The version has the addresses of the scene that begins at `start` too, so it reads just the same.
-pub spec fn Version.is_just(self, file: SceneFile, start: Int) -> Bool {
-  @is_of(file, start) and every at, slot in @slots { slot.address == file.entries[start + at].ip }
-}
-
-// The recalled slot has the kept one's original or none, and doesn't go by it past an answer.
-spec fn Slot.allows(self, recalled: Slot) -> Bool {
-  recalled.original is none
-    or (recalled.original == @original and (@answer is none or recalled.answer is not none))
-}
-
-// No version that reads just as the scene at `start` disputes these slots, and each of their
-// answers comes from such a version.
-spec fn Ledger.allows(self, file: SceneFile, start: Int, slots: [Slot]) -> Bool {
-  (every version in @versions {
-    if version.is_just(file, start) {
-      slots.size == version.slots.size
-        and every at, slot in slots { version.slots[at].allows(slot) }
-    }
-  })
-    and every at, slot in slots {
-      slot.answer is none or any version in @versions {
-        version.is_just(file, start)
-          and at < version.slots.size
-          and version.slots[at].answer == slot.answer
-      }
-    }
-}
-
-// Each of the file's scenes is on record, with these slots in place of its addresses.
-pub spec fn Ledger.knows(self, file: SceneFile, slots: [Slot], as_of: Stamp) -> Bool {
-  slots.size == file.entries.size and every start in 0..file.entries.size {
-    if file.begins_scene(start) {
-      any version in @versions { version.records(file, start, slots, as_of) }
-    }
-  }
-}
-
-pub spec fn has_addresses(file: SceneFile, slots: [Slot]) -> Bool {
-  slots.size == file.entries.size
-    and every at, slot in slots { slot.address == file.entries[at].ip }
 }
 
 // Returns what's known of each entry: its address when its scene was saved, and any answer for it.
@@ -259,80 +114,6 @@ pub fn Ledger.recall(self, timeline: Timeline, file: SceneFile, path: Str) -> Li
   }
 
   slots
-}
-
-// The two files have the same scenes and settings, whatever their addresses.
-pub spec fn differ_only_in_addresses(file: SceneFile, other: SceneFile) -> Bool {
-  file.scenes == other.scenes
-    and file.entries.size == other.entries.size
-    and every at, entry in file.entries {
-      entry.scene == other.entries[at].scene and entry.settings == other.entries[at].settings
-    }
-}
-
-// It has every version that the earlier ledger had. Only their answers may have been given anew.
-pub spec fn Ledger.keeps(self, earlier: Ledger) -> Bool {
-  earlier.versions.size <= @versions.size
-    and every at, version in earlier.versions { @versions[at].keeps(version) }
-}
-
-spec fn Version.keeps(self, earlier: Version) -> Bool {
-  @name == earlier.name
-    and @saved == earlier.saved
-    and @settings == earlier.settings
-    and @as_of == earlier.as_of
-    and @slots.size == earlier.slots.size
-    and every at, slot in earlier.slots {
-      @slots[at].address == slot.address
-        and @slots[at].original == slot.original
-        and @slots[at].is_written == slot.is_written
-        and (slot.answer is none or @slots[at].answer is not none)
-    }
-}
-
-// Some scene on record reads just as this entry's does, and has this answer in its place.
-pub spec fn Ledger.has_answer(self, file: SceneFile, at: Size, answer: Answer) -> Bool {
-  at < file.entries.size and any version in @versions {
-    start = scene_start(file, at)
-    version.is_just(file, start) and version.slots.get(at - start)?.answer == answer
-  }
-}
-
-// However much has been added to the ledger since, and wherever the file now is, an entry leads
-// back to the original that was recorded for it, or to none. If it was answered for, the listings
-// never decide its bulb. Nor does any answer but one for a scene that reads just the same.
-pub proof fn a_record_is_never_contradicted(
-  timeline: Timeline,
-  ledger: Ledger,
-  file: SceneFile,
-  slots: [Slot],
-  as_of: Stamp,
-  later: Ledger,
-  again: SceneFile,
-  path: Str,
-  at: Size,
-) {
-  require ledger.knows(file, slots, as_of), later.keeps(ledger)
-  require differ_only_in_addresses(file, again), has_addresses(again, slots), at < slots.size
-
-  spec recalled = later.recall(timeline, again, path)[at]
-  claim recalled.original is none or recalled.original == slots[at].original
-  claim slots[at].answer is none or recalled.answer is not none or recalled.original is none
-  claim if recalled.answer is some(answer) { later.has_answer(again, at, answer) }
-
-  start = scene_start(file, at)
-  end = file.scene_end(start)
-  prove again.begins_scene(start) and again.scene_end(start) == end
-  prove any version in ledger.versions { version.records(file, start, slots, as_of) }
-}
-
-// The position of the first entry in this entry's scene.
-spec fn scene_start(file: SceneFile, at: Size) -> Size {
-  require at < file.entries.size
-  claim result <= at and file.begins_scene(result)
-  claim every between in result..at + 1 { file.entries[between].scene == file.entries[at].scene }
-
-  if file.begins_scene(at) { at } else { scene_start(file, at - 1) }
 }
 
 fn Ledger.scene_slots(self, timeline: Timeline, scene: Reading, path: Str) -> List<Slot> {
@@ -648,12 +429,6 @@ pub fn Ledger.remember(
   positions
 }
 
-// The scene that begins at `start`, with its part of the file's slots.
-fn Version.new(file: SceneFile, start: Int, slots: [Slot], as_of: Stamp) -> Version {
-  Reading { name, saved, settings, .. } = Reading(file, start)
-  Version { name, saved, settings, slots: slots[start..file.scene_end(start)], as_of }
-}
-
 // Gives the answers that are new in `now` to each version of their scenes, so that they replace the
 // old ones for good. `was` is what `recall` returned for the file.
 pub fn Ledger.revise(
@@ -710,16 +485,6 @@ pub fn Ledger.next_turn(self) -> Size {
   claim every replacement in @replacements { replacement.turn < result }
 
   max(last_turn(@versions), @replacements.map(replacement => replacement.turn).max() else 0) + 1
-}
-
-pub spec fn Ledger.has_run(self, path: Str, as_of: Stamp) -> Bool {
-  @last_runs.get(path) is some(last_run) and last_run.earliest() >= as_of.earliest()
-}
-
-// No listing that the ledger knows of is surely from after this date.
-pub spec fn Ledger.has_nothing_after(self, stamp: Stamp) -> Bool {
-  (every version in @versions { version.as_of.earliest() <= stamp.latest() })
-    and every _, last_run in @last_runs { last_run.earliest() <= stamp.latest() }
 }
 
 // Returns the date of the newest listing that any run had, if that's surely after this one.
