@@ -3,8 +3,29 @@
 // A corrected scene keeps its saved date, but has addresses from later. Looking those up at that
 // date would name the wrong bulbs, and undo a swap. So the ledger keeps the addresses that the
 // scene had at first, and every run identifies bulbs from those, or from the user's answers.
-part ledger/versions, ledger/originals, ledger/copies, ledger/runs, ledger/outputs
-part ledger/older, ledger/specs
+//
+// A `Version` is a scene on record, and a `Reading` is one as a file has it now. A scene's outline
+// is its name, date, settings and number of entries. These words say how a version stands to a
+// scene:
+//
+//   twin      It has the scene's name, settings and addresses, but perhaps another date.
+//   match     It's a twin with the scene's date too, so it reads just the same.
+//   kin       It's the same scene, before or after any repairs: it has the same outline, and each
+//             entry has the same answer, or else the same original. Its addresses may differ.
+//   confused  It's a match, and isn't kin, so the two read the same and may mean different bulbs.
+//   own       It's a match that the scene is taken for. Those are the ones that are kin to what the
+//             scene's file had at its last run, or every match if none is.
+//   lineage   This is a mark that a scene gets when it's first met, and that its copies keep.
+//             Unlike kinship, it outlasts an answer that reached only some of them.
+//   stray     It has the scene's outline, a lineage in common and an answer, but isn't kin to the
+//             scene's own versions. So its answer may have been meant for this scene too.
+part ledger/versions   // Compares versions and readings.
+part ledger/originals  // Judges which addresses are as they were saved, above all after an edit.
+part ledger/copies     // Follows answers across the copies of a scene.
+part ledger/runs       // Records a run.
+part ledger/outputs    // Knows which files a run wrote.
+part ledger/older      // Makes use of an older program's ledger.
+part ledger/specs      // Has the terms of the claims.
 
 import codec
 import json { Json }

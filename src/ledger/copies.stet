@@ -27,7 +27,7 @@ fn Ledger.scene_slots(self, timeline: Timeline, scene: Reading, path: Str) -> Li
   }
 
   originals = @scene_originals(scene, path)
-  matches = @versions.filter(version => version.reads_as(scene))
+  matches = matches_among(@versions, scene)
   at_home = matches.filter(version => @last_had(path, version))
 
   // An answer needn't change an address, so an edit can make its scene read as it did before.
@@ -118,11 +118,8 @@ fn last_turn(versions: [Version]) -> Size {
 fn Ledger.answered_strays(self, scene: Reading, path: Str, own: [Version]) -> List<Version> {
   lineages = @lineages_of(scene, path)
   @versions.filter(version => {
-    version.name == scene.name
-      and version.saved == scene.saved
-      and version.settings == scene.settings
-      and version.slots.size == scene.addresses.size
-      and version.slots.any(slot => slot.answer is not none)
+    version.outline() == scene.outline()
+      and version.is_answered()
       and version.lineages.has_any(lineages)
       and not own.any(mine => mine.is_kin_of(version))
       and not @are_side_by_side(version, own)
@@ -149,7 +146,7 @@ pub fn Ledger.lineages(self, file: SceneFile, path: Str) -> List<Lineages> {
 
 // A scene is taken for the one that its file had at the last run, if it can be.
 fn Ledger.lineages_of(self, scene: Reading, path: Str) -> Lineages {
-  matches = @versions.filter(version => version.reads_as(scene))
+  matches = matches_among(@versions, scene)
   if matches.is_empty() { return new_lineage(scene.addresses) }
 
   var lineages = Set<Text>()
@@ -201,8 +198,7 @@ pub fn Ledger.revise(
   answered = scenes.filter(((scene, answers)) => {
     answers != scene.answers()
       and scene.lineages.size == 1
-      and (scene.slots.any(slot => slot.answer is not none)
-        or not @versions.any(version => version.is_confused_with(scene)))
+      and (scene.is_answered() or not @versions.any(version => version.is_confused_with(scene)))
       and scenes.all(((other, theirs)) => not other.is_kin_of(scene) or theirs == answers)
   })
 

@@ -115,6 +115,6 @@ pub fn Ledger.with_lineages(take self) -> Ledger {
 fn Version.guess_lineages(self, earlier: [Version]) -> Lineages {
   if earlier.first_where(version => version.is_kin_of(self)) is some(kin) { return kin.lineages }
   scene = @reading()
-  matches = earlier.filter(version => version.reads_as(scene))
+  matches = matches_among(earlier, scene)
   if matches.is_empty() { new_lineage(scene.addresses) } else { all_lineages(matches) }
 }

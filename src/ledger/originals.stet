@@ -47,7 +47,7 @@ fn Ledger.scene_originals(self, scene: Reading, path: Str) -> List<Ip?> {
   // With an empty ledger, it's taken as it's written.
   claim if @versions.is_empty() and @last_runs.is_empty() { result == scene.addresses }
 
-  matches = @versions.filter(version => version.reads_as(scene))
+  matches = matches_among(@versions, scene)
   if matches.is_empty() { return @unmatched_originals(scene, path) }
   List.filled_by(scene.addresses.size, at => agreed_original(matches, at))
 }

@@ -48,18 +48,13 @@ fn Ledger.add(edit self, take new: Version) -> Size {
 // Whether this version says all that the new one does. A repair that writes an old version again is
 // news, since the scene may later be given a date from between the two.
 fn Version.covers(self, new: Version) -> Bool {
-  @saved == new.saved
-    and @name == new.name
-    and @settings == new.settings
-    and @lineages == new.lineages
-    and @slots.size == new.slots.size
-    and every at, slot in new.slots {
-      @slots[at].address == slot.address
-        and @slots[at].original == slot.original
-        and @slots[at].answer == slot.answer
-        and (not slot.is_written
-          or (@slots[at].is_written and @as_of.earliest() >= new.as_of.earliest()))
-    }
+  @outline() == new.outline() and @lineages == new.lineages and every at, slot in new.slots {
+    @slots[at].address == slot.address
+      and @slots[at].original == slot.original
+      and @slots[at].answer == slot.answer
+      and (not slot.is_written
+        or (@slots[at].is_written and @as_of.earliest() >= new.as_of.earliest()))
+  }
 }
 
 // The date never goes back, though a listing's name may have lost its time of day.

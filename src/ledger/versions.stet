@@ -35,6 +35,17 @@ fn Reading.predates(self, stamp: Stamp) -> Bool {
   saved.latest() < stamp.earliest()
 }
 
+// All of a scene that a repair leaves as it was. `size` is its number of entries.
+data Outline { name: Str, saved: Stamp?, settings: Str, size: Size }
+
+fn Reading.outline(self) -> Outline {
+  Outline { name: @name, saved: @saved, settings: @settings, size: @addresses.size }
+}
+
+fn Version.outline(self) -> Outline {
+  Outline { name: @name, saved: @saved, settings: @settings, size: @slots.size }
+}
+
 // The scene that begins at `start`, with its part of the file's slots.
 fn Version.new(file: SceneFile, start: Int, slots: [Slot], as_of: Stamp) -> Version {
   Reading { name, saved, settings, .. } = Reading(file, start)
@@ -52,6 +63,8 @@ fn Version.reading(self) -> Reading {
 
 fn Version.answers(self) -> List<Answer?> { @slots.map(slot => slot.answer) }
 
+fn Version.is_answered(self) -> Bool { @slots.any(slot => slot.answer is not none) }
+
 fn Version.has_lines_of(self, scene: Reading) -> Bool {
   @settings == scene.settings and @slots.map(slot => slot.address) == scene.addresses
 }
@@ -61,19 +74,19 @@ fn Version.is_twin_of(self, scene: Reading) -> Bool { @name == scene.name and @h
 
 fn Version.reads_as(self, scene: Reading) -> Bool { @is_twin_of(scene) and @saved == scene.saved }
 
+fn matches_among(versions: [Version], scene: Reading) -> List<Version> {
+  versions.filter(version => version.reads_as(scene))
+}
+
 // Whether the two are one scene, before or after any repairs. An entry with neither an answer nor
 // an original is never repaired, so it's known by its address.
 fn Version.is_kin_of(self, other: Version) -> Bool {
-  @name == other.name
-    and @saved == other.saved
-    and @settings == other.settings
-    and @slots.size == other.slots.size
-    and every at, slot in other.slots {
-      @slots[at].answer == slot.answer
-        and (slot.answer is not none
-          or (@slots[at].original == slot.original
-            and (slot.original is not none or @slots[at].address == slot.address)))
-    }
+  @outline() == other.outline() and every at, slot in other.slots {
+    @slots[at].answer == slot.answer
+      and (slot.answer is not none
+        or (@slots[at].original == slot.original
+          and (slot.original is not none or @slots[at].address == slot.address)))
+  }
 }
 
 // Whether the two read the same, and aren't one scene.
