@@ -97,8 +97,9 @@ pub fn Ledger.recall(self, timeline: Timeline, file: SceneFile, path: Str) -> Li
   }
 
   var slots = List<Slot>()
-  while slots.size < file.entries.size {
-    invariant slots.size == file.entries.size or file.begins_scene(slots.size)
+  starts = file.scene_starts()
+  for index, next in starts {
+    invariant slots.size == (starts.get(index) else file.entries.size)
     invariant every at, slot in slots { slot.address == file.entries[at].ip }
     invariant every start in 0..slots.size {
       if file.begins_scene(start) {
@@ -112,7 +113,6 @@ pub fn Ledger.recall(self, timeline: Timeline, file: SceneFile, path: Str) -> Li
       if file.begins_scene(start) { @allows(file, start, slots[start..file.scene_end(start)]) }
     }
 
-    next = slots.size
     scene = Reading(file, next)
     found = @scene_slots(timeline, scene, path)
     prove scene.settings == hash_settings(settings_of(file, next))

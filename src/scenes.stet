@@ -209,6 +209,32 @@ pub fn SceneFile.scene_end(self, start: Int) -> Size {
   start + (rest.find_where(entry => entry.scene != rest[0].scene) else rest.size)
 }
 
+// Returns the position of each scene's first entry. A scene that has no entry is left out.
+pub fn SceneFile.scene_starts(self) -> List<Size> {
+  claim every start in 0..@entries.size { result.has(start) == @begins_scene(start) }
+
+  // Each scene ends where the next begins.
+  claim (result.first() else @entries.size) == 0
+  claim every at, start in result {
+    @begins_scene(start) and @scene_end(start) == (result.get(at + 1) else @entries.size)
+  }
+
+  var starts = List<Size>(), next: Size = 0
+  while next < @entries.size {
+    invariant next == @entries.size or @begins_scene(next)
+    invariant every start in 0..next { starts.has(start) == @begins_scene(start) }
+    invariant (starts.first() else next) == 0
+    invariant every at, start in starts {
+      @begins_scene(start) and start < next and @scene_end(start) == (starts.get(at + 1) else next)
+    }
+
+    starts.push(next)
+    next = @scene_end(next)
+  }
+
+  starts
+}
+
 // Returns what the file has where the entry's address should be.
 pub fn SceneFile.word(self, entry: Entry) -> [u8] { @source[entry.start..entry.end] }
 

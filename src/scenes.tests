@@ -23,6 +23,12 @@ test "scenes and their bulbs are found" {
   expect file.entries.map(entry => entry.ip) == [ip(20), ip(21)]
 }
 
+test "a scene starts at its first entry, and one with none is passed over" {
+  file = SceneFile.parse("bulb=\n[Empty]\n[Two]\nbulb=\nbulb=\n[Two]\nbulb=\n[Empty]")
+  expect file.scene_starts() == [0, 1, 3]
+  expect SceneFile.parse("[Empty]").scene_starts().is_empty()
+}
+
 test "a comment with brackets isn't part of a scene's name" {
   expect SceneFile.parse("[Bedtime]  # as [Evening], but dimmer").scenes[1].name == "Bedtime"
 }

@@ -135,13 +135,7 @@ fn Ledger.are_side_by_side(self, version: Version, others: [Version]) -> Bool {
 
 // Returns the lineages of each of the file's scenes that has an entry.
 pub fn Ledger.lineages(self, file: SceneFile, path: Str) -> List<Lineages> {
-  var lineages = List<Lineages>(), start: Size = 0
-  while start < file.entries.size {
-    lineages.push(@lineages_of(Reading(file, start), path))
-    start = file.scene_end(start)
-  }
-
-  lineages
+  file.scene_starts().map(start => @lineages_of(Reading(file, start), path))
 }
 
 // A scene is taken for the one that its file had at the last run, if it can be.
@@ -184,12 +178,10 @@ pub fn Ledger.revise(
   claim if was == now { @versions == old @versions }
 
   if was == now { return }
-  var scenes = List<(Version, List<Answer?>)>(), start: Size = 0
-  while start < file.entries.size {
-    end = file.scene_end(start)
-    scene = Version { ..Version(file, start, was, as_of), lineages: lineages[scenes.size] }
-    scenes.push((scene, now[start..end].map(slot => slot.answer)))
-    start = end
+  var scenes = List<(Version, List<Answer?>)>()
+  for index, start in file.scene_starts() {
+    answers = now[start..file.scene_end(start)].map(slot => slot.answer)
+    scenes.push((Version(file, start, was, lineages[index], as_of), answers))
   }
 
   // If the file has a scene twice, an answer for just one of them makes that a scene of its own. So

@@ -11,16 +11,13 @@ pub fn Ledger.with_names_of(take self, timeline: Timeline, file: SceneFile, path
     last_scenes: result.last_scenes,
   })
 
-  var ledger = self, start: Size = 0
-  var by_name = Map<Text, List<Reading>>()
-  while start < file.entries.size {
+  var ledger = self, by_name = Map<Text, List<Reading>>()
+  for start in file.scene_starts() {
     scene = Reading(file, start)
     shown = scenes.shown_name(scene.name)
     if shown != scene.name {
       by_name.get_or_insert(scene.name, []).push(Reading { ..scene, name: shown })
     }
-
-    start = file.scene_end(start)
   }
 
   for name, readings in by_name {

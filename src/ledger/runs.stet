@@ -22,13 +22,14 @@ pub fn Ledger.remember(
   claim (old @versions).is_prefix_of(@versions)
     and identical(self, Ledger { ..old self, versions: @versions })
 
-  var positions = List<Size>(), start: Size = 0
-  while start < file.entries.size {
-    invariant start == file.entries.size or file.begins_scene(start)
+  var positions = List<Size>()
+  starts = file.scene_starts()
+  for index, start in starts {
+    invariant every done in starts[..index] {
+      any version in @versions { version.records(file, done, slots, as_of) }
+    }
 
-    version = Version { ..Version(file, start, slots, as_of), lineages: lineages[positions.size] }
-    positions.push(@add(version))
-    start = file.scene_end(start)
+    positions.push(@add(Version(file, start, slots, lineages[index], as_of)))
   }
 
   positions

@@ -47,9 +47,15 @@ fn Version.outline(self) -> Outline {
 }
 
 // The scene that begins at `start`, with its part of the file's slots.
-fn Version.new(file: SceneFile, start: Int, slots: [Slot], as_of: Stamp) -> Version {
+fn Version.new(
+  file: SceneFile,
+  start: Int,
+  slots: [Slot],
+  lineages: Lineages,
+  as_of: Stamp,
+) -> Version {
   Reading { name, saved, settings, .. } = Reading(file, start)
-  Version { name, saved, settings, slots: slots[start..file.scene_end(start)], as_of }
+  Version { name, saved, settings, slots: slots[start..file.scene_end(start)], as_of, lineages }
 }
 
 fn Version.reading(self) -> Reading {
