@@ -122,3 +122,41 @@ pub fn Ledger.recall(self, timeline: Timeline, file: SceneFile, path: Str) -> Li
 
   slots
 }
+
+// Does that for one scene. An entry whose answers are in doubt gets neither.
+fn Ledger.scene_slots(self, timeline: Timeline, scene: Reading, path: Str) -> List<Slot> {
+  claim result.size == scene.addresses.size
+  claim every at, slot in result {
+    slot.address == scene.addresses[at]
+      and (slot.original is none or slot.original == @scene_originals(scene, path)[at])
+  }
+
+  claim every version in @versions {
+    if version.reads_as(scene) {
+      every at, slot in result { version.slots[at].allows(slot) }
+    }
+  }
+
+  claim every at, slot in result {
+    slot.answer is none or any version in @versions {
+      version.reads_as(scene) and version.slots[at].answer == slot.answer
+    }
+  }
+
+  // With no answer on record, a scene is judged by its originals alone.
+  claim if @versions.all(version => version.slots.all(slot => slot.answer is none)) {
+    every at, slot in result { slot.original == @scene_originals(scene, path)[at] }
+  }
+
+  originals = @scene_originals(scene, path)
+  copies = @copies_of(scene, path)
+  List.filled_by(scene.addresses.size, at => {
+    address = scene.addresses[at]
+    slot = Slot { address, original: originals[at], answer: latest_answer(copies.own, at) }
+    is_doubtful = @is_disputed(timeline, copies, at, slot)
+      or @is_outdated(timeline, copies, at, slot)
+      or copies.overruled.has(address)
+
+    if is_doubtful { Slot { address, original: none } } else { slot }
+  })
+}

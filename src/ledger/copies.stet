@@ -2,70 +2,52 @@
 // same.
 part of ledger
 
-fn Ledger.scene_slots(self, timeline: Timeline, scene: Reading, path: Str) -> List<Slot> {
-  claim result.size == scene.addresses.size
-  claim every at, slot in result {
-    slot.address == scene.addresses[at]
-      and (slot.original is none or slot.original == @scene_originals(scene, path)[at])
-  }
+// All that's on record of the answers that may be for a scene.
+data Copies {
+  matches: List<Version>,
+  own: List<Version>,
+  strays: List<Version>,
+  overruled: List<Ip?>,  // Addresses with a later answer, in a scene that this may be an edit of.
+}
 
-  claim every version in @versions {
-    if version.reads_as(scene) {
-      every at, slot in result { version.slots[at].allows(slot) }
-    }
-  }
-
-  claim every at, slot in result {
-    slot.answer is none or any version in @versions {
-      version.reads_as(scene) and version.slots[at].answer == slot.answer
-    }
-  }
-
-  // With no answer on record, a scene is judged by its originals alone.
-  claim if @versions.all(version => version.slots.all(slot => slot.answer is none)) {
-    every at, slot in result { slot.original == @scene_originals(scene, path)[at] }
-  }
-
-  originals = @scene_originals(scene, path)
+fn Ledger.copies_of(self, scene: Reading, path: Str) -> Copies {
   matches = matches_among(@versions, scene)
-  at_home = matches.filter(version => @last_had(path, version))
-
-  // An answer needn't change an address, so an edit can make its scene read as it did before.
-  overruled = if at_home.is_empty() { @answered_since(last_turn(matches), scene, path) } else { [] }
 
   // An answer holds in its own file, whatever some other scene that reads the same may mean.
-  own = if at_home.is_empty() { matches[..] } else { at_home[..] }
-  strays = @answered_strays(scene, path, own)
+  var own = matches.filter(version => @last_had(path, version)), overruled = List<Ip?>()
+  if own.is_empty() {
+    own = matches
 
-  List.filled_by(scene.addresses.size, at => {
-    address = scene.addresses[at]
-    answer = latest_answer(own, at)
-    is_agreed = if answer is some(given) {
-      own.all(version => @agrees(timeline, version.slots[at], scene.saved, given))
-    } else {
-      matches.all(version => version.slots[at].answer is none)
-    }
+    // An answer needn't change an address, so an edit can make its scene read as it did before.
+    overruled = @answered_since(last_turn(matches), scene, path)
+  }
 
-    // A stray's later answer may have been for this very scene.
-    slot = Slot { address, original: originals[at], answer }
-    is_outdated = strays.any(stray => {
-      stray.slots[at].answer is some(later)
-        and own.any(version => later.turn > (version.slots[at].answer?.turn else 0))
-        and not @agrees(timeline, slot, scene.saved, later)
-    })
-
-    if is_agreed and not overruled.has(address) and not is_outdated {
-      slot
-    } else {
-      Slot { address, original: none }
-    }
-  })
+  strays = @strays(scene, @lineages_of(scene, matches, path), own)
+  Copies { matches, own, strays, overruled }
 }
 
 fn latest_answer(versions: [Version], at: Int) -> Answer? {
   claim result is none or any version in versions { version.slots[at].answer == result }
 
   versions.max_by(version => version.slots[at].answer?.turn else 0)?.slots[at].answer
+}
+
+// Whether the scene's own versions differ over the answer that the slot in this position has. If it
+// has none, an answer in any match disputes that.
+fn Ledger.is_disputed(self, timeline: Timeline, copies: Copies, at: Int, slot: Slot) -> Bool {
+  answer =
+    slot.answer else return copies.matches.any(version => version.slots[at].answer is not none)
+
+  copies.own.any(version => not @agrees(timeline, version.slots[at], version.saved, answer))
+}
+
+// Whether a stray has a later answer in this position, for another bulb than the slot means.
+fn Ledger.is_outdated(self, timeline: Timeline, copies: Copies, at: Int, slot: Slot) -> Bool {
+  copies.strays.any(stray => {
+    stray.slots[at].answer is some(later)
+      and copies.own.any(version => later.turn > (version.slots[at].answer?.turn else 0))
+      and not @agrees(timeline, slot, stray.saved, later)
+  })
 }
 
 // Whether the slot means the answer's bulb, and will whichever replacements are cancelled.
@@ -113,10 +95,9 @@ fn last_turn(versions: [Version]) -> Size {
   versions.flat_map(version => version.slots.filter_map(slot => slot.answer?.turn)).max() else 0
 }
 
-// Returns the answered versions that may be copies of this scene, though they aren't kin to its
-// `own`. An answer that's given where a scene is confused with another reaches no other copy.
-fn Ledger.answered_strays(self, scene: Reading, path: Str, own: [Version]) -> List<Version> {
-  lineages = @lineages_of(scene, path)
+// A stray comes of an answer that's given where a scene is confused with another, since that
+// reaches no other copy.
+fn Ledger.strays(self, scene: Reading, lineages: Lineages, own: [Version]) -> List<Version> {
   @versions.filter(version => {
     version.outline() == scene.outline()
       and version.is_answered()
@@ -135,12 +116,14 @@ fn Ledger.are_side_by_side(self, version: Version, others: [Version]) -> Bool {
 
 // Returns the lineages of each of the file's scenes that has an entry.
 pub fn Ledger.lineages(self, file: SceneFile, path: Str) -> List<Lineages> {
-  file.scene_starts().map(start => @lineages_of(Reading(file, start), path))
+  file.scene_starts().map(start => {
+    scene = Reading(file, start)
+    @lineages_of(scene, matches_among(@versions, scene), path)
+  })
 }
 
 // A scene is taken for the one that its file had at the last run, if it can be.
-fn Ledger.lineages_of(self, scene: Reading, path: Str) -> Lineages {
-  matches = matches_among(@versions, scene)
+fn Ledger.lineages_of(self, scene: Reading, matches: [Version], path: Str) -> Lineages {
   if matches.is_empty() { return new_lineage(scene.addresses) }
 
   var lineages = Set<Text>()
