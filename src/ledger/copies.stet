@@ -161,29 +161,44 @@ pub fn Ledger.revise(
   claim if was == now { @versions == old @versions }
 
   if was == now { return }
-  var scenes = List<(Version, List<Answer?>)>()
+  var revisions = List<Revision>()
   for index, start in file.scene_starts() {
-    answers = now[start..file.scene_end(start)].map(slot => slot.answer)
-    scenes.push((Version(file, start, was, lineages[index], as_of), answers))
+    revisions.push(Revision {
+      scene: Version(file, start, was, lineages[index], as_of),
+      answers: now[start..file.scene_end(start)].map(slot => slot.answer),
+    })
   }
 
-  // If the file has a scene twice, an answer for just one of them makes that a scene of its own. So
-  // does the first answer for a scene that has been confused with another, and any answer for one
-  // that may be a copy of several.
-  answered = scenes.filter(((scene, answers)) => {
-    answers != scene.answers()
-      and scene.lineages.size == 1
-      and (scene.is_answered() or not @versions.any(version => version.is_confused_with(scene)))
-      and scenes.all(((other, theirs)) => not other.is_kin_of(scene) or theirs == answers)
-  })
-
+  spreading = revisions.filter(revision => revision.is_news() and @can_spread(revision, revisions))
   for edit version in @versions {
-    (_, answers) = answered.first_where(((scene, _)) => {
-      scene.is_kin_of(version) and scene.lineages == version.lineages
-    }) else continue
-
-    version.set_answers(answers)
+    found = spreading.first_where(revision => revision.is_for(version)) else continue
+    version.set_answers(found.answers)
   }
+}
+
+// A scene as it was recalled, and the answers that it has now.
+data Revision { scene: Version, answers: List<Answer?> }
+
+fn Revision.is_news(self) -> Bool { @answers != @scene.answers() }
+
+fn Revision.is_for(self, version: Version) -> Bool {
+  @scene.is_kin_of(version) and @scene.lineages == version.lineages
+}
+
+// Whether it's sure which copies the answers are for. If not, they make a scene of their own.
+fn Ledger.can_spread(self, revision: Revision, whole_file: [Revision]) -> Bool {
+  scene = revision.scene
+
+  // It may be a copy of any of several scenes.
+  if scene.lineages.size != 1 { return false }
+
+  // This is the first answer for a scene that has been confused with another.
+  if not scene.is_answered() and @versions.any(version => version.is_confused_with(scene)) {
+    return false
+  }
+
+  // If the file has the scene twice, the answers may be for just one of them.
+  whole_file.all(other => not other.scene.is_kin_of(scene) or other.answers == revision.answers)
 }
 
 fn Version.set_answers(edit self, answers: [Answer?]) {

@@ -58,35 +58,17 @@ fn agreed_original(matches: [Version], at: Int) -> Ip? {
   if matches.all(version => version.slots[at].original == original) { original } else { none }
 }
 
-// For a scene that's new, or has been edited.
+// For a scene that's new, or has been edited. An address is its original if each of the scene's
+// earlier forms has it in that position, and none of its sources may have written it.
 fn Ledger.unmatched_originals(self, scene: Reading, path: Str) -> List<Ip?> {
-  // If a run has read this file since the scene's date, it would have met the scene as it was then.
-  is_edited = @last_runs.get(path) is some(last_run) and scene.predates(last_run)
-  if is_edited and scene.saved is not none and not @can_trace(scene) {
-    return List.filled(scene.addresses.size, none)
-  }
+  is_edited = @would_have_met(scene, path)
+  if is_edited and not @can_trace(scene) { return List.filled(scene.addresses.size, none) }
 
-  // If it was renamed, it may have been any scene of its date that has its settings.
-  earlier = @versions.filter(version => {
-    version.saved == scene.saved
-      and (version.name == scene.name or (is_edited and version.settings == scene.settings))
-  })
+  earlier = @earlier_forms(scene, is_edited)
+  has_new_date = earlier.is_empty()
+  if has_new_date and @is_backdated(scene) { return List.filled(scene.addresses.size, none) }
 
-  // A scene that was put right by hand may have kept some addresses by chance. So if its date is
-  // moved to before that edit, none of them is known to be from then.
-  if earlier.is_empty() and @versions.any(version => version.is_later_edit_of(scene)) {
-    return List.filled(scene.addresses.size, none)
-  }
-
-  // If only its date can have been edited, nothing that came after its twin went into it.
-  twin = @versions.find_last_where(version => version.is_twin_of(scene))
-  candidates = if earlier.is_empty() and twin is some(at) {
-    @versions[..at + 1]
-  } else {
-    @versions[..]
-  }
-
-  sources = candidates.filter(version => version.may_precede(scene, is_edited))
+  sources = @sources(scene, is_edited, has_new_date)
   List.filled_by(scene.addresses.size, at => {
     address = scene.addresses[at]
     is_original = earlier.all(version => version.has_at(at, address))
@@ -96,22 +78,48 @@ fn Ledger.unmatched_originals(self, scene: Reading, path: Str) -> List<Ip?> {
   })
 }
 
+// If a run has read this file since the scene's date, it would have met the scene as it was then.
+fn Ledger.would_have_met(self, scene: Reading, path: Str) -> Bool {
+  @last_runs.get(path) is some(last_run) and scene.predates(last_run)
+}
+
 // Whether some version differs from the scene in just one of its name, its date and its lines. If
-// not, there's nothing to compare it with, to find an address that was moved by hand.
+// not, there's nothing to compare it with, to find an address that was moved by hand. An undated
+// scene needs no such version.
 fn Ledger.can_trace(self, scene: Reading) -> Bool {
-  @versions.any(version => {
+  scene.saved is none or @versions.any(version => {
     version.is_twin_of(scene)
       or (version.saved == scene.saved
         and (version.name == scene.name or version.has_lines_of(scene)))
   })
 }
 
-// Whether this version is from after the scene's date, and has an address of unknown origin.
-fn Version.is_later_edit_of(self, scene: Reading) -> Bool {
-  @name == scene.name
-    and scene.saved is not none
-    and scene.predates(@as_of)
-    and @slots.any(slot => slot.address is not none and slot.original is none)
+// Returns the versions with the scene's date and name. An edited scene may have been renamed, so it
+// may also have been any of its date that has its settings.
+fn Ledger.earlier_forms(self, scene: Reading, is_edited: Bool) -> List<Version> {
+  @versions.filter(version => {
+    version.saved == scene.saved
+      and (version.name == scene.name or (is_edited and version.settings == scene.settings))
+  })
+}
+
+// Whether the scene is dated before a run met one of its name with an address of unknown origin. If
+// that was put right by hand, it may have kept some addresses by chance, so none of them is known
+// to be from this date.
+fn Ledger.is_backdated(self, scene: Reading) -> Bool {
+  scene.saved is not none and @versions.any(version => {
+    version.name == scene.name
+      and scene.predates(version.as_of)
+      and version.slots.any(slot => slot.address is not none and slot.original is none)
+  })
+}
+
+// Returns the versions that the scene's addresses may have come from.
+fn Ledger.sources(self, scene: Reading, is_edited: Bool, has_new_date: Bool) -> List<Version> {
+  // If only its date can have been edited, nothing that came after its twin went into it.
+  twin = @versions.find_last_where(version => version.is_twin_of(scene))
+  end = if has_new_date and twin is some(at) { at + 1 } else { @versions.size }
+  @versions[..end].filter(version => version.may_precede(scene, is_edited))
 }
 
 // Whether the scene could have been made by editing this version. A scene that's been saved again
