@@ -73,7 +73,7 @@ type Runs = List<Pairs> where it.size <= 6
 type Position = Int where 1 <= it <= 5
 type Day = Int where 9 <= it <= 16
 
-// The ticket's words, with a table for each run.
+// The rules that README.md gives for --replaced, with a table for each run.
 fn model(runs: [List<(u8, u8)>], day: Int, reruns: [Int]) -> List<Int> {
   var tables = List<Map<u8, u8>>()
   for run, pairs in runs {
@@ -98,7 +98,11 @@ fn model(runs: [List<(u8, u8)>], day: Int, reruns: [Int]) -> List<Int> {
   meant.map(number => Int(number))
 }
 
-test "any runs agree with a plain model" (drawn: Runs, day: Day, reruns: List<Position>) {
+test "the replacements of any runs agree with a plain model" (
+  drawn: Runs,
+  day: Day,
+  reruns: List<Position>,
+) {
   runs = drawn.map(pairs => pairs.map(((from, to)) => (u8(from), u8(to))))
   same = reruns.first_items(4).map(at => Int(at))
   expect meanings(runs, "2026-11-{day.zero_pad(2)}", same) == model(runs, day, same)

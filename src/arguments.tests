@@ -41,7 +41,7 @@ test "a bulb is named by its hardware address in any form, or as the report show
   expect read_replaced(devices(), ["{word}={word}"]).get(bulb(u8(number))) == bulb(u8(number))
 }
 
-test "and in no other way" {
+test "a bulb isn't named by an earlier name, a near miss or its IPv4 address" {
   word = each(
     "Bulb",
     "bedside lamp",
@@ -92,7 +92,7 @@ test "an answer gives a line and a bulb" {
   expect means_problem(["2=a", "5=a", "2=a=a"]) == :contradicts("2=a")
 }
 
-test "its line has to be a bulb's, with an address" {
+test "an answer's line has to be a bulb's, with an address" {
   line = each("0", "1", "3", "4", "6", "99999999999999999999")
   expect means_problem(["{line}=a"]) == :not_an_entry(line)
 }

@@ -401,7 +401,7 @@ test "an entry only ever changes to its own bulb's address, and does when that's
   flat.finish()
 }
 
-test "the same holds for every short run of steps after a repaired swap" {
+test "no entry goes to the wrong bulb in any short run of steps after a repaired swap" {
   choices: List<Step> = [
     :restart(0, 1),
     :restart_and_rotate,
@@ -421,7 +421,7 @@ test "the same holds for every short run of steps after a repaired swap" {
   flat.finish()
 }
 
-test "and for two scenes that are alike but for their addresses, in one file or in two" {
+test "no entry goes to the wrong bulb in scenes alike but for their addresses, in one file or two" {
   choices: List<Step> = [
     :restart(0, 1),
     :restart_and_rotate,
@@ -438,7 +438,7 @@ test "and for two scenes that are alike but for their addresses, in one file or 
   flat.finish()
 }
 
-test "and for any three edits at once to a scene, whether or not it was repaired" {
+test "no entry goes to the wrong bulb after any three edits at once, repaired or not" {
   edits: List<Edit> = [
     :reorder,
     :rename,
@@ -460,7 +460,7 @@ test "and for any three edits at once to a scene, whether or not it was repaired
   flat.finish()
 }
 
-test "and for a date that's moved, after repairs that may have come full circle" {
+test "no entry goes to the wrong bulb if its date is moved after repairs that come full circle" {
   restarts: List<Step> = [:restart(0, 1), :restart(1, 2), :restart(0, 3)]
   var flat = Flat {}
   flat.take_steps([:save_listing(none), :save_scene(:phone, 0, 1), :save_listing(none)])
@@ -477,7 +477,7 @@ test "and for a date that's moved, after repairs that may have come full circle"
   flat.finish()
 }
 
-test "and for a date that's moved to before a run met the scene put right by hand" {
+test "no entry goes to the wrong bulb if its date is moved to before it was put right by hand" {
   var flat = Flat {}
   flat.save_listing(none)
   flat.save_scene(:phone, [0, 1, 2])
@@ -491,7 +491,7 @@ test "and for a date that's moved to before a run met the scene put right by han
   expect flat.files[0][0].lamps.map(lamp => lamp.address) == [200, 20, 21]
 }
 
-test "and for hundreds of copies of a scene, over dozens of swaps" {
+test "hundreds of copies of a scene follow their bulbs through dozens of swaps" {
   var flat = Flat {}
   flat.take_steps([:save_listing(none), :save_scene(:phone, 0, 1), :save_listing(none)])
   flat.take_step(:edit_newest_scene(:phone, List.filled(300, :duplicate)))
@@ -524,7 +524,7 @@ fn random_step(edit rng: random.Rng) -> Step {
   }
 }
 
-test "and over long lives" (seed: u64) with Glibc = FakeGlibc {} {
+test "no entry goes to the wrong bulb over long lives" (seed: u64) with Glibc = FakeGlibc {} {
   var rng = random.new(seed)
   for _ in 0..20 {
     var flat = Flat {}
@@ -544,7 +544,8 @@ fn random_word(edit rng: random.Rng) -> Word {
   }
 }
 
-test "and over long lives with answers and replacements" (seed: u64) with Glibc = FakeGlibc {} {
+test "no entry goes to the wrong bulb over long lives with answers and replacements" (seed: u64)
+    with Glibc = FakeGlibc {} {
   var rng = random.new(seed)
   for _ in 0..20 {
     var flat = Flat {}

@@ -38,7 +38,7 @@ test "a scene that's never been met is taken as it's written" {
   expect originals("[Wake]\nsaved=2026-11-03\nbulb=192.168.1.21") == [ip(21)]
 }
 
-test "both versions lead back to the original, whatever else is in the file" {
+test "a scene and its repair both lead back to the original, whatever else is in the file" {
   text = each(original, repaired, "# note\r\n" + repaired.replace("\n", " \r\n"))
   expect originals(text) == [ip(20), ip(21), ip(22)]
 }
@@ -55,7 +55,7 @@ test "after an edit, an address that a repair may have written is unknown" {
   expect originals_in_place(text) == [none, none, ip(22)]
 }
 
-test "in another file, that holds as long as its name, its date or its lines are left" {
+test "in another file, a repaired address is unknown if the scene keeps its name, date or lines" {
   (renamed, redated) = (repaired.replace("Bed", "Night"), repaired.replace("11-02", "11-01"))
   text = each(
     renamed.replace("11-02", "11-01"),
@@ -67,10 +67,39 @@ test "in another file, that holds as long as its name, its date or its lines are
   expect originals_in_place(text) == [none, none, none]
 }
 
-test "in its own file, it holds if none of them is" {
+test "in its own file, a repaired address is unknown though the name, date and lines all change" {
   text = repaired.replace("Bed", "Night").replace("off", "warm").replace("11-02", "11-01")
   expect originals_in_place(text) == [none, none, none]
   expect originals_in_place(text.replace("saved", "#")) == [none, none, ip(22)]
+}
+
+test "an address that was put in by hand is unknown" {
+  expect originals(repaired.replace("1.22", "1.30")) == [none, none, none]
+}
+
+test "two addresses that were swapped by hand are unknown" {
+  var ledger = Ledger {}
+  ledger.meet(SceneFile.parse(original), slots([20, 21, 22]), stamp("2026-11-03"))
+  expect ledger.originals(SceneFile.parse(repaired), "new.ini") == [none, none, ip(22)]
+}
+
+test "an address is unknown if it was changed by hand to read as another scene, and renamed" {
+  (one, other) =
+    ("[A]\nsaved=2026-11-02\nbulb=192.168.1.20", "[B]\nsaved=2026-11-02\nbulb=192.168.1.21")
+  var ledger = Ledger {}
+  ledger.meet(SceneFile.parse("{one}\n{other}"), slots([20, 21, 22])[..2], stamp("2026-11-03"))
+  ledger.note_run("scenes.ini", stamp("2026-11-03"))
+  expect ledger.originals(SceneFile.parse(one.replace("A", "C")), "scenes.ini") == [none]
+}
+
+test "an address is unknown if a repair freed it, and it was then used for another bulb" {
+  var ledger = Ledger {}
+  for first in [u8(20), 25] {
+    ledger.meet(SceneFile.parse(original), slots([first, 21, 22]), stamp("2026-11-09"))
+  }
+
+  reused = original.replace("1.20", "1.25").replace("1.22", "1.20")
+  expect ledger.originals(SceneFile.parse(reused), "new.ini") == [none, ip(21), none]
 }
 
 test "a scene that had no date can be given one from before a repair" {
@@ -82,42 +111,13 @@ test "a scene that had no date can be given one from before a repair" {
   expect ledger.originals(dated, "scenes.ini") == [ip(21)]
 }
 
-test "so is one that was put in by hand" {
-  expect originals(repaired.replace("1.22", "1.30")) == [none, none, none]
-}
-
-test "so are two that were swapped by hand" {
-  var ledger = Ledger {}
-  ledger.meet(SceneFile.parse(original), slots([20, 21, 22]), stamp("2026-11-03"))
-  expect ledger.originals(SceneFile.parse(repaired), "new.ini") == [none, none, ip(22)]
-}
-
-test "and one that was changed by hand to read as another scene, and renamed" {
-  (one, other) =
-    ("[A]\nsaved=2026-11-02\nbulb=192.168.1.20", "[B]\nsaved=2026-11-02\nbulb=192.168.1.21")
-  var ledger = Ledger {}
-  ledger.meet(SceneFile.parse("{one}\n{other}"), slots([20, 21, 22])[..2], stamp("2026-11-03"))
-  ledger.note_run("scenes.ini", stamp("2026-11-03"))
-  expect ledger.originals(SceneFile.parse(one.replace("A", "C")), "scenes.ini") == [none]
-}
-
-test "and one that a repair freed, and that was then used for another bulb" {
-  var ledger = Ledger {}
-  for first in [u8(20), 25] {
-    ledger.meet(SceneFile.parse(original), slots([first, 21, 22]), stamp("2026-11-09"))
-  }
-
-  reused = original.replace("1.20", "1.25").replace("1.22", "1.20")
-  expect ledger.originals(SceneFile.parse(reused), "new.ini") == [none, ip(21), none]
-}
-
 test "the date of the original can be corrected" {
   text = original.replace("2026-11-02", "2026-11-01")
   expect originals(text) == [ip(20), ip(21), ip(22)]
   expect originals_in_place(text) == [ip(20), ip(21), ip(22)]
 }
 
-test "but not by an edit that makes a later version read as the original did" {
+test "an edit that makes a later version read as the original did isn't a corrected date" {
   later = original.replace("11-02", "11-05").replace("on", "warm")
   var ledger = after_swap()
   unknown = slots([20, 21, 22]).map(slot => Slot { ..slot, original: none })
@@ -126,7 +126,7 @@ test "but not by an edit that makes a later version read as the original did" {
     == [none, none, none]
 }
 
-test "nor to before a run met it with any address changed by hand" {
+test "a scene's date can't be moved to before a run met it with any address changed by hand" {
   by_hand = original.replace("1.22", "1.30")
   var ledger = Ledger {}
   ledger.meet(SceneFile.parse(original), slots([20, 21, 22]), stamp("2026-11-03"))
@@ -181,7 +181,7 @@ test "a listing isn't missing when its name gains or loses its time of day" {
   expect ledger.listing_after(stamp("2026-11-09 00:00")) is none
 }
 
-test "it reads back from JSON" {
+test "a ledger reads back from JSON" {
   expect json.decode_saved<Ledger>(json.encode(after_swap())) == after_swap()
 }
 

@@ -57,7 +57,7 @@ test "an IPv4 address that's cut short stops the reading" {
   expect parse("{line}\n{whole}") fails :damaged(1, word)
 }
 
-test "so does one that has lost its last number, beside a whole one" {
+test "an IPv4 address that has lost its last number stops the reading, even beside a whole one" {
   word = each("192.168.1", "192.168.1.")
   expect parse("192.168.1.20 d0:73:d5:00:00:01 {word}") fails :damaged(1, word)
 }

@@ -116,7 +116,7 @@ test "a listing that can't be trusted stops the run" with scenarios {
   })
 }
 
-test "a skipped line gets a warning" with scenarios {
+test "a line with only one kind of address gets a warning" with scenarios {
   in_flat(() => {
     write_file("listings/2020-11-09.txt", "Gateway 192.168.1.1\n{after_restart}")
     expect run_command(first_run).stderr
@@ -429,7 +429,8 @@ test "a corrected scene that's edited isn't swapped back" with scenarios {
   })
 }
 
-test "nor is one whose name, date and settings are all edited" with scenarios {
+test "a corrected scene isn't swapped back when its name, date and settings are all edited"
+    with scenarios {
   in_flat(() => {
     _ = run_command(first_run)
     path = each("scenes.ini", "fixed/scenes.ini")
@@ -476,7 +477,7 @@ test "scenes that differ only in their addresses are corrected, and then not mix
   })
 }
 
-test "a damaged ledger stops the run, and is kept" with scenarios {
+test "a damaged record stops the run, and is kept" with scenarios {
   in_flat(() => {
     write_file("listings/repairs.json", "[")
     result = run_command(command)
@@ -499,7 +500,8 @@ test "two runs at once act as if one ran after the other" with scenarios {
   })
 }
 
-test "so do two that find no record, and only one of them can be the first" with scenarios {
+test "two runs at once that find no record take turns, and only one can be the first"
+    with scenarios {
   in_flat(() => {
     write_file("other.ini", bedtime(21, 20).replace("Bedtime", "Cooking"))
     check_concurrent(first_run, "listings other.ini --out fixed{each("", " --first-run")}")
@@ -620,7 +622,7 @@ test "a replacement is remembered though its only listing is deleted" with scena
   })
 }
 
-const ticket_scenes = """
+const bedtime_and_cooking = """
   [Bedtime]
   saved = 2020-11-02 21:30
   bulb = 192.168.1.20 warm
@@ -642,7 +644,7 @@ test "answers and replacements are followed through restarts, and can be changed
 
     newcomers = "\nPhone 192.168.1.22 3c:22:fb:9e:41:07\nHall 192.168.1.24 d0:73:d5:00:00:09"
     write_file("listings/2020-11-09.txt", after_restart + newcomers)
-    write_file("scenes.ini", ticket_scenes)
+    write_file("scenes.ini", bedtime_and_cooking)
     expect_refusal(
       "{first_run} --means 8=Kitchen --replaced Hall=Hall",
       `--replaced "Hall=Hall": several devices are named "Hall", so give one of d0:73:d5:00:00:03, d0:73:d5:00:00:09`,
@@ -851,7 +853,7 @@ test "a device that's only on skipped lines isn't in the history, and can't be n
   })
 }
 
-test "nor is it suggested as a replacement" with scenarios {
+test "a device that's only on skipped lines isn't suggested as a replacement" with scenarios {
   in_flat(() => {
     new = "192.168.1.30 d0:73:d5:00:00:03{each("x", " 192.168.1.31", " 192.168.1")} Bedside"
     write_file("listings/2020-11-09.txt", "{new}\n192.168.1.21 d0:73:d5:00:00:02 Kitchen")
@@ -908,7 +910,7 @@ test "a skipped line that gives the address to another device keeps its entry as
   })
 }
 
-test "so does one in the newest listing that has the bulb elsewhere, until it's mended"
+test "a skipped line in the newest listing with the bulb elsewhere holds it up until it's mended"
     with scenarios {
   in_flat(() => {
     write_file("listings/2020-11-09.txt", "{after_restart}\n192.168.1.30x d0:73:d5:00:00:01")
@@ -965,7 +967,7 @@ test "my own scenes.ini isn't replaced by another file's scenes" with scenarios 
   })
 }
 
-test "nor is a corrected one that I've edited" with scenarios {
+test "a corrected scenes.ini that I've edited isn't replaced" with scenarios {
   in_flat(() => {
     _ = run_command(first_run)
     write_file("fixed/scenes.ini", bedtime(21, 20) + "# my own note\n")
@@ -1028,7 +1030,7 @@ test "a run replaces just the scenes that some run wrote in that very place" (de
   })
 }
 
-test "nor one that the record can't vouch for, though it's just what the run would write"
+test "a scenes.ini that the record can't vouch for is kept, though the run would write the same"
     with scenarios {
   in_flat(() => {
     write_file("fixed/scenes.ini", bedtime(21, 20))
@@ -1148,7 +1150,7 @@ fn expect_lamp(arguments: Str, name: [u8], address: Int, exit_code: u8 = 0) {
   expect read_file_bytes("again/scenes.ini") == one_lamp(name, address)
 }
 
-test "an older record still knows such a scene's repair, and a new answer isn't shared"
+test "an older record knows the repair of a name that isn't UTF-8, and a new answer isn't shared"
     with scenarios {
   in_flat(() => {
     with_older_names(["b.ini --out fixed"])
@@ -1159,7 +1161,7 @@ test "an older record still knows such a scene's repair, and a new answer isn't 
   })
 }
 
-test "its answer is followed in the one file that had the scene, and in what it corrected"
+test "an older record's answer is followed in the one file that had the scene, and its correction"
     with scenarios {
   in_flat(() => {
     with_older_names(["a.ini --out fixed --means 3=Hall"])
@@ -1173,7 +1175,8 @@ test "its answer is followed in the one file that had the scene, and in what it 
   })
 }
 
-test "an answer that it may have shared between two scenes has to be given again" with scenarios {
+test "an answer that an older record may have shared between two scenes has to be given again"
+    with scenarios {
   in_flat(() => {
     with_older_names(["b.ini --out fixed", "a.ini --out fixed --means 3=Hall"])
     if each(true, false) { expect_lamp("a.ini", kitchen_1251, 20, exit_code: 1) }
@@ -1223,7 +1226,7 @@ test "an answer in a corrected copy isn't ignored in the original, after an edit
 // The program wrote this before it kept lineages, in the runs above as far as the first answers.
 const answered_record: [u8] = embed "golden/answered-repairs.json"
 
-test "nor is one that's in an older record" with scenarios {
+test "an older record's answer in a corrected copy isn't ignored in the original" with scenarios {
   in_flat(() => {
     write_file("listings/2020-11-09.txt", "{after_restart}\n{hall_row}")
     write_file("listings/repairs.json", answered_record.replace("\"2026", "\"2020"))

@@ -32,7 +32,7 @@ test "a line that has the address or the bulb in full casts doubt, whatever else
   expect doubts(line, each(true, false))
 }
 
-test "a word that could have been either casts doubt, unless a sound line has the bulb there" {
+test "a word that could have been the address or the bulb casts doubt, unless a sound line has both" {
   line = each(
     "192.168.1 d0:73:d5:00:00:02",
     "192.168.1.2O d0:73:d5:00:00:02",
@@ -47,7 +47,7 @@ test "a word that could have been either casts doubt, unless a sound line has th
   expect doubts(line, is_shown: false) and not doubts(line, is_shown: true)
 }
 
-test "a heading or another device's line casts none" {
+test "a heading or another device's line casts no doubt" {
   line = each(
     "Subnet 192.168.1.0/24",
     "Firmware Version: 3.0.0.4.386_51665",

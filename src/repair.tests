@@ -21,13 +21,13 @@ test "two bulbs that swapped are both corrected" {
     )
 }
 
-test "so are three that rotated, with one address the start of another" {
+test "three bulbs that rotated are corrected, with one address the start of another" {
   lines = "bulb=192.168.1.2\nbulb=192.168.1.20\nbulb=192.168.1.200"
   expect repair([(1, 2), (2, 20), (3, 200)], [(1, 20), (2, 200), (3, 2)], lines).1
     == "bulb=192.168.1.20\nbulb=192.168.1.200\nbulb=192.168.1.2"
 }
 
-test "every other verdict leaves its entry alone" {
+test "every verdict but a move leaves its entry alone" {
   lines = """
     bulb = 192.168.1.20
     bulb = 192.168.1.21
@@ -186,7 +186,7 @@ test "scenes that have come to read alike can be answered for, at once or in tur
   expect runs.run(swapped) == [1, 2]
 }
 
-test "in two files, such scenes each keep their own answer" {
+test "scenes that read alike in two files each keep their own answer" {
   var runs = Runs {}
   _ = runs.run(night(20), means: [(3, 1)], path: "phone.ini")
   _ = runs.run(night(22), means: [(3, 2)], path: "tablet.ini")  // This is corrected to 20.
@@ -195,7 +195,7 @@ test "in two files, such scenes each keep their own answer" {
   expect runs.run(night(20), path: "tablet.ini") == [2]
 }
 
-test "and one that wasn't answered for doesn't take the other's" {
+test "a scene with no answer doesn't take that of one in another file that reads alike" {
   var runs = Runs {}
   _ = runs.run(night(20), path: "phone.ini")
   _ = runs.run(night(22), means: [(3, 2)], path: "tablet.ini")
@@ -203,7 +203,7 @@ test "and one that wasn't answered for doesn't take the other's" {
   expect runs.run(night(20), path: "tablet.ini") == [2]
 }
 
-test "if they mean the same bulb, it doesn't matter which a copy is" {
+test "if two scenes that read alike mean the same bulb, it doesn't matter which a copy is" {
   var runs = Runs {}
   _ = runs.run(night(20))
   expect runs.run(night(30), means: [(3, 1)]) == [1]
@@ -218,7 +218,7 @@ test "two scenes aren't taken for one because a replacement gives them the same 
   expect runs.run(night(21) + night(21), replaced: [(3, 3)]) == [0, 0]
 }
 
-test "nor does a later answer cross to a file whose scene has come to read the same" {
+test "a later answer doesn't cross to a file whose scene has come to read the same" {
   var runs = Runs {}
   _ = runs.run(night(20), path: "phone.ini")
   _ = runs.run(night(22), path: "tablet.ini")
@@ -227,7 +227,7 @@ test "nor does a later answer cross to a file whose scene has come to read the s
   expect runs.run(night(21), path: "tablet.ini") == [1]
 }
 
-test "nor if both had been left alone for that" {
+test "an answer doesn't cross between two scenes that were left alone for reading the same" {
   var runs = Runs {}
   _ = runs.run(night(20), path: "phone.ini")
   _ = runs.run(night(22), path: "tablet.ini")

@@ -51,7 +51,7 @@ test "a newcomer gets just the clues that it has, whether or not the old bulb li
   if clues.is_empty() { expect found.is_empty() } else { expect found == [(ip(30), clues)] }
 }
 
-test "a bulb that was in use beside it, or has gone too, isn't suggested" {
+test "a bulb that was in use beside the old one, or has gone too, isn't suggested" {
   timeline = daily([
     [(1, 20), (2, 21)],
     [(1, 20), (2, 21), (3, 22)],

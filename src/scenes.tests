@@ -45,7 +45,7 @@ test "a key with something that can be seen beside it isn't a bulb's" {
   expect SceneFile.parse("{each("ébulb", "bulb²", "\u{a0}#bulb")} = 10.0.0.1").entries.is_empty()
 }
 
-test "nor is anything that can be seen dropped from beside a heading or a date" {
+test "nothing that can be seen is dropped from beside a heading or a date" {
   mark = each("é", "旧", "Ж", "💡", "\u{301}", "\u{fffd}")
   line = each("~[Wake]", "~saved = 2026-11-02", "saved~ = 2026-11-02", "saved = ~2026-11-02~")
   expect SceneFile.parse(line.replace("~", mark)).scenes == [Scene { name: "" }]

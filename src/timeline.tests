@@ -23,7 +23,7 @@ test "a bulb is identified only between listings that agree" {
   expect found == [none, bulb(1), none, none, bulb(2), none, none]
 }
 
-test "a listing of the very same time is enough" {
+test "a listing of the very same time is enough to identify a bulb" {
   timeline = Timeline([listing("2026-11-02 21:30", [(1, 20)]), listing("2026-11-03", [(2, 20)])])
   expect timeline.identify(ip(20), stamp("2026-11-02 21:30")) == bulb(1)
   expect timeline.identify(ip(20), stamp(each("2026-11-02 21:29", "2026-11-02 21:31"))) is none
