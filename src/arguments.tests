@@ -1,6 +1,4 @@
-import ./listings { Listing }
-import ./samples { bulb, stamp }
-import ./timeline { Timeline }
+import ./samples { bulb, daily_texts }
 
 fn devices() -> History {
   earlier = "192.168.1.1 d0:73:d5:00:00:01 Bulb\n192.168.1.3 d0:73:d5:00:00:03 Hall"
@@ -13,10 +11,7 @@ fn devices() -> History {
     192.168.1.10 d0:73:d5:00:00:0a
     """
 
-  History(Timeline([
-    Listing.parse(stamp("2026-11-01"), earlier),
-    Listing.parse(stamp("2026-11-02"), newest),
-  ]))
+  History(daily_texts([earlier, newest]))
 }
 
 fn replaced_problem(arguments: [Text]) -> Problem? {

@@ -1,5 +1,4 @@
-import ./listings { Listing }
-import ./samples { bulb, daily, stamp }
+import ./samples { bulb, daily, daily_texts }
 
 test "each move and each absence has a line" {
   timeline = daily([
@@ -30,10 +29,10 @@ test "each move and each absence has a line" {
 }
 
 test "a device goes by its latest name, made safe to show" {
-  timeline = Timeline([
-    Listing.parse(stamp("2026-11-01"), "192.168.1.20 d0:73:d5:00:00:01 Bulb"),
-    Listing.parse(stamp("2026-11-02"), "192.168.1.20 d0:73:d5:00:00:01 Desk\x1b[2J"),
-    Listing.parse(stamp("2026-11-03"), "192.168.1.20 d0:73:d5:00:00:01"),
+  timeline = daily_texts([
+    "192.168.1.20 d0:73:d5:00:00:01 Bulb",
+    "192.168.1.20 d0:73:d5:00:00:01 Desk\x1b[2J",
+    "192.168.1.20 d0:73:d5:00:00:01",
   ])
 
   expect "{History(timeline).tracks[bulb(1)]}" == "Desk\u{fffd}[2J (d0:73:d5:00:00:01)"

@@ -1,4 +1,4 @@
-import ./samples { daily, ip, stamp }
+import ./samples { daily, first_record, ip, stamp }
 
 fn Ledger.originals(self, file: SceneFile, path: Str) -> List<Ip?> {
   @recall(daily([[(1, 20)]]), file, path).map(slot => slot.original)
@@ -185,10 +185,8 @@ test "a ledger reads back from JSON" {
   expect json.decode_saved<Ledger>(json.encode(after_swap())) == after_swap()
 }
 
-// The first version of the program wrote this. If the hash changed, no scene would be recognized.
-const first_ledger: [u8] = embed "golden/first-repairs.json"
-
+// If the hash of the settings changed, no scene would be recognized.
 test "an old ledger still leads a corrected scene back" {
   file = SceneFile.parse(repaired.cut_last('\n').0)
-  expect json.decode_saved<Ledger>(first_ledger).originals(file, "scenes.ini") == [ip(20), ip(21)]
+  expect json.decode_saved<Ledger>(first_record).originals(file, "scenes.ini") == [ip(20), ip(21)]
 }

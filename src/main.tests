@@ -3,6 +3,7 @@ import server/scenarios {
   CommandResult, check_all_or_nothing, check_concurrent, main_host, read_file, read_file_bytes,
   remove_file, run_command, write_file,
 }
+import ./samples { first_record }
 
 const command = "listings scenes.ini --out fixed"
 const first_run = "{command} --first-run"
@@ -393,11 +394,9 @@ test "--first-run is refused once there's a record, whatever that holds" with sc
   })
 }
 
-const older_record: [u8] = embed "golden/first-repairs.json"
-
 test "a record from before there was --first-run needs no option" with scenarios {
   in_flat(() => {
-    write_file("listings/repairs.json", older_record.replace("2026", "2020"))
+    write_file("listings/repairs.json", first_record.replace("2026", "2020"))
     write_file("scenes.ini", "[Bed]\nsaved=2020-11-02\nbulb=192.168.1.21 on\nbulb=192.168.1.20 off")
     expect run_command(command)
       == CommandResult { stdout: "0 corrected, 2 already right, 0 left alone\n" }
@@ -1035,7 +1034,7 @@ test "a scenes.ini that the record can't vouch for is kept, though the run would
   in_flat(() => {
     write_file("fixed/scenes.ini", bedtime(21, 20))
     expect_refusal(first_run, not_a_runs("fixed/scenes.ini"))
-    write_file("listings/repairs.json", older_record.replace("2026", "2020"))
+    write_file("listings/repairs.json", first_record.replace("2026", "2020"))
     expect_refusal(command, not_a_runs("fixed/scenes.ini"))
   })
 }

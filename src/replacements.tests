@@ -1,13 +1,9 @@
 import ./listings { Device, Listing }
-import ./samples { bulb, daily, ip, stamp }
+import ./samples { bulb, daily, daily_texts, ip, stamp }
 
 // Returns the address and the clues of each suggestion for bulb 1.
 fn suggested(timeline: Timeline) -> List<(Ip, List<Clue>)> {
   suggest(timeline, History(timeline), bulb(1)).map(found => (found.ip, found.clues))
-}
-
-fn daily_texts(texts: [Str]) -> Timeline {
-  Timeline(List.filled_by(texts.size, at => Listing.parse(stamp("2026-11-0{at + 1}"), texts[at])))
 }
 
 test "newcomers are ranked by their clues" {

@@ -1,7 +1,6 @@
 import ./ledger { Ledger }
-import ./listings { Listing }
 import ./repair
-import ./samples { daily, stamp }
+import ./samples { daily, daily_texts }
 
 fn report(timeline: Timeline, scenes: Str) -> Text {
   file = SceneFile.parse(scenes)
@@ -61,8 +60,7 @@ test "an entry that only a damaged line casts doubt on is told which" {
     192.168.1.23 d0:73:d5:00:00:07x
     """
 
-  texts: List<Text> = [sound, between, sound + "192.168.1.3O d0:73:d5:00:00:02"]
-  timeline = Timeline(List.filled_by(3, at => Listing.parse(stamp("2026-11-0{at + 1}"), texts[at])))
+  timeline = daily_texts([sound, between, sound + "192.168.1.3O d0:73:d5:00:00:02"])
   bulbs = [1, 2, 3, 4].map(number => "\nbulb = 192.168.1.2{number}").join("")
   expect report(timeline, "saved = 2026-11-02{bulbs}") == """
     line 2: 192.168.1.21 is left alone: the listing of 2026-11-02 may disagree, as its line 2 was skipped

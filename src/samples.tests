@@ -1,4 +1,4 @@
-// Short ways for tests to write addresses and dates.
+// Short ways for tests to write addresses, dates and listings.
 import ./addresses { Hardware, Ip }
 import ./glibc { Bits48, Glibc }
 import ./listings { Device, Listing }
@@ -19,10 +19,20 @@ pub fn listing(date: Str, pairs: [(u8, u8)]) -> Listing {
   Listing { stamp: stamp(date), devices }
 }
 
+fn day(at: Int) -> Text { "2026-11-{(at + 1).zero_pad(2)}" }
+
 // Makes a listing for each day from 2026-11-01 on.
 pub fn daily(days: [List<(u8, u8)>]) -> Timeline {
-  Timeline(List.filled_by(days.size, at => listing("2026-11-{(at + 1).zero_pad(2)}", days[at])))
+  Timeline(List.filled_by(days.size, at => listing(day(at), days[at])))
 }
+
+// Reads a listing for each day from 2026-11-01 on.
+pub fn daily_texts(texts: [Str]) -> Timeline {
+  Timeline(List.filled_by(texts.size, at => Listing.parse(stamp(day(at)), texts[at])))
+}
+
+// The first version of the program wrote this repairs.json, as it corrected a swap in [Bed].
+pub const first_record: [u8] = embed "golden/first-repairs.json"
 
 // This reads only addresses such as those above, and is far quicker than a call to the sandbox.
 pub data FakeGlibc {}

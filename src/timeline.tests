@@ -1,4 +1,4 @@
-import ./samples { bulb, daily, ip, listing, stamp }
+import ./samples { bulb, daily, daily_texts, ip, listing, stamp }
 
 test "listings are put in order" {
   dates = ["2026-11-03", "2026-11-02 09:00", "2026-11-01", "2026-11-02 08:00"]
@@ -72,20 +72,16 @@ fn Row.spelled(self, fate: Fate) -> Text {
   }
 }
 
-fn parse_days(days: [Rows], spell: fn(Row) -> Text) -> Timeline {
-  Timeline(List.filled_by(days.size, at => {
-    Listing.parse(stamp("2026-11-0{at + 1}"), days[at].map(row => spell(row)).join("\n"))
-  }))
-}
+fn as_saved(rows: [Row]) -> Text { rows.map(row => row.spelled(row.fate)).join("\n") }
+fn as_mended(rows: [Row]) -> Text { rows.map(row => row.spelled(:sound)).join("\n") }
 
 test "what damaged listings establish, they would establish if they were mended" (
   before: Rows,
   between: Rows,
   after: Rows,
 ) {
-  days = [before, between, after]
-  damaged = parse_days(days, row => row.spelled(row.fate))
-  mended = parse_days(days, row => row.spelled(:sound))
+  damaged = daily_texts([as_saved(before), as_saved(between), as_saved(after)])
+  mended = daily_texts([as_mended(before), as_mended(between), as_mended(after)])
   when = stamp("2026-11-02")
   for number in 0..3 {
     (address, hardware) = (ip(u8(20 + number)), bulb(u8(number)))
@@ -98,7 +94,7 @@ test "what damaged listings establish, they would establish if they were mended"
 }
 
 test "a bulb has vanished just if no row can be its own" (rows: Rows) {
-  damaged = parse_days([rows], row => row.spelled(row.fate))
+  damaged = daily_texts([as_saved(rows)])
   for number in 0..3 {
     // A last group of 0100 is bulb 1 with junk, and is also bulb 0 in one digit with junk.
     is_listed =
@@ -110,6 +106,6 @@ test "a bulb has vanished just if no row can be its own" (rows: Rows) {
 test "the first damaged line that has a bulb is named, whatever is wrong with it" {
   first = each("192.168.1 d0:73:d5:00:00:01", "offline d0:73:d5:0:0:1x")
   rows = "192.168.1.9 d0:73:d5:00:00:09\n192.168.1.8 d0:73:d5:00:00\n{first}\n192.168.1.21x d0:73:d5:00:00:01"
-  timeline = Timeline([Listing.parse(stamp("2026-11-02"), rows)])
+  timeline = daily_texts([rows])
   expect timeline.locate(bulb(1)) == :skipped(3) and timeline.locate(bulb(2)) == :vanished
 }
