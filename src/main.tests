@@ -1,57 +1,13 @@
 // These tests run the real main on a simulated machine.
 import server/scenarios {
-  CommandResult, check_all_or_nothing, check_concurrent, main_host, read_file, read_file_bytes,
-  remove_file, run_command, write_file,
+  CommandResult, check_all_or_nothing, check_concurrent, read_file, read_file_bytes, remove_file,
+  run_command, write_file,
 }
 import ./samples { first_record }
-
-const command = "listings scenes.ini --out fixed"
-const first_run = "{command} --first-run"
-
-const before_restart = """
-  192.168.1.20  d0:73:d5:00:00:01  Bedside
-  192.168.1.21  d0:73:d5:00:00:02  Kitchen
-  """
-
-const after_restart = """
-  192.168.1.21  d0:73:d5:00:00:01  Bedside
-  192.168.1.20  d0:73:d5:00:00:02  Kitchen
-  """
-
-fn bedtime(bedside: Int, kitchen: Int) -> Text {
-  """
-    [Bedtime]
-    saved = 2020-11-02
-    bulb = 192.168.1.{bedside} warm 20%
-    bulb = 192.168.1.{kitchen} off
-
-    """
-}
-
-fn in_flat(scene: fn()) {
-  scenes = bedtime(20, 21)
-  files: List<(Str, [u8])> = [
-    ("listings/2020-11-01.txt", before_restart),
-    ("listings/2020-11-03.txt", before_restart),
-    ("listings/2020-11-09.txt", after_restart),
-    ("listings/.DS_Store", "\0"),
-    ("scenes.ini", scenes),
-  ]
-
-  scenarios.run(main, autostart: false, files: files, scene)
-}
-
-// The fake disk only lists a file's folder once a program has run, so those are left out.
-fn files_and_empty_folders() -> (Map<Text, List<u8>>, Set<Text>) {
-  (files, folders) = main_host().edit_disk(disk => (copy disk.files, disk.folders.keys()))
-  empty = folders.filter(folder => not files.any((path, _) => path.starts_with("{folder}/")))
-  (files, Set.of(empty))
-}
-
-fn expect_refusal(arguments: Str, message: Str) {
-  before = files_and_empty_folders()
-  expect run_command(arguments) == CommandResult { exit_code: 2, stderr: "which-bulb: {message}\n" }
-  expect files_and_empty_folders() == before
+import ./command/helpers {
+  advice, after_restart, bedtime, before_restart, command, crowded, expect_all_right,
+  expect_refusal, files_and_empty_folders, first_run, hall_row, holiday, in_flat, not_a_runs,
+  skipping, start_record, swap_lamps, swap_report,
 }
 
 test "a swap is corrected, and each bulb gets a history" with scenarios {
@@ -81,8 +37,6 @@ test "a swap is corrected, and each bulb gets a history" with scenarios {
       """
   })
 }
-
-const advice = "; mend it, or give --skip-damaged"
 
 test "a listing that can't be trusted stops the run" with scenarios {
   (name, contents, message) = each(
@@ -165,10 +119,6 @@ test "a scene file that's missing or in another format is refused" with scenario
     write_file("scenes.ini", `{"ip": "192.168.1.20"}`)
     expect_refusal(first_run, `the scene file has no line such as "bulb = 192.168.1.20"`)
   })
-}
-
-fn crowded(line_number: Int) -> Text {
-  "the scene file's line {line_number} has more than one address; give each bulb a line of its own"
 }
 
 test "two bulbs on one line are refused, and are corrected once each has its own" with scenarios {
@@ -485,12 +435,6 @@ test "a damaged record stops the run, and is kept" with scenarios {
   })
 }
 
-// Starts a record that knows nothing of scenes.ini.
-fn start_record() {
-  write_file("hall.ini", "[Hall]\nsaved = 2020-11-01 12:00\nbulb = 192.168.1.99")
-  expect run_command("listings hall.ini --out hall --first-run").exit_code == 1
-}
-
 test "two runs at once act as if one ran after the other" with scenarios {
   in_flat(() => {
     start_record()
@@ -531,13 +475,6 @@ test "whatever fails in a first run, the next one finishes the work" with scenar
       == CommandResult { stdout: "0 corrected, 2 already right, 0 left alone\n" }
     expect read_file("again/scenes.ini") == bedtime(21, 20)
   })
-}
-
-const swap_lamps = "--replaced Bedside=Kitchen --replaced Kitchen=Bedside"
-
-fn expect_all_right(arguments: Str, count: Int) {
-  expect run_command(arguments)
-    == CommandResult { stdout: "0 corrected, {count} already right, 0 left alone\n" }
 }
 
 test "two bulbs can change lamps, and a scene from later isn't touched" with scenarios {
@@ -768,14 +705,6 @@ test "two runs at once lose neither one's answers" with scenarios {
   })
 }
 
-const skipping = "{first_run} --skip-damaged"
-
-const swap_report = """
-  Bedtime, line 3: 192.168.1.20 is now 192.168.1.21, for Bedside (d0:73:d5:00:00:01)
-  Bedtime, line 4: 192.168.1.21 is now 192.168.1.20, for Kitchen (d0:73:d5:00:00:02)
-
-  """
-
 fn skip_warning(day: Str, line_number: Int, word: Str) -> Text {
   "which-bulb: 2020-{day}.txt: line {line_number}: skipped, as \"{word}\" isn't a valid address\n"
 }
@@ -953,12 +882,6 @@ test "with no damaged line, --skip-damaged makes no difference" (lines: SoundLin
   })
 }
 
-const holiday = "[Holiday]\nsaved = 2020-11-02 18:00\nbulb = 192.168.1.21 bright\n"
-
-fn not_a_runs(path: Str) -> Text {
-  "{path} isn't on record as a run's own output, so move it or choose another --out"
-}
-
 test "my own scenes.ini isn't replaced by another file's scenes" with scenarios {
   in_flat(() => {
     write_file("holiday.ini", holiday)
@@ -1105,8 +1028,6 @@ test "replacing a bulb that changed lamps moves only the lamp that it's now in" 
 // These are "Кухня" and "Вечер" in Windows-1251.
 const kitchen_1251: [u8] = [0xca, 0xf3, 0xf5, 0xed, 0xff]
 const evening_1251: [u8] = [0xc2, 0xe5, 0xf7, 0xe5, 0xf0]
-
-const hall_row = "192.168.1.22 d0:73:d5:00:00:03 Hall"
 
 fn one_lamp(name: [u8], address: Int) -> List<u8> {
   concat(["[", name, "]\nsaved = 2020-11-02\nbulb = 192.168.1.{address} on\n"])
