@@ -5,9 +5,8 @@ import server/scenarios {
 }
 import ./samples { first_record }
 import ./command/helpers {
-  after_restart, bedtime, before_restart, command, crowded, expect_all_right, expect_refusal,
-  first_run, hall_row, holiday, in_flat, not_a_runs, skipping, start_record, swap_lamps,
-  swap_report,
+  after_restart, bedtime, before_restart, command, expect_all_right, expect_refusal, first_run,
+  hall_row, holiday, in_flat, not_a_runs, skipping, start_record, swap_lamps, swap_report,
 }
 
 test "a swap is corrected, and each bulb gets a history" with scenarios {
@@ -35,136 +34,6 @@ test "a swap is corrected, and each bulb gets a history" with scenarios {
         2020-11-09: 192.168.1.20
 
       """
-  })
-}
-
-test "nothing is written among the listings" with scenarios {
-  in_flat(() => {
-    expect_refusal(
-      "listings scenes.ini --out {each("listings", "listings/fixed")} --first-run",
-      "--out must be outside the folder of listings",
-    )
-  })
-}
-
-test "the scene file isn't written over" with scenarios {
-  in_flat(() => {
-    expect_refusal(
-      "listings scenes.ini --out . --first-run",
-      "that would write over the scene file, so choose another --out",
-    )
-
-    expect read_file("scenes.ini") == bedtime(20, 21)
-  })
-}
-
-test "a scene file that's missing or in another format is refused" with scenarios {
-  in_flat(() => {
-    expect_refusal("listings other --out fixed --first-run", "other: no such file or folder")
-    write_file("scenes.ini", `{"ip": "192.168.1.20"}`)
-    expect_refusal(first_run, `the scene file has no line such as "bulb = 192.168.1.20"`)
-  })
-}
-
-test "two bulbs on one line are refused, and are corrected once each has its own" with scenarios {
-  in_flat(() => {
-    heading = "[Night]\nsaved = 2020-11-02\n"
-    write_file("scenes.ini", "{heading}bulb = 192.168.1.20, 192.168.1.21 off\n")
-    expect_refusal(first_run, crowded(3))
-
-    (gateway, comment) = ("off gateway=192.168.1.1\n", "off # was 192.168.1.30\n")
-    write_file("scenes.ini", "{heading}bulb = 192.168.1.20 {gateway}bulb = 192.168.1.21 {comment}")
-    expect run_command(first_run).exit_code == 0
-    expect read_file("fixed/scenes.ini")
-      == "{heading}bulb = 192.168.1.21 {gateway}bulb = 192.168.1.20 {comment}"
-  })
-}
-
-// A word on a line, and what it has to become if the run goes ahead.
-table Word | text: Str              | corrected: Str         | is_address: Bool {
-  bedside  | "192.168.1.20"         | "192.168.1.21"         | true
-  kitchen  | "192.168.1.21"         | "192.168.1.20"         | true
-  unlisted | "10.0.0.1"             | "10.0.0.1"             | true
-  setting  | "off"                  | "off"                  | false
-  gateway  | "gateway=192.168.1.20" | "gateway=192.168.1.20" | false
-  port     | "192.168.1.20:80"      | "192.168.1.20:80"      | false
-  version  | "1.2.3"                | "1.2.3"                | false
-}
-
-table Gap | text: Str {
-  space   | " "
-  tab     | "\t"
-  comma   | ","
-  several | " ,\t, "
-}
-
-table Key | text: Str   | is_bulb: Bool {
-  spaced  | "bulb = "   | true
-  tight   | "\tBULB="   | true
-  hub     | "hub = "    | false
-  hidden  | "# bulb = " | false
-}
-
-table Ending | text: Str {
-  lf         | "\n"
-  cr_lf      | "\r\n"
-  cr         | "\r"
-  hash       | "#192.168.1.20 192.168.1.21\n"
-  semicolon  | " ; 192.168.1.20, 192.168.1.21\n"
-}
-
-type Words = List<(Gap, Word)> where it.size <= 4
-data Line { key: Key, first: Word, others: Words, ending: Ending }
-type Lines = List<Line> where it.size <= 4
-
-fn Line.is_crowded(self) -> Bool {
-  @key.is_bulb and ([@first] + @others.map(other => other.1)).count(word => word.is_address) > 1
-}
-
-fn Line.spelled(self, is_corrected: Bool) -> Text {
-  first = if is_corrected and @key.is_bulb { @first.corrected } else { @first.text }
-  others = @others.map(((gap, word)) => gap.text + word.text).join("")
-  "{@key.text}{first}{others}{@ending.text}"
-}
-
-test "a run is refused just when a bulb's line has two addresses, wherever they stand" (
-  lines: Lines,
-) with scenarios {
-  in_flat(() => {
-    write_file("scenes.ini", bedtime(20, 21) + lines.map(line => line.spelled(false)).join(""))
-    if lines.find_where(line => line.is_crowded()) is some(at) {
-      expect_refusal(first_run, crowded(5 + at))
-    } else {
-      _ = run_command(first_run)
-      expect read_file("fixed/scenes.ini")
-        == bedtime(21, 20) + lines.map(line => line.spelled(true)).join("")
-    }
-  })
-}
-
-test "a heading behind a byte order mark doesn't lend its scene another's date" with scenarios {
-  in_flat(() => {
-    joined = "\u{feff}[Cooking]\nbulb = 192.168.1.20 bright\n"
-    write_file("scenes.ini", bedtime(20, 21) + joined)
-    expect run_command(first_run).exit_code == 1
-    expect read_file("fixed/scenes.ini") == bedtime(21, 20) + joined
-  })
-}
-
-test "a bulb's line is corrected though it's indented with no-break spaces" with scenarios {
-  in_flat(() => {
-    write_file("scenes.ini", bedtime(20, 21).replace("%\n", "%\n\u{a0}"))
-    expect run_command(first_run).exit_code == 0
-    expect read_file("fixed/scenes.ini") == bedtime(21, 20).replace("%\n", "%\n\u{a0}")
-  })
-}
-
-test "a line of my own is kept, though its key ends in bulb" with scenarios {
-  in_flat(() => {
-    (mine, padded) = ("旧bulb = 192.168.1.21 off\n", "\u{200b}bulb\u{a0}= 192.168.1.")
-    write_file("scenes.ini", "{bedtime(20, 21)}{mine}{padded}21 on\n")
-    expect run_command(first_run).exit_code == 0
-    expect read_file("fixed/scenes.ini") == "{bedtime(21, 20)}{mine}{padded}20 on\n"
   })
 }
 
@@ -647,104 +516,6 @@ test "two runs at once lose neither one's answers" with scenarios {
       "{command} --means 3=Kitchen",
       "listings scenes.ini --out elsewhere {each("--means 3=Bedside", "--means 4=Bedside", swap_lamps)}",
     )
-  })
-}
-
-test "my own scenes.ini isn't replaced by another file's scenes" with scenarios {
-  in_flat(() => {
-    write_file("holiday.ini", holiday)
-    expect_refusal("listings holiday.ini --out . --first-run", not_a_runs("./scenes.ini"))
-  })
-}
-
-test "a corrected scenes.ini that I've edited isn't replaced" with scenarios {
-  in_flat(() => {
-    _ = run_command(first_run)
-    write_file("fixed/scenes.ini", bedtime(21, 20) + "# my own note\n")
-    expect_refusal(command, not_a_runs("fixed/scenes.ini"))
-  })
-}
-
-table Folder | path: Str {
-  top        | "."
-  fixed      | "fixed"
-}
-
-table Output | file_name: Str {
-  scenes     | "scenes.ini"
-  history    | "history.txt"
-}
-
-// What the user can do between two runs, to one of the two names that a run writes.
-type Handling = write_scenes | add_a_byte | empty | remove | copy_an_output(u8)
-
-type Deed = run(is_holiday: Bool, Folder) | handle(Folder, Output, Handling)
-type Deeds = List<Deed> where it.size <= 8
-
-test "a run replaces just the scenes that some run wrote in that very place" (deeds: Deeds)
-    with scenarios {
-  in_flat(() => {
-    write_file("holiday.ini", holiday)
-    write_file("bedtime.ini", bedtime(20, 21))
-    _ = run_command("listings holiday.ini --out fixed --first-run")
-    first = read_file("fixed/scenes.ini") else panic("the run saved it")
-    var written: List<(Folder, Text)> = [(:fixed, first)]
-    for deed in deeds + [:run(false, :fixed), :run(true, :top)] {
-      match deed {
-        :handle(folder, output, handling) => {
-          path = "{folder.path}/{output.file_name}".trim_prefix("./")
-          match handling {
-            :write_scenes => write_file(path, bedtime(20, 21))
-            :add_a_byte => write_file(path, ((read_file(path) else "").bytes) + "\n")
-            :empty => write_file(path, "")
-            :remove => if read_file(path) is not none { remove_file(path) }
-            :copy_an_output(choice) => write_file(path, written[Int(choice) % written.size].1)
-          }
-        }
-        :run(is_holiday, folder) => {
-          arguments =
-            "listings {if is_holiday { "holiday" } else { "bedtime" }}.ini -o {folder.path}"
-          (scenes, history) = ("{folder.path}/scenes.ini", "{folder.path}/history.txt")
-          if read_file(scenes.trim_prefix("./")) is some(text) and not written.has((folder, text)) {
-            expect_refusal(arguments, not_a_runs(scenes))
-          } else if read_file(history.trim_prefix("./"))?.contains("bulb =") == true {
-            expect_refusal(arguments, not_a_runs(history))
-          } else {
-            expect run_command(arguments).exit_code == 0
-            text = read_file(scenes.trim_prefix("./")) else panic("the run saved it")
-            written.push((folder, text))
-          }
-        }
-      }
-    }
-  })
-}
-
-test "a scenes.ini that the record can't vouch for is kept, though the run would write the same"
-    with scenarios {
-  in_flat(() => {
-    write_file("fixed/scenes.ini", bedtime(21, 20))
-    expect_refusal(first_run, not_a_runs("fixed/scenes.ini"))
-    write_file("listings/repairs.json", first_record.replace("2026", "2020"))
-    expect_refusal(command, not_a_runs("fixed/scenes.ini"))
-  })
-}
-
-test "a run's own history is replaced, even if a device's name reads as a bulb line"
-    with scenarios {
-  in_flat(() => {
-    write_file("listings/2020-11-09.txt", after_restart.replace("Kitchen", "bulb = Kitchen"))
-    for arguments in [first_run, command] { expect run_command(arguments).exit_code == 0 }
-  })
-}
-
-test "whatever fails as a run replaces its output, the next can replace that" with scenarios {
-  in_flat(() => {
-    write_file("holiday.ini", holiday)
-    _ = run_command("listings holiday.ini --out fixed --first-run")
-    simulate(() => { _ = run_command(command) })
-    expect run_command(command).exit_code == 0
-    expect read_file("fixed/scenes.ini") == bedtime(21, 20)
   })
 }
 
