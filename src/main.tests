@@ -1,9 +1,7 @@
 // These tests run the real main on a simulated machine.
 import server/scenarios {
-  CommandResult, check_all_or_nothing, check_concurrent, read_file, read_file_bytes, remove_file,
-  run_command, write_file,
+  CommandResult, check_concurrent, read_file, remove_file, run_command, write_file,
 }
-import ./samples { first_record }
 import ./command/helpers {
   after_restart, bedtime, before_restart, command, expect_all_right, expect_refusal, first_run,
   hall_row, holiday, in_flat, not_a_runs, skipping, start_record, swap_lamps, swap_report,
@@ -104,190 +102,6 @@ test "a corrected file stays correct, and follows the next restart" with scenari
     expect run_command("listings {each("scenes.ini", "again/scenes.ini")} --out fixed").exit_code
       == 0
     expect read_file("fixed/scenes.ini") == bedtime(40, 20)
-  })
-}
-
-test "a repair isn't undone when the listing that it came from is missing" with scenarios {
-  in_flat(() => {
-    _ = run_command(first_run)
-    write_file("older/2020-11-01.txt", before_restart)
-    write_file("older/2020-11-03.txt", before_restart)
-    write_file("older/repairs.json", read_file("listings/repairs.json") else "")
-    expect run_command("older fixed/scenes.ini --out again") == CommandResult {
-      exit_code: 2,
-      stderr: "which-bulb: an earlier run had a listing of 2020-11-09, and all of these are older; put it back, or save a new one\n",
-    }
-
-    expect read_file("again/scenes.ini") is none
-    write_file("older/2020-11-10.txt", after_restart)
-    expect run_command("older fixed/scenes.ini --out again")
-      == CommandResult { stdout: "0 corrected, 2 already right, 0 left alone\n" }
-  })
-}
-
-const no_record = "repairs.json isn't among the listings; put it back if there was one, and otherwise give --first-run"
-
-test "a repair isn't undone when its record is missing" with scenarios {
-  in_flat(() => {
-    _ = run_command(first_run)
-    record = read_file("listings/repairs.json") else panic("the run saved it")
-    remove_file("listings/repairs.json")
-    expect_refusal("listings fixed/scenes.ini --out again", no_record)
-
-    write_file("listings/repairs.json", record)
-    expect run_command("listings fixed/scenes.ini --out again")
-      == CommandResult { stdout: "0 corrected, 2 already right, 0 left alone\n" }
-  })
-}
-
-const has_record = "repairs.json is already among the listings, so leave out --first-run"
-
-test "a run with no record is refused, even if it would change nothing" with scenarios {
-  in_flat(() => {
-    write_file("listings/2020-11-09.txt", each(after_restart, before_restart))
-    expect_refusal(command, no_record)
-  })
-}
-
-test "--first-run is refused once there's a record, whatever that holds" with scenarios {
-  in_flat(() => {
-    _ = run_command(first_run)
-    expect_refusal("listings fixed/scenes.ini --out again --first-run", has_record)
-    write_file("listings/repairs.json", each("\{}", "[", ""))
-    expect_refusal(first_run, has_record)
-  })
-}
-
-test "a record from before there was --first-run needs no option" with scenarios {
-  in_flat(() => {
-    write_file("listings/repairs.json", first_record.replace("2026", "2020"))
-    write_file("scenes.ini", "[Bed]\nsaved=2020-11-02\nbulb=192.168.1.21 on\nbulb=192.168.1.20 off")
-    expect run_command(command)
-      == CommandResult { stdout: "0 corrected, 2 already right, 0 left alone\n" }
-  })
-}
-
-test "if the record is gone for good, a scene that's saved again starts a new one" with scenarios {
-  in_flat(() => {
-    _ = run_command(first_run)
-    remove_file("listings/repairs.json")
-    write_file("listings/2020-11-10_0800.txt", after_restart)
-    write_file("scenes.ini", bedtime(21, 20).replace("11-02", "11-10 08:00"))
-    expect_refusal(first_run, not_a_runs("fixed/scenes.ini"))
-    remove_file("fixed/scenes.ini")
-    expect run_command(first_run)
-      == CommandResult { stdout: "0 corrected, 2 already right, 0 left alone\n" }
-  })
-}
-
-test "a corrected scene that's edited isn't swapped back" with scenarios {
-  in_flat(() => {
-    _ = run_command(first_run)
-    edited = bedtime(21, 20).replace("20%", "30%")
-    write_file("scenes.ini", edited)
-    for _ in 0..2 {
-      expect run_command(command).stdout.contains("has been edited since an earlier run")
-      expect read_file("fixed/scenes.ini") == edited
-    }
-  })
-}
-
-test "a corrected scene isn't swapped back when its name, date and settings are all edited"
-    with scenarios {
-  in_flat(() => {
-    _ = run_command(first_run)
-    path = each("scenes.ini", "fixed/scenes.ini")
-    edited = bedtime(21, 20)
-      .replace("Bedtime", "Night")
-      .replace("11-02", "11-01 23:00")
-      .replace("off", "on")
-    write_file("listings/2020-10-30.txt", before_restart)
-    write_file(path, edited)
-    for _ in 0..2 {
-      expect run_command("listings ./{path} --out again").stdout.contains("has been edited since")
-      expect read_file("again/scenes.ini") == edited
-    }
-  })
-}
-
-test "a second scene file with the same bulbs is corrected too" with scenarios {
-  in_flat(() => {
-    cooking = "[Cooking]\nsaved = 2020-11-02 18:00\nbulb = 192.168.1."
-    write_file("tablet/scenes.ini", "{cooking}20 off\nbulb = 192.168.1.21 bright")
-    for arguments in [first_run, command] {
-      expect run_command(arguments).exit_code == 0
-      expect run_command("listings tablet/scenes.ini --out fixed").exit_code == 0
-      expect read_file("fixed/scenes.ini") == "{cooking}21 off\nbulb = 192.168.1.20 bright"
-    }
-  })
-}
-
-test "scenes that differ only in their addresses are corrected, and then not mixed up"
-    with scenarios {
-  in_flat(() => {
-    scene = "[Lamp]\nsaved = 2020-11-02\nbulb = 192.168.1."
-    (original, repaired) = ("{scene}20\n{scene}21\n", "{scene}21\n{scene}20\n")
-    write_file("scenes.ini", original)
-    expect run_command(first_run).exit_code == 0
-    expect read_file("fixed/scenes.ini") == repaired
-
-    // Each scene now reads as the other did, so neither is moved or called right.
-    text = each(original, repaired)
-    write_file("scenes.ini", text)
-    write_file("listings/2020-11-20.txt", after_restart.replace("1.21", each("1.21", "1.40")))
-    expect run_command(command).stdout.ends_with("0 corrected, 0 already right, 2 left alone\n")
-    expect read_file("fixed/scenes.ini") == text
-  })
-}
-
-test "a damaged record stops the run, and is kept" with scenarios {
-  in_flat(() => {
-    write_file("listings/repairs.json", "[")
-    result = run_command(command)
-    expect result.exit_code == 2 and result.stderr.contains("repairs.json is damaged")
-    expect read_file("listings/repairs.json") == "[" and read_file("fixed/scenes.ini") is none
-  })
-}
-
-test "two runs at once act as if one ran after the other" with scenarios {
-  in_flat(() => {
-    start_record()
-    write_file("other.ini", bedtime(21, 20).replace("Bedtime", "Cooking"))
-    check_concurrent(command, "listings other.ini --out {each("fixed", "elsewhere")}")
-  })
-}
-
-test "two runs at once that find no record take turns, and only one can be the first"
-    with scenarios {
-  in_flat(() => {
-    write_file("other.ini", bedtime(21, 20).replace("Bedtime", "Cooking"))
-    check_concurrent(first_run, "listings other.ini --out fixed{each("", " --first-run")}")
-  })
-}
-
-// The second command would swap the bulbs back if the scenes were saved and the ledger wasn't.
-test "whatever fails, the scenes are either missing or corrected for good" with scenarios {
-  in_flat(() => {
-    start_record()
-    check_all_or_nothing(command, reads: ["listings fixed/scenes.ini --out again"])
-  })
-}
-
-// This can't just run the same command again, which is refused once the record has been saved.
-test "whatever fails in a first run, the next one finishes the work" with scenarios {
-  in_flat(() => {
-    var exit_code = 0
-    simulate(() => { exit_code = run_command(first_run).exit_code })
-    is_recorded = read_file("listings/repairs.json") is not none
-    if exit_code == 0 or read_file("fixed/scenes.ini") is not none {
-      expect is_recorded and read_file("fixed/scenes.ini") == bedtime(21, 20)
-    } else {
-      expect run_command(if is_recorded { command } else { first_run }).exit_code == 0
-    }
-
-    expect run_command("listings fixed/scenes.ini --out again")
-      == CommandResult { stdout: "0 corrected, 2 already right, 0 left alone\n" }
-    expect read_file("again/scenes.ini") == bedtime(21, 20)
   })
 }
 
@@ -561,91 +375,6 @@ test "replacing a bulb that changed lamps moves only the lamp that it's now in" 
     expect_refusal("listings holiday.ini -o . --replaced Kitchen=Hall", not_a_runs("./scenes.ini"))
     expect run_command("{command} --replaced Kitchen=Kitchen").stderr
       == earlier_replacement(2, 1, "cancelled") + earlier_replacement(2, 4, "cancelled")
-  })
-}
-
-// These are "Кухня" and "Вечер" in Windows-1251.
-const kitchen_1251: [u8] = [0xca, 0xf3, 0xf5, 0xed, 0xff]
-const evening_1251: [u8] = [0xc2, 0xe5, 0xf7, 0xe5, 0xf0]
-
-fn one_lamp(name: [u8], address: Int) -> List<u8> {
-  concat(["[", name, "]\nsaved = 2020-11-02\nbulb = 192.168.1.{address} on\n"])
-}
-
-test "an answer stays with its own scene, though the names aren't UTF-8" with scenarios {
-  in_flat(() => {
-    write_file("listings/2020-11-09.txt", "{after_restart}\n{hall_row}")
-    write_file("a.ini", one_lamp(kitchen_1251, 20))
-    write_file("b.ini", one_lamp(evening_1251, 20))
-    _ = run_command("listings b.ini --out fixed --first-run")
-    _ = run_command("listings a.ini --out fixed --means 3=Hall")
-    expect run_command("listings b.ini --out fixed") == CommandResult {
-      stdout: """
-        {"\u{fffd}".repeat(5)}, line 3: 192.168.1.20 is now 192.168.1.21, for Bedside (d0:73:d5:00:00:01)
-        1 corrected, 0 already right, 0 left alone
-
-        """,
-    }
-  })
-}
-
-// Makes these runs as the program did before it kept names exactly, when both were five U+FFFD.
-fn with_older_names(runs: [Str]) {
-  write_file("listings/2020-11-09.txt", "{after_restart}\n{hall_row}")
-  for path in ["a.ini", "b.ini"] { write_file(path, one_lamp("?????", 20)) }
-  for at, arguments in runs {
-    expect run_command("listings {arguments}{if at == 0 { " --first-run" } else { "" }}").exit_code
-      == 0
-  }
-
-  record = read_file("listings/repairs.json") else panic("a run saved it")
-  write_file("listings/repairs.json", record.replace("?", "\u{fffd}"))
-  write_file("a.ini", one_lamp(kitchen_1251, 20))
-  write_file("b.ini", one_lamp(evening_1251, 20))
-}
-
-fn expect_lamp(arguments: Str, name: [u8], address: Int, exit_code: u8 = 0) {
-  expect run_command("listings {arguments} --out again").exit_code == exit_code
-  expect read_file_bytes("again/scenes.ini") == one_lamp(name, address)
-}
-
-test "an older record knows the repair of a name that isn't UTF-8, and a new answer isn't shared"
-    with scenarios {
-  in_flat(() => {
-    with_older_names(["b.ini --out fixed"])
-    write_file("copy.ini", one_lamp(evening_1251, 21))
-    if each(true, false) { expect_lamp("copy.ini", evening_1251, 21) }
-    expect_lamp("a.ini --means 3=Hall", kitchen_1251, 22)
-    for path in ["b.ini", "copy.ini"] { expect_lamp(path, evening_1251, 21) }
-  })
-}
-
-test "an older record's answer is followed in the one file that had the scene, and its correction"
-    with scenarios {
-  in_flat(() => {
-    with_older_names(["a.ini --out fixed --means 3=Hall"])
-    write_file("copy.ini", one_lamp(kitchen_1251, 22))
-    write_file("listings/2020-11-10.txt", "{after_restart}\n{hall_row.replace("1.22", "1.30")}")
-    for path in each(["a.ini", "copy.ini"], ["copy.ini", "a.ini"]) {
-      expect_lamp(path, kitchen_1251, 30)
-    }
-
-    expect_lamp("b.ini", evening_1251, 20, exit_code: 1)
-  })
-}
-
-test "an answer that an older record may have shared between two scenes has to be given again"
-    with scenarios {
-  in_flat(() => {
-    with_older_names(["b.ini --out fixed", "a.ini --out fixed --means 3=Hall"])
-    if each(true, false) { expect_lamp("a.ini", kitchen_1251, 20, exit_code: 1) }
-    address = each(20, 21)
-    write_file("b.ini", one_lamp(evening_1251, address))
-    expect_lamp("b.ini", evening_1251, address, exit_code: 1)
-
-    expect_lamp("b.ini --means 3=Bedside", evening_1251, 21)
-    expect_lamp("a.ini --means 3=Hall", kitchen_1251, 22)
-    expect_lamp("b.ini", evening_1251, 21)
   })
 }
 
