@@ -9,29 +9,32 @@ pub data Device { ip: Ip, hardware: Hardware, name: Text? = none }
 pub data Listing {
   stamp: Stamp,
   devices: List<Device>,
-  skipped_lines: List<Int> = [],  // Each has only one of the two addresses.
-  damaged_lines: List<DamagedLine> = [],
+  incomplete_lines: List<Int> = [],       // Each has only one of the two addresses.
+  damaged_lines: List<DamagedLine> = [],  // These are in the order of the lines.
 }
 
 // It may be the line that would have cast doubt, so it's never just dropped.
-pub data DamagedLine { line_number: Int, problem: Problem, remains: Remains }
+pub data DamagedLine { line_number: Int, fault: Fault, remains: Remains }
 
-pub type Problem = damaged(line_number: Int, word: Text) | crowded(line_number: Int) | no_devices
+// An address that's cut short is only suspected, from the other addresses in its listing.
+pub type Fault = invalid(word: Text) | cut_short(word: Text) | crowded
 
-pub fn Problem.reason(self) -> Text {
+pub fn Fault.reason(self) -> Text {
   match self {
-    :damaged(_, word) => "\"{word}\" isn't a valid address"
-    :crowded(_) => "it has more than one address of a kind"
-    :no_devices => "no line has both an IPv4 address and a hardware address"
+    :invalid(word) | :cut_short(word) => "\"{word}\" isn't a valid address"
+    :crowded => "it has more than one address of a kind"
   }
 }
+
+// Why a listing can't be used.
+pub type Problem = damaged(DamagedLine) | no_devices
 
 pub Problem is Shown {
   fn text(self) -> Text {
     match self {
-      :damaged(line_number, _) | :crowded(line_number) =>
-        "line {line_number}: {@reason()}; mend it, or give --skip-damaged"
-      :no_devices => @reason()
+      :damaged(line) =>
+        "line {line.line_number}: {line.fault.reason()}; mend it, or give --skip-damaged"
+      :no_devices => "no line has both an IPv4 address and a hardware address"
     }
   }
 }
@@ -46,28 +49,32 @@ pub fn Listing.parse(stamp: Stamp, contents: [u8]) -> Listing {
 
   // Exports that were joined into one file each begin with a byte order mark.
   lines = text.split_in(line_ends).map(line => line.trim_prefix("\u{feff}"))
-  var parsed = List<(Int, Line)>(), fragments = List<Fragment>(), problems = Map<Int, Problem>()
+  var parsed = List<(Int, Line)>(), fragments = List<Fragment>(), faults = Map<Int, Fault>()
   for index, line in lines {
     if line.trim_start().starts_with("#") { continue }
-    parsed.push((index + 1, parse_line(line, index + 1, edit fragments))) catch problem {
-      problems[index + 1] = problem
+    parsed.push((index + 1, parse_line(line, index + 1, edit fragments))) catch fault {
+      faults[index + 1] = fault
     }
   }
 
   for Fragment { word, line_number } in cut_addresses(fragments, parsed) {
-    _ = problems.get_or_insert(line_number, :damaged(line_number, word))
+    _ = faults.get_or_insert(line_number, :cut_short(word))
   }
 
-  damaged_lines = problems.map((line_number, problem) => {
-    DamagedLine { line_number, problem, remains: find_remains(lines[line_number - 1]) }
+  damaged_lines = faults.keys().sorted().map(line_number => {
+    DamagedLine {
+      line_number,
+      fault: faults[line_number],
+      remains: find_remains(lines[line_number - 1]),
+    }
   })
 
   var listing = Listing { stamp, devices: [], damaged_lines }
   for (line_number, line) in take parsed {
-    if problems.has(line_number) { continue }
+    if faults.has(line_number) { continue }
     match take line {
       :device(device) => listing.devices.push(device)
-      :incomplete => listing.skipped_lines.push(line_number)
+      :incomplete => listing.incomplete_lines.push(line_number)
       :other => {}
     }
   }
@@ -76,8 +83,15 @@ pub fn Listing.parse(stamp: Stamp, contents: [u8]) -> Listing {
 }
 
 pub fn Listing.check(self, skips_damaged: Bool) {
-  if not skips_damaged and @damaged_lines.first() is some(line) { fail line.problem }
+  if not skips_damaged and @line_to_mend(_ => true) is some(line) { fail Problem.damaged(line) }
   if @devices.is_empty() { fail Problem.no_devices }
+}
+
+// Returns the first of the damaged lines that are in the way, but prefers one that's plainly
+// damaged to one that's only suspected.
+pub fn Listing.line_to_mend(self, is_in_the_way: fn(DamagedLine) -> Bool) -> read DamagedLine? {
+  @damaged_lines.first_where(line => line.fault is not :cut_short(_) and is_in_the_way(line))
+    else @damaged_lines.first_where(line => line.fault is :cut_short(_) and is_in_the_way(line))
 }
 
 // A word such as 10.0.1, which may be a version number or an IPv4 address that's cut short.
@@ -111,7 +125,7 @@ fn parse_line(line: Str, line_number: Int, edit fragments: List<Fragment>) -> Li
       match classify(word) {
         :ip(ip) => if not ip.is_placeholder() { ips.push_unique(ip) }
         :hardware(address) => if not address.is_placeholder() { hardware.push_unique(address) }
-        :damaged_ip => fail Problem.damaged(line_number, word)
+        :damaged_ip => fail Fault.invalid(word)
         :grouped => grouped.push(word)
         :dotted => dotted.push(word)
         :plain => plain.push(word)
@@ -124,18 +138,18 @@ fn parse_line(line: Str, line_number: Int, edit fragments: List<Fragment>) -> Li
   }
 
   for word in grouped {
-    if is_damaged_hardware(word, ips, hardware) { fail Problem.damaged(line_number, word) }
+    if is_damaged_hardware(word, ips, hardware) { fail Fault.invalid(word) }
   }
 
   if ips.is_empty() or hardware.is_empty() {
     if find_hidden_address(plain + dotted + grouped, ips, hardware) is some(word) {
-      fail Problem.damaged(line_number, word)
+      fail Fault.invalid(word)
     }
 
     return if ips.is_empty() and hardware.is_empty() { :other } else { :incomplete }
   }
 
-  if ips.size > 1 or hardware.size > 1 { fail Problem.crowded(line_number) }
+  if ips.size > 1 or hardware.size > 1 { fail Fault.crowded }
   :device(Device { ip: ips[0], hardware: hardware[0], name: find_name(line) })
 }
 

@@ -8,6 +8,12 @@ fn parse(text: [u8]) -> Listing {
   listing
 }
 
+// Returns the number and the fault of the line that stops the reading.
+fn stopped_by(text: [u8]) -> (Int, Fault)? {
+  _ = parse(text) catch :damaged(line) { return (line.line_number, line.fault) }
+  none
+}
+
 test "a device is found in any of the usual layouts" {
   text = each(
     "192.168.1.20 d0:73:d5:00:00:01 Bedside lamp 2",
@@ -39,13 +45,13 @@ test "a line with only one of the addresses is skipped and noted" {
   )
 
   listing = parse("192.168.1.20 d0:73:d5:00:00:01\n{line}")
-  expect listing.devices.size == 1 and listing.skipped_lines == [2]
+  expect listing.devices.size == 1 and listing.incomplete_lines == [2]
 }
 
 test "an address with trailing junk stops the reading" {
   junk = each("x", "00", ":00", "/24", ".5")
-  expect parse("\n192.168.1.20{junk} d0:73:d5:00:00:01") fails :damaged(2, _)
-  expect parse("\n192.168.1.20 d0:73:d5:00:00:01{junk}") fails :damaged(2, _)
+  expect stopped_by("\n192.168.1.20{junk} d0:73:d5:00:00:01") is some((2, :invalid(_)))
+  expect stopped_by("\n192.168.1.20 d0:73:d5:00:00:01{junk}") is some((2, :invalid(_)))
 }
 
 test "an IPv4 address that's cut short stops the reading" {
@@ -53,19 +59,20 @@ test "an IPv4 address that's cut short stops the reading" {
   word = network.first_bytes(each(network.cut('.').0.size + 1..network.size + 1))
   line = each("{word} d0:73:d5:00:00:02", "Lamp,d0:73:d5:00:00:02,{word}", "Lamp {word}")
   whole = "{network}.20 d0:73:d5:00:00:01"
-  expect parse("{whole}\n{line}") fails :damaged(2, word)
-  expect parse("{line}\n{whole}") fails :damaged(1, word)
+  expect stopped_by("{whole}\n{line}") == (2, :cut_short(word))
+  expect stopped_by("{line}\n{whole}") == (1, :cut_short(word))
 }
 
 test "an IPv4 address that has lost its last number stops the reading, even beside a whole one" {
-  word = each("192.168.1", "192.168.1.")
-  expect parse("192.168.1.20 d0:73:d5:00:00:01 {word}") fails :damaged(1, word)
+  line = "192.168.1.20 d0:73:d5:00:00:01 192.168.1"
+  expect stopped_by(line) == (1, :cut_short("192.168.1"))
+  expect stopped_by("{line}.") == (1, :invalid("192.168.1."))
 }
 
 test "a version, a band or a date isn't an address that's cut short" {
   word = each("2.4", "1.10.2", "10.11.2026", "10.01.26", "100.0")
   listing = parse("Router {word}\n10.0.0.2 d0:73:d5:00:00:01 {word}\nd0:73:d5:00:00:02 {word}")
-  expect listing.devices.size == 1 and listing.skipped_lines == [3]
+  expect listing.devices.size == 1 and listing.incomplete_lines == [3]
   expect parse("10.0.0.2 d0:73:d5:00:00:01 Windows {each("10.0", "10.0.19045")}") succeeds
 }
 
@@ -88,11 +95,11 @@ test "a damaged hardware address stops the reading, even beside a valid one" {
 
   valid = "d0:73:d5:00:00:01"
   line = each("192.168.1.20 {word}", "192.168.1.20 {valid} {word}", "{word},{valid}", "{word}")
-  expect parse("192.168.1.9 d0:73:d5:00:00:09\n{line}") fails :damaged(2, word)
+  expect stopped_by("192.168.1.9 d0:73:d5:00:00:09\n{line}") == (2, :invalid(word))
 }
 
-expect parse("192.168.1.20 d0:73:d5-00-00-02") fails :damaged(1, _)
-expect parse("192.168.1.20 d0:73:d5:00:00:01:d0:73:d5:00:00:02") fails :damaged(1, _)
+expect stopped_by("192.168.1.20 d0:73:d5-00-00-02") is some((1, :invalid(_)))
+expect stopped_by("192.168.1.20 d0:73:d5:00:00:01:d0:73:d5:00:00:02") is some((1, :invalid(_)))
 
 test "a client id, an IPv6 address, a time or a name isn't a damaged hardware address" {
   word = each(
@@ -115,7 +122,7 @@ test "a client id, an IPv6 address, a time or a name isn't a damaged hardware ad
 test "the IPv6 lines of a lease file are passed over" {
   id = "00:01:00:01:2c:5f:1a:9b:d0:73:d5:00:00:01"
   listing = parse("1793655000 d0:73:d5:00:00:01 192.168.1.20 * *\nduid {id}\n1 77 fd00::5 * {id}")
-  expect listing.devices.size == 1 and listing.skipped_lines.is_empty()
+  expect listing.devices.size == 1 and listing.incomplete_lines.is_empty()
 }
 
 // Damage can also leave a valid address, such as 192.168.1.2, which no reader could tell.
@@ -129,8 +136,10 @@ test "no slip of one byte, and no cut, loses a line in silence" {
     }
 
     for text in damaged {
-      listing = parse("192.168.1.9 d0:73:d5:00:00:09\n{text}") catch :damaged(2, _) { continue }
-      expect listing.devices.size == 2 or listing.skipped_lines == [2]
+      both = "192.168.1.9 d0:73:d5:00:00:09\n{text}"
+      if stopped_by(both) is some((2, :invalid(_) | :cut_short(_))) { continue }
+      listing = parse(both)
+      expect listing.devices.size == 2 or listing.incomplete_lines == [2]
     }
   }
 }
@@ -193,7 +202,7 @@ test "each line is read by itself, however it ends" (lines: List<(LineKind, u8, 
 
     text.add(line + end.text)
     if kind is :device { expected.devices.push(device) }
-    if kind is :only_ip | :only_hardware { expected.skipped_lines.push(at + 2) }
+    if kind is :only_ip | :only_hardware { expected.incomplete_lines.push(at + 2) }
   }
 
   expect parse(text) == expected
@@ -201,7 +210,7 @@ test "each line is read by itself, however it ends" (lines: List<(LineKind, u8, 
 
 test "a line that could mean two devices stops the reading" {
   extra = each("192.168.1.21", "d0:73:d5:00:00:02")
-  expect parse("192.168.1.20 d0:73:d5:00:00:01 {extra}") fails :crowded(1)
+  expect stopped_by("192.168.1.20 d0:73:d5:00:00:01 {extra}") == (1, :crowded)
 }
 
 // Otherwise a failed download would make every bulb seem to have vanished.
@@ -214,18 +223,17 @@ test "a damaged listing is read or refused, and never panics" (position: u8, dam
   _ = parse(concat([text[..at], damage, text[at + 1..]])) catch _ { return }
 }
 
-// Each line, and the word that's at fault in it. One with no such word is crowded.
-table Damage   | line: Str                                     | word: Str? {
-  subnet       | "Subnet 192.168.1.0/24"                       | "192.168.1.0/24"
-  firmware     | "Firmware Version: 3.0.0.4.386_51665"         | "3.0.0.4.386_51665"
-  junk_after   | "192.168.1.50 a4:5d:36:00:00:07x"             | "a4:5d:36:00:00:07x"
-  junk_before  | "*192.168.1.50 a4:5d:36:00:00:07"             | "*192.168.1.50"
-  cut          | "192.168.1 a4:5d:36:00:00:07"                 | "192.168.1"
-  cut_twice    | "Printer 192.168 192.168.1"                   | "192.168"
-  cut_beside   | "192.168.1.50 a4:5d:36:00:00:07 192.168.1"    | "192.168.1"
-  cut_and_junk | "192.168.1 a4:5d:36:00:00:07x"                | "a4:5d:36:00:00:07x"
-  two_ips      | "192.168.1.60 192.168.1.61 00:62:6e:00:00:08" | none
-  two_hardware | "192.168.1.60 0:62:6e:0:0:8 0:62:6e:0:0:9"    | none
+table Damage   | line: Str                                     | fault: Fault {
+  subnet       | "Subnet 192.168.1.0/24"                       | :invalid("192.168.1.0/24")
+  firmware     | "Firmware Version: 3.0.0.4.386_51665"         | :invalid("3.0.0.4.386_51665")
+  junk_after   | "192.168.1.50 a4:5d:36:00:00:07x"             | :invalid("a4:5d:36:00:00:07x")
+  junk_before  | "*192.168.1.50 a4:5d:36:00:00:07"             | :invalid("*192.168.1.50")
+  cut          | "192.168.1 a4:5d:36:00:00:07"                 | :cut_short("192.168.1")
+  cut_twice    | "Printer 192.168 192.168.1"                   | :cut_short("192.168")
+  cut_beside   | "192.168.1.50 a4:5d:36:00:00:07 192.168.1"    | :cut_short("192.168.1")
+  cut_and_junk | "192.168.1 a4:5d:36:00:00:07x"                | :invalid("a4:5d:36:00:00:07x")
+  two_ips      | "192.168.1.60 192.168.1.61 00:62:6e:00:00:08" | :crowded
+  two_hardware | "192.168.1.60 0:62:6e:0:0:8 0:62:6e:0:0:9"    | :crowded
 }
 
 type MixedLine = device(u8) | only_ip(u8) | damaged(Damage)
@@ -234,7 +242,7 @@ test "each damaged line is set aside once, and the rest reads as if it were comm
   lines: List<(MixedLine, LineEnd)>,
 ) {
   var text = "192.168.1.9 d0:73:d5:00:00:09\n"
-  var commented = copy text, expected = List<(Int, Problem)>()
+  var commented = copy text, expected = List<(Int, Fault)>()
   for at, (kind, end) in lines {
     line: Text = match kind {
       :device(number) => "{ip(number)} {bulb(number)}"
@@ -243,8 +251,7 @@ test "each damaged line is set aside once, and the rest reads as if it were comm
     }
 
     if kind is :damaged(damage) {
-      problem = damage.word.map(word => Problem.damaged(at + 2, word)) else Problem.crowded(at + 2)
-      expected.push((at + 2, problem))
+      expected.push((at + 2, damage.fault))
       commented.add("#")
     }
 
@@ -254,11 +261,8 @@ test "each damaged line is set aside once, and the rest reads as if it were comm
 
   listing = parse_unchecked(text)
   expect Listing { ..listing, damaged_lines: [] } == parse(commented)
-  expect listing.damaged_lines
-      .map(line => (line.line_number, line.problem))
-      .sorted_by(pair => pair.0)
-    == expected
+  expect listing.damaged_lines.map(line => (line.line_number, line.fault)) == expected
 }
 
 // What's plainly damaged is reported before what's only suspected of being cut short.
-expect parse("192.168.1.20 d0:73:d5:00:00:01 192.168.1\n10.0.0.1x") fails :damaged(2, _)
+expect stopped_by("192.168.1.20 d0:73:d5:00:00:01 192.168.1\n10.0.0.1x") is some((2, :invalid(_)))

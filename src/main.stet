@@ -76,13 +76,11 @@ fn read_listing(folder: Path, name: Str, skips_damaged: Bool) -> Listing {
 
   listing = Listing.parse(stamp, io.read("{folder}/{name}"))
   if skips_damaged {
-    for line in listing.damaged_lines.sorted_by(line => line.line_number) {
-      warn_of_skip(name, line.line_number, line.problem.reason())
-    }
+    for line in listing.damaged_lines { warn_of_skip(name, line.line_number, line.fault.reason()) }
   }
 
   listing.check(skips_damaged) catch e { fail Failure.refused("{name}: {e}") }
-  for line_number in listing.skipped_lines {
+  for line_number in listing.incomplete_lines {
     warn_of_skip(name, line_number, "it needs both an IPv4 and a hardware address")
   }
 

@@ -77,7 +77,7 @@ fn judge(timeline: Timeline, replacements: [Replacement], slot: Slot, saved: Sta
   match timeline.locate(bulb) {
     :at(now) => if now == written { :right(bulb) } else { :moved(bulb, now) }
     :vanished => :vanished(bulb)
-    :unclear | :obscured(_) | :skipped(_) => :unclear(bulb)
+    :unclear | :obscured(_) | :only_on_damaged(_) => :unclear(bulb)
   }
 }
 

@@ -51,7 +51,8 @@ fn Report.whereabouts(self, bulb: Hardware) -> Text {
     :vanished => "isn't in the newest listing"
     :unclear => "has two addresses in the newest listing, or shares one"
     :obscured(line_number) => "may have two addresses in the newest listing, or share one, as its line {line_number} was skipped"
-    :skipped(line_number) => "may be in the newest listing, but its line {line_number} was skipped"
+    :only_on_damaged(line_number) =>
+      "may be in the newest listing, but its line {line_number} was skipped"
   }
 }
 

@@ -57,7 +57,7 @@ spec fn obscures(listing: Listing, ip: Ip, bulb: Hardware) -> Bool {
 
 // A damaged line has the address beside some hardware address, or the bulb beside some address,
 // however garbled that other one is.
-spec fn skips_either(listing: Listing, ip: Ip, bulb: Hardware) -> Bool {
+spec fn has_either_on_damaged_line(listing: Listing, ip: Ip, bulb: Hardware) -> Bool {
   any line in listing.damaged_lines {
     left = line.remains
     (left.ips.has(ip) and left.hardware.size + left.garbled_hardware.size > 0)
@@ -104,9 +104,7 @@ fn doubtful_line(listing: Listing, ip: Ip, bulb: Hardware) -> Int? {
 
   if listing.damaged_lines.is_empty() { return none }
   is_shown = listing.devices.any(device => device.ip == ip and device.hardware == bulb)
-  listing.damaged_lines.first_where(
-    line => line.remains.casts_doubt(ip, bulb, is_shown)
-  )?.line_number
+  listing.line_to_mend(line => line.remains.casts_doubt(ip, bulb, is_shown))?.line_number
 }
 
 // Returns the positions of the nearest listings on each side of the moment that have the address.
@@ -138,11 +136,11 @@ pub fn Timeline.identify(self, ip: Ip, when: Stamp) -> Hardware? {
     }
   }
 
-  // Nor while a skipped line in such a listing has the address or the bulb, and may be a device's.
+  // Nor while a damaged line in such a listing has the address or the bulb, and may be a device's.
   claim if result is some(bulb) {
     every listing in @listings {
       if listing.stamp.earliest() <= when.latest() and when.earliest() <= listing.stamp.latest() {
-        not skips_either(listing, ip, bulb)
+        not has_either_on_damaged_line(listing, ip, bulb)
       }
     }
   }
@@ -184,13 +182,14 @@ pub fn Timeline.suspects(self, ip: Ip, when: Stamp) -> Map<Hardware, Stamp> {
 }
 
 // A bulb's place is unclear if it's listed at two addresses, or shares one with another device.
-// It's obscured if a damaged line may have said so, and skipped if only such lines have the bulb.
+// It's obscured if a damaged line may have said so. If only damaged lines have the bulb, the first
+// is given.
 pub type Whereabouts =
   | at(Ip)
   | vanished
   | unclear
   | obscured(line_number: Int)
-  | skipped(line_number: Int)
+  | only_on_damaged(line_number: Int)
 
 // Says where the newest listing has the bulb.
 pub fn Timeline.locate(self, bulb: Hardware) -> Whereabouts {
@@ -199,17 +198,18 @@ pub fn Timeline.locate(self, bulb: Hardware) -> Whereabouts {
     (result == :at(ip)) == (shows(newest, ip, bulb) and allows(newest, ip, bulb))
   }
 
-  claim if result is :at(ip) { not skips_either(newest, ip, bulb) }
+  claim if result is :at(ip) { not has_either_on_damaged_line(newest, ip, bulb) }
   claim if result is :vanished {
     every line in newest.damaged_lines { not line.remains.hardware.has(bulb) }
   }
 
-  claim (result is :vanished | :skipped(_))
+  claim (result is :vanished | :only_on_damaged(_))
     == every device in newest.devices { device.hardware != bulb }
 
   found = @newest().devices.first_where(device => device.hardware == bulb) else {
-    lines = @newest().damaged_lines.filter(line => line.remains.has_in_full(bulb))
-    return :skipped(lines.map(line => line.line_number).min() else return :vanished)
+    line = @newest().damaged_lines.first_where(damaged => damaged.remains.has_in_full(bulb))
+      else return :vanished
+    return :only_on_damaged(line.line_number)
   }
 
   if disputes(@newest(), found.ip, bulb) { return :unclear }

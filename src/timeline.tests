@@ -107,5 +107,5 @@ test "the first damaged line that has a bulb is named, whatever is wrong with it
   first = each("192.168.1 d0:73:d5:00:00:01", "offline d0:73:d5:0:0:1x")
   rows = "192.168.1.9 d0:73:d5:00:00:09\n192.168.1.8 d0:73:d5:00:00\n{first}\n192.168.1.21x d0:73:d5:00:00:01"
   timeline = daily_texts([rows])
-  expect timeline.locate(bulb(1)) == :skipped(3) and timeline.locate(bulb(2)) == :vanished
+  expect timeline.locate(bulb(1)) == :only_on_damaged(3) and timeline.locate(bulb(2)) == :vanished
 }

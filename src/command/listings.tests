@@ -1,5 +1,4 @@
-// Listings that stop a run, or get a warning. skip_damaged.tests has those that an option lets
-// pass.
+// Listings that stop a run or get a warning, without --skip-damaged.
 import server/scenarios { run_command, write_file }
 import ./helpers { advice, after_restart, expect_refusal, first_run, in_flat }
 
