@@ -47,34 +47,30 @@ pub fn Listing.parse(stamp: Stamp, contents: [u8]) -> Listing {
   // Text that's copied from a router's web page often has no-break spaces.
   text = contents.utf8_lossy().replace("\u{a0}", " ").replace("\r\n", "\n")
 
-  // Exports that were joined into one file each begin with a byte order mark.
-  lines = text.split_in(line_ends).map(line => line.trim_prefix("\u{feff}"))
-  var parsed = List<(Int, Line)>(), fragments = List<Fragment>(), faults = Map<Int, Fault>()
-  for index, line in lines {
+  var lines = List<Line>()
+  for index, with_mark in text.split_in(line_ends) {
+    // Exports that were joined into one file each begin with a byte order mark.
+    line = with_mark.trim_prefix("\u{feff}")
     if line.trim_start().starts_with("#") { continue }
-    parsed.push((index + 1, parse_line(line, index + 1, edit fragments))) catch fault {
-      faults[index + 1] = fault
-    }
+    words = Words(line)
+    content = words.content(line)
+
+    // Most of a saved web page is of no interest, and keeping its words would be slow.
+    if content is :other and words.fragments.is_empty() { continue }
+    lines.push(Line { number: index + 1, content, words })
   }
 
-  for Fragment { word, line_number } in cut_addresses(fragments, parsed) {
-    _ = faults.get_or_insert(line_number, :cut_short(word))
-  }
-
-  damaged_lines = faults.keys().sorted().map(line_number => {
-    DamagedLine {
-      line_number,
-      fault: faults[line_number],
-      remains: find_remains(lines[line_number - 1]),
-    }
-  })
-
-  var listing = Listing { stamp, devices: [], damaged_lines }
-  for (line_number, line) in take parsed {
-    if faults.has(line_number) { continue }
-    match take line {
+  mark_cut_addresses(edit lines)
+  var listing = Listing { stamp, devices: [] }
+  for Line { number, content, words } in take lines {
+    match take content {
       :device(device) => listing.devices.push(device)
-      :incomplete => listing.incomplete_lines.push(line_number)
+      :incomplete => listing.incomplete_lines.push(number)
+      :damaged(fault) => listing.damaged_lines.push(DamagedLine {
+        line_number: number,
+        fault,
+        remains: words.remains(),
+      })
       :other => {}
     }
   }
@@ -94,63 +90,61 @@ pub fn Listing.line_to_mend(self, is_in_the_way: fn(DamagedLine) -> Bool) -> rea
     else @damaged_lines.first_where(line => line.fault is :cut_short(_) and is_in_the_way(line))
 }
 
-// A word such as 10.0.1, which may be a version number or an IPv4 address that's cut short.
-data Fragment { word: Text, line_number: Int }
+data Line { number: Int, content: Content, words: Words }
+type Content = device(Device) | incomplete | damaged(Fault) | other
 
 // A fragment is taken for an address if it begins as some device's address does.
-fn cut_addresses(fragments: [Fragment], lines: [(Int, Line)]) -> List<Fragment> {
-  if fragments.is_empty() { return [] }
-  networks = Set.of(lines.filter_map(((_, line)) => {
-    :device(device) = line else return none
+fn mark_cut_addresses(edit lines: [Line]) {
+  if lines.all(line => line.words.fragments.is_empty()) { return }
+  networks = Set.of(lines.filter_map(line => {
+    :device(device) = line.content else return none
     "{device.ip.bits >> 24}.{(device.ip.bits >> 16) & 255}."
   }))
 
-  fragments.filter(fragment => {
-    networks.any(
-      network => fragment.word.starts_with(network) or network.starts_with(fragment.word)
-    )
-  })
-}
+  for edit line in lines {
+    if line.content is :damaged(_) { continue }
+    cut = line.words.fragments.first_where(word => {
+      networks.any(network => word.starts_with(network) or network.starts_with(word))
+    }) else continue
 
-type Line = device(Device) | incomplete | other
+    line.content = :damaged(:cut_short(cut))
+  }
+}
 
 // Whether a dotted or a grouped word is a damaged address depends on what else is listed.
 type Word = ip(Ip) | hardware(Hardware) | damaged_ip | dotted | grouped | plain
 
-fn parse_line(line: Str, line_number: Int, edit fragments: List<Fragment>) -> Line {
-  var ips = List<Ip>(), hardware = List<Hardware>()
-  var dotted = List<Str>(), grouped = List<Str>(), plain = List<Str>()
+// A line's words, by their kinds.
+data Words {
+  ips: List<Ip> = [],
+  hardware: List<Hardware> = [],
+  damaged_ips: List<Str> = [],
+  dotted: List<Str> = [],
+  grouped: List<Str> = [],
+  plain: List<Str> = [],
+  // The dotted words such as 10.0.1, which may be a version or an IPv4 address that's cut short.
+  fragments: List<Str> = [],
+}
+
+fn Words.new(line: Str) -> Words {
+  var words = Words {}
   for cell in line.split_in(cell_separators) {
     for word in cell.words() {
       match classify(word) {
-        :ip(ip) => if not ip.is_placeholder() { ips.push_unique(ip) }
-        :hardware(address) => if not address.is_placeholder() { hardware.push_unique(address) }
-        :damaged_ip => fail Fault.invalid(word)
-        :grouped => grouped.push(word)
-        :dotted => dotted.push(word)
-        :plain => plain.push(word)
+        :ip(ip) => if not ip.is_placeholder() { words.ips.push_unique(ip) }
+        :hardware(address) => if not address.is_placeholder() {
+          words.hardware.push_unique(address)
+        }
+        :damaged_ip => words.damaged_ips.push(word)
+        :dotted => words.dotted.push(word)
+        :grouped => words.grouped.push(word)
+        :plain => words.plain.push(word)
       }
     }
   }
 
-  for word in dotted {
-    if may_be_cut(word, ips) { fragments.push(Fragment { word, line_number }) }
-  }
-
-  for word in grouped {
-    if is_damaged_hardware(word, ips, hardware) { fail Fault.invalid(word) }
-  }
-
-  if ips.is_empty() or hardware.is_empty() {
-    if find_hidden_address(plain + dotted + grouped, ips, hardware) is some(word) {
-      fail Fault.invalid(word)
-    }
-
-    return if ips.is_empty() and hardware.is_empty() { :other } else { :incomplete }
-  }
-
-  if ips.size > 1 or hardware.size > 1 { fail Fault.crowded }
-  :device(Device { ip: ips[0], hardware: hardware[0], name: find_name(line) })
+  words.fragments = words.dotted.filter(word => may_be_cut(word, words.ips))
+  words
 }
 
 // Beside a valid address, a word such as 10.0 or 10.0.19045 is far likelier to be a version.
@@ -158,33 +152,39 @@ fn may_be_cut(dotted: Str, ips: [Ip]) -> Bool {
   ips.is_empty() or Ip.parse("{dotted}.0") is not none
 }
 
-// Goes through all of a damaged line, where `parse_line` stops at the first fault.
-fn find_remains(line: Str) -> Remains {
-  var remains = Remains {}, others = List<(Str, Word)>()
-  for cell in line.split_in(cell_separators) {
-    for word in cell.words() {
-      match classify(word) {
-        :ip(ip) => if not ip.is_placeholder() { remains.ips.push(ip) }
-        :hardware(address) => if not address.is_placeholder() { remains.hardware.push(address) }
-        kind => others.push((word, kind))
-      }
-    }
+// Says what the line with these words is, as far as it can be judged without the other lines.
+fn Words.content(self, line: Str) -> Content {
+  if @invalid_word() is some(word) { return :damaged(:invalid(word)) }
+  match (@ips.size, @hardware.size) {
+    (0, 0) => :other
+    (0, _) | (_, 0) => :incomplete
+    (1, 1) => :device(Device { ip: @ips[0], hardware: @hardware[0], name: find_name(line) })
+    else => :damaged(:crowded)
+  }
+}
+
+fn Words.invalid_word(self) -> Str? {
+  if @damaged_ips.first() is some(word) { return word }
+  if @grouped.first_where(word => is_damaged_hardware(word, @ips, @hardware)) is some(word) {
+    return word
   }
 
-  // One word is both kinds if the gap between two addresses was lost.
-  for (word, kind) in others {
-    if kind is :damaged_ip
-        or hides_ip(word)
-        or (kind is :dotted and may_be_cut(word, remains.ips)) {
-      remains.garbled_ips.push(word)
-    }
+  if not @ips.is_empty() and not @hardware.is_empty() { return none }
+  find_hidden_address(@plain + @dotted + @grouped, @ips, @hardware)
+}
 
-    if kind is :grouped or hides_hardware(word) {
-      remains.garbled_hardware.push(word.lower_ascii().replace("-", ":"))
-    }
+// One word is garbled as both kinds of address if the gap between two was lost.
+fn Words.remains(self) -> Remains {
+  hidden_ips = (@dotted + @grouped + @plain).filter(word => hides_ip(word))
+  hidden_hardware = (@damaged_ips + @dotted + @plain).filter(word => hides_hardware(word))
+  Remains {
+    ips: @ips,
+    hardware: @hardware,
+    garbled_ips: (@damaged_ips + @fragments + hidden_ips).map(word => Text(word)),
+    garbled_hardware: (@grouped + hidden_hardware).map(
+      word => word.lower_ascii().replace("-", ":")
+    ),
   }
-
-  remains
 }
 
 // Only a word that's shaped like an address is passed to glibc, which has the last word.
