@@ -34,7 +34,7 @@ import ./addresses { Hardware, Ip }
 import ./answers { Answer, Replacement, follow }
 import ./scenes { Entry, SceneFile }
 import ./stamps { Stamp }
-import ./timeline { Timeline }
+import ./timeline { Doubt, Timeline }
 
 pub data Slot {
   address: Ip?,
@@ -44,15 +44,30 @@ pub data Slot {
   answer: Answer? = none,  // This outranks the original.
 }
 
-// Returns the bulb that the entry now means, if that's beyond doubt. `saved` is its scene's date.
-pub fn Slot.bulb(
+// The bulb that an entry now means, or why that's in doubt.
+pub type Meaning =
+  | bulb(Hardware)
+  | undated
+  | no_original
+  | unidentified(original: Ip, saved: Stamp, Doubt)
+
+// `saved` is the date of the entry's scene.
+pub fn Slot.meaning(
   self,
   timeline: Timeline,
   replacements: [Replacement],
   saved: Stamp?,
-) -> Hardware? {
-  if @answer is some(answer) { return follow(replacements, answer.bulb, answer.turn, saved) }
-  follow(replacements, try timeline.identify(try @original, try saved), 0, saved)
+) -> Meaning {
+  if @answer is some(answer) {
+    return :bulb(follow(replacements, answer.bulb, answer.turn, saved))
+  }
+
+  when = saved else return :undated
+  original = @original else return :no_original
+  match timeline.identify(original, when) {
+    :sure(bulb) => :bulb(follow(replacements, bulb, 0, saved))
+    :doubtful(doubt) => :unidentified(original, when, doubt)
+  }
 }
 
 pub data Version {

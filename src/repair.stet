@@ -7,7 +7,7 @@ import ./ledger {
 import ./listings { Listing }
 import ./scenes { SceneFile }
 import ./stamps { Stamp }
-import ./timeline { Timeline, allows, shows, surely_held }
+import ./timeline { Doubt, Timeline, allows, shows, surely_held }
 
 // Only `moved` changes an entry.
 pub type Verdict =
@@ -15,7 +15,7 @@ pub type Verdict =
   | moved(Hardware, to: Ip)
   | vanished(Hardware)
   | unclear(Hardware)  // The newest listing doesn't surely give it one address of its own.
-  | unidentified(Ip, Stamp)
+  | unidentified(original: Ip, saved: Stamp, Doubt)
   | edited  // The ledger can't say what its address was when its scene was saved.
   | undated
   | not_an_address
@@ -68,10 +68,11 @@ fn judge(timeline: Timeline, replacements: [Replacement], slot: Slot, saved: Sta
   }
 
   written = slot.address else return :not_an_address
-  bulb = slot.bulb(timeline, replacements, saved) else {
-    when = saved else return :undated
-    original = slot.original else return :edited
-    return :unidentified(original, when)
+  bulb = match slot.meaning(timeline, replacements, saved) {
+    :bulb(meant) => meant
+    :undated => return :undated
+    :no_original => return :edited
+    :unidentified(original, when, doubt) => return :unidentified(original, when, doubt)
   }
 
   match timeline.locate(bulb) {
@@ -118,7 +119,7 @@ pub fn Verdict.is_settled(self) -> Bool { self is :right(_) | :moved(_, _) }
 pub fn Verdict.bulb(self) -> Hardware? {
   match self {
     :right(bulb) | :moved(bulb, _) | :vanished(bulb) | :unclear(bulb) => bulb
-    :unidentified(_, _) | :edited | :undated | :not_an_address => none
+    :unidentified(_, _, _) | :edited | :undated | :not_an_address => none
   }
 }
 

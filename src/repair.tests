@@ -45,7 +45,7 @@ test "every verdict but a move leaves its entry alone" {
     :right(bulb(1)),
     :vanished(bulb(2)),
     :unclear(bulb(3)),
-    :unidentified(ip(23), stamp("2026-11-02")),
+    :unidentified(ip(23), stamp("2026-11-02"), :unlisted),
     :not_an_address,
     :undated,
   ]

@@ -6,7 +6,7 @@ import ./repair { Verdict }
 import ./replacements
 import ./scenes { Entry, SceneFile }
 import ./stamps { Stamp }
-import ./timeline { Timeline }
+import ./timeline { Doubt, Timeline }
 
 pub data Report { timeline: read Timeline, history: read History, file: read SceneFile }
 
@@ -36,7 +36,7 @@ fn Report.outcome(self, verdict: Verdict) -> Text? {
     :right(_) => return none
     :moved(bulb, to) => return "is now {to}, for {@history.tracks[bulb]}"
     :vanished(bulb) | :unclear(bulb) => "{@history.track(bulb)} {@whereabouts(bulb)}"
-    :unidentified(ip, saved) => @doubt(ip, saved)
+    :unidentified(_, saved, doubt) => describe_doubt(doubt, saved)
     :edited => "its scene has been edited since an earlier run, or is too like another, and needs a new saved date"
     :undated => "its scene needs one line such as \"saved = 2026-11-02 21:30\""
     :not_an_address => "it isn't an IPv4 address"
@@ -56,16 +56,14 @@ fn Report.whereabouts(self, bulb: Hardware) -> Text {
   }
 }
 
-fn Report.doubt(self, ip: Ip, saved: Stamp) -> Text {
-  if @timeline.obstacle(ip, saved) is some((stamp, line_number)) {
-    return "the listing of {stamp} may disagree, as its line {line_number} was skipped"
-  }
-
-  match @timeline.witnesses(ip, saved) {
-    (some(_), some(_)) => "the listings around {saved} disagree"
-    (none, some(_)) => "no listing from before {saved} has it"
-    (some(_), none) => "no listing from after {saved} has it"
-    (none, none) => "no listing from before or after {saved} has it"
+fn describe_doubt(doubt: Doubt, saved: Stamp) -> Text {
+  match doubt {
+    :unlisted_before => "no listing from before {saved} has it"
+    :unlisted_after => "no listing from after {saved} has it"
+    :unlisted => "no listing from before or after {saved} has it"
+    :disputed => "the listings around {saved} disagree"
+    :obscured(listing, line_number) =>
+      "the listing of {listing} may disagree, as its line {line_number} was skipped"
   }
 }
 
@@ -75,7 +73,7 @@ fn Report.hints(self, verdict: Verdict) -> List<Text> {
       clues = found.clues.map(clue => clue.description).join(", ")
       "perhaps replaced by {@history.tracks[found.hardware]} at {found.ip}: {clues}"
     })
-    :unidentified(ip, saved) => @timeline.suspects(ip, saved).map((bulb, stamp) => {
+    :unidentified(ip, saved, _) => @timeline.suspects(ip, saved).map((bulb, stamp) => {
       "on {stamp} it was {@history.tracks[bulb]}, which {@whereabouts(bulb)}"
     })
     else => []

@@ -109,7 +109,7 @@ fn doubtful_line(listing: Listing, ip: Ip, bulb: Hardware) -> Int? {
 
 // Returns the positions of the nearest listings on each side of the moment that have the address.
 // A bulb that's switched off at the wall isn't listed, so these may not be the nearest of all.
-pub fn Timeline.witnesses(self, ip: Ip, when: Stamp) -> (Size?, Size?) {
+fn Timeline.witnesses(self, ip: Ip, when: Stamp) -> (Size?, Size?) {
   (
     @listings.find_last_where(
       listing => listing.stamp.is_surely_by(when) and holder(listing, ip) is not none
@@ -120,15 +120,25 @@ pub fn Timeline.witnesses(self, ip: Ip, when: Stamp) -> (Size?, Size?) {
   )
 }
 
-// Returns the bulb that had the address at that moment, if that's beyond doubt.
-pub fn Timeline.identify(self, ip: Ip, when: Stamp) -> Hardware? {
-  claim if result is some(bulb) { surely_held(@listings, ip, when, bulb) }
+pub type Identity = sure(Hardware) | doubtful(Doubt)
+
+// Why the listings don't say which bulb had an address at some moment.
+pub type Doubt =
+  | unlisted_before
+  | unlisted_after
+  | unlisted  // It's on neither side.
+  | disputed
+  | obscured(listing: Stamp, line_number: Int)  // Only damaged lines, such as this, may dispute it.
+
+// Says which bulb had the address at that moment, or why that's in doubt.
+pub fn Timeline.identify(self, ip: Ip, when: Stamp) -> Identity {
+  claim if result is :sure(bulb) { surely_held(@listings, ip, when, bulb) }
   claim every bulb: Hardware {
-    if surely_held(@listings, ip, when, bulb) { result == bulb }
+    if surely_held(@listings, ip, when, bulb) { result == :sure(bulb) }
   }
 
   // It never names a bulb against the word of a listing that could be from that very moment.
-  claim if result is some(bulb) {
+  claim if result is :sure(bulb) {
     every listing in @listings {
       if listing.stamp.earliest() <= when.latest() and when.earliest() <= listing.stamp.latest() {
         allows(listing, ip, bulb)
@@ -137,7 +147,7 @@ pub fn Timeline.identify(self, ip: Ip, when: Stamp) -> Hardware? {
   }
 
   // Nor while a damaged line in such a listing has the address or the bulb, and may be a device's.
-  claim if result is some(bulb) {
+  claim if result is :sure(bulb) {
     every listing in @listings {
       if listing.stamp.earliest() <= when.latest() and when.earliest() <= listing.stamp.latest() {
         not has_either_on_damaged_line(listing, ip, bulb)
@@ -145,29 +155,27 @@ pub fn Timeline.identify(self, ip: Ip, when: Stamp) -> Hardware? {
     }
   }
 
-  (some(first), some(last)) = @witnesses(ip, when) else return none
-  bulb = try holder(@listings[first], ip)
-  between = @listings[first..last + 1]
-  if between.any(listing => disputes(listing, ip, bulb)) { return none }
-  if between.any(listing => doubtful_line(listing, ip, bulb) is not none) { return none }
-  prove attest(@listings, first, last, ip, when, bulb)
-  bulb
-}
-
-// If only damaged lines keep `identify` from an answer, returns one's listing and its number.
-pub fn Timeline.obstacle(self, ip: Ip, when: Stamp) -> (Stamp, Int)? {
-  (some(first), some(last)) = @witnesses(ip, when) else return none
-  bulb = try holder(@listings[first], ip)
-  between = @listings[first..last + 1]
-  if between.any(listing => disputes(listing, ip, bulb)) { return none }
-  for listing in between {
-    if doubtful_line(listing, ip, bulb) is some(line_number) { return (listing.stamp, line_number) }
+  (first, last) = match @witnesses(ip, when) {
+    (some(before), some(after)) => (before, after)
+    (none, some(_)) => return :doubtful(:unlisted_before)
+    (some(_), none) => return :doubtful(:unlisted_after)
+    (none, none) => return :doubtful(:unlisted)
   }
 
-  none
+  bulb = holder(@listings[first], ip) else panic("a witness has the address")
+  between = @listings[first..last + 1]
+  if between.any(listing => disputes(listing, ip, bulb)) { return :doubtful(:disputed) }
+  for listing in between {
+    if doubtful_line(listing, ip, bulb) is some(line_number) {
+      return :doubtful(:obscured(listing.stamp, line_number))
+    }
+  }
+
+  prove attest(@listings, first, last, ip, when, bulb)
+  :sure(bulb)
 }
 
-// For when `identify` has no answer. Returns each device that the listings around that moment have
+// For when `identify` is in doubt. Returns each device that the listings around that moment have
 // at the address, with the date of the first such listing.
 pub fn Timeline.suspects(self, ip: Ip, when: Stamp) -> Map<Hardware, Stamp> {
   (first, last) = @witnesses(ip, when)

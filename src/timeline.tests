@@ -20,18 +20,27 @@ test "listings whose order is unknown are refused" {
 test "a bulb is identified only between listings that agree" {
   timeline = daily([[(1, 20)], [(1, 20)], [(1, 20)], [(2, 20)], [(2, 20)], [(2, 20)]])
   found = [1, 2, 3, 4, 5, 6, 7].map(day => timeline.identify(ip(20), stamp("2026-11-0{day}")))
-  expect found == [none, bulb(1), none, none, bulb(2), none, none]
+  expect found == [
+    :doubtful(:unlisted_before),
+    :sure(bulb(1)),
+    :doubtful(:disputed),
+    :doubtful(:disputed),
+    :sure(bulb(2)),
+    :doubtful(:unlisted_after),
+    :doubtful(:unlisted_after),
+  ]
 }
 
 test "a listing of the very same time is enough to identify a bulb" {
   timeline = Timeline([listing("2026-11-02 21:30", [(1, 20)]), listing("2026-11-03", [(2, 20)])])
-  expect timeline.identify(ip(20), stamp("2026-11-02 21:30")) == bulb(1)
-  expect timeline.identify(ip(20), stamp(each("2026-11-02 21:29", "2026-11-02 21:31"))) is none
+  expect timeline.identify(ip(20), stamp("2026-11-02 21:30")) == :sure(bulb(1))
+  expect timeline.identify(ip(20), stamp("2026-11-02 21:29")) == :doubtful(:unlisted_before)
+  expect timeline.identify(ip(20), stamp("2026-11-02 21:31")) == :doubtful(:disputed)
 }
 
 test "a bulb that was switched off for a while is still identified" {
   timeline = daily([[(1, 20)], [(2, 21)], [(2, 21)], [(2, 21)], [(1, 20)]])
-  expect timeline.identify(ip(20), stamp("2026-11-03")) == bulb(1)
+  expect timeline.identify(ip(20), stamp("2026-11-03")) == :sure(bulb(1))
 }
 
 test "a listing in between can cast doubt" {
@@ -42,7 +51,8 @@ test "a listing in between can cast doubt" {
     else => [(1, 20), (1, 21)]
   }
 
-  expect daily([[(1, 20)], between, [(1, 20)]]).identify(ip(20), stamp("2026-11-02")) is none
+  expect daily([[(1, 20)], between, [(1, 20)]]).identify(ip(20), stamp("2026-11-02"))
+    == :doubtful(:disputed)
 }
 
 test "a bulb is located by the newest listing alone" {
@@ -85,8 +95,8 @@ test "what damaged listings establish, they would establish if they were mended"
   when = stamp("2026-11-02")
   for number in 0..3 {
     (address, hardware) = (ip(u8(20 + number)), bulb(u8(number)))
-    if damaged.identify(address, when) is some(found) {
-      expect mended.identify(address, when) == found
+    if damaged.identify(address, when) is :sure(found) {
+      expect mended.identify(address, when) == :sure(found)
     }
 
     if damaged.locate(hardware) is :at(now) { expect mended.locate(hardware) == :at(now) }

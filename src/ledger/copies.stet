@@ -53,7 +53,7 @@ fn Ledger.is_outdated(self, timeline: Timeline, copies: Copies, at: Int, slot: S
 // Whether the slot means the answer's bulb, and will whichever replacements are cancelled.
 fn Ledger.agrees(self, timeline: Timeline, slot: Slot, saved: Stamp?, answer: Answer) -> Bool {
   slot.answer == answer
-    or (slot.bulb(timeline, [], saved) == answer.bulb
+    or (slot.meaning(timeline, [], saved) == :bulb(answer.bulb)
       and not @replacements.any(
         earlier => earlier.from == answer.bulb and earlier.turn <= answer.turn
       ))

@@ -85,7 +85,7 @@ fn Version.was_sent_by_answers(self, timeline: Timeline, replacements: [Replacem
   answered = @slots.filter(slot => slot.answer is not none)
   answered.any(slot => slot.original is not none and slot.original != slot.address)
     and answered.all(slot => {
-      bulb = slot.bulb(timeline, replacements, @saved)
+      :bulb(bulb) = slot.meaning(timeline, replacements, @saved) else return false
       listing.devices.any(device => device.ip == slot.address and device.hardware == bulb)
     })
 }
