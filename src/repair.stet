@@ -7,14 +7,13 @@ import ./ledger {
 import ./listings { Listing }
 import ./scenes { SceneFile }
 import ./stamps { Stamp }
-import ./timeline { Doubt, Timeline, allows, shows, surely_held }
+import ./timeline { Doubt, Obstacle, Timeline, allows, shows, surely_held }
 
 // Only `moved` changes an entry.
 pub type Verdict =
   | right(Hardware)
   | moved(Hardware, to: Ip)
-  | vanished(Hardware)
-  | unclear(Hardware)  // The newest listing doesn't surely give it one address of its own.
+  | unlocated(Hardware, Obstacle)
   | unidentified(original: Ip, saved: Stamp, Doubt)
   | edited  // The ledger can't say what its address was when its scene was saved.
   | undated
@@ -77,8 +76,7 @@ fn judge(timeline: Timeline, replacements: [Replacement], slot: Slot, saved: Sta
 
   match timeline.locate(bulb) {
     :at(now) => if now == written { :right(bulb) } else { :moved(bulb, now) }
-    :vanished => :vanished(bulb)
-    :unclear | :obscured(_) | :only_on_damaged(_) => :unclear(bulb)
+    :unknown(obstacle) => :unlocated(bulb, obstacle)
   }
 }
 
@@ -118,7 +116,7 @@ pub fn Verdict.is_settled(self) -> Bool { self is :right(_) | :moved(_, _) }
 
 pub fn Verdict.bulb(self) -> Hardware? {
   match self {
-    :right(bulb) | :moved(bulb, _) | :vanished(bulb) | :unclear(bulb) => bulb
+    :right(bulb) | :moved(bulb, _) | :unlocated(bulb, _) => bulb
     :unidentified(_, _, _) | :edited | :undated | :not_an_address => none
   }
 }

@@ -43,8 +43,8 @@ test "every verdict but a move leaves its entry alone" {
   expect output == lines
   expect verdicts == [
     :right(bulb(1)),
-    :vanished(bulb(2)),
-    :unclear(bulb(3)),
+    :unlocated(bulb(2), :vanished),
+    :unlocated(bulb(3), :ambiguous),
     :unidentified(ip(23), stamp("2026-11-02"), :unlisted),
     :not_an_address,
     :undated,

@@ -1,12 +1,12 @@
 // Tells the user what was corrected, and why the rest was left alone.
 import printf
-import ./addresses { Hardware, Ip }
+import ./addresses { Hardware }
 import ./history { History }
 import ./repair { Verdict }
 import ./replacements
 import ./scenes { Entry, SceneFile }
 import ./stamps { Stamp }
-import ./timeline { Doubt, Timeline }
+import ./timeline { Doubt, Obstacle, Timeline }
 
 pub data Report { timeline: read Timeline, history: read History, file: read SceneFile }
 
@@ -35,7 +35,7 @@ fn Report.outcome(self, verdict: Verdict) -> Text? {
   reason: Text = match verdict {
     :right(_) => return none
     :moved(bulb, to) => return "is now {to}, for {@history.tracks[bulb]}"
-    :vanished(bulb) | :unclear(bulb) => "{@history.track(bulb)} {@whereabouts(bulb)}"
+    :unlocated(bulb, obstacle) => "{@history.track(bulb)} {describe_obstacle(obstacle)}"
     :unidentified(_, saved, doubt) => describe_doubt(doubt, saved)
     :edited => "its scene has been edited since an earlier run, or is too like another, and needs a new saved date"
     :undated => "its scene needs one line such as \"saved = 2026-11-02 21:30\""
@@ -45,11 +45,10 @@ fn Report.outcome(self, verdict: Verdict) -> Text? {
   "is left alone: {reason}"
 }
 
-fn Report.whereabouts(self, bulb: Hardware) -> Text {
-  match @timeline.locate(bulb) {
-    :at(ip) => "is now at {ip}"
+fn describe_obstacle(obstacle: Obstacle) -> Text {
+  match obstacle {
     :vanished => "isn't in the newest listing"
-    :unclear => "has two addresses in the newest listing, or shares one"
+    :ambiguous => "has two addresses in the newest listing, or shares one"
     :obscured(line_number) => "may have two addresses in the newest listing, or share one, as its line {line_number} was skipped"
     :only_on_damaged(line_number) =>
       "may be in the newest listing, but its line {line_number} was skipped"
@@ -69,7 +68,7 @@ fn describe_doubt(doubt: Doubt, saved: Stamp) -> Text {
 
 fn Report.hints(self, verdict: Verdict) -> List<Text> {
   match verdict {
-    :vanished(bulb) => replacements.suggest(@timeline, @history, bulb).map(found => {
+    :unlocated(bulb, :vanished) => replacements.suggest(@timeline, @history, bulb).map(found => {
       clues = found.clues.map(clue => clue.description).join(", ")
       "perhaps replaced by {@history.tracks[found.hardware]} at {found.ip}: {clues}"
     })
@@ -77,5 +76,12 @@ fn Report.hints(self, verdict: Verdict) -> List<Text> {
       "on {stamp} it was {@history.tracks[bulb]}, which {@whereabouts(bulb)}"
     })
     else => []
+  }
+}
+
+fn Report.whereabouts(self, suspect: Hardware) -> Text {
+  match @timeline.locate(suspect) {
+    :at(ip) => "is now at {ip}"
+    :unknown(obstacle) => describe_obstacle(obstacle)
   }
 }

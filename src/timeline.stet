@@ -189,15 +189,14 @@ pub fn Timeline.suspects(self, ip: Ip, when: Stamp) -> Map<Hardware, Stamp> {
   suspects
 }
 
-// A bulb's place is unclear if it's listed at two addresses, or shares one with another device.
-// It's obscured if a damaged line may have said so. If only damaged lines have the bulb, the first
-// is given.
-pub type Whereabouts =
-  | at(Ip)
+pub type Whereabouts = at(Ip) | unknown(Obstacle)
+
+// Why the newest listing doesn't surely give a bulb one address of its own.
+pub type Obstacle =
   | vanished
-  | unclear
-  | obscured(line_number: Int)
-  | only_on_damaged(line_number: Int)
+  | ambiguous  // It's listed at two addresses, or shares one with another device.
+  | obscured(line_number: Int)  // A damaged line may have said so.
+  | only_on_damaged(line_number: Int)  // This is the first of the damaged lines that have it.
 
 // Says where the newest listing has the bulb.
 pub fn Timeline.locate(self, bulb: Hardware) -> Whereabouts {
@@ -207,22 +206,22 @@ pub fn Timeline.locate(self, bulb: Hardware) -> Whereabouts {
   }
 
   claim if result is :at(ip) { not has_either_on_damaged_line(newest, ip, bulb) }
-  claim if result is :vanished {
+  claim if result is :unknown(:vanished) {
     every line in newest.damaged_lines { not line.remains.hardware.has(bulb) }
   }
 
-  claim (result is :vanished | :only_on_damaged(_))
+  claim (result is :unknown(:vanished | :only_on_damaged(_)))
     == every device in newest.devices { device.hardware != bulb }
 
   found = @newest().devices.first_where(device => device.hardware == bulb) else {
     line = @newest().damaged_lines.first_where(damaged => damaged.remains.has_in_full(bulb))
-      else return :vanished
-    return :only_on_damaged(line.line_number)
+      else return :unknown(:vanished)
+    return :unknown(:only_on_damaged(line.line_number))
   }
 
-  if disputes(@newest(), found.ip, bulb) { return :unclear }
+  if disputes(@newest(), found.ip, bulb) { return :unknown(:ambiguous) }
   if doubtful_line(@newest(), found.ip, bulb) is some(line) {
-    :obscured(line)
+    :unknown(:obscured(line))
   } else {
     :at(found.ip)
   }

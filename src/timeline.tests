@@ -58,8 +58,8 @@ test "a listing in between can cast doubt" {
 test "a bulb is located by the newest listing alone" {
   timeline = daily([[(1, 20), (6, 26)], [(1, 21), (1, 21), (2, 22), (2, 23), (3, 24), (4, 24)]])
   expect timeline.locate(bulb(1)) == :at(ip(21))
-  expect timeline.locate(bulb(each(2, 3, 4))) == :unclear
-  expect timeline.locate(bulb(6)) == :vanished
+  expect timeline.locate(bulb(each(2, 3, 4))) == :unknown(:ambiguous)
+  expect timeline.locate(bulb(6)) == :unknown(:vanished)
 }
 
 type Few = Int where 0 <= it < 3
@@ -109,7 +109,7 @@ test "a bulb has vanished just if no row can be its own" (rows: Rows) {
     // A last group of 0100 is bulb 1 with junk, and is also bulb 0 in one digit with junk.
     is_listed =
       rows.any(row => row.bulb == number or (number == 0 and row.fate is :junk_after_hardware))
-    expect is_listed != (damaged.locate(bulb(u8(number))) is :vanished)
+    expect is_listed != (damaged.locate(bulb(u8(number))) is :unknown(:vanished))
   }
 }
 
@@ -117,5 +117,6 @@ test "the first damaged line that has a bulb is named, whatever is wrong with it
   first = each("192.168.1 d0:73:d5:00:00:01", "offline d0:73:d5:0:0:1x")
   rows = "192.168.1.9 d0:73:d5:00:00:09\n192.168.1.8 d0:73:d5:00:00\n{first}\n192.168.1.21x d0:73:d5:00:00:01"
   timeline = daily_texts([rows])
-  expect timeline.locate(bulb(1)) == :only_on_damaged(3) and timeline.locate(bulb(2)) == :vanished
+  expect timeline.locate(bulb(1)) == :unknown(:only_on_damaged(3))
+  expect timeline.locate(bulb(2)) == :unknown(:vanished)
 }
