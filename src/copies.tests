@@ -32,11 +32,10 @@ fn Desk.run(edit self, source: Int, out: Int, means: [(Int, u8)] = []) {
   file = SceneFile.parse("[Bed]\nsaved = 2026-11-02\n{lines}")
   for (at, number) in means { @bulbs[read.scene][at] = number }
 
-  timeline = daily(@days)
   given = Given { means: Map.of(means, ((at, number)) => (3 + at, bulb(number))) }
-  verdicts = repair.plan(timeline, file, "{source}", edit @ledger, given)
+  plan = repair.plan(daily(@days), file, "{source}", edit @ledger, given)
   var written = copy read
-  for at, verdict in verdicts {
+  for at, verdict in plan.verdicts {
     if verdict.bulb() is some(found) {
       expect found == @bulbs[read.scene][at].map(number => bulb(number))
     }
@@ -47,7 +46,7 @@ fn Desk.run(edit self, source: Int, out: Int, means: [(Int, u8)] = []) {
   @met.push_unique(read)
   @met.push_unique(written)
   if out < @files.size { @files[out] = written } else { @files.push(written) }
-  @ledger.note_output("{source}", "{min(out, @files.size - 1)}", timeline.newest().stamp)
+  @ledger.note_output(plan.run, "{min(out, @files.size - 1)}")
 }
 
 // No program could tell an edit from a copy that's on record, or vouch for what it didn't move.

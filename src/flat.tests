@@ -322,7 +322,7 @@ fn Flat.repair(edit self, file: File, installs: Bool, word: Word? = none) {
 
   given = if word is some(told) { @tell(edit scenes, told) } else { Given {} }
   parsed = SceneFile.parse(scene_file(scenes))
-  verdicts = repair.plan(Timeline(@listings), parsed, file.name, edit @ledger, given)
+  verdicts = repair.plan(Timeline(@listings), parsed, file.name, edit @ledger, given).verdicts
   output = repair.corrected(parsed, verdicts).utf8_lossy()
   var written = output.lines().filter_map(line => line.strip_prefix("bulb = 192.168.1.")).reversed()
   var repaired = scenes, names = Map<Text, Int>()

@@ -31,7 +31,7 @@ import codec
 import json { Json }
 import sha256
 import ./addresses { Hardware, Ip }
-import ./answers { Answer, Replacement, follow }
+import ./answers { Answer, Given, Replacement, follow }
 import ./scenes { Entry, SceneFile }
 import ./stamps { Stamp }
 import ./timeline { Doubt, Timeline }

@@ -11,7 +11,7 @@ import ./arguments
 import ./history { History }
 import ./ledger { Ledger }
 import ./listings { Listing }
-import ./repair { Verdict }
+import ./repair { Plan, Verdict }
 import ./report { Report }
 import ./scenes { SceneFile }
 import ./stamps { Stamp }
@@ -262,7 +262,7 @@ fn run(options: Options) -> Bool {
       and from.display() == options.scenes.path().display()
       and identical(file, as_read)
       and last repair.plan returned planned
-      and verdicts == planned
+      and verdicts == planned.verdicts
   }
 
   // A run saves without having found the ledger exactly when the user calls it the first.
@@ -351,7 +351,7 @@ fn run(options: Options) -> Bool {
   source = full_name(options.scenes.path())
   ledger = ledger.with_names_of(timeline, file, source)
   replacements = copy ledger.replacements
-  verdicts = repair.plan(timeline, file, source, edit ledger, given)
+  Plan { verdicts, run: recorded } = repair.plan(timeline, file, source, edit ledger, given)
   bulbs = Set.of(verdicts.filter_map(verdict => verdict.bulb()))
   described = history.describe(timeline, bulbs)
 
@@ -362,7 +362,7 @@ fn run(options: Options) -> Bool {
   {
     io.make_folders(out)
     spec planned = ledger
-    ledger.note_output(source, output_name(out, scenes_name), timeline.newest().stamp)
+    ledger.note_output(recorded, output_name(out, scenes_name))
     ledger.note_written(output_name(out, scenes_name), repair.corrected(file, verdicts))
     ledger.note_written(output_name(out, history_name), described)
     proof repair.is_recorded_by_versions(planned, ledger, timeline, file, verdicts)

@@ -2,7 +2,7 @@
 import ./addresses { Hardware, Ip }
 import ./answers { Answer, Given, Replacement, follow }
 import ./ledger {
-  Ledger, Slot, a_record_is_never_contradicted, differ_only_in_addresses, has_addresses,
+  Ledger, Run, Slot, a_record_is_never_contradicted, differ_only_in_addresses, has_addresses,
 }
 import ./listings { Listing }
 import ./scenes { SceneFile }
@@ -248,29 +248,32 @@ pub proof fn a_repair_is_never_undone(
   a_record_is_never_contradicted(timeline, ledger, file, after, as_of, later, again, path, at)
 }
 
-// Returns a verdict for each entry. It adds what the run was told to the ledger, and the scenes as
-// they are and as they'll be. `path` is where the file was read from.
+// There's a verdict for each entry.
+pub data Plan { verdicts: List<Verdict>, run: Run }
+
+// Judges the entries, and records the run in the ledger. `path` is where the file was read from.
 pub fn plan(
   timeline: Timeline,
   file: SceneFile,
   path: Str,
   edit ledger: Ledger,
   given: Given = Given {},
-) -> List<Verdict> {
-  claim result.size == file.entries.size
+) -> Plan {
+  claim result.verdicts.size == file.entries.size
   claim every at, entry in file.entries {
     spec known = Ledger { ..old ledger, replacements: ledger.replacements }
     spec slot = known.recall(timeline, file, path)[at]
     if not given.means.has(entry.line_number) {
-      result[at] == judge(timeline, ledger.replacements, slot, file.scenes[entry.scene].saved)
+      result.verdicts[at]
+        == judge(timeline, ledger.replacements, slot, file.scenes[entry.scene].saved)
     }
   }
 
   // An entry that's answered for in this run is sent to that bulb, whatever else is known of it.
   claim every at, entry in file.entries {
     if given.means.get(entry.line_number) is some(bulb) and entry.ip is some(written) {
-      result[at].bulb() == bulb and every to: Ip {
-        (result[at] == :moved(bulb, to))
+      result.verdicts[at].bulb() == bulb and every to: Ip {
+        (result.verdicts[at] == :moved(bulb, to))
           == (to != written and is_now_at(timeline.listings, bulb, to))
       }
     }
@@ -281,17 +284,14 @@ pub fn plan(
     (old ledger).replacements.has(kept) or given.replaced.get(kept.from) == kept.to
   }
 
-  claim is_recorded(ledger, timeline, file, result)
+  claim is_recorded(ledger, timeline, file, result.verdicts)
     and ledger.has_run(path, timeline.newest().stamp)
   claim ledger.keeps(old ledger) and identical(ledger.outputs, (old ledger).outputs)
   claim if given.means.is_empty() { (old ledger).versions.is_prefix_of(ledger.versions) }
 
   as_of = timeline.newest().stamp
-  turn = ledger.next_turn()
-  answers.update(edit ledger.replacements, given, turn, as_of)
-
+  turn = ledger.begin_turn(given, as_of)
   recalled = ledger.recall(timeline, file, path)
-  lineages = ledger.lineages(file, path)
   before = List.filled_by(recalled.size, at => {
     bulb = given.means.get(file.entries[at].line_number) else return recalled[at]
     Slot { ..recalled[at], answer: Answer { bulb, turn }, is_written: true }
@@ -299,13 +299,9 @@ pub fn plan(
 
   verdicts = judge_all(timeline, ledger.replacements, file, before)
   after = List.filled_by(before.size, at => verdicts[at].applied_to(before[at]))
-  ledger.revise(file, recalled, before, lineages, as_of)
-  positions = ledger.remember(file, before, lineages, as_of)
-  _ = ledger.remember(file, after, lineages, as_of)
-  ledger.last_scenes[path] = positions
-  ledger.note_run(path, as_of)
+  run = ledger.record_run(file, path, recalled, before, after, as_of)
   prove is_recorded_as(ledger, timeline, file, verdicts, before, after)
-  verdicts
+  Plan { verdicts, run }
 }
 
 // The verdicts would replace nothing but IPv4 addresses.

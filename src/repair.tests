@@ -2,7 +2,7 @@ import ./samples { bulb, daily, ip, stamp }
 
 fn first_plan(timeline: Timeline, file: SceneFile) -> List<Verdict> {
   var ledger = Ledger {}
-  plan(timeline, file, "scenes.ini", edit ledger)
+  plan(timeline, file, "scenes.ini", edit ledger).verdicts
 }
 
 // The scene is saved on the second day, between two listings that are the same.
@@ -81,7 +81,7 @@ fn Runs.run(
     replaced: Map.of(replaced, ((from, to)) => (bulb(from), bulb(to))),
   }
 
-  verdicts = plan(daily(@days), SceneFile.parse(text), path, edit @ledger, given)
+  verdicts = plan(daily(@days), SceneFile.parse(text), path, edit @ledger, given).verdicts
   verdicts.map(verdict => (verdict.bulb()?.bits else 0) & 255)
 }
 

@@ -7,7 +7,7 @@ fn report(timeline: Timeline, scenes: Str) -> Text {
   history = History(timeline)
   var ledger = Ledger {}
   Report { timeline, history, file }.describe(
-    repair.plan(timeline, file, "scenes.ini", edit ledger)
+    repair.plan(timeline, file, "scenes.ini", edit ledger).verdicts
   )
 }
 

@@ -162,6 +162,7 @@ pub fn Timeline.identify(self, ip: Ip, when: Stamp) -> Identity {
     (none, none) => return :doubtful(:unlisted)
   }
 
+  prove holder(@listings[first], ip) is not none  // So the next line never panics.
   bulb = holder(@listings[first], ip) else panic("a witness has the address")
   between = @listings[first..last + 1]
   if between.any(listing => disputes(listing, ip, bulb)) { return :doubtful(:disputed) }

@@ -115,7 +115,7 @@ fn Ledger.are_side_by_side(self, version: Version, others: [Version]) -> Bool {
 }
 
 // Returns the lineages of each of the file's scenes that has an entry.
-pub fn Ledger.lineages(self, file: SceneFile, path: Str) -> List<Lineages> {
+fn Ledger.lineages(self, file: SceneFile, path: Str) -> List<Lineages> {
   file.scene_starts().map(start => {
     scene = Reading(file, start)
     @lineages_of(scene, matches_among(@versions, scene), path)
@@ -148,7 +148,7 @@ fn all_lineages(versions: [Version]) -> Lineages {
 
 // Gives the answers that are new in `now` to each version of their scenes, so that they replace the
 // old ones for good. `was` is what `recall` returned for the file.
-pub fn Ledger.revise(
+fn Ledger.revise(
   edit self,
   file: SceneFile,
   was: [Slot],

@@ -14,11 +14,9 @@ pub fn Ledger.note_written(edit self, path: Str, contents: [u8]) {
   @outputs.get_or_insert(path, Set()).add(hash_output(contents))
 }
 
-// Notes that a run wrote the scenes that it had read from `source`, once corrected, to `path`.
-pub fn Ledger.note_output(edit self, source: Str, path: Str, as_of: Stamp) {
+// Notes that the run wrote the scenes that it had read, once corrected, to `path`.
+pub fn Ledger.note_output(edit self, run: Run, path: Str) {
   claim identical(@versions, old @versions) and @replacements == old @replacements
 
-  @note_run(path, as_of)
-  scenes = @last_scenes.get(source) else panic("the run has been planned")
-  @last_scenes[path] = scenes
+  @note_file(path, run)
 }

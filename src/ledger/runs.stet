@@ -1,16 +1,58 @@
 // Adds each run to the ledger.
 part of ledger
 
+// Brings the replacements up to date with those that a run was given, and returns that run's turn.
+pub fn Ledger.begin_turn(edit self, given: Given, as_of: Stamp) -> Size {
+  turn = @next_turn()
+  answers.update(edit @replacements, given, turn, as_of)
+  turn
+}
+
 // Returns a turn that's after all those on record.
-pub fn Ledger.next_turn(self) -> Size {
+fn Ledger.next_turn(self) -> Size {
   claim every replacement in @replacements { replacement.turn < result }
 
   max(last_turn(@versions), @replacements.map(replacement => replacement.turn).max() else 0) + 1
 }
 
+// A run that's on record. `scenes` has the positions of the versions that it read.
+pub type Run { scenes: List<Size>, as_of: Stamp }
+
+// Records a run on the file at `path`. Its slots are given as `recall` returned them, then with the
+// run's answers, and then as the run corrects them.
+pub fn Ledger.record_run(
+  edit self,
+  file: SceneFile,
+  path: Str,
+  recalled: [Slot],
+  answered: [Slot],
+  corrected: [Slot],
+  as_of: Stamp,
+) -> Run {
+  require recalled.size == file.entries.size, answered.size == file.entries.size
+  require corrected.size == file.entries.size
+  claim @knows(file, answered, as_of) and @knows(file, corrected, as_of) and @has_run(path, as_of)
+  claim @keeps(old self)
+  claim identical(@replacements, old @replacements) and identical(@outputs, old @outputs)
+  claim if recalled == answered { (old @versions).is_prefix_of(@versions) }
+
+  lineages = @lineages(file, path)
+  @revise(file, recalled, answered, lineages, as_of)
+  run = Run { scenes: @remember(file, answered, lineages, as_of), as_of }
+  _ = @remember(file, corrected, lineages, as_of)
+  @note_file(path, run)
+  run
+}
+
+// Notes that the file at this path has the run's scenes, before or after their repairs.
+fn Ledger.note_file(edit self, path: Str, run: Run) {
+  @last_scenes[path] = run.scenes
+  @note_run(path, run.as_of)
+}
+
 // Records the file's scenes as they are with these slots, one for each entry, and these lineages,
 // one for each scene. Returns the positions of their versions.
-pub fn Ledger.remember(
+fn Ledger.remember(
   edit self,
   file: SceneFile,
   slots: [Slot],
@@ -59,7 +101,7 @@ fn Version.covers(self, new: Version) -> Bool {
 }
 
 // The date never goes back, though a listing's name may have lost its time of day.
-pub fn Ledger.note_run(edit self, path: Str, as_of: Stamp) {
+fn Ledger.note_run(edit self, path: Str, as_of: Stamp) {
   claim identical(@versions, old @versions) and @has_run(path, as_of)
   claim every other: Text {
     if (old self).has_run(other, as_of) { @has_run(other, as_of) }
