@@ -33,7 +33,7 @@ fn Desk.run(edit self, source: Int, out: Int, means: [(Int, u8)] = []) {
   for (at, number) in means { @bulbs[read.scene][at] = number }
 
   given = Given { means: Map.of(means, ((at, number)) => (3 + at, bulb(number))) }
-  plan = repair.plan(daily(@days), file, "{source}", edit @ledger, given)
+  plan = repair.plan(daily(@days), file, "{source}/scenes.ini", edit @ledger, given)
   var written = copy read
   for at, verdict in plan.verdicts {
     if verdict.bulb() is some(found) {
@@ -46,7 +46,7 @@ fn Desk.run(edit self, source: Int, out: Int, means: [(Int, u8)] = []) {
   @met.push_unique(read)
   @met.push_unique(written)
   if out < @files.size { @files[out] = written } else { @files.push(written) }
-  @ledger.note_output(plan.run, "{min(out, @files.size - 1)}")
+  @ledger.record_outputs(plan.run, "{min(out, @files.size - 1)}", "", "")
 }
 
 // No program could tell an edit from a copy that's on record, or vouch for what it didn't move.

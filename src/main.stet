@@ -9,7 +9,7 @@ import system
 import ./answers { Given }
 import ./arguments
 import ./history { History }
-import ./ledger { Ledger }
+import ./ledger { Ledger, Output }
 import ./listings { Listing }
 import ./repair { Plan, Verdict }
 import ./report { Report }
@@ -43,9 +43,6 @@ type Failure = refused(Text) | write_failed(Text)
 
 // The ledger is kept among the listings, so that it's found wherever the scene file is copied to.
 const ledger_name = "repairs.json"
-
-const scenes_name = "scenes.ini"
-const history_name = "history.txt"
 
 // No time zone is further ahead of UTC than this.
 const max_zone_offset = 14h
@@ -208,30 +205,34 @@ fn refuse_to_overwrite_input(options: Options, output: Path) {
   }
 }
 
-// What the ledger calls the output of that name.
-fn output_name(out: Path, name: Str) -> Text { "{full_name(out)}/{name}" }
+// An output, in the folder that --out names.
+data Target { folder: Path, output: Output }
 
-// `output` is the file of that name in the folder `out`.
-fn refuse_to_overwrite_scenes(ledger: Ledger, out: Path, name: Str, output: Path) {
-  claim if succeeds and name == scenes_name {
+// A save to this path refuses a link, so the file that's written is the one on record.
+fn Target.path(self) -> Path {
+  @folder.inside(@output.file_name) else panic("--out isn't empty")
+}
+
+fn refuse_to_overwrite_users_file(ledger: Ledger, target: Target) {
+  claim if succeeds and target.output is :scenes {
     (any io.stat(path) returned found {
-      path.display() == output.display() and found?.kind is not some(:file)
+      path.display() == target.path().display() and found?.kind is not some(:file)
     })
       or any io.read(path, _) returned contents {
-        path.display() == output.display()
-          and any output_name returned place { ledger.wrote(place, contents) }
+        path.display() == target.path().display()
+          and any full_name returned folder { ledger.wrote(folder, :scenes, contents) }
       }
   }
 
   // A save fails on anything but a plain file.
-  if io.stat(output)?.kind is not some(:file) { return }
-  contents = io.read(output)
-  if ledger.wrote(output_name(out, name), contents) { return }
+  if io.stat(target.path())?.kind is not some(:file) { return }
+  contents = io.read(target.path())
+  if ledger.wrote(full_name(target.folder), target.output, contents) { return }
 
   // The user may keep scenes under any name, even the history's.
-  if name == scenes_name or not SceneFile.parse(contents).entries.is_empty() {
+  if target.output is :scenes or not SceneFile.parse(contents).entries.is_empty() {
     fail Failure.refused(
-      "{output.display()} isn't on record as a run's own output, so move it or choose another --out"
+      "{target.path().display()} isn't on record as a run's own output, so move it or choose another --out"
     )
   }
 }
@@ -317,29 +318,27 @@ fn run(options: Options) -> Bool {
   // Nor without being checked against what earlier runs wrote there.
   claim before io.save(to, _, _) {
     (any read_ledger(from) returned _ { from.display() == to.display() })
-      or any refuse_to_overwrite_scenes(_, _, _, output) returned _ {
-        output.display() == to.display()
+      or any refuse_to_overwrite_users_file(_, target) returned _ {
+        target.path().display() == to.display()
       }
   }
 
-  claim before refuse_to_overwrite_scenes(known, _, _, _) {
+  claim before refuse_to_overwrite_users_file(known, _) {
     last read_ledger returned was and identical(known.outputs, was.outputs)
   }
 
   claim before save_scenes(to, _, _) {
-    any refuse_to_overwrite_scenes(_, _, name, output) returned _ {
-      name == scenes_name and output.display() == to.display()
+    any refuse_to_overwrite_users_file(_, target) returned _ {
+      target.output is :scenes and target.path().display() == to.display()
     }
   }
 
   (folder, out) = (options.listings.path(), options.out.path())
   ledger_path: Path = "{folder}/{ledger_name}"
-
-  // A save to one of these refuses a link, so the file that's written is the one on record.
-  scenes_out = out.inside(scenes_name) else panic("--out isn't empty")
-  history_out = out.inside(history_name) else panic("--out isn't empty")
-  refuse_to_overwrite_input(options, scenes_out)
-  refuse_to_overwrite_input(options, history_out)
+  scenes_out = Target { folder: out, output: :scenes }
+  history_out = Target { folder: out, output: :history }
+  refuse_to_overwrite_input(options, scenes_out.path())
+  refuse_to_overwrite_input(options, history_out.path())
 
   _lock = io.lock("{folder}/")  // Runs take turns, so that neither loses the other's record.
   timeline = read_timeline(folder, options.skips_damaged)
@@ -356,20 +355,18 @@ fn run(options: Options) -> Bool {
   described = history.describe(timeline, bulbs)
 
   // These come last, to leave the least time for an edit between them and the saves.
-  refuse_to_overwrite_scenes(ledger, out, scenes_name, scenes_out)
-  refuse_to_overwrite_scenes(ledger, out, history_name, history_out)
+  refuse_to_overwrite_users_file(ledger, scenes_out)
+  refuse_to_overwrite_users_file(ledger, history_out)
 
   {
-    io.make_folders(out)
+    io.make_folders(out)  // It has no full name until it exists.
     spec planned = ledger
-    ledger.note_output(recorded, output_name(out, scenes_name))
-    ledger.note_written(output_name(out, scenes_name), repair.corrected(file, verdicts))
-    ledger.note_written(output_name(out, history_name), described)
+    ledger.record_outputs(recorded, full_name(out), repair.corrected(file, verdicts), described)
     proof repair.is_recorded_by_versions(planned, ledger, timeline, file, verdicts)
     save_ledger(ledger_path, ledger)
     for warning in answers.warnings(given, replacements, ledger.replacements) { warn(warning) }
-    io.save(history_out, described)
-    save_scenes(scenes_out, file, verdicts)
+    io.save(history_out.path(), described)
+    save_scenes(scenes_out.path(), file, verdicts)
     io.write_stdout(Report { timeline, history, file }.describe(verdicts))
   } catch e {
     fail Failure.write_failed(e.unquoted())

@@ -76,7 +76,8 @@ fn Ledger.is_only_in(self, path: Str, scene: Version) -> Bool {
   })
 
   @last_had(path, scene)
-    and (files.size == 1 or (files.size == 2 and files.any(file => file.ends_with("/scenes.ini"))))
+    and (files.size == 1
+      or (files.size == 2 and files.any(file => Output.scenes.could_be_at(file))))
 }
 
 // Whether a repair made this version by following the answers that it now has.
