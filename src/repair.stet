@@ -234,8 +234,9 @@ pub proof fn a_repair_is_never_undone(
   spec saved = again.scenes[again.entries[at].scene].saved
   spec slot = later.recall(timeline, again, path)[at]
 
-  // The earlier run got its verdict, and didn't run out of memory over a damaged line.
+  // The earlier run got its verdict and the later one its slots, without running out of memory.
   require judge(timeline, ledger.replacements, before[at], saved) returns _
+  require later.recall(timeline, again, path) returns _
 
   claim slot.original is none or slot.original == before[at].original
   claim if judge(timeline, later.replacements, slot, saved) is :moved(bulb, _) {

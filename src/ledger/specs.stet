@@ -146,6 +146,9 @@ pub proof fn a_record_is_never_contradicted(
   require ledger.knows(file, slots, as_of), later.keeps(ledger)
   require differ_only_in_addresses(file, again), has_addresses(again, slots), at < slots.size
 
+  // The later run gets its slots, and doesn't run out of memory.
+  require later.recall(timeline, again, path) returns _
+
   spec recalled = later.recall(timeline, again, path)[at]
   claim recalled.original is none or recalled.original == slots[at].original
   claim slots[at].answer is none or recalled.answer is not none or recalled.original is none
@@ -155,4 +158,16 @@ pub proof fn a_record_is_never_contradicted(
   end = file.scene_end(start)
   prove again.begins_scene(start) and again.scene_end(start) == end
   prove any version in ledger.versions { version.records(file, start, slots, as_of) }
+  prove settings_of(again, start) == settings_of(file, start)
+  prove any version in later.versions {
+    version.is_just(again, start)
+      and version.slots[at - start].original == slots[at].original
+      and (slots[at].answer is none or version.slots[at - start].answer is not none)
+  }
+
+  prove if later.recall(timeline, again, path) returns found {
+    found.size == slots.size
+      and later.allows(again, start, found[start..end])
+      and found[start..end][at - start] == found[at]
+  }
 }
