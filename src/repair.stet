@@ -7,7 +7,7 @@ import ./ledger {
 import ./listings { Listing }
 import ./scenes { SceneFile }
 import ./stamps { Stamp }
-import ./timeline { Doubt, Obstacle, Timeline, allows, shows, surely_held }
+import ./timeline { Doubt, Obstacle, Timeline, is_consistent, shows, surely_held }
 
 // Only `moved` changes an entry.
 pub type Verdict =
@@ -15,13 +15,15 @@ pub type Verdict =
   | moved(Hardware, to: Ip)
   | unlocated(Hardware, Obstacle)
   | unidentified(original: Ip, saved: Stamp, Doubt)
-  | edited  // The ledger can't say what its address was when its scene was saved.
+  // The ledger can't vouch for the entry, as its scene was edited, is too like another, or may have
+  // a later answer in another copy.
+  | no_original
   | undated
   | not_an_address
 
 // The newest listing has the bulb at this address and no other, and has no other device there.
 spec fn is_now_at(listings: [Listing], bulb: Hardware, ip: Ip) -> Bool {
-  listings.last() is some(newest) and shows(newest, ip, bulb) and allows(newest, ip, bulb)
+  listings.last() is some(newest) and shows(newest, ip, bulb) and is_consistent(newest, ip, bulb)
 }
 
 // The entry's bulb is beyond doubt, by an answer or else by the listings, and is this one once the
@@ -70,7 +72,7 @@ fn judge(timeline: Timeline, replacements: [Replacement], slot: Slot, saved: Sta
   bulb = match slot.meaning(timeline, replacements, saved) {
     :bulb(meant) => meant
     :undated => return :undated
-    :no_original => return :edited
+    :no_original => return :no_original
     :unidentified(original, when, doubt) => return :unidentified(original, when, doubt)
   }
 
@@ -117,7 +119,7 @@ pub fn Verdict.is_settled(self) -> Bool { self is :right(_) | :moved(_, _) }
 pub fn Verdict.bulb(self) -> Hardware? {
   match self {
     :right(bulb) | :moved(bulb, _) | :unlocated(bulb, _) => bulb
-    :unidentified(_, _, _) | :edited | :undated | :not_an_address => none
+    :unidentified(_, _, _) | :no_original | :undated | :not_an_address => none
   }
 }
 

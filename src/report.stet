@@ -3,7 +3,7 @@ import printf
 import ./addresses { Hardware }
 import ./history { History }
 import ./repair { Verdict }
-import ./replacements
+import ./suggestions
 import ./scenes { Entry, SceneFile }
 import ./stamps { Stamp }
 import ./timeline { Doubt, Obstacle, Timeline }
@@ -37,7 +37,7 @@ fn Report.outcome(self, verdict: Verdict) -> Text? {
     :moved(bulb, to) => return "is now {to}, for {@history.tracks[bulb]}"
     :unlocated(bulb, obstacle) => "{@history.track(bulb)} {describe_obstacle(obstacle)}"
     :unidentified(_, saved, doubt) => describe_doubt(doubt, saved)
-    :edited => "its scene has been edited since an earlier run, or is too like another, and needs a new saved date"
+    :no_original => "its scene has been edited since an earlier run, or is too like another, and needs a new saved date"
     :undated => "its scene needs one line such as \"saved = 2026-11-02 21:30\""
     :not_an_address => "it isn't an IPv4 address"
   }
@@ -68,7 +68,7 @@ fn describe_doubt(doubt: Doubt, saved: Stamp) -> Text {
 
 fn Report.hints(self, verdict: Verdict) -> List<Text> {
   match verdict {
-    :unlocated(bulb, :vanished) => replacements.suggest(@timeline, @history, bulb).map(found => {
+    :unlocated(bulb, :vanished) => suggestions.suggest(@timeline, @history, bulb).map(found => {
       clues = found.clues.map(clue => clue.description).join(", ")
       "perhaps replaced by {@history.tracks[found.hardware]} at {found.ip}: {clues}"
     })

@@ -45,7 +45,7 @@ pub spec fn shows(listing: Listing, ip: Ip, bulb: Hardware) -> Bool {
 
 // The listing has neither another device at this address, nor the bulb at another address, nor a
 // damaged line that may have said so.
-pub spec fn allows(listing: Listing, ip: Ip, bulb: Hardware) -> Bool {
+pub spec fn is_consistent(listing: Listing, ip: Ip, bulb: Hardware) -> Bool {
   (every device in listing.devices { (device.ip == ip) == (device.hardware == bulb) })
     and not obscures(listing, ip, bulb)
 }
@@ -80,7 +80,7 @@ spec fn attest(
     and shows(listings[first], ip, bulb)
     and when.is_surely_by(listings[last].stamp)
     and shows(listings[last], ip, bulb)
-    and every at in first..last + 1 { allows(listings[at], ip, bulb) }
+    and every at in first..last + 1 { is_consistent(listings[at], ip, bulb) }
 }
 
 // What "beyond doubt" means.
@@ -141,7 +141,7 @@ pub fn Timeline.identify(self, ip: Ip, when: Stamp) -> Identity {
   claim if result is :sure(bulb) {
     every listing in @listings {
       if listing.stamp.earliest() <= when.latest() and when.earliest() <= listing.stamp.latest() {
-        allows(listing, ip, bulb)
+        is_consistent(listing, ip, bulb)
       }
     }
   }
@@ -203,7 +203,7 @@ pub type Obstacle =
 pub fn Timeline.locate(self, bulb: Hardware) -> Whereabouts {
   spec newest = @listings[@listings.size - 1]
   claim every ip: Ip {
-    (result == :at(ip)) == (shows(newest, ip, bulb) and allows(newest, ip, bulb))
+    (result == :at(ip)) == (shows(newest, ip, bulb) and is_consistent(newest, ip, bulb))
   }
 
   claim if result is :at(ip) { not has_either_on_damaged_line(newest, ip, bulb) }
