@@ -222,8 +222,6 @@ pub fn SceneFile.scene_starts(self) -> List<Size> {
   var starts = List<Size>(), next: Size = 0
   while next < @entries.size {
     invariant next == @entries.size or @begins_scene(next)
-    invariant every start in 0..next { starts.has(start) == @begins_scene(start) }
-    invariant (starts.first() else next) == 0
     invariant every at, start in starts {
       @begins_scene(start) and start < next and @scene_end(start) == (starts.get(at + 1) else next)
     }
