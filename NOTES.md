@@ -42,7 +42,7 @@ These are the ones that neither SPEC.md nor README.md gives.
 An entry that these rules leave alone stays so until it's answered, or its scene has a new saved date.
 - In a file that a run has read or written since a scene's date, a scene that isn't on record counts as edited. In any other file, it has to keep the name, the date or the bulb lines of one on record. Files are known by their full paths.
 - If the edit is to its name or bulb lines, or moves its date to before a repair, an entry is left alone if its address may have been written by that repair, answered for or moved by hand. A renamed scene is compared for this with all those of its date and settings.
-- All of its entries are left alone if it's in such a file and differs from every scene on record in two of its name, its date and its bulb lines. So they are if it's given a date from before a run met it with an entry that needed a new one, such as an address changed by hand.
+- All of its entries are left alone if a run has met its file since its date, and it differs from every scene on record in two of its name, its date and its bulb lines. So they are if it's given a date from before a run met it with an entry that needed a new one, such as an address changed by hand.
 - A scene on record that its file didn't have at the last run may be an answered one that was edited back. So an entry is left alone if its address has since been answered for in a scene with the same date and name. In a file that a run has met, the same date is enough, and so is the same name with a date from before the answer.
 
 ### Answers, and scenes that read the same

@@ -36,7 +36,7 @@ It has written the corrected scenes to fixed/scenes.ini, and each bulb's address
 
 **5. Copy the corrected scenes back.** The program never changes your own file, so copy the last output, here settled/scenes.ini, over it.
 
-After the next restart, save a new listing and repeat from step 3. **Keep repairs.json,** the record that the program has put among your listings. It holds your answers, and stops a later run from swapping corrected bulbs back.
+After the next restart, save a new listing and repeat from step 3. **Keep repairs.json,** the record that the program has put among your listings. It knows each scene by its name, date and bulb lines, holds your answers, and stops a later run from swapping corrected bulbs back.
 
 Whenever you edit a scene's bulbs, give it a **fresh start**: save a new listing with a time in its name, put all of the scene's addresses right by hand, and set its `saved` to that listing's date and time. Otherwise you'll have to answer for the entries that are left alone.
 
@@ -58,7 +58,7 @@ You can give either option several times, and each is remembered. **A mistaken a
 - So **save a new listing before you replace a reused bulb.** To mend a mistake once there's a newer listing, give `OLD=OLD`, and then the right replacement in another run.
 
 ## When a run is refused
-**A listing has a damaged line.** That's one with a damaged address, as in `Subnet 192.168.1.0/24`, or with two addresses of one kind. Mend it, put `#` in front of it, or give `--skip-damaged`, which skips each such line with a warning that doesn't change the exit code. A line with only one kind of address is always skipped with a warning. The option isn't remembered, and doesn't apply to the scene file. A device that's only on skipped lines isn't in the history, is never suggested, and can't be named.
+**A listing has a damaged line.** That's one with a damaged address, as in `Subnet 192.168.1.0/24`, or with two addresses of one kind. Mend it, put `#` in front of it, or give `--skip-damaged`, which skips each such line with a warning that doesn't change the exit code. A line with only one kind of address is always skipped with a warning. The option isn't remembered, never changes a listing, and doesn't apply to the scene file. A device that's only on skipped lines isn't in the history, is never suggested, and can't be named.
 
 A damaged line casts doubt if it has something of both kinds of address, and has the entry's address or its bulb in full, with or without junk. If no sound line in that listing has the bulb at that address, a garbled word that could have been either is enough, such as `192.168.1.??`. The entry is then left alone, and the report names the line. `--means` settles which bulb was meant, but not where the newest listing has it. If only damaged lines there have the bulb in full, the report names the first, and suggests no replacement.
 
@@ -94,7 +94,7 @@ In your answers:
 - You repeat an old `--means` with or after a replacement of its bulb, which sends the entry back to the old bulb.
 - A scene uses the old bulb in its new place, and isn't surely dated after the newest listing of the run that replaced it. That listing's own date is too early, so save a new one for a fresh start.
 - You edit an answered scene to read exactly as another on record, or as it once did. That's missed if the file had that scene at its last run, or is at a new path and the scene's name or date was changed.
-- You copy one file over another, when scenes in them with the same name, date and settings have come to read the same. Each one's answers are then taken for the other's.
+- You copy one file over another, when scenes in them with the same name, date and settings have come to read the same. The copy then takes the other's answer, and one that you give there counts as the other's.
 
 In the record:
 - You give `--first-run` for scenes that were corrected before, or repairs.json is an older copy, is another folder's or holds just `{}`. Repairs that it lacks can be swapped back, and answers that it lacks aren't followed.
@@ -116,7 +116,7 @@ These things are proved of which entries change:
 - So both halves of a swap are corrected if both are beyond doubt, and two bulbs are never sent to one address. An entry that's left alone keeps its address, even if another is given the same one.
 - Unless you've answered for it, an entry's bulb is never identified against a listing that could be from the moment its scene was saved.
 - In the run that's given `--means`, that entry gets just the bulb that you named. A later run that goes by that answer gives it no other, unless your later replacements lead there.
-- No replacement comes into force unless you named it, and only repeating those in force changes none. One that was given with another newest listing is cancelled by nothing but `OLD=OLD`.
+- No replacement comes into force unless you named it, and a run that only repeats those in force changes none of them. One that was given with another newest listing is cancelled by nothing but `OLD=OLD`.
 
 These are proved of the files that it reads:
 - A listing in which a damaged line was found is used only with `--skip-damaged`, and after a warning is raised with its name and that line's number. A listing with no device is never used, and none is lost in putting them in order.
